@@ -1,0 +1,158 @@
+// The shape of a scaffold, and the poles that it takes from the yard.
+
+// A place on the grid: a wall section, or the bay in front of it. Both numbers count from 0, at the
+// left and at the ground.
+pub data Cell { column: Size, level: Size }
+
+// Two poles carry a bay's platform and its rail, and a third braces it.
+pub const poles_per_bay = 3
+
+// Each side of a bay is a pair of uprights, which it shares with a bay next to it.
+pub const poles_per_side = 2
+
+// A set of bays, as the number that are stacked in each column. A bay with nothing beneath it can't
+// be written this way.
+pub data Towers { heights: List<Size> }
+
+pub fn Towers.bare(width: Size) -> Towers { Towers { heights: List.filled(width, 0) } }
+
+// Nothing stands beyond either end of the front.
+pub fn Towers.height(self, column: Int) -> Size { @heights.get(column) else 0 }
+
+pub fn Towers.has(self, bay: Cell) -> Bool { bay.level < @height(bay.column) }
+
+// No bay stands without support beneath it, all the way to the ground.
+pub proof fn bays_are_supported(towers: Towers, bay: Cell, below: Cell) {
+  require towers.has(bay), below.column == bay.column, below.level < bay.level
+  claim towers.has(below)
+}
+
+pub fn Towers.bay_count(self) -> Int { @heights.sum() }
+
+pub fn Towers.is_bare(self) -> Bool { @heights.all(height => height == 0) }
+
+pub fn Towers.includes(self, other: Towers) -> Bool {
+  claim result == every column, height in other.heights { height <= @height(column) }
+
+  for column, height in other.heights {
+    if height > @height(column) { return false }
+  }
+
+  true
+}
+
+pub fn Towers.union(self, other: Towers) -> Towers {
+  require @heights.size == other.heights.size
+  claim result.heights.size == @heights.size
+  claim every column, height in result.heights {
+    height == max(@heights[column], other.heights[column])
+  }
+
+  Towers { heights: List.filled_by(@heights.size, at => max(@heights[at], other.heights[at])) }
+}
+
+// Lists the bays that `other` lacks, from the left, and in each column from the ground up.
+pub fn Towers.bays_not_in(self, other: Towers) -> List<Cell> {
+  var bays = List<Cell>()
+  for column, height in @heights {
+    for level in other.height(column)..height { bays.push(Cell { column, level }) }
+  }
+
+  bays
+}
+
+// The poles in the columns to the left of `end`, each with the uprights on its left side.
+spec fn poles_before(towers: Towers, end: Int) -> Int {
+  claim result >= 0
+
+  if end <= 0 { return 0 }
+  here = towers.heights.get(end - 1) else 0
+  left = towers.heights.get(end - 2) else 0
+  poles_before(towers, end - 1) + poles_per_bay * here + poles_per_side * max(left, here)
+}
+
+// What you'd find by counting the poles that stand. The extra column has the rightmost uprights.
+pub spec fn poles_standing(towers: Towers) -> Int { poles_before(towers, towers.heights.size + 1) }
+
+pub fn Towers.poles(self) -> Int {
+  claim result == poles_standing(self)
+
+  var poles = 0
+  for column in 0..@heights.size + 1 {
+    invariant poles == poles_before(self, column)
+
+    here = @height(column)
+    poles += poles_per_bay * here + poles_per_side * max(@height(column - 1), here)
+  }
+
+  poles
+}
+
+// The poles that only this bay uses, given the bays next to it.
+fn Towers.own_poles(self, bay: Cell) -> Int {
+  left = if @height(bay.column - 1) > bay.level { 0 } else { poles_per_side }
+  right = if @height(bay.column + 1) > bay.level { 0 } else { poles_per_side }
+  left + poles_per_bay + right
+}
+
+pub type Scaffold { pub readonly stock: Size, pub readonly yard: Size, pub readonly towers: Towers }
+  claim poles_standing(@towers) + @yard == @stock
+
+pub fn Scaffold.new(width: Size, stock: Size) -> Scaffold {
+  claim result.stock == stock and result.towers.is_bare()
+
+  towers = Towers.bare(width)
+  proof bare_has_no_poles(towers, width + 1)
+  Scaffold { stock, yard: stock, towers }
+}
+
+// Adds a bay to the top of a column. Returns false if the yard has too few poles for it.
+pub fn Scaffold.raise(edit self, column: Size) -> Bool {
+  require column < @towers.heights.size
+  claim @stock == old @stock
+  claim @towers.heights == (old @towers.heights).with_item_at(
+    column,
+    old @towers.heights[column] + if result { 1 } else { 0 },
+  )
+
+  poles = @towers.own_poles(Cell { column, level: @towers.heights[column] })
+  if poles > @yard { return false }
+  spec before = @towers
+  @towers.heights[column] += 1
+  @yard -= poles
+  proof one_more_bay(before, @towers, column, @towers.heights.size + 1)
+  true
+}
+
+// Takes the top bay off a column.
+pub fn Scaffold.strike(edit self, column: Size) {
+  require column < @towers.heights.size, @towers.heights[column] > 0
+  claim @stock == old @stock
+  claim @towers.heights
+    == (old @towers.heights).with_item_at(column, old @towers.heights[column] - 1)
+
+  spec before = @towers
+  @towers.heights[column] -= 1
+  proof one_more_bay(@towers, before, column, @towers.heights.size + 1)
+  @yard += @towers.own_poles(Cell { column, level: @towers.heights[column] })
+}
+
+proof fn bare_has_no_poles(towers: Towers, end: Int) {
+  require every height in towers.heights { height == 0 }
+  claim poles_before(towers, end) == 0
+}
+
+// A new bay changes the count in its own column, and in the next, which has its right uprights.
+proof fn one_more_bay(low: Towers, high: Towers, column: Size, end: Int) {
+  require column < low.heights.size
+  require high.heights == low.heights.with_item_at(column, low.heights[column] + 1)
+
+  spec level = low.heights[column]
+  spec left = if low.height(column - 1) > level { 0 } else { poles_per_side }
+  spec right = if low.height(column + 1) > level { 0 } else { poles_per_side }
+  claim poles_before(high, end) - poles_before(low, end)
+    == (if end > column { poles_per_bay + left } else { 0 })
+      + (if end > column + 1 { right } else { 0 })
+
+  if end > 0 { one_more_bay(low, high, column, end - 1) }
+}
