@@ -1,0 +1,60 @@
+// Derives the bays that a job needs from the wall sections that it works on.
+import ./scaffold { Cell, Towers }
+
+// A platform serves the section behind it, and `reach` more to each side on the same level.
+pub spec fn has_platform_for(towers: Towers, section: Cell, reach: Int) -> Bool {
+  any column in 0..towers.heights.size {
+    section.column - reach <= column <= section.column + reach
+      and section.level < towers.heights[column]
+  }
+}
+
+// A job's sections, with the platforms that serve them and the bays that hold those up.
+pub type Access {
+  pub readonly sections: List<Cell>,  // These are in the order of work, from the top left.
+  pub readonly reach: Size,
+  pub readonly bays: Towers,
+}
+  claim every section in @sections { has_platform_for(@bays, section, @reach) }
+
+// Starts at the top, because a tall tower also serves the sections below it. Each tower goes as far
+// right as is useful, so that it serves the next sections too.
+pub fn Access.new(width: Size, sections: [Cell], reach: Size) -> Access {
+  require sections.all(section => section.column < width)
+  claim is_permutation(result.sections, sections) and result.reach == reach
+
+  ordered = sections.sorted_by(section => (-section.level, section.column))
+  var bays = Towers.bare(width), rightmost: Size = 0
+  for at, section in ordered {
+    invariant every done in 0..at { ordered[done].column <= rightmost }
+
+    rightmost = max(rightmost, section.column)
+  }
+
+  for at, section in ordered {
+    invariant every done in 0..at { has_platform_for(bays, ordered[done], reach) }
+
+    if platform_for(bays, section, reach) is none {
+      bays.heights[min(section.column + reach, rightmost)] = section.level + 1
+    }
+  }
+
+  Access { sections: ordered, reach, bays }
+}
+
+// Finds the nearest bay from which a section can be worked on.
+pub fn platform_for(towers: Towers, section: Cell, reach: Size) -> Cell? {
+  require section.column < towers.heights.size
+  claim (result is not none) == has_platform_for(towers, section, reach)
+
+  for distance in 0..min(reach + 1, towers.heights.size) {
+    invariant not has_platform_for(towers, section, distance - 1)
+
+    left = section.column - distance
+    right = section.column + distance
+    if towers.height(left) > section.level { return Cell { ..section, column: left } }
+    if towers.height(right) > section.level { return Cell { ..section, column: right } }
+  }
+
+  none
+}
