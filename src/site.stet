@@ -1,0 +1,160 @@
+// Reads and checks what the builder supplies.
+import colors { Color }
+import graph
+import json { Json }
+import time { Date }
+import ./access { Access }
+import ./calendar { Calendar, Week }
+import ./front { Front, Kind }
+import ./scaffold { Cell }
+
+// Dates run from the year 0 to the year 9999, so no job can be longer than this.
+const days_in_calendar = 3_652_425
+
+pub type Days = Int where 1 <= it <= days_in_calendar
+pub type Positive = Int where it >= 1
+type Name = Text where not it.is_blank(), "can't be blank"
+type Span = (Int, Int) where 1 <= it.0 <= it.1, "must be [first, last], counting from 1"
+
+data SiteFile {
+  name: Name,
+  start: Date,
+  week: Week = [:mon, :tue, :wed, :thu, :fri],
+  days_off: List<Date> = [],
+  poles: Size,
+  bays_per_day: Positive,
+  front: List<Text>,
+  jobs: List<JobEntry>,
+}
+
+data JobEntry {
+  name: Name,
+  days: Days,
+  columns: Span?,
+  floors: Span?,
+  only: List<Kind>?,
+  reach: Size = 0,
+  after: List<Text> = [],
+  not_before: Date?,
+  paint: Color?,
+  trim: Color?,
+}
+
+SiteFile is Json
+
+pub data Job {
+  name: Text,
+  days: Days,
+  access: Access,
+  after: List<Size>,  // These are the positions of the jobs that come first.
+  not_before: Date,
+  paint: Color?,
+  trim: Color?,
+}
+
+// Only `parse` makes a Site, so it has jobs, each fits the stock, and none waits for itself.
+pub type Site {
+  pub readonly name: Text,
+  pub readonly calendar: Calendar,
+  pub readonly stock: Size,
+  pub readonly bays_per_day: Positive,
+  pub readonly front: Front,
+  pub readonly jobs: List<Job>,
+  pub readonly order: List<Size>,  // This lists each job's position after those that come first.
+}
+
+pub type Problem =
+  | no_jobs
+  | repeated_name(job: Text)
+  | unknown_job(job: Text, first: Text)
+  | outside_front(job: Text)
+  | no_sections(job: Text)
+  | too_few_poles(job: Text, needed: Int, stock: Int)
+  | circular(jobs: List<Text>)
+
+pub Problem is Shown {
+  fn text(self) -> Text {
+    match self {
+      :no_jobs => "there are no jobs"
+      :repeated_name(job) => "two jobs are named '{job}'"
+      :unknown_job(job, first) => "'{job}' comes after '{first}', but there's no such job"
+      :outside_front(job) => "'{job}' goes past the edge of the front"
+      :no_sections(job) => "'{job}' has no wall sections to work on"
+      :too_few_poles(job, needed, stock) =>
+        "'{job}' needs {needed} poles at once, but the stock is {stock}: split it, or add poles"
+      :circular(jobs) => "jobs wait in a circle: '{jobs.join("' after '")}' after '{jobs[0]}'"
+    }
+  }
+}
+
+pub fn parse(source: [u8]) -> Site {
+  file = json.decode_strict<SiteFile>(source)
+  building = front.parse(file.front)
+  if file.jobs.is_empty() { fail Problem.no_jobs }
+
+  var positions = Map<Text, Size>()
+  for at, entry in file.jobs {
+    if positions.has(entry.name) { fail Problem.repeated_name(entry.name) }
+    positions[entry.name] = at
+  }
+
+  var jobs = List<Job>()
+  for entry in file.jobs {
+    job = entry.resolve(building, positions, file.start)
+    needed = job.access.bays.poles()
+    if needed > file.poles { fail Problem.too_few_poles(job.name, needed, file.poles) }
+    jobs.push(job)
+  }
+
+  order = dependency_order(jobs)
+  Site {
+    name: file.name,
+    calendar: Calendar { start: file.start, week: file.week, days_off: Set.of(file.days_off) },
+    stock: file.poles,
+    bays_per_day: file.bays_per_day,
+    front: building,
+    jobs,
+    order,
+  }
+}
+
+fn JobEntry.resolve(self, building: Front, positions: Map<Text, Size>, start: Date) -> Job {
+  var after = List<Size>()
+  for first in @after {
+    after.push(positions.get(first) else fail Problem.unknown_job(@name, first))
+  }
+
+  Job {
+    name: @name,
+    days: @days,
+    access: Access.new(building.width, @sections(building), @reach),
+    after,
+    not_before: @not_before else start,
+    paint: @paint,
+    trim: @trim,
+  }
+}
+
+fn JobEntry.sections(self, building: Front) -> List<Cell> {
+  (left, right) = if @columns is some((first, last)) { (first, last) } else { (1, building.width) }
+  (bottom, top) = if @floors is some((first, last)) { (first, last) } else { (1, building.height) }
+  if right > building.width or top > building.height { fail Problem.outside_front(@name) }
+
+  var sections = List<Cell>()
+  for cell, kind in building.sections {
+    is_inside = left <= cell.column + 1 <= right and bottom <= cell.level + 1 <= top
+    if is_inside and (@only?.has(kind) else true) { sections.push(cell) }
+  }
+
+  if sections.is_empty() { fail Problem.no_sections(@name) }
+  sections
+}
+
+fn dependency_order(jobs: [Job]) -> List<Size> {
+  waits = graph.Graph.of(jobs, (edges, job) => for first in job.after { edges.add(first) })
+  order = waits.reverse_toposort() catch cycle {
+    fail Problem.circular(cycle.nodes.map(at => jobs[at].name))
+  }
+
+  order.map(at => Size(at))
+}
