@@ -16,6 +16,8 @@ pub data Towers { heights: List<Size> }
 
 pub fn Towers.bare(width: Size) -> Towers { Towers { heights: List.filled(width, 0) } }
 
+pub fn Towers.columns(self) -> List<Size> { List.filled_by(@heights.size, column => column) }
+
 // Nothing stands beyond either end of the front.
 pub fn Towers.height(self, column: Int) -> Size { @heights.get(column) else 0 }
 

@@ -1,0 +1,45 @@
+// Returns what stands after one shift.
+fn after_shift(
+  standing: [Size],
+  booked: [List<Size>],
+  max_moves: Int,
+  stock: Size = 100,
+  wanted_soon: [Size] = [],
+) -> List<Size> {
+  var scaffold = Scaffold.new(standing.size, stock)
+  for column, height in standing {
+    for _ in 0..height { expect scaffold.raise(column) }
+  }
+
+  orders = Orders {
+    booked: booked.map(heights => Towers { heights }),
+    wanted_soon: Towers { heights: wanted_soon },
+  }
+
+  work_shift(edit scaffold, orders, max_moves)
+  scaffold.towers.heights
+}
+
+test "the first job's scaffold rises first, a level at a time" {
+  expect after_shift([0, 0, 0], [[0, 2, 2], [1, 0, 0]], 3) == [0, 2, 1]
+  expect after_shift([0, 0, 0], [[0, 2, 2], [1, 0, 0]], 9) == [1, 2, 2]
+}
+
+test "raising comes before striking, which starts at the top" {
+  expect after_shift([1, 3, 0], [[0, 0, 2]], 2) == [1, 3, 2]
+  expect after_shift([1, 3, 0], [[0, 0, 2]], 4) == [1, 1, 2]
+}
+
+test "spare bays are struck for their poles when the yard runs out" {
+  expect after_shift([2, 0, 0], [[0, 0, 2]], 2, stock: 14) == [1, 0, 1]
+}
+
+test "a booked bay stays, even if another job is short of poles" {
+  expect after_shift([2, 0, 0], [[0, 0, 2], [2, 0, 0]], 9, stock: 14) == [2, 0, 0]
+}
+
+test "bays that are wanted soon are the last to give up their poles" {
+  expect after_shift([2, 0, 1], [], 9, wanted_soon: [2, 0, 0]) == [2, 0, 0]
+  expect after_shift([2, 0, 1, 0, 0], [[0, 0, 0, 0, 1]], 9, 21, [2]) == [2, 0, 0, 0, 1]
+  expect after_shift([2, 0, 1, 0, 0], [[0, 0, 0, 0, 2]], 9, 21, [2]) == [1, 0, 0, 0, 2]
+}
