@@ -1,0 +1,79 @@
+// The rules in NOTES.md, as they're proved of every schedule. That a bay has support is proved of
+// any scaffold at all, in scaffold.stet.
+import time { Date }
+import ./access { has_platform_for }
+import ./crew { bays_moved }
+import ./scaffold { Scaffold, poles_standing }
+import ./schedule { Day }
+import ./site { Site }
+
+pub spec fn are_kept(site: Site, days: [Day]) -> Bool {
+  (every at, day in days { hold_on(site, days[..at], day) })
+    and (every id, job in site.jobs { days_done(days, id) == job.days })
+    and days.last() is some(last)
+    and last.evening.towers.is_bare()
+}
+
+pub spec fn hold_on(site: Site, earlier: [Day], day: Day) -> Bool {
+  comes_next(site, earlier, day.date, day.morning)
+    and platforms_are_in_reach(site, day)
+    and poles_add_up(site, day)
+    and bays_in_use_stay(site, earlier, day)
+    and jobs_wait_their_turn(site, earlier, day)
+    and hours_are_kept(site, day)
+}
+
+pub spec fn days_done(days: [Day], id: Size) -> Int { days.count(day => day.working.has(id)) }
+
+// No date is skipped, and nothing changes overnight.
+pub spec fn comes_next(site: Site, earlier: [Day], date: Date, morning: Scaffold) -> Bool {
+  date.day_number() == site.calendar.start.day_number() + earlier.size
+    and morning.stock == site.stock
+    and if earlier.last() is some(last) {
+      morning == last.evening
+    } else {
+      morning.towers.is_bare()
+    }
+}
+
+pub spec fn platforms_are_in_reach(site: Site, day: Day) -> Bool {
+  every id, job in site.jobs {
+    if day.working.has(id) {
+      every section in job.access.sections {
+        has_platform_for(day.morning.towers, section, job.access.reach)
+          and has_platform_for(day.evening.towers, section, job.access.reach)
+      }
+    }
+  }
+}
+
+pub spec fn poles_add_up(site: Site, day: Day) -> Bool {
+  poles_standing(day.evening.towers) + day.evening.yard == site.stock
+}
+
+// A job depends on its bays from its first day to its last, and on the days off between.
+pub spec fn bays_in_use_stay(site: Site, earlier: [Day], day: Day) -> Bool {
+  every id, job in site.jobs {
+    if day.working.has(id) or 0 < days_done(earlier, id) < job.days {
+      day.morning.towers.includes(job.access.bays) and day.evening.towers.includes(job.access.bays)
+    }
+  }
+}
+
+pub spec fn jobs_wait_their_turn(site: Site, earlier: [Day], day: Day) -> Bool {
+  every id, job in site.jobs {
+    if day.working.has(id) {
+      day.date >= job.not_before and every first_id, first in site.jobs {
+        if job.after.has(first_id) { days_done(earlier, first_id) == first.days }
+      }
+    }
+  }
+}
+
+pub spec fn hours_are_kept(site: Site, day: Day) -> Bool {
+  if site.calendar.is_worked(day.date) {
+    bays_moved(day.morning.towers, day.evening.towers) <= site.bays_per_day
+  } else {
+    day.evening == day.morning and day.working.is_empty()
+  }
+}

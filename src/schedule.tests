@@ -1,0 +1,51 @@
+import ./helpers { site_file }
+import ./site as sites
+
+// Describes each day by the heights that stand in the evening, and the jobs that ran.
+fn story(source: Str) -> Text {
+  site = sites.parse(source)
+  make(site)
+    .map(day => {
+      day.evening.towers.heights.map(height => "{height}").join("")
+        + day.working.map(id => site.jobs[id].name).join("")
+    })
+    .join(" ")
+}
+
+const left = `"name": "a", "days": 2, "columns": [1, 1]`
+const right = `"name": "b", "days": 1, "columns": [3, 3]`
+const every_day = `"week": ["mon", "tue", "wed", "thu", "fri", "sat", "sun"],`
+
+fn two_floors(jobs: [Str], poles: Int = 100, bays_per_day: Int = 2, more: Str = every_day) -> Text {
+  story(site_file(jobs, ["###", "###"], poles, bays_per_day, more))
+}
+
+test "a job starts the day after its bays are up, and they come down the day after it ends" {
+  expect two_floors([left], bays_per_day: 1) == "100 200 200a 200a 100 000"
+}
+
+test "jobs run side by side if there are poles for both, and otherwise take turns" {
+  expect two_floors([left, right], poles: 28) == "200 202a 202ab 101 000"
+  expect two_floors([left, right], poles: 14) == "200 200a 200a 101 002 002b 000"
+}
+
+test "the scaffold waits through days off" {
+  expect two_floors([left], more: `"days_off": ["2027-03-03", "2027-03-05"],`)
+    == "200 200a 200 200a 200 200 200 000"
+}
+
+test "jobs that follow each other share a scaffold" {
+  expect two_floors([`"name": "c", "days": 1, "columns": [1, 1], "after": ["a"]`, left])
+    == "200 200a 200a 200c 000"
+}
+
+test "the job with the most work behind it gets the poles first" {
+  last = `"name": "c", "days": 2, "columns": [3, 3], "after": ["b"]`
+  expect two_floors([left, right, last], poles: 14).starts_with("002 002b")
+}
+
+test "works can end on the calendar's last day, but not after it" {
+  source = site_file([left], ["#"], more: every_day)
+  expect story(source.replace("2027-03-01", "9999-12-28")) == "1 1a 1a 0"
+  expect story(source.replace("2027-03-01", "9999-12-29")) fails PastCalendar {}
+}
