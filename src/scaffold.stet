@@ -31,6 +31,13 @@ pub proof fn bays_are_supported(towers: Towers, bay: Cell, below: Cell) {
 
 pub fn Towers.bay_count(self) -> Int { @heights.sum() }
 
+// Counts the bays that are in both.
+pub fn Towers.shared_count(self, other: Towers) -> Int {
+  var count = 0
+  for column, height in @heights { count += min(height, other.height(column)) }
+  count
+}
+
 pub fn Towers.is_bare(self) -> Bool { @heights.all(height => height == 0) }
 
 pub fn Towers.includes(self, other: Towers) -> Bool {

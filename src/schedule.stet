@@ -76,12 +76,13 @@ fn play_day(
     return Day { date, morning, evening: morning, working: [] }
   }
 
-  progress.booked.append(planner.decide(site, progress))
+  decision = planner.decide(site, progress, morning.towers)
+  progress.booked.extend(decision.book)
   working =
     progress.booked.filter(id => can_run(site, progress.days_left, id, date, morning.towers))
   orders = crew.Orders {
     booked: progress.booked.map(id => site.jobs[id].access.bays),
-    wanted_soon: Towers.bare(site.front.width),
+    wanted_soon: decision.wanted_soon,
   }
 
   crew.work_shift(edit scaffold, orders, site.bays_per_day)

@@ -1,4 +1,5 @@
-import ./helpers { site_file }
+import ./helpers { SampleSite, site_file }
+import ./scaffold { Cell }
 import ./site as sites
 
 // Describes each day by the heights that stand in the evening, and the jobs that ran.
@@ -48,4 +49,47 @@ test "works can end on the calendar's last day, but not after it" {
   source = site_file([left], ["#"], more: every_day)
   expect story(source.replace("2027-03-01", "9999-12-28")) == "1 1a 1a 0"
   expect story(source.replace("2027-03-01", "9999-12-29")) fails PastCalendar {}
+}
+
+test "a scaffold goes up just in time for its job's date" {
+  expect two_floors([left + `, "not_before": "2027-03-06"`], bays_per_day: 1)
+    == "000 000 000 100 200 200a 200a 100 000"
+  expect two_floors([left + `, "not_before": "2027-03-07"`], more: "")
+    == "000 000 000 000 200 200 200 200a 200a 000"
+  expect two_floors([left + `, "not_before": "1999-01-01"`]) == "200 200a 200a 000"
+}
+
+test "two jobs with one date are both ready for it" {
+  date = `, "not_before": "2027-03-05"`
+  expect two_floors([left + date, right + date]) == "000 000 200 202 202ab 200a 000"
+}
+
+test "the next job's scaffold rises while the one before it finishes" {
+  expect two_floors([left, right + `, "after": ["a"]`]) == "200 200a 202a 002b 000"
+}
+
+test "bays stay through a short wait, and come down for a long one" {
+  again = `"name": "c", "days": 1, "columns": [1, 1], "not_before": `
+  expect two_floors([left, again + `"2027-03-06"`]) == "200 200a 200a 200 200 200c 000"
+  expect two_floors([left, again + `"2027-03-07"`]) == "200 200a 200a 000 000 200 200c 000"
+}
+
+// The proof covers the schedules that are made. This shows that one always is.
+test "any site gets a schedule, in which every bay that's raised is used" (sample: SampleSite) {
+  site = sample.site()
+  var unused = Set<Cell>()
+  for day in make(site) {
+    unused.retain(bay => not day.working.any(id => site.jobs[id].access.bays.has(bay)))
+    for bay in day.morning.towers.bays_not_in(day.evening.towers) { expect not unused.has(bay) }
+    unused.extend(day.evening.towers.bays_not_in(day.morning.towers))
+  }
+}
+
+test "a working day is idle only while a job waits for its date" (sample: SampleSite) {
+  site = sample.site()
+  for day in make(site) {
+    is_idle =
+      site.calendar.is_worked(day.date) and day.working.is_empty() and day.morning == day.evening
+    if is_idle { expect site.jobs.any(job => job.not_before > day.date) }
+  }
 }
