@@ -1,0 +1,54 @@
+// The plan in words.
+import printf { replace_control_chars }
+import unicode
+import ./calendar { short_date }
+import ./plan { Period, Plan }
+import ./scaffold { Cell }
+
+pub fn notice(plan: Plan) -> Text {
+  wrapped =
+    plan.periods(day => not day.morning.towers.is_bare() or not day.evening.towers.is_bare())
+  busiest = plan.days[plan.busiest_day()]
+  towers = busiest.evening.towers
+  """
+    {replace_control_chars(plan.site.name)}
+    Scaffolding stands for {total_days(wrapped)}: {dates(plan, wrapped)}.
+    It's largest on {short_date(busiest.date)}, with {towers.bay_count().with_noun("bay")} and {towers.poles()} of the {plan.site.stock} poles.
+
+    {job_table(plan)}
+    {column_table(plan)}
+    """
+}
+
+fn total_days(periods: [Period]) -> Text { periods.sum(period => period.length()).with_noun("day") }
+
+fn dates(plan: Plan, periods: [Period]) -> Text {
+  periods.map(period => date_range(plan, period)).join(", and ")
+}
+
+fn date_range(plan: Plan, period: Period) -> Text {
+  first = short_date(plan.days[period.first].date)
+  if period.length() == 1 { first } else { "{first} to {short_date(plan.days[period.last].date)}" }
+}
+
+fn job_table(plan: Plan) -> Text {
+  var rows: List<List<Text>> = [["Job", "Work", "When"]]
+  for id, job in plan.site.jobs {
+    rows.push([job.name, job.days.with_noun("day"), date_range(plan, plan.job_period(id))])
+  }
+
+  unicode.format_table(rows, [:left, :right])
+}
+
+// Tells each neighbor how long there will be poles outside their own part of the front.
+fn column_table(plan: Plan) -> Text {
+  var rows: List<List<Text>> = [["Column", "Wrapped", "When"]]
+  for column in 0..plan.site.front.width {
+    foot = Cell { column, level: 0 }
+    wrapped = plan.periods(day => day.morning.towers.has(foot) or day.evening.towers.has(foot))
+    when = if wrapped.is_empty() { "never" } else { dates(plan, wrapped) }
+    rows.push(["{column + 1}", total_days(wrapped), when])
+  }
+
+  unicode.format_table(rows, [:right, :right])
+}
