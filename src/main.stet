@@ -8,6 +8,7 @@ import ./site
 // Plans the scaffolding for a building's front, and prints how long it will stand.
 data Options {
   site: cli.File,  // the front and its jobs, in JSON
+  diary: Bool,     // also print what to raise and strike each day
 }
 
 Options is cli.Cli { site as "SITE" }
@@ -17,7 +18,9 @@ type Failure = bad_site(Text) | read_failed(Text) | write_failed(Text)
 fn run(options: Options) {
   source = io.reader(options.site.path()).read_all() catch e { fail Failure.read_failed("{e}") }
   works = Plan.new(site.parse(source)) catch e { fail Failure.bad_site("{e}") }
-  io.with_stdout(add => add(report.notice(works))) catch e { fail Failure.write_failed("{e}") }
+  var text = report.notice(works)
+  if options.diary { text.add("\n{report.diary(works)}") }
+  io.with_stdout(add => add(text)) catch e { fail Failure.write_failed("{e}") }
 }
 
 fn report_error(exit_code: u8, message: Str) -> u8 {

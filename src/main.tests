@@ -23,6 +23,14 @@ test "it prints the notice, or says what's wrong" with scenarios {
   })
 }
 
+test "the diary follows the notice, if it's asked for" with scenarios {
+  with_tool(() => {
+    notice = run_command("site.json").stdout
+    expect not notice.contains("raise")
+    expect run_command("site.json --diary").stdout.starts_with("{notice}\nBays are given as")
+  })
+}
+
 // Changes one byte of a valid input, or truncates the input there.
 test "damaged input is refused or planned, with no panic" (position: u16, new_byte: u8?) {
   var input = copy example

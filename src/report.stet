@@ -1,4 +1,4 @@
-// The plan in words.
+// The plan in words: a notice for the neighbors, and a diary for the crew.
 import printf { replace_control_chars }
 import unicode
 import ./calendar { short_date }
@@ -51,4 +51,31 @@ fn column_table(plan: Plan) -> Text {
   }
 
   unicode.format_table(rows, [:right, :right])
+}
+
+// Lists each day on which something happens. The moves are in an order that's safe to follow: bays
+// are struck first, from the top, so the yard has the poles for those that then rise from the
+// ground.
+pub fn diary(plan: Plan) -> Text {
+  var text = "Bays are given as column/floor.\n"
+  for day in plan.days {
+    struck = day.morning.towers.bays_not_in(day.evening.towers).sorted_by(bay => -bay.level)
+    raised = day.evening.towers.bays_not_in(day.morning.towers).sorted_by(bay => bay.level)
+    if struck.is_empty() and raised.is_empty() and day.working.is_empty() { continue }
+
+    text.add("\n{short_date(day.date)}\n")
+    for id in day.working {
+      text.add("  work    {replace_control_chars(plan.site.jobs[id].name)}\n")
+    }
+
+    if not struck.is_empty() { text.add("  strike  {bay_names(struck)}\n") }
+    if not raised.is_empty() { text.add("  raise   {bay_names(raised)}\n") }
+    text.add("  poles   {day.evening.towers.poles()} standing, {day.evening.yard} in the yard\n")
+  }
+
+  text
+}
+
+fn bay_names(bays: [Cell]) -> Text {
+  bays.map(bay => "{bay.column + 1}/{bay.level + 1}").join(" ")
 }

@@ -1,4 +1,4 @@
-import ./helpers { site_file }
+import ./helpers { SampleSite, site_file }
 import ./site
 
 fn two_visits() -> Plan {
@@ -30,4 +30,85 @@ test "the notice counts weekends under poles, but not the gap between two visits
 test "a name can't send commands to the terminal" {
   source = site_file([`"name": "Test", "days": 1`]).replace("Test", `\u001b[2J`)
   expect not notice(Plan.new(site.parse(source))).has(27)
+}
+
+test "the diary lists each day's work, moves and poles" {
+  expect diary(two_visits()).starts_with("""
+    Bays are given as column/floor.
+
+    Mon 1 Mar 2027
+      raise   1/1 2/1 2/2
+      poles   19 standing, 1 in the yard
+
+    Tue 2 Mar 2027
+      work    Point
+      poles   19 standing, 1 in the yard
+
+    Wed 3 Mar 2027
+      work    Point
+      poles   19 standing, 1 in the yard
+
+    Thu 4 Mar 2027
+      strike  2/2 1/1 2/1
+      poles   0 standing, 20 in the yard
+
+    Fri 12 Mar 2027
+    """)
+}
+
+fn read_bay(word: Str) -> (Int, Int) {
+  [column, floor] = word.split('/').filter_map(part => part.to_int()) else panic("that's no bay")
+  (column, floor)
+}
+
+// Gives every pole a name, so that one which two bays share is counted once.
+fn count_poles(bays: Set<(Int, Int)>) -> Int {
+  var poles = Set<Text>()
+  for (column, floor) in bays {
+    for pole in ["ledger", "rail", "brace"] { poles.add("{pole} {column} {floor}") }
+    for side in [column, column + 1] {
+      for pole in ["inner", "outer"] { poles.add("{pole} {side} {floor}") }
+    }
+  }
+
+  poles.size
+}
+
+test "a crew that follows the diary bay by bay is never left hanging or short" (
+  sample: SampleSite,
+) {
+  works = Plan.new(sample.site())
+  var bays = Set<(Int, Int)>(), working = List<site.Job>()
+  for line in diary(works).lines() {
+    words = line.words().list()
+    match words {
+      ["work", name] => working.append(works.site.jobs.filter(job => job.name == name))
+      ["strike", ..] => for word in words[1..] {
+        (column, floor) = read_bay(word)
+        expect bays.has((column, floor)) and not bays.has((column, floor + 1))
+        bays.retain(bay => bay != (column, floor))
+      }
+      ["raise", ..] => for word in words[1..] {
+        (column, floor) = read_bay(word)
+        expect not bays.has((column, floor)) and (floor == 1 or bays.has((column, floor - 1)))
+        bays.add((column, floor))
+        expect count_poles(bays) <= works.site.stock
+      }
+      ["poles", standing, _, yard, ..] => {
+        expect standing.to_int() == count_poles(bays)
+        expect yard.to_int() == works.site.stock - count_poles(bays)
+      }
+      else => working.clear()
+    }
+
+    for job in working {
+      for section in job.access.sections {
+        expect bays.any(((column, floor)) => {
+          floor == section.level + 1 and (column - 1 - section.column).abs() <= job.access.reach
+        })
+      }
+    }
+  }
+
+  expect bays.is_empty()
 }
