@@ -1,26 +1,41 @@
 import cli
 import io
 import system
+import ./picture/scene { Scene }
 import ./plan { Plan }
 import ./report
 import ./site
 
-// Plans the scaffolding for a building's front, and prints how long it will stand.
+// Plans the scaffolding for a building's front, prints how long it will stand, and saves a
+// time-lapse.
 data Options {
   site: cli.File,  // the front and its jobs, in JSON
+  out: cli.File?,  // where to save the time-lapse (default: time-lapse.svg)
   diary: Bool,     // also print what to raise and strike each day
 }
 
-Options is cli.Cli { site as "SITE" }
+Options is cli.Cli { site as "SITE", out as "-o --out FILE" }
 
-type Failure = bad_site(Text) | read_failed(Text) | write_failed(Text)
+type Failure = bad_site(Text) | bad_option(Text) | read_failed(Text) | write_failed(Text)
 
 fn run(options: Options) {
   source = io.reader(options.site.path()).read_all() catch e { fail Failure.read_failed("{e}") }
   works = Plan.new(site.parse(source)) catch e { fail Failure.bad_site("{e}") }
+  save_pictures(works, options) catch io.Error(e) { fail Failure.write_failed("{e}") }
+
   var text = report.notice(works)
   if options.diary { text.add("\n{report.diary(works)}") }
   io.with_stdout(add => add(text)) catch e { fail Failure.write_failed("{e}") }
+}
+
+fn save_pictures(works: Plan, options: Options) {
+  out: Path = if options.out is some(named) { named.path() } else { "time-lapse.svg" }
+  if io.is_same_file(out, options.site.path()) {
+    fail Failure.bad_option("the time-lapse would overwrite the site file")
+  }
+
+  pictures = Scene.new(works)
+  io.save_or_print(out, add => add(pictures.time_lapse()))
 }
 
 fn report_error(exit_code: u8, message: Str) -> u8 {
@@ -32,7 +47,7 @@ fn main() -> u8 {
   run(options) catch failure {
     return match failure {
       :bad_site(message) => report_error(1, message)
-      :read_failed(message) => report_error(2, message)
+      :bad_option(message) | :read_failed(message) => report_error(2, message)
       :write_failed(message) => report_error(3, message)
     }
   }

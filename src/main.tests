@@ -1,5 +1,5 @@
 // These tests run the real main on a simulated machine.
-import server/scenarios { CommandResult, run_command, start_command }
+import server/scenarios { CommandResult, read_file, run_command, start_command }
 import ./helpers { site_file }
 
 const example: [u8] = embed "../examples/alder-street.json"
@@ -28,6 +28,21 @@ test "the diary follows the notice, if it's asked for" with scenarios {
     notice = run_command("site.json").stdout
     expect not notice.contains("raise")
     expect run_command("site.json --diary").stdout.starts_with("{notice}\nBays are given as")
+  })
+}
+
+test "the time-lapse is saved where it's wanted, but never over the site file" with scenarios {
+  with_tool(() => {
+    expect run_command("bad.json").exit_code == 1 and read_file("time-lapse.svg") is none
+    expect run_command("site.json -o film.svg").exit_code == 0
+      and read_file("time-lapse.svg") is none
+    expect read_file("film.svg") is some(film) and film.contains("Thursday 4 March 2027")
+    expect run_command("site.json").exit_code == 0
+    expect read_file("time-lapse.svg") == read_file("film.svg")
+    expect run_command("site.json -o ./site.json")
+      == refusal(2, "the time-lapse would overwrite the site file")
+    expect run_command("site.json -o no/film.svg")
+      == refusal(3, `"no/film.svg": no such file or folder`)
   })
 }
 

@@ -31,6 +31,12 @@ pub fn Plan.job_period(self, id: Size) -> Period {
   Period { first: days[0], last: days[days.size - 1] }
 }
 
+// A job spreads its days evenly over its sections. This is the day that finishes the one at `at`.
+pub fn Plan.finish_day(self, id: Size, at: Size) -> Size {
+  job = @site.jobs[id]
+  @job_days[id][((at + 1) * job.days).ceil_div(job.access.sections.size) - 1]
+}
+
 // Finds the unbroken runs of days that pass a test.
 pub fn Plan.periods(self, is_included: fn(Day) -> Bool) -> List<Period> {
   var periods = List<Period>()

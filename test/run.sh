@@ -26,6 +26,9 @@ END
 expect_exit 0 "$PROGRAM" site.json
 expect_text out 'Scaffolding stands for 9 days: Mon 1 Mar 2027 to Tue 9 Mar 2027.'
 
+expect_exit 0 "$PROGRAM" -o film.svg site.json
+cmp film.svg time-lapse.svg
+
 expect_exit 2 "$PROGRAM" missing
 expect_text err 'no such file or folder'
 
