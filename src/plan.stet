@@ -1,5 +1,6 @@
 // A site with its schedule, and the questions that the reports and pictures ask of them. Days are
 // numbered by their position in the schedule.
+import ./scaffold { Cell }
 import ./schedule { Day }
 import ./site { Site }
 
@@ -35,6 +36,14 @@ pub fn Plan.job_period(self, id: Size) -> Period {
 pub fn Plan.finish_day(self, id: Size, at: Size) -> Size {
   job = @site.jobs[id]
   @job_days[id][((at + 1) * job.days).ceil_div(job.access.sections.size) - 1]
+}
+
+// The sections that a job works on during one of its days. There's always at least one.
+pub fn Plan.sections_worked(self, id: Size, day: Size) -> [Cell] {
+  job = @site.jobs[id]
+  done = @job_days[id].partition_point(each => each < day)
+  count = job.access.sections.size
+  job.access.sections[done * count / job.days..((done + 1) * count).ceil_div(job.days)]
 }
 
 // Finds the unbroken runs of days that pass a test.

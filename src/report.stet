@@ -59,8 +59,8 @@ fn column_table(plan: Plan) -> Text {
 pub fn diary(plan: Plan) -> Text {
   var text = "Bays are given as column/floor.\n"
   for day in plan.days {
-    struck = day.morning.towers.bays_not_in(day.evening.towers).sorted_by(bay => -bay.level)
-    raised = day.evening.towers.bays_not_in(day.morning.towers).sorted_by(bay => bay.level)
+    struck = day.struck()
+    raised = day.raised()
     if struck.is_empty() and raised.is_empty() and day.working.is_empty() { continue }
 
     text.add("\n{short_date(day.date)}\n")

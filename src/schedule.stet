@@ -3,7 +3,7 @@ import time { Date }
 import ./booking { Planner, Progress }
 import ./crew
 import ./promises
-import ./scaffold { Scaffold, Towers }
+import ./scaffold { Cell, Scaffold, Towers }
 import ./site { Site }
 
 pub data Day {
@@ -11,6 +11,16 @@ pub data Day {
   morning: Scaffold,
   evening: Scaffold,
   working: List<Size>,  // These are the positions of the jobs that run all day.
+}
+
+// Bays are struck from the top down.
+pub fn Day.struck(self) -> List<Cell> {
+  @morning.towers.bays_not_in(@evening.towers).sorted_by(bay => -bay.level)
+}
+
+// Bays are raised from the ground up.
+pub fn Day.raised(self) -> List<Cell> {
+  @evening.towers.bays_not_in(@morning.towers).sorted_by(bay => bay.level)
 }
 
 pub data PastCalendar {}

@@ -1,5 +1,4 @@
 import ./helpers { SampleSite, site_file }
-import ./scaffold { Cell }
 import ./site as sites
 
 // Describes each day by the heights that stand in the evening, and the jobs that ran.
@@ -80,8 +79,8 @@ test "any site gets a schedule, in which every bay that's raised is used" (sampl
   var unused = Set<Cell>()
   for day in make(site) {
     unused.retain(bay => not day.working.any(id => site.jobs[id].access.bays.has(bay)))
-    for bay in day.morning.towers.bays_not_in(day.evening.towers) { expect not unused.has(bay) }
-    unused.extend(day.evening.towers.bays_not_in(day.morning.towers))
+    for bay in day.struck() { expect not unused.has(bay) }
+    unused.extend(day.raised())
   }
 }
 

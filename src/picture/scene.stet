@@ -6,6 +6,8 @@ import ../front { Front }
 import ../plan { Plan }
 import ./building { cell_height, cell_width }
 import ./layers { Layer }
+import ./rigging
+import ./yard
 
 const sprites: Html = embed "sprites.svg"
 
@@ -37,8 +39,10 @@ pub fn Scene.new(plan: Plan) -> Scene {
     day_count,
     poster: plan.busiest_day(),
     sky: List.filled_by(day_count, day => layers.on_day(day, clouds(day))),
-    plot: building.draw(plan),
-    foreground: List.filled_by(day_count, day => layers.on_day(day, dateline(plan, day))),
+    plot: building.draw(plan) + rigging.draw(plan),
+    foreground: List.filled_by(day_count, day => {
+      layers.on_day(day, "{dateline(plan, day)}{yard.draw(plan, day)}")
+    }),
   }
 }
 

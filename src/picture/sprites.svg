@@ -2,6 +2,7 @@
   text { font-family: Helvetica, Arial, sans-serif }
   .bricks { fill: url(#bricks) }
   .tiles { fill: url(#tiles) }
+  .poles { fill: url(#poles) }
 </style>
 <defs>
   <linearGradient id="sky" x2="0" y2="1">
@@ -12,6 +13,10 @@
   </pattern>
   <pattern id="tiles" width="16" height="18" patternUnits="userSpaceOnUse">
     <path d="M0 8.5h16M0 17.5h16M4 0v8M12 9v8" stroke="#000" stroke-opacity=".25" fill="none"/>
+  </pattern>
+  <pattern id="poles" width="10" height="10" patternUnits="userSpaceOnUse">
+    <circle cx="5" cy="5" r="4.7" fill="#dfe6ec" stroke="#55636f" stroke-width=".6"/>
+    <circle cx="5" cy="5" r="2.7" fill="#39444e"/>
   </pattern>
 
   <path id="block" d="M0 0h64v72H0z" shape-rendering="crispEdges"/>
@@ -54,6 +59,54 @@
   <path id="damage1" d="M52 0h10v30q-2 7-4 0v14q-3 8-6 0z" fill="#2f3a22" opacity=".25"/>
   <path id="damage2" d="M2 52l8-4 2 12 9 6-5 5-13-2z" fill="#cdbda2" opacity=".3"/>
 
+  <!-- Each pole has a dark edge, so that it shows against both the wall and the sky. -->
+  <path id="frame" d="M0-4v76M64-4v76M-4 44h72M-4 67h72"/>
+  <g id="bay">
+    <path d="M0 0h64v72H0z" fill="#bfe3d6" opacity=".2"/>
+    <use href="#frame" stroke="#39444e" stroke-width="4"/>
+    <use href="#frame" stroke="#dfe6ec" stroke-width="2.2"/>
+    <path d="M2 61h60v4.5H2z" fill="#e0ac5f" stroke="#7c5a26" stroke-width=".7"/>
+    <path d="M-3 41h6v6h-6zM61 41h6v6h-6zM-3 64h6v6h-6zM61 64h6v6h-6z" fill="#39444e"/>
+  </g>
+  <g id="brace_up">
+    <path d="M0 67L64 0" stroke="#39444e" stroke-width="2.8"/>
+    <path d="M0 67L64 0" stroke="#c3cdd6" stroke-width="1.5"/>
+  </g>
+  <use id="brace_down" href="#brace_up" transform="matrix(-1 0 0 1 64 0)"/>
+  <path id="base_plates" d="M-7 70h14v4H-7zM57 70h14v4H57z" fill="#f2c230"/>
+  <path id="raised" d="M0 0h64v72H0z" fill="#ffd84d" opacity=".3"/>
+  <path id="struck" d="M3 3h58v66H3z" fill="#fff" fill-opacity=".18" stroke="#66737f" stroke-dasharray="4 4"/>
+
+  <!-- People stand on the origin, and their tops take the fill that they're given. -->
+  <g id="person">
+    <path d="M-4 0l2-16h4L5 0" fill="none" stroke="#27364a" stroke-width="4.5"/>
+    <rect x="-6.5" y="-32" width="13" height="18" rx="3.5" stroke="#fff" stroke-width=".8"/>
+    <circle cy="-37" r="5" fill="#d9a47c"/>
+  </g>
+  <g id="builder">
+    <use href="#person"/>
+    <path d="M-6-21H6" stroke="#fff" stroke-width="2.2"/>
+    <path d="M-6-38a6 6.5 0 0 1 12 0h3v1.6H-6z" fill="#ffd21f"/>
+  </g>
+  <g id="worker" transform="translate(28 61)">
+    <path d="M5-28l9-3 3-8" fill="none" stroke="#d9a47c" stroke-width="3.2" stroke-linecap="round"/>
+    <path d="M14-41l5-9 4 10z" fill="#eef2f5" stroke="#39444e" stroke-width=".7"/>
+    <use href="#builder"/>
+    <path d="M-20-9h10l-1.5 9h-7z" stroke="#fff" stroke-width=".8"/>
+  </g>
+  <g id="carrying_back" fill="#ff8a1f">
+    <use href="#builder" x="-26"/><use href="#builder" x="26"/>
+    <path d="M-50-32H50v3H-50z" fill="#dfe6ec" stroke="#39444e"/>
+  </g>
+  <use id="carrying_out" href="#carrying_back" transform="scale(-1 1)"/>
+  <g id="neighbor">
+    <use href="#person" fill="#a23b57"/>
+    <path d="M-6-33q-2-12 7-10 4 1 4 4l-6 1z" fill="#4a3426"/>
+    <path d="M5-22q14 11 32 8" fill="none" stroke="#27364a"/>
+    <path d="M24 0v-9h13V0M24-9l-5-6M25-7h12l2-8 5 1" fill="none" stroke="#5b3d22" stroke-width="3.5"
+      stroke-linecap="round" stroke-linejoin="round"/>
+  </g>
+
   <path id="cloud" d="M0 0a16 16 0 0 1 14-24 24 24 0 0 1 44-8 19 19 0 0 1 30 10 12 12 0 0 1 4 22z"
     fill="#fff" opacity=".75"/>
   <g id="street">
@@ -62,6 +115,9 @@
       fill="#8fa5b8" opacity=".25"/>
     <path d="M38 610V520h9v90z" fill="#6d5642"/>
     <g fill="#7da26b"><circle cx="42" cy="490" r="34"/><circle cx="20" cy="520" r="26"/><circle cx="64" cy="520" r="24"/></g>
+    <path d="M982 610V420h6v180h164V420h6v190z" fill="#7c5a36"/>
+    <rect x="974" y="348" width="192" height="76" rx="5" fill="#fbf7ea" stroke="#7c5a36" stroke-width="3"/>
+    <text x="1070" y="369" font-size="12" letter-spacing="3" text-anchor="middle">POLES</text>
     <path d="M0 610h1200v26H0z" fill="#cbc6bb"/>
     <path d="M0 636h1200v5H0z" fill="#a09b91"/>
     <path d="M0 641h1200v19H0z" fill="#565b63"/>

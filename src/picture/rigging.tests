@@ -1,0 +1,16 @@
+import ../helpers { SampleSite }
+
+test "each frame has just the bays that stand, and every worker is on one" (sample: SampleSite) {
+  plan = Plan.new(sample.site())
+  drawn = draw(plan)
+  for at, day in plan.days {
+    frame = drawn.filter(layer => layer.shown.has(at)).map(layer => layer.drawing.xml()).join("")
+    standing = day.evening.towers.bays_not_in(plan.days[0].morning.towers)
+    expect frame.count("#bay'") == standing.size
+    expect standing.all(bay => frame.contains(sprite(:bay, bay).text()))
+
+    on_platforms = standing.sum(bay => frame.count(sprite(:worker, bay).text()))
+    expect frame.count("#worker'") == on_platforms
+    expect day.working.size <= on_platforms <= 2 * day.working.size
+  }
+}
