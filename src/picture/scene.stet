@@ -1,11 +1,13 @@
 // Puts the whole picture together, as an SVG file.
 import markup
-import unicode
+import time { Date }
 import ../calendar { long_date }
 import ../front { Front }
 import ../plan { Plan }
 import ./building { cell_height, cell_width }
+import ./chart { Chart }
 import ./layers { Layer }
+import ./lettering { fitted_size }
 import ./rigging
 import ./yard
 
@@ -24,11 +26,13 @@ const max_scale = 1.6
 pub type Scene {
   name: Text,
   front: Front,
+  last_date: Date,
   day_count: Size,
   poster: Size,
   sky: List<Layer>,
   plot: List<Layer>,  // These are in the building's coordinates.
   foreground: List<Layer>,
+  timeline: Chart,
 }
 
 pub fn Scene.new(plan: Plan) -> Scene {
@@ -36,6 +40,7 @@ pub fn Scene.new(plan: Plan) -> Scene {
   Scene {
     name: plan.site.name,
     front: plan.site.front,
+    last_date: plan.days[day_count - 1].date,
     day_count,
     poster: plan.busiest_day(),
     sky: List.filled_by(day_count, day => layers.on_day(day, clouds(day))),
@@ -43,6 +48,7 @@ pub fn Scene.new(plan: Plan) -> Scene {
     foreground: List.filled_by(day_count, day => {
       layers.on_day(day, "{dateline(plan, day)}{yard.draw(plan, day)}")
     }),
+    timeline: Chart.new(plan),
   }
 }
 
@@ -56,23 +62,37 @@ fn Scene.compose(self, show: fn([Layer]) -> Html) -> Text {
   scale = min(max_scale, min(F64(plot_width) / width, F64(plot_height) / height))
   left = F64(plot_left) + (F64(plot_width) - width * scale) / 2.0
   page: Html = """
-    <svg xmlns='http://www.w3.org/2000/svg' viewBox='0 0 {page_width} {street_height}' fill='#22303c'>
+    <svg xmlns='http://www.w3.org/2000/svg' viewBox='0 0 {page_width} {street_height + @timeline.height}' fill='#22303c'>
     <title>{@name}</title>
     {sprites}
     <use href='#street'/>
     {show(@sky)}
     <g transform='translate({left} {ground}) scale({scale})'>{show(@plot)}</g>
     <text x='30' y='48' font-size='{fitted_size(@name, 30, 700)}' font-weight='bold'>{@name}</text>
+    <text x='30' y='74' font-size='17'>The last pole comes down on {long_date(@last_date)}</text>
+    {column_numbers(@front.width, left, F64(cell_width) * scale)}
     {show(@foreground)}
+    <g transform='translate(0 {street_height})'>
+    <rect width='{page_width}' height='{@timeline.height}' fill='#fbf8ef'/>
+    {@timeline.backdrop}{show(@timeline.cursor)}
+    </g>
     </svg>
 
     """
   page.xml()
 }
 
-// Shrinks the type if a name would be wider than `room`.
-pub fn fitted_size(name: Str, size: Int, room: Int) -> F64 {
-  min(F64(size), F64(room) / (0.58 * F64(unicode.display_width(name))))
+// Paints the notice's column numbers on the road, leaving some out if they'd overlap.
+fn column_numbers(count: Size, left: F64, spacing: F64) -> Html {
+  var numbers: Html = "", free_from = left
+  for column in 0..count {
+    x = left + (F64(column) + 0.5) * spacing
+    if x < free_from { continue }
+    free_from = x + 28.0
+    numbers.add("<text x='{x}' y='655'>{column + 1}</text>")
+  }
+
+  "<g fill='#e9e6dc' font-size='12' text-anchor='middle'>{numbers}</g>"
 }
 
 fn dateline(plan: Plan, day: Size) -> Html {
