@@ -9,12 +9,15 @@ import ./site
 // Plans the scaffolding for a building's front, prints how long it will stand, and saves a
 // time-lapse.
 data Options {
-  site: cli.File,  // the front and its jobs, in JSON
-  out: cli.File?,  // where to save the time-lapse (default: time-lapse.svg)
-  diary: Bool,     // also print what to raise and strike each day
+  site: cli.File,     // the front and its jobs, in JSON
+  out: cli.File?,     // where to save the time-lapse (default: time-lapse.svg)
+  stills: cli.File?,  // also save a picture of each day in this new or empty folder
+  diary: Bool,        // also print what to raise and strike each day
 }
 
-Options is cli.Cli { site as "SITE", out as "-o --out FILE" }
+Options is cli.Cli {
+  site as "SITE", out as "-o --out FILE", stills as "--stills FOLDER"
+}
 
 type Failure = bad_site(Text) | bad_option(Text) | read_failed(Text) | write_failed(Text)
 
@@ -34,8 +37,23 @@ fn save_pictures(works: Plan, options: Options) {
     fail Failure.bad_option("the time-lapse would overwrite the site file")
   }
 
+  if options.stills is some(folder) { make_empty_folder(folder.path()) }
+
   pictures = Scene.new(works)
   io.save_or_print(out, add => add(pictures.time_lapse()))
+  if options.stills is some(folder) {
+    for at, day in works.days {
+      io.save("{folder.path()}/{day.date}.svg", pictures.still(at), durable: false)
+    }
+  }
+}
+
+// Days that were left from an earlier, longer plan would pass for part of this one.
+fn make_empty_folder(folder: Path) {
+  io.make_folders(folder)
+  if not io.list_names(folder).is_empty() {
+    fail Failure.bad_option("the folder for stills isn't empty")
+  }
 }
 
 fn report_error(exit_code: u8, message: Str) -> u8 {

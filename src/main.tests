@@ -46,6 +46,22 @@ test "the time-lapse is saved where it's wanted, but never over the site file" w
   })
 }
 
+test "each day gets a still, in a folder that holds no others" with scenarios {
+  with_tool(() => {
+    expect run_command("site.json --stills days").exit_code == 0
+    for (day, bays, yard) in [(1, 4, 76), (2, 4, 76), (3, 4, 76), (4, 0, 100)] {
+      still = read_file("days/2027-03-0{day}.svg") else panic("a still is missing")
+      expect still.count("#bay'") == bays and not still.contains("<animate")
+      expect still.contains(">{yard} in the yard<") and still.contains(">{100 - yard} standing<")
+    }
+
+    expect read_file("days/2027-03-05.svg") is none
+    expect run_command("site.json -o new.svg --stills days")
+      == refusal(2, "the folder for stills isn't empty")
+    expect read_file("new.svg") is none
+  })
+}
+
 // Changes one byte of a valid input, or truncates the input there.
 test "damaged input is refused or planned, with no panic" (position: u16, new_byte: u8?) {
   var input = copy example

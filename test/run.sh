@@ -19,15 +19,44 @@ expect_text() {
 }
 
 cat > site.json <<'END'
-{"name": "Corner shop", "start": "2027-03-01", "poles": 40, "bays_per_day": 4,
+{"name": "Fish & <Chips> \u0007", "start": "2027-03-01", "poles": 40, "bays_per_day": 4,
  "front": ["^^^", "W#W", "SSD"],
  "jobs": [{"name": "Paint", "days": 3, "floors": [1, 2], "paint": "wheat"}]}
 END
 expect_exit 0 "$PROGRAM" site.json
 expect_text out 'Scaffolding stands for 9 days: Mon 1 Mar 2027 to Tue 9 Mar 2027.'
 
-expect_exit 0 "$PROGRAM" -o film.svg site.json
+expect_exit 0 "$PROGRAM" -o film.svg --stills pictures/days site.json
 cmp film.svg time-lapse.svg
+
+# Every file is valid XML, and playing the film gives each day's still in turn.
+python3 - <<'END'
+import glob
+import xml.etree.ElementTree as xml
+
+SVG = "{http://www.w3.org/2000/svg}"
+
+def on_view(element, ms):
+    timer = element.find(SVG + "animate")
+    if timer is None:
+        yield element.tag, element.attrib, (element.text or "").strip()
+    else:
+        _, start, end = map(float, timer.get("keyTimes").split(";"))
+        if not start <= ms / int(timer.get("dur")[:-2]) < end:
+            return
+    for child in element:
+        if child is not timer:
+            yield from on_view(child, ms)
+
+film = xml.parse("film.svg").getroot()
+ids = {element.get("id") for element in film.iter()}
+assert all(use.get("href")[1:] in ids for use in film.iter(SVG + "use"))
+
+stills = sorted(glob.glob("pictures/days/*.svg"))
+assert len(stills) == 9
+for day, name in enumerate(stills):
+    assert list(on_view(film, day * 450 + 225)) == list(on_view(xml.parse(name).getroot(), 0)), name
+END
 
 expect_exit 2 "$PROGRAM" missing
 expect_text err 'no such file or folder'

@@ -10,6 +10,15 @@ pub fn between(first: Size, last: Size, take drawing: Html) -> Layer {
   Layer { shown: Period { first, last }, drawing }
 }
 
+pub fn still(layers: [Layer], day: Size) -> Html {
+  var picture: Html = ""
+  for layer in layers {
+    if layer.shown.has(day) { picture.add(layer.drawing) }
+  }
+
+  picture
+}
+
 const frame_ms = 450
 
 // The finished building stays on view for this many more frames before the film starts again.

@@ -56,6 +56,8 @@ pub fn Scene.time_lapse(self) -> Text {
   @compose(stack => layers.animate(stack, @day_count, @poster))
 }
 
+pub fn Scene.still(self, day: Size) -> Text { @compose(stack => layers.still(stack, day)) }
+
 fn Scene.compose(self, show: fn([Layer]) -> Html) -> Text {
   width = F64(@front.width * cell_width)
   height = F64(@front.height * cell_height)

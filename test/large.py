@@ -1,0 +1,32 @@
+#!/usr/bin/env python3
+# Plans a front far larger than any real one: 200 columns and 40 floors, with 1,000 jobs.
+import json
+import os
+import subprocess
+
+jobs = [
+    {
+        "name": f"job {n}",
+        "days": 1 + n % 9,
+        "columns": [1 + n % 50 * 4, 4 + n % 50 * 4],
+        "floors": [39 - n // 50 * 2, 40 - n // 50 * 2],
+        "after": [f"job {n - 50}"] if n >= 50 else [],
+    }
+    for n in range(1000)
+]
+site = {
+    "name": "The Long Block",
+    "start": "2027-03-01",
+    "poles": 9000,
+    "bays_per_day": 30,
+    "front": ["WW#W" * 50] * 40,
+    "jobs": jobs,
+}
+with open("site.json", "w") as file:
+    json.dump(site, file)
+
+printed = subprocess.check_output([os.environ["PROGRAM"], "site.json", "--diary"], text=True)
+assert printed.count("  work    job") == sum(job["days"] for job in jobs)
+assert printed.endswith("0 standing, 9000 in the yard\n")
+with open("time-lapse.svg", encoding="utf-8") as file:
+    assert file.read().endswith("</svg>\n")
