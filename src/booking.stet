@@ -24,9 +24,9 @@ pub fn Planner.new(site: Site) -> Planner {
   Planner { opens: site.jobs.map(job => site.calendar.working_days_before(job.not_before)), chain }
 }
 
-// Picks the jobs to book this morning, as late as the crew can still have them ready. All the
-// booked jobs fit the stock together, and none waits for an unbooked one, so the works can't get
-// stuck.
+// Picks the jobs to book this morning, as late as the crew can still have them ready. Apart from a
+// head start, the booked jobs fit the stock together. None waits for an unbooked one, so the works
+// can't get stuck.
 pub fn Planner.decide(self, site: Site, progress: Progress, standing: Towers) -> Decision {
   var waits = @forecast(site, progress, standing)
   var held = Towers.bare(site.front.width)
@@ -65,7 +65,29 @@ pub fn Planner.decide(self, site: Site, progress: Progress, standing: Towers) ->
     if is_worth_keeping(site, bays, standing, wait) { wanted_soon = wanted_soon.union(bays) }
   }
 
+  if due == 0 and waiting.first() is some(next) and not has_place[next] {
+    if gets_head_start(site, progress, standing, waits, next) {
+      return Decision { book: [next], wanted_soon }
+    }
+  }
+
   Decision { book: queue[..due], wanted_soon }
+}
+
+// A job that doesn't fit yet can begin to rise from the yard's poles as the booked jobs finish.
+// They must all have their bays already, so that it can't hold poles that they're waiting for.
+fn gets_head_start(
+  site: Site,
+  progress: Progress,
+  standing: Towers,
+  waits: [Int],
+  id: Size,
+) -> Bool {
+  lead_time = days_to_raise(site, site.jobs[id].access.bays, standing)
+  waits[id] <= lead_time and progress.booked.all(other => {
+    standing.includes(site.jobs[other].access.bays)
+      and waits[other] + progress.days_left[other] <= lead_time
+  })
 }
 
 // Estimates the working days until each job can run.

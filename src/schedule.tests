@@ -67,6 +67,10 @@ test "the next job's scaffold rises while the one before it finishes" {
   expect two_floors([left, right + `, "after": ["a"]`]) == "200 200a 202a 002b 000"
 }
 
+test "a job that's short of poles gets a head start with those in the yard" {
+  expect two_floors([left, right], poles: 21) == "200 200a 201a 102 002b 000"
+}
+
 test "bays stay through a short wait, and come down for a long one" {
   again = `"name": "c", "days": 1, "columns": [1, 1], "not_before": `
   expect two_floors([left, again + `"2027-03-06"`]) == "200 200a 200a 200 200 200c 000"
