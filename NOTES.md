@@ -13,3 +13,17 @@
 5. No job begins before its date, or before the jobs that come first are finished.
 6. The crew never moves more bays than it can in a day, and nobody works on a day off.
 7. Every job gets all its days, and then the last pole goes back to the yard.
+
+## Other rules
+- A job needs all its bays at once. It can start on the working day after they're up and the jobs before it are finished, and then runs on every working day until it's done.
+- Scaffolding goes up just in time for a job, so the front may stay bare after the start, or between jobs.
+- The job that could start soonest gets the poles first. Ties go to the one with the longest run of work behind it, and then to the one listed first. A job that fits the stock may pass one that doesn't yet.
+- A job that doesn't fit yet may begin to rise from the yard's poles while the others finish.
+- The crew raises before it clears away, and strikes spare bays first only when it needs their poles.
+- An idle bay stays up if a job is expected to want it within the time that it would take to strike that job's bays and raise them again.
+- The notice counts calendar days, including the day that a bay goes up and the day that it comes down.
+- A frame shows the end of its day. That day's new bays are yellow, those just struck are dashed, and workers wear their job's color. The film loops, and a viewer that can't animate shows the day with the most bays.
+- A section looks worn until a job finishes it. A job works from its top left.
+- If the stock is over 256, each pole in the yard's rack stands for several. The sign has the true count.
+- An unknown field in the site file is refused, and so are works that would run past the year 9999.
+- The time-lapse replaces any file of its name, except the site file.
