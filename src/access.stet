@@ -31,9 +31,7 @@ pub fn Access.new(width: Size, sections: [Cell], reach: Size) -> Access {
     rightmost = max(rightmost, section.column)
   }
 
-  for at, section in ordered {
-    invariant every done in 0..at { has_platform_for(bays, ordered[done], reach) }
-
+  for section in ordered {
     if platform_for(bays, section, reach) is none {
       bays.heights[min(section.column + reach, rightmost)] = section.level + 1
     }
@@ -48,8 +46,6 @@ pub fn platform_for(towers: Towers, section: Cell, reach: Size) -> Cell? {
   claim (result is not none) == has_platform_for(towers, section, reach)
 
   for distance in 0..min(reach + 1, towers.heights.size) {
-    invariant not has_platform_for(towers, section, distance - 1)
-
     left = section.column - distance
     right = section.column + distance
     if towers.height(left) > section.level { return Cell { ..section, column: left } }

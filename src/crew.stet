@@ -27,7 +27,6 @@ pub fn work_shift(edit scaffold: Scaffold, orders: Orders, max_moves: Int) {
   }
 
   spec morning = scaffold.towers
-  proof no_moves(morning, morning.heights.size)
   for moves in 0..max_moves {
     invariant bays_moved(morning, scaffold.towers) <= moves
 
@@ -75,8 +74,6 @@ fn Orders.is_spare(self, standing: Towers, column: Size) -> Bool {
   height = standing.height(column)
   height > 0 and @booked.all(bays => bays.height(column) < height)
 }
-
-proof fn no_moves(towers: Towers, end: Int) { claim moves_before(towers, towers, end) == 0 }
 
 proof fn one_more_move(morning: Towers, before: Towers, now: Towers, column: Size, end: Int) {
   require column < before.heights.size, now.heights.size == before.heights.size

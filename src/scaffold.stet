@@ -88,8 +88,6 @@ pub fn Towers.poles(self) -> Int {
 
   var poles = 0
   for column in 0..@heights.size + 1 {
-    invariant poles == poles_before(self, column)
-
     here = @height(column)
     poles += poles_per_bay * here + poles_per_side * max(@height(column - 1), here)
   }
@@ -111,7 +109,6 @@ pub fn Scaffold.new(width: Size, stock: Size) -> Scaffold {
   claim result.stock == stock and result.towers.is_bare()
 
   towers = Towers.bare(width)
-  proof bare_has_no_poles(towers, width + 1)
   Scaffold { stock, yard: stock, towers }
 }
 
@@ -140,15 +137,8 @@ pub fn Scaffold.strike(edit self, column: Size) {
   claim @towers.heights
     == (old @towers.heights).with_item_at(column, old @towers.heights[column] - 1)
 
-  spec before = @towers
   @towers.heights[column] -= 1
-  proof one_more_bay(@towers, before, column, @towers.heights.size + 1)
   @yard += @towers.own_poles(Cell { column, level: @towers.heights[column] })
-}
-
-proof fn bare_has_no_poles(towers: Towers, end: Int) {
-  require every height in towers.heights { height == 0 }
-  claim poles_before(towers, end) == 0
 }
 
 // A new bay changes the count in its own column, and in the next, which has its right uprights.

@@ -44,13 +44,14 @@ pub fn make(site: Site) -> List<Day> {
   var days = List<Day>(), date = site.calendar.start
   loop {
     invariant every at, day in days { promises.hold_on(site, days[..at], day) }
+
+    // Each day picks up where the last left off, which is all that `play_day` asks.
     invariant promises.comes_next(site, days, date, scaffold)
-    invariant is_up_to_date(site, days, progress, scaffold)
+      and is_up_to_date(site, days, progress, scaffold)
 
     spec earlier = days
     day = play_day(site, planner, days, date, edit progress, edit scaffold)
     days.push(day)
-    prove every at in 0..earlier.size { days[..at] == earlier[..at] }
     prove days[..earlier.size] == earlier
     if scaffold.towers.is_bare() and progress.days_left.all(left => left == 0) { return days }
     date = date.plus_days(1) else fail PastCalendar {}
