@@ -1,10 +1,5 @@
 # Notes
 
-## Open questions
-- Are "work dates" fixed, or the earliest that's allowed? They're taken as the earliest: the site's first day, its working week and days off, and a day before which a job can't begin.
-- May a job that's too large for the stock be done in stages? It's refused, with the poles that it needs, since only the builder knows where it can be split.
-- Is there a limit on how many jobs run at once, or on one section? The spec limits only the scaffold crew and its poles, so there's none. The builder keeps two jobs apart by putting one after the other.
-
 ## Rules that always hold
 1. No job runs without a platform within reach.
 2. No bay stands without support beneath it.
@@ -15,6 +10,9 @@
 7. Every job gets all its days, and then the last pole goes back to the yard.
 
 ## Other rules
+- Work dates are the earliest allowed: the site's first day, its working week and days off, and a day before which a job can't begin.
+- A job that's too large for the stock is refused, with the poles that it needs. Only the builder knows where it can be split.
+- Any number of jobs may run at once, even on one section. The builder keeps two jobs apart by putting one after the other.
 - A job needs all its bays at once. It can start on the working day after they're up and the jobs before it are finished, and then runs on every working day until it's done.
 - Scaffolding goes up just in time for a job, so the front may stay bare after the start, or between jobs.
 - The job that could start soonest gets the poles first. Ties go to the one with the longest run of work behind it, and then to the one listed first. A job that fits the stock may pass one that doesn't yet.
