@@ -57,3 +57,38 @@ test "a wrong value is refused by its place in the file" {
   expect refusal(site_file([a], bays_per_day: 0)) == `"bays_per_day": must be at least 1`
   expect refusal(site_file([a + `, "afer": []`])).contains("afer")
 }
+
+test "a gable is refused only if there are too few poles for one tower under its peak" {
+  job = `"name": "a", "days": 2, "reach": 1`
+  gable = [".#.", "###", "###"]
+  expect refusal(site_file([job], gable, poles: 21)) == "accepted"
+  expect refusal(site_file([job], gable, poles: 20))
+    == "'a' needs 21 poles at once, but the stock is 20: split it, or add poles"
+}
+
+// The heights and the poles of a site's only job.
+fn layout(front: [Str], poles: Int, members: Str) -> (List<Size>, Int) {
+  site = parse(site_file([`"name": "a", "days": 2, ` + members], front, poles))
+  bays = site.jobs[0].access.bays
+  (bays.heights, bays.poles())
+}
+
+test "a job's towers stand where they take the fewest poles" {
+  alder_street = [
+    ".C..........",
+    "^^^^^^......",
+    "WW#WWW....C.",
+    "WW#WWW^^^^^^",
+    "WW#WWWW#WW#W",
+    "SSDSSSW#DW#W",
+  ]
+  expect layout([".#.", "###", "###"], 100, `"reach": 1`) == ([0, 3, 0], 21)
+  expect layout(alder_street, 126, `"reach": 1`) == ([0, 6, 0, 0, 5, 0, 0, 3, 0, 0, 4, 0], 126)
+  expect layout(alder_street, 190, `"columns": [8, 12], "reach": 2`)
+    == ([0, 0, 0, 0, 0, 0, 0, 0, 0, 4, 0, 0], 28)
+}
+
+test "towers stand together to share uprights, and a tie goes to the right" {
+  expect layout(["W##W", "WD#W"], 24, `"reach": 1`) == ([0, 2, 2, 0], 24)
+  expect layout(["W#W#W#W", "W#WDW#W"], 100, `"reach": 1`) == ([0, 2, 0, 0, 2, 2, 0], 38)
+}
