@@ -1,5 +1,5 @@
 // Derives the bays that a job needs from the wall sections that it works on.
-import ./scaffold { Cell, Towers }
+import ./scaffold { Cell, Towers, poles_standing }
 
 // A platform serves the section behind it, and `reach` more to each side on the same level.
 pub spec fn has_platform_for(towers: Towers, section: Cell, reach: Int) -> Bool {
@@ -9,6 +9,10 @@ pub spec fn has_platform_for(towers: Towers, section: Cell, reach: Int) -> Bool 
   }
 }
 
+pub spec fn reaches_all(towers: Towers, sections: [Cell], reach: Int) -> Bool {
+  every section in sections { has_platform_for(towers, section, reach) }
+}
+
 // A job's sections, with the platforms that serve them and the bays that hold those up.
 pub type Access {
   pub readonly sections: List<Cell>,  // These are in the order of work, from the top left.
@@ -16,6 +20,10 @@ pub type Access {
   pub readonly bays: Towers,
 }
   claim every section in @sections { has_platform_for(@bays, section, @reach) }
+  // No scaffold could do the job with fewer poles, even one that stood outside the job's columns.
+  claim every other: Towers {
+    if reaches_all(other, @sections, @reach) { poles_standing(@bays) <= poles_standing(other) }
+  }
 
 // Starts at the top, because a tall tower also serves the sections below it. Each tower goes as far
 // right as is useful, so that it serves the next sections too.

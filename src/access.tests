@@ -27,3 +27,42 @@ test "a section is worked from the nearest platform on its level" {
   expect platform_for(towers, Cell { column: 2, level: 1 }, 2) == Cell { column: 3, level: 1 }
   expect platform_for(towers, Cell { column: 2, level: 1 }, 0) is none
 }
+
+test "of two layouts with equally few poles, the one with fewer bays is taken" {
+  expect Towers { heights: [0, 7, 0, 0, 7, 0] }.poles() == 98
+  expect Towers { heights: [0, 7, 7, 0, 0, 2] }.poles() == 98
+  expect heights(6, [(0, 6), (3, 6), (5, 1)], 1) == [0, 7, 0, 0, 7, 0]
+}
+
+// Tries every layout within the job's columns whose towers end on the floor of some section. Any
+// other tower has a top bay that serves nothing.
+fn best_of_all_layouts(width: Size, sections: [(Size, Size)], reach: Size) -> List<Size> {
+  tops = Set.of(sections.map(((_, level)) => Size(level + 1)))
+  var layouts: List<List<Size>> = [[]]
+  for at in 0..width {
+    is_inside = sections.any(each => each.0 <= at) and sections.any(each => each.0 >= at)
+    var choices: List<Size> = [0]
+    if is_inside { choices.extend(tops.keys()) }
+    layouts = layouts.flat_map(start => choices.map(height => start + [height]))
+  }
+
+  layouts.retain(layout => sections.all(((column, level)) => {
+    layout[max(column - reach, 0)..min(column + reach + 1, width)].any(height => height > level)
+  }))
+
+  layouts.min_by(layout => {
+    (Towers { heights: layout }.poles(), layout.sum(), layout.reversed().map(height => -height))
+  }) else panic("a tower in every column would do")
+}
+
+type Column = Int where 0 <= it < 7
+type Level = Int where 0 <= it < 12
+type Choice = Int where 0 <= it < 3
+
+// The sections share three levels, so that ties are common.
+test "any job gets the best of all layouts" (levels: [Level; 3], places: [(Column, Choice)]) {
+  sections: List<(Size, Size)> = places.map(((column, at)) => (column, levels[at]))
+  for reach in [0, 1, 2, 3, 7] {
+    expect heights(7, sections, reach) == best_of_all_layouts(7, sections, reach)
+  }
+}

@@ -3,10 +3,10 @@ import colors { Color }
 import graph
 import json { Json }
 import time { Date }
-import ./access { Access }
+import ./access { Access, reaches_all }
 import ./calendar { Calendar, Week }
 import ./front { Front, Kind }
-import ./scaffold { Cell }
+import ./scaffold { Cell, Towers, poles_standing }
 
 // Dates run from the year 0 to the year 9999, so no job can be longer than this.
 const days_in_calendar = 3_652_425
@@ -101,8 +101,7 @@ pub fn parse(source: [u8]) -> Site {
   var jobs = List<Job>()
   for entry in file.jobs {
     job = entry.resolve(building, positions, file.start)
-    needed = job.access.bays.poles()
-    if needed > file.poles { fail Problem.too_few_poles(job.name, needed, file.poles) }
+    job.check_fits(file.poles)
     jobs.push(job)
   }
 
@@ -116,6 +115,15 @@ pub fn parse(source: [u8]) -> Site {
     jobs,
     order,
   }
+}
+
+fn Job.check_fits(self, stock: Size) {
+  claim succeeds == any towers: Towers {
+    reaches_all(towers, @access.sections, @access.reach) and poles_standing(towers) <= stock
+  }
+
+  needed = @access.bays.poles()
+  if needed > stock { fail Problem.too_few_poles(@name, needed, stock) }
 }
 
 fn JobEntry.resolve(self, building: Front, positions: Map<Text, Size>, start: Date) -> Job {
