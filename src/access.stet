@@ -1,4 +1,5 @@
 // Derives the bays that a job needs from the wall sections that it works on.
+import ./layout
 import ./scaffold { Cell, Towers, poles_standing }
 
 // A platform serves the section behind it, and `reach` more to each side on the same level.
@@ -25,27 +26,17 @@ pub type Access {
     if reaches_all(other, @sections, @reach) { poles_standing(@bays) <= poles_standing(other) }
   }
 
-// Starts at the top, because a tall tower also serves the sections below it. Each tower goes as far
-// right as is useful, so that it serves the next sections too.
 pub fn Access.new(width: Size, sections: [Cell], reach: Size) -> Access {
   require sections.all(section => section.column < width)
   claim is_permutation(result.sections, sections) and result.reach == reach
 
   ordered = sections.sorted_by(section => (-section.level, section.column))
-  var bays = Towers.bare(width), rightmost: Size = 0
-  for at, section in ordered {
-    invariant every done in 0..at { ordered[done].column <= rightmost }
-
-    rightmost = max(rightmost, section.column)
-  }
-
+  var needs = Towers.bare(width)
   for section in ordered {
-    if platform_for(bays, section, reach) is none {
-      bays.heights[min(section.column + reach, rightmost)] = section.level + 1
-    }
+    needs.heights[section.column] = max(needs.heights[section.column], section.level + 1)
   }
 
-  Access { sections: ordered, reach, bays }
+  Access { sections: ordered, reach, bays: layout.cheapest(needs, reach) }
 }
 
 // Finds the nearest bay from which a section can be worked on.

@@ -10,13 +10,15 @@ test "a high section gets a platform and every bay under it" {
 test "a longer reach needs fewer towers" {
   gutter: List<(Size, Size)> = List.filled_by(7, column => (column, 1))
   expect heights(7, gutter, 0) == [2, 2, 2, 2, 2, 2, 2]
-  expect heights(7, gutter, 1) == [0, 2, 0, 0, 2, 0, 2]
+  expect heights(7, gutter, 1) == [0, 2, 0, 0, 2, 2, 0]
   expect heights(7, gutter, 3) == [0, 0, 0, 2, 0, 0, 0]
 }
 
 test "a tall tower serves the low sections beside it" {
   expect heights(3, [(0, 0), (1, 2)], 1) == [0, 3, 0]
 }
+
+test "a tower may rise in front of open air" { expect heights(3, [(0, 1), (2, 1)], 1) == [0, 2, 0] }
 
 test "no tower stands beyond the job, however long the reach" {
   expect heights(5, [(1, 0), (2, 0)], 1 << 56) == [0, 0, 1, 0, 0]

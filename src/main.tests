@@ -62,6 +62,77 @@ test "each day gets a still, in a folder that holds no others" with scenarios {
   })
 }
 
+test "a gable is painted from one tower, with the last of the poles" with scenarios {
+  gable = site_file([`"name": "Paint", "days": 2, "reach": 1`], [".#.", "###", "###"], poles: 21)
+  stdout = """
+    1 Test Lane
+    Scaffolding stands for 4 days: Mon 1 Mar 2027 to Thu 4 Mar 2027.
+    It's largest on Mon 1 Mar 2027, with 3 bays and 21 of the 21 poles.
+
+    Job      Work  When
+    Paint  2 days  Tue 2 Mar 2027 to Wed 3 Mar 2027
+
+    Column  Wrapped  When
+         1   0 days  never
+         2   4 days  Mon 1 Mar 2027 to Thu 4 Mar 2027
+         3   0 days  never
+
+    Bays are given as column/floor.
+
+    Mon 1 Mar 2027
+      raise   2/1 2/2 2/3
+      poles   21 standing, 0 in the yard
+
+    Tue 2 Mar 2027
+      work    Paint
+      poles   21 standing, 0 in the yard
+
+    Wed 3 Mar 2027
+      work    Paint
+      poles   21 standing, 0 in the yard
+
+    Thu 4 Mar 2027
+      strike  2/3 2/2 2/1
+      poles   0 standing, 21 in the yard
+
+    """
+  scenarios.run(main, autostart: false, files: [("site.json", gable)], () => {
+    expect run_command("site.json --diary") == CommandResult { exit_code: 0, stdout }
+  })
+}
+
+test "the example keeps its plan" {
+  expect report.notice(Plan.new(site.parse(example))) == """
+    14 Alder Street
+    Scaffolding stands for 45 days: Mon 1 Mar 2027 to Wed 14 Apr 2027.
+    It's largest on Mon 22 Mar 2027, with 34 bays and 184 of the 190 poles.
+
+    Job                     Work  When
+    Rebuild tall chimney  3 days  Tue 2 Mar 2027 to Thu 4 Mar 2027
+    Slate high roof       4 days  Tue 9 Mar 2027 to Fri 12 Mar 2027
+    Render the flats      6 days  Mon 15 Mar 2027 to Mon 22 Mar 2027
+    Repoint low chimney   2 days  Mon 22 Mar 2027 to Tue 23 Mar 2027
+    Tile low roof         3 days  Tue 30 Mar 2027 to Thu 1 Apr 2027
+    Limewash the cottage  4 days  Fri 2 Apr 2027 to Wed 7 Apr 2027
+    Paint shopfronts      2 days  Mon 12 Apr 2027 to Tue 13 Apr 2027
+
+    Column  Wrapped  When
+         1  36 days  Tue 2 Mar 2027 to Wed 31 Mar 2027, and Fri 9 Apr 2027 to Wed 14 Apr 2027
+         2  37 days  Mon 1 Mar 2027 to Wed 31 Mar 2027, and Fri 9 Apr 2027 to Wed 14 Apr 2027
+         3  37 days  Tue 2 Mar 2027 to Thu 1 Apr 2027, and Fri 9 Apr 2027 to Wed 14 Apr 2027
+         4  37 days  Tue 2 Mar 2027 to Thu 1 Apr 2027, and Fri 9 Apr 2027 to Wed 14 Apr 2027
+         5  37 days  Tue 2 Mar 2027 to Thu 1 Apr 2027, and Fri 9 Apr 2027 to Wed 14 Apr 2027
+         6  37 days  Tue 2 Mar 2027 to Thu 1 Apr 2027, and Fri 9 Apr 2027 to Wed 14 Apr 2027
+         7  15 days  Mon 22 Mar 2027 to Mon 5 Apr 2027
+         8  18 days  Mon 22 Mar 2027 to Thu 8 Apr 2027
+         9  15 days  Mon 22 Mar 2027 to Mon 5 Apr 2027
+        10  16 days  Mon 22 Mar 2027 to Tue 6 Apr 2027
+        11  21 days  Fri 19 Mar 2027 to Thu 8 Apr 2027
+        12  16 days  Mon 22 Mar 2027 to Tue 6 Apr 2027
+
+    """
+}
+
 // Changes one byte of a valid input, or truncates the input there.
 test "damaged input is refused or planned, with no panic" (position: u16, new_byte: u8?) {
   var input = copy example

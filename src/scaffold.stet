@@ -95,6 +95,11 @@ pub fn Towers.poles(self) -> Int {
   poles
 }
 
+// The poles that a tower adds at the end of a scaffold, next to one that's `beside` bays tall.
+pub fn poles_for_tower(height: Size, beside: Size) -> Int {
+  (poles_per_bay + 2 * poles_per_side) * height - poles_per_side * min(height, beside)
+}
+
 // The poles that only this bay uses, given the bays next to it.
 fn Towers.own_poles(self, bay: Cell) -> Int {
   left = if @height(bay.column - 1) > bay.level { 0 } else { poles_per_side }

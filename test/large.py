@@ -4,7 +4,28 @@ import json
 import os
 import subprocess
 
-jobs = [
+
+def plan(jobs, poles, bays_per_day):
+    site = {
+        "name": "The Long Block",
+        "start": "2027-03-01",
+        "poles": poles,
+        "bays_per_day": bays_per_day,
+        "front": ["WW#W" * 50] * 40,
+        "jobs": jobs,
+    }
+    with open("site.json", "w") as file:
+        json.dump(site, file)
+
+    command = [os.environ["PROGRAM"], "site.json", "--diary"]
+    printed = subprocess.check_output(command, text=True, timeout=45)
+    assert printed.count("  work    job") == sum(job["days"] for job in jobs)
+    assert printed.endswith(f"0 standing, {poles} in the yard\n")
+    with open("time-lapse.svg", encoding="utf-8") as file:
+        assert file.read().endswith("</svg>\n")
+
+
+patches = [
     {
         "name": f"job {n}",
         "days": 1 + n % 9,
@@ -14,19 +35,8 @@ jobs = [
     }
     for n in range(1000)
 ]
-site = {
-    "name": "The Long Block",
-    "start": "2027-03-01",
-    "poles": 9000,
-    "bays_per_day": 30,
-    "front": ["WW#W" * 50] * 40,
-    "jobs": jobs,
-}
-with open("site.json", "w") as file:
-    json.dump(site, file)
+plan(patches, poles=9000, bays_per_day=30)
 
-printed = subprocess.check_output([os.environ["PROGRAM"], "site.json", "--diary"], text=True)
-assert printed.count("  work    job") == sum(job["days"] for job in jobs)
-assert printed.endswith("0 standing, 9000 in the yard\n")
-with open("time-lapse.svg", encoding="utf-8") as file:
-    assert file.read().endswith("</svg>\n")
+# The search for a job's towers is longest if it covers the whole front and has a long reach.
+whole_front = [{"name": f"job {n}", "days": 1 + n % 9, "reach": 1 + n % 200} for n in range(1000)]
+plan(whole_front, poles=20000, bays_per_day=300)
