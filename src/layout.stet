@@ -3,27 +3,76 @@
 // A tower that's worth having serves a run of columns that no other does, and is just tall enough
 // for them. So the best layout is its rightmost tower added to a best layout for the columns before
 // that tower's run. The search builds those up, allowing towers in one more column at each step.
-import ./scaffold { Towers, poles_for_tower }
+import ./scaffold {
+  Towers, poles_for_tower, poles_per_lone_bay, poles_per_side, poles_standing, poles_up_to,
+}
 
-// Each column of `needs` must have a tower at least that tall within `reach`. Ties go to the layout
-// with fewer bays, and then to the one that's taller in the rightmost column where they differ.
+part proofs/layout
+
+// Each column of `needs` has a tower at least that tall within reach.
+pub spec fn meets(towers: Towers, needs: Towers, reach: Int) -> Bool {
+  every target, need in needs.heights {
+    need == 0 or any column, height in towers.heights {
+      target - reach <= column <= target + reach and height >= need
+    }
+  }
+}
+
+// Ties go to the layout with fewer bays, and then to the one that's taller in the rightmost column
+// where they differ.
 pub fn cheapest(needs: Towers, reach: Size) -> Towers {
+  claim result.heights.size == needs.heights.size and meets(result, needs, reach)
+  claim every rival: Towers {
+    if meets(rival, needs, reach) { poles_standing(result) <= poles_standing(rival) }
+  }
+
   first = needs.heights.find_where(height => height > 0) else return needs
   last = needs.heights.find_last_where(height => height > 0) else return needs
   search = Search.new(needs, reach, first, last)
   var step = Step { from: first, bests: [] }
-  for column in first..last + 1 { step = search.next_step(step, column) }
-  step.best_for(last).overall.towers(needs.heights.size)
+  for column in first..last + 1 {
+    invariant search.is_finished(step, column - 1)
+
+    step = search.next_step(step, column)
+  }
+
+  best = step.best_for(last).overall
+  towers = best.towers(needs.heights.size)
+  prove search.is_best(best.value, last, last)
+  proof best.has_true_count(towers, towers.heights.size - 1)
+  proof all_are_counted(towers, towers.heights.size - 1)
+  prove every rival: Towers {
+    if meets(rival, needs, reach) { best.poles <= poles_standing(rival) }
+  } by {
+    search.beats_any_scaffold(best.poles, rival)
+  }
+
+  towers
 }
 
 // A layout's rightmost tower, with those to its left, which it shares with many other layouts.
 type Layout { column: Int, height: Size, rest: Frozen<Layout>?, poles: Int, bays: Int }
+  claim if @rest is some(rest) {
+    -1 <= rest.column < @column
+      and @poles
+        == rest.poles
+          + poles_per_lone_bay * @height
+          - poles_per_side * min(@height, if rest.column == @column - 1 { rest.height } else { 0 })
+  } else {
+    @column == -1 and @height == 0 and @poles == 0
+  }
 
 fn Layout.bare() -> Frozen<Layout> {
   Frozen.of(Layout { column: -1, height: 0, rest: none, poles: 0, bays: 0 })
 }
 
 fn add_tower(rest: Frozen<Layout>, column: Size, height: Size) -> Frozen<Layout> {
+  require rest.column < column
+  claim result.column <= column
+  claim every each in 0..column + 1 {
+    result.height_at(each) == if each == column { height } else { rest.height_at(each) }
+  }
+
   if height == 0 { return rest }
   beside = if rest.column == column - 1 { rest.height } else { 0 }
   poles = rest.poles + poles_for_tower(height, beside)
@@ -31,8 +80,18 @@ fn add_tower(rest: Frozen<Layout>, column: Size, height: Size) -> Frozen<Layout>
 }
 
 fn Layout.towers(self, width: Size) -> Towers {
+  require @column < width
+  claim result.heights.size == width
+  claim every column, height in result.heights { height == @height_at(column) }
+
   var towers = Towers.bare(width), layout = Frozen.of(self)
   while layout.rest is some(rest) {
+    invariant towers.heights.size == width and layout.column < width
+    invariant every column, height in towers.heights {
+      height + layout.height_at(column) == @height_at(column)
+        and (column > layout.column or height == 0)
+    }
+
     towers.heights[layout.column] = layout.height
     layout = rest
   }
@@ -68,12 +127,29 @@ type Search {
   // For each column, this is the nearest to its left that needs a taller tower, or else -1.
   taller: List<Int>,
 }
+  claim @first <= @last < @needs.heights.size and @taller.size == @needs.heights.size
+  claim every column, left in @taller { is_nearest_taller(@needs, left, column) }
 
 fn Search.new(needs: Towers, reach: Size, first: Size, last: Size) -> Search {
+  require first <= last < needs.heights.size
+  claim result.needs == needs
+    and result.reach == reach
+    and result.first == first
+    and result.last == last
+
   var taller = List<Int>()
   for column, height in needs.heights {
+    invariant taller.size == column
+      and every each, found in taller { is_nearest_taller(needs, found, each) }
+
     var left = column - 1
-    while left >= 0 and needs.heights[left] <= height { left = taller[left] }
+    while left >= 0 and needs.heights[left] <= height {
+      invariant -1 <= left < column
+        and every each in left + 1..column { height_at(needs, each) <= height }
+
+      left = taller[left]
+    }
+
     taller.push(left)
   }
 
@@ -81,8 +157,13 @@ fn Search.new(needs: Towers, reach: Size, first: Size, last: Size) -> Search {
 }
 
 fn Search.next_step(self, previous: Step, column: Size) -> Step {
+  proved require @first <= column <= @last and @is_finished(previous, column - 1)
+  claim @is_finished(result, column)
+
   var step = Step { from: max(column - @reach, @first), bests: [] }
   for target in step.from..min(column + @reach, @last) + 1 {
+    invariant @is_right_so_far(step, column) and step.from + step.bests.size == target
+
     at_edge = @best_at_edge(previous, step, column, target)
     overall = if previous.has(target) {
       better(at_edge, previous.best_for(target).overall)
@@ -90,6 +171,14 @@ fn Search.next_step(self, previous: Step, column: Size) -> Step {
       at_edge
     }
 
+    prove every rival: Towers { @beats(overall.poles, rival, column, target) } by {
+      prove @beats_at_edge(at_edge.poles, rival, column, target)
+      if @rival_serves(rival, column, target) and height_at(rival, column) < @need(target) {
+        @last_tower_is_spare(rival, column, target)
+      }
+    }
+
+    prove @is_best(overall.value, column, target)
     step.bests.push(Best { overall, at_edge })
   }
 
@@ -104,16 +193,34 @@ fn Search.best_at_edge(
   column: Size,
   target: Size,
 ) -> Frozen<Layout> {
+  proved require @first <= column <= @last and @is_finished(previous, column - 1)
+  proved require @is_right_so_far(step, column) and step.from + step.bests.size == target
+  proved require target <= min(column + @reach, @last)
+  claim @is_best_at_edge(result.value, column, target)
+
   // The lowest tower that serves the target also serves all the columns back to `missed`.
   height = @needs.heights[target]
   missed = max(@taller[target], step.from - 1)
-  if missed < @first { return add_tower(Layout.bare(), column, height) }
+  if missed < @first {
+    lone = add_tower(Layout.bare(), column, height)
+    prove every rival: Towers { @beats_at_edge(lone.poles, rival, column, target) } by {
+      @lone_tower_wins(rival, column, target, lone.poles)
+    }
+
+    return lone
+  }
+
   if column == @first { return step.best_for(missed).at_edge }
 
   // That one is served by the tower next door, by one further off, or by making this one taller.
-  lowest = better(
+  var best = better(
     add_tower(previous.best_for(missed).at_edge, column, height),
     add_tower(previous.best_for(missed).overall, column, height),
   )
-  if step.has(missed) { better(step.best_for(missed).at_edge, lowest) } else { lowest }
+  if step.has(missed) { best = better(step.best_for(missed).at_edge, best) }
+  prove every rival: Towers { @beats_at_edge(best.poles, rival, column, target) } by {
+    @one_of_three_wins(previous, step, rival, column, target, best.poles)
+  }
+
+  best
 }

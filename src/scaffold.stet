@@ -10,6 +10,8 @@ pub const poles_per_bay = 3
 // Each side of a bay is a pair of uprights, which it shares with a bay next to it.
 pub const poles_per_side = 2
 
+pub const poles_per_lone_bay = poles_per_bay + 2 * poles_per_side
+
 // A set of bays, as the number that are stacked in each column. A bay with nothing beneath it can't
 // be written this way.
 pub data Towers { heights: List<Size> }
@@ -83,6 +85,11 @@ spec fn poles_before(towers: Towers, end: Int) -> Int {
 // What you'd find by counting the poles that stand. The extra column has the rightmost uprights.
 pub spec fn poles_standing(towers: Towers) -> Int { poles_before(towers, towers.heights.size + 1) }
 
+// The poles that would be left standing if every bay to the right of `column` were struck.
+pub spec fn poles_up_to(towers: Towers, column: Int) -> Int {
+  poles_before(towers, column + 1) + poles_per_side * (towers.heights.get(column) else 0)
+}
+
 pub fn Towers.poles(self) -> Int {
   claim result == poles_standing(self)
 
@@ -97,7 +104,7 @@ pub fn Towers.poles(self) -> Int {
 
 // The poles that a tower adds at the end of a scaffold, next to one that's `beside` bays tall.
 pub fn poles_for_tower(height: Size, beside: Size) -> Int {
-  (poles_per_bay + 2 * poles_per_side) * height - poles_per_side * min(height, beside)
+  poles_per_lone_bay * height - poles_per_side * min(height, beside)
 }
 
 // The poles that only this bay uses, given the bays next to it.
