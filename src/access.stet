@@ -33,7 +33,6 @@ pub fn Access.new(width: Size, sections: [Cell], reach: Size) -> Access {
   ordered = sections.sorted_by(section => (-section.level, section.column))
   var needs = Towers.bare(width)
   for at, section in ordered {
-    invariant needs.heights.size == width
     invariant every done in ordered[..at] { done.level < needs.heights[done.column] }
     invariant every column, need in needs.heights {
       need == 0 or any top in ordered { top.column == column and top.level + 1 == need }

@@ -31,6 +31,7 @@ pub fn cheapest(needs: Towers, reach: Size) -> Towers {
   search = Search.new(needs, reach, first, last)
   var step = Step { from: first, bests: [] }
   for column in first..last + 1 {
+    // No scaffold in the columns so far beats the layouts that have been kept.
     invariant search.is_finished(step, column - 1)
 
     step = search.next_step(step, column)
@@ -40,7 +41,6 @@ pub fn cheapest(needs: Towers, reach: Size) -> Towers {
   towers = best.towers(needs.heights.size)
   prove search.is_best(best.value, last, last)
   proof best.has_true_count(towers, towers.heights.size - 1)
-  proof all_are_counted(towers, towers.heights.size - 1)
   prove every rival: Towers {
     if meets(rival, needs, reach) { best.poles <= poles_standing(rival) }
   } by {
@@ -86,7 +86,6 @@ fn Layout.towers(self, width: Size) -> Towers {
 
   var towers = Towers.bare(width), layout = Frozen.of(self)
   while layout.rest is some(rest) {
-    invariant towers.heights.size == width and layout.column < width
     invariant every column, height in towers.heights {
       height + layout.height_at(column) == @height_at(column)
         and (column > layout.column or height == 0)
@@ -143,12 +142,7 @@ fn Search.new(needs: Towers, reach: Size, first: Size, last: Size) -> Search {
       and every each, found in taller { is_nearest_taller(needs, found, each) }
 
     var left = column - 1
-    while left >= 0 and needs.heights[left] <= height {
-      invariant -1 <= left < column
-        and every each in left + 1..column { height_at(needs, each) <= height }
-
-      left = taller[left]
-    }
+    while left >= 0 and needs.heights[left] <= height { left = taller[left] }
 
     taller.push(left)
   }
@@ -172,13 +166,11 @@ fn Search.next_step(self, previous: Step, column: Size) -> Step {
     }
 
     prove every rival: Towers { @beats(overall.poles, rival, column, target) } by {
-      prove @beats_at_edge(at_edge.poles, rival, column, target)
       if @rival_serves(rival, column, target) and height_at(rival, column) < @need(target) {
         @last_tower_is_spare(rival, column, target)
       }
     }
 
-    prove @is_best(overall.value, column, target)
     step.bests.push(Best { overall, at_edge })
   }
 
@@ -198,21 +190,13 @@ fn Search.best_at_edge(
   proved require target <= min(column + @reach, @last)
   claim @is_best_at_edge(result.value, column, target)
 
-  // The lowest tower that serves the target also serves all the columns back to `missed`.
+  // The lowest tower that serves the target also serves all the columns between it and `missed`.
   height = @needs.heights[target]
   missed = max(@taller[target], step.from - 1)
-  if missed < @first {
-    lone = add_tower(Layout.bare(), column, height)
-    prove every rival: Towers { @beats_at_edge(lone.poles, rival, column, target) } by {
-      @lone_tower_wins(rival, column, target, lone.poles)
-    }
-
-    return lone
-  }
-
+  if missed < @first { return add_tower(Layout.bare(), column, height) }
   if column == @first { return step.best_for(missed).at_edge }
 
-  // That one is served by the tower next door, by one further off, or by making this one taller.
+  // `missed` is served by the tower next door, by one further off, or by making this one taller.
   var best = better(
     add_tower(previous.best_for(missed).at_edge, column, height),
     add_tower(previous.best_for(missed).overall, column, height),

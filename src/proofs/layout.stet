@@ -77,19 +77,6 @@ spec fn Search.is_finished(self, step: Step, column: Int) -> Bool {
   @is_right_so_far(step, column) and step.from + step.bests.size == min(column + @reach, @last) + 1
 }
 
-// A scaffold takes at least the poles of any one of its towers.
-proof fn costs_each_tower(towers: Towers, column: Int) {
-  claim poles_up_to(towers, column) >= 0
-  claim every tower in 0..column + 1 {
-    poles_up_to(towers, column) >= poles_per_lone_bay * height_at(towers, tower)
-  }
-
-  if column >= 0 {
-    costs_each_tower(towers, column - 1)
-    one_more_column(towers, column)
-  }
-}
-
 proof fn one_more_column(towers: Towers, column: Int) {
   require column >= 0
 
@@ -120,40 +107,7 @@ proof fn Search.nothing_is_saved_beyond(self, poles: Int, rival: Towers, column:
       ),
     }
 
-    prove every tower in 0..column + 1 {
-      height_at(folded, min(tower, column - 1)) >= height_at(rival, tower)
-    }
-
-    prove @rival_serves(folded, column - 1, @last)
     @nothing_is_saved_beyond(poles, folded, column - 1)
-    same_start(rival, folded, column - 2)
-    one_more_column(rival, column)
-    one_more_column(rival, column - 1)
-    one_more_column(folded, column - 1)
-  } else {
-    prove @beats(poles, rival, @last, @last)
-  }
-}
-
-proof fn same_start(one: Towers, other: Towers, column: Int) {
-  require every each in 0..column + 1 { height_at(one, each) == height_at(other, each) }
-  claim poles_up_to(one, column) == poles_up_to(other, column)
-
-  if column >= 0 {
-    same_start(one, other, column - 1)
-    one_more_column(one, column)
-    one_more_column(other, column)
-  }
-}
-
-proof fn all_are_counted(towers: Towers, column: Int) {
-  require column >= towers.heights.size - 1
-  claim poles_up_to(towers, column) == poles_standing(towers)
-  decreases column + 1
-
-  if column >= towers.heights.size {
-    all_are_counted(towers, column - 1)
-    one_more_column(towers, column)
   }
 }
 
@@ -164,7 +118,6 @@ proof fn Layout.has_true_count(self, towers: Towers, column: Int) {
   decreases column + 1
 
   if column >= 0 {
-    one_more_column(towers, column)
     if column > @column {
       @has_true_count(towers, column - 1)
     } else if @rest is some(rest) {
@@ -180,20 +133,7 @@ proof fn Search.beats_any_scaffold(self, poles: Int, rival: Towers) {
 
   spec column = max(rival.heights.size - 1, @last)
   prove @rival_serves(rival, column, @last)
-  all_are_counted(rival, column)
-  if column > @last {
-    @nothing_is_saved_beyond(poles, rival, column)
-  } else {
-    prove @beats(poles, rival, @last, @last)
-  }
-}
-
-// A rival needs at least one tower that's as tall as the target.
-proof fn Search.lone_tower_wins(self, rival: Towers, column: Int, target: Int, poles: Int) {
-  require @first <= target, 0 <= column, poles <= poles_per_lone_bay * @need(target)
-  claim @beats_at_edge(poles, rival, column, target)
-
-  costs_each_tower(rival, column)
+  if column > @last { @nothing_is_saved_beyond(poles, rival, column) }
 }
 
 // A rival serves `missed` in one of the three ways that the search tries.
@@ -224,18 +164,10 @@ proof fn Search.one_of_three_wins(
   claim @beats_at_edge(poles, rival, column, target)
 
   if @rival_serves(rival, column, target) and height_at(rival, column) >= @need(target) {
-    one_more_column(rival, column)
-    prove is_nearest_taller(@needs, @taller[target], target)
-    prove @rival_serves(rival, column, missed)
-    if @tower_serves(column, height_at(rival, column), missed) {
-      prove @beats_at_edge(step.bests[missed - step.from].at_edge.poles, rival, column, missed)
-    } else {
+    if not @tower_serves(column, height_at(rival, column), missed) {
       @last_tower_is_spare(rival, column, missed)
-      prove @beats(before.overall.poles, rival, column - 1, missed)
-      prove @beats_at_edge(before.at_edge.poles, rival, column - 1, missed)
       if height_at(rival, column - 1) < @need(missed) {
         @spare_tower_costs(before.overall.poles, rival, column - 1, missed)
-        one_more_column(rival, column - 1)
       }
     }
   }
@@ -248,10 +180,6 @@ proof fn Search.spare_tower_costs(self, poles: Int, rival: Towers, column: Int, 
   require height_at(rival, column) < @need(target)
   claim poles <= poles_up_to(rival, column - 1)
 
-  @last_tower_is_spare(rival, column, target)
   spec without = Towers { heights: rival.heights[..min(column, rival.heights.size)] }
-  same_start(rival, without, column - 1)
   one_more_column(without, column)
-  prove @rival_serves(without, column, target)
-  prove @beats(poles, without, column, target)
 }
