@@ -67,7 +67,13 @@ For every schedule that it makes (src/promises.stet):
 - The crew moves no more than `bays_per_day`, and nothing happens on a day that isn't worked.
 - Every job gets exactly its days, and no bay is left standing at the end.
 
-These are only tested: that a schedule is always found, that no bay is raised in vain, reading the
+For every job, taken by itself (src/access.stet and src/site.stet):
+
+- No scaffold could reach all its sections with fewer poles than its bays take.
+- It's refused for too few poles only if no scaffold within the stock could reach them all at once.
+
+These are only tested: which of two layouts with equally few poles a job gets, that its towers stay
+within its columns, that a schedule is always found, that no bay is raised in vain, reading the
 site file (including which sections a job covers and which dates are worked), the order of a day's
 moves in the diary, and that the notice and pictures match the schedule. Schedules come from rules
 of thumb, which NOTES.md lists, and aren't always the shortest possible.
