@@ -1,5 +1,5 @@
 import time { Date }
-import ./calendar { Week }
+import ./calendar { Week, Weekday }
 import ./site as sites { Site }
 
 // The first of March 2027 is a Monday.
@@ -78,6 +78,14 @@ pub fn SampleSite.date(self, offset: Int) -> Date {
   start.plus_days(offset) else start
 }
 
+// Works out the weekday by counting from the first of January 1970, which was a Thursday.
+pub fn SampleSite.is_worked(self, date: Date) -> Bool {
+  from_thursday: [Weekday; 7] = [:thu, :fri, :sat, :sun, :mon, :tue, :wed]
+  weekday = from_thursday[date.day_number().floor_mod(7)]
+  is_in_week = @week?.has(weekday) else (weekday is not :sat | :sun)
+  is_in_week and not @days_off.any(offset => @date(offset) == date)
+}
+
 pub fn SampleSite.bays_per_day(self) -> Int { @pace + 1 }
 
 // Both numbers count from 1, as they do in a site file.
@@ -112,6 +120,16 @@ fn SampleSite.extent(self, job: SampleJob) -> Extent {
 
 fn spread(middle: Int, sides: (Small, Small), last: Int) -> (Int, Int) {
   (max(middle - sides.0, 1), min(middle + sides.1, last))
+}
+
+// The column and floor of each section that a job is meant to cover, from the top left.
+pub fn SampleSite.covered_by(self, job: SampleJob) -> List<(Int, Int)> {
+  extent = @extent(job)
+  var sections = @sections()
+  if extent.columns is some((first, last)) { sections.retain(each => first <= each.column <= last) }
+  if extent.floors is some((first, last)) { sections.retain(each => first <= each.floor <= last) }
+  if extent.only is some(kinds) { sections.retain(each => kinds.has(each.symbol)) }
+  sections.map(each => (each.column, each.floor))
 }
 
 fn SampleSite.entry(self, id: Int) -> Text {

@@ -1,4 +1,4 @@
-import ./helpers { march, site_file }
+import ./helpers { SampleSite, march, site_file }
 
 fn bays_for(members: Str) -> List<Size> {
   parse(site_file([`"name": "a", "days": 1` + members])).jobs[0].access.bays.heights
@@ -24,6 +24,28 @@ test "a job may come after one that's listed later" {
   ]))
   expect site.order == [1, 0] and site.jobs[0].after == [1]
   expect site.jobs.map(job => job.not_before) == [march(1), march(9)]
+}
+
+test "any job is read with the sections, days and turn that its entry gives" (sample: SampleSite) {
+  site = sample.site()
+  expect site.jobs.size == sample.jobs.size
+  for id, entry in sample.jobs {
+    job = site.jobs.first_where(each => each.name == "j{id}") else panic("a job was lost")
+    expect job.access.sections.map(cell => (cell.column + 1, cell.level + 1))
+      == sample.covered_by(entry)
+    expect job.days == entry.days + 1 and job.access.reach == entry.reach / 2
+    expect job.not_before == sample.date(entry.delay else 0)
+    firsts: List<Text> = if id == 0 { [] } else { entry.after.map(first => "j{first % id}") }
+    expect job.after.map(first => site.jobs[first].name) == firsts
+  }
+}
+
+test "any site is worked on just the dates that its file gives" (sample: SampleSite) {
+  site = sample.site()
+  expect site.calendar.start == sample.date(0)
+  for date in sample.date(0).through(sample.date(60)) {
+    expect site.calendar.is_worked(date) == sample.is_worked(date)
+  }
 }
 
 test "jobs that can't be done are refused by name" {
