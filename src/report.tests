@@ -1,3 +1,4 @@
+import time { Date }
 import ./helpers { SampleSite, site_file }
 import ./site
 
@@ -74,11 +75,11 @@ fn count_poles(bays: Set<(Int, Int)>) -> Int {
   poles.size
 }
 
-test "a crew that follows the diary bay by bay is never left hanging or short" (
+test "a crew that follows the diary bay by bay is never left hanging, short or overworked" (
   sample: SampleSite,
 ) {
   works = Plan.new(sample.site())
-  var bays = Set<(Int, Int)>(), working = List<site.Job>()
+  var bays = Set<(Int, Int)>(), working = List<site.Job>(), moves = 0
   for line in diary(works).lines() {
     words = line.words().list()
     match words {
@@ -87,20 +88,26 @@ test "a crew that follows the diary bay by bay is never left hanging or short" (
         (column, floor) = read_bay(word)
         expect bays.has((column, floor)) and not bays.has((column, floor + 1))
         bays.retain(bay => bay != (column, floor))
+        moves += 1
       }
       ["raise", ..] => for word in words[1..] {
         (column, floor) = read_bay(word)
         expect not bays.has((column, floor)) and (floor == 1 or bays.has((column, floor - 1)))
         bays.add((column, floor))
+        moves += 1
         expect count_poles(bays) <= works.site.stock
       }
       ["poles", standing, _, yard, ..] => {
         expect standing.to_int() == count_poles(bays)
         expect yard.to_int() == works.site.stock - count_poles(bays)
       }
-      else => working.clear()
+      else => {
+        working.clear()
+        moves = 0
+      }
     }
 
+    expect moves <= sample.bays_per_day()
     for job in working {
       for section in job.access.sections {
         expect bays.any(((column, floor)) => {
@@ -111,4 +118,36 @@ test "a crew that follows the diary bay by bay is never left hanging or short" (
   }
 
   expect bays.is_empty()
+}
+
+// Words a date without the tool's own formatter.
+fn worded(date: Date) -> Text {
+  weekdays = ["Thu", "Fri", "Sat", "Sun", "Mon", "Tue", "Wed"]
+  months = ["Jan", "Feb", "Mar", "Apr", "May", "Jun", "Jul", "Aug", "Sep", "Oct", "Nov", "Dec"]
+  weekday = weekdays[date.day_number().floor_mod(7)]
+  "{weekday} {date.day} {months[date.month - 1]} {Int(date.year).zero_pad(4)}"
+}
+
+test "the diary has only working days, and gives each job an unbroken run of them" (
+  sample: SampleSite,
+) {
+  works = Plan.new(sample.site())
+  worked = sample.date(0)
+    .through(sample.date(works.days.size - 1))
+    .filter(date => sample.is_worked(date))
+    .map(date => worded(date))
+  text = diary(works)
+  var runs = Map<Text, List<Int>>(), today = -1
+  for line in text.lines()[1..] {
+    if line.strip_prefix("  work") is some(name) { runs.get_or_insert(name.trim(), []).push(today) }
+    if line.is_empty() or line.starts_with(" ") { continue }
+    next = worked.find_where(date => date == line) else panic("that isn't a working day")
+    expect next > today
+    today = next
+  }
+
+  for job in works.site.jobs {
+    run = runs[job.name]
+    expect run == List.filled_by(job.days, done => run[0] + done)
+  }
 }
