@@ -151,3 +151,62 @@ test "the diary has only working days, and gives each job an unbroken run of the
     expect run == List.filled_by(job.days, done => run[0] + done)
   }
 }
+
+fn counted(count: Int, noun: Str) -> Text {
+  if count == 1 { "1 {noun}" } else { "{count} {noun}s" }
+}
+
+fn worded_range(first: Date, last: Date) -> Text {
+  if first == last { worded(first) } else { "{worded(first)} to {worded(last)}" }
+}
+
+// A run begins at a date whose eve isn't listed, and ends at one whose morrow isn't.
+fn worded_runs(listed: [Date]) -> Text {
+  if listed.is_empty() { return "never" }
+  numbers = listed.map(date => Int(date.day_number()))
+  firsts = listed.filter(date => not numbers.has(date.day_number() - 1))
+  lasts = listed.filter(date => not numbers.has(date.day_number() + 1))
+  List.filled_by(firsts.size, at => worded_range(firsts[at], lasts[at])).join(", and ")
+}
+
+// The dates on which a bay stands at any time, in the columns from `left` to `right`.
+fn dates_under_poles(works: Plan, left: Int, right: Int) -> List<Date> {
+  works.days
+    .filter(
+      day => [day.morning, day.evening].any(then => then.towers.heights[left - 1..right].sum() > 0)
+    )
+    .map(day => day.date)
+}
+
+// Works out the notice from the schedule's days, with no padding in its tables.
+fn plain_notice(works: Plan) -> List<Text> {
+  width = works.site.front.width
+  wrapped = dates_under_poles(works, 1, width)
+  largest = works.days.sorted_by(day => (-day.evening.towers.heights.sum(), day.date))[0]
+  bays = counted(largest.evening.towers.heights.sum(), "bay")
+  poles = works.site.stock - largest.evening.yard
+  var lines: List<Text> = [
+    works.site.name,
+    "Scaffolding stands for {counted(wrapped.size, "day")}: {worded_runs(wrapped)}.",
+    "It's largest on {worded(largest.date)}, with {bays} and {poles} of the {works.site.stock} poles.",
+    "",
+    "Job Work When",
+  ]
+  for id, job in works.site.jobs {
+    run = works.days.filter(day => day.working.has(id)).map(day => day.date)
+    lines.push("{job.name} {counted(run.size, "day")} {worded_range(run[0], run[run.size - 1])}")
+  }
+
+  lines.append(["", "Column Wrapped When"])
+  for column in 1..=width {
+    here = dates_under_poles(works, column, column)
+    lines.push("{column} {counted(here.size, "day")} {worded_runs(here)}")
+  }
+
+  lines
+}
+
+test "any site's notice agrees with its schedule, word for word" (sample: SampleSite) {
+  works = Plan.new(sample.site())
+  expect notice(works).lines().map(line => line.words().list().join(" ")) == plain_notice(works)
+}
