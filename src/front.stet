@@ -29,13 +29,55 @@ pub Problem is Shown {
   }
 }
 
-// Reads a drawing that has a character for each section, with the ground floor last.
+// Whether a drawing, which has the ground floor last, shows this kind of section at `cell`.
+pub spec fn shows(rows: [Text], cell: Cell, kind: Kind) -> Bool {
+  rows.get(rows.size - 1 - cell.level) is some(row)
+    and row.chars.remaining().get(cell.column) == kind.symbol
+}
+
+pub spec fn is_well_drawn(rows: [Text]) -> Bool {
+  every row in rows {
+    row.char_count() == rows[0].char_count() and every symbol in row.chars.remaining() {
+      symbol == open_air or any kind in Kind.all { kind.symbol == symbol }
+    }
+  }
+}
+
+// Reads a drawing that has a character for each section.
 pub fn parse(rows: [Text]) -> Front {
+  claim succeeds == is_well_drawn(rows)
+  claim if succeeds {
+    result.height == rows.size and every row in rows { row.char_count() == result.width }
+  }
+
+  claim if succeeds {
+    every cell: Cell {
+      every kind: Kind {
+        (result.sections.get(cell) == kind) == shows(rows, cell, kind)
+      }
+    }
+  }
+
   width = rows.first()?.char_count() else 0
   var sections = Map<Cell, Kind>()
   for at, row in rows {
+    invariant every cell: Cell {
+      every kind: Kind {
+        (sections.get(cell) == kind) == (shows(rows, cell, kind) and cell.level >= rows.size - at)
+      }
+    }
+
     if row.char_count() != width { fail Problem.uneven_row(at + 1) }
     for column, symbol in row.char_list() {
+      invariant every cell: Cell {
+        every each: Kind {
+          (sections.get(cell) == each)
+            == (shows(rows, cell, each)
+              and (cell.level >= rows.size - at
+                or cell.level == rows.size - 1 - at and cell.column < column))
+        }
+      }
+
       if symbol == open_air { continue }
       kind = Kind.all.first_where(each => each.symbol == symbol)
         else fail Problem.unknown_symbol(at + 1, symbol)
