@@ -29,6 +29,7 @@ pub type Access {
 pub fn Access.new(width: Size, sections: [Cell], reach: Size) -> Access {
   require sections.all(section => section.column < width)
   claim is_permutation(result.sections, sections) and result.reach == reach
+  claim result.bays.heights.size == width
 
   ordered = sections.sorted_by(section => (-section.level, section.column))
   var needs = Towers.bare(width)

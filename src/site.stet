@@ -52,7 +52,6 @@ pub data Job {
   trim: Color?,
 }
 
-// Only `parse` makes a Site, so it has jobs, each fits the stock, and none waits for itself.
 pub type Site {
   pub readonly name: Text,
   pub readonly calendar: Calendar,
@@ -61,6 +60,24 @@ pub type Site {
   pub readonly front: Front,
   pub readonly jobs: List<Job>,
   pub readonly order: List<Size>,  // This lists each job's position after those that come first.
+}
+  claim not @jobs.is_empty()
+  claim every job in @jobs { job.can_be_done(@front.width, @stock) }
+  claim is_dependency_order(@order, @jobs)
+
+// The job has something to work on, and bays that fit the front and the stock.
+pub spec fn Job.can_be_done(self, width: Size, stock: Size) -> Bool {
+  not @access.sections.is_empty()
+    and @access.bays.heights.size == width
+    and poles_standing(@access.bays) <= stock
+}
+
+// Every job is listed once, after those that come first. Jobs that wait in a circle have no such
+// order.
+pub spec fn is_dependency_order(order: [Size], jobs: [Job]) -> Bool {
+  order.size == jobs.size and (every id, _ in jobs { order.has(id) }) and every at, id in order {
+    id < jobs.size and every first in jobs[id].after { order[..at].has(first) }
+  }
 }
 
 pub type Problem =
@@ -100,6 +117,8 @@ pub fn parse(source: [u8]) -> Site {
 
   var jobs = List<Job>()
   for entry in file.jobs {
+    invariant every done in jobs { done.can_be_done(building.width, file.poles) }
+
     job = entry.resolve(building, positions, file.start)
     job.check_fits(file.poles)
     jobs.push(job)
@@ -127,6 +146,10 @@ fn Job.check_fits(self, stock: Size) {
 }
 
 fn JobEntry.resolve(self, building: Front, positions: Map<Text, Size>, start: Date) -> Job {
+  claim if succeeds {
+    not result.access.sections.is_empty() and result.access.bays.heights.size == building.width
+  }
+
   var after = List<Size>()
   for first in @after {
     after.push(positions.get(first) else fail Problem.unknown_job(@name, first))
@@ -159,7 +182,19 @@ fn JobEntry.sections(self, building: Front) -> List<Cell> {
 }
 
 fn dependency_order(jobs: [Job]) -> List<Size> {
-  waits = graph.Graph.of(jobs, (edges, job) => for first in job.after { edges.add(first) })
+  claim if succeeds { is_dependency_order(result, jobs) }
+
+  var edges = List<(Int, Int)>()
+  for id, job in jobs {
+    invariant every done in 0..id {
+      every first in jobs[done].after { edges.has((done, first)) }
+    }
+
+    edges.append(job.after.map(first => (id, Int(first))))
+  }
+
+  // Unlike `Graph.of`, this is proved to keep every edge.
+  waits = graph.Graph.from_edges(jobs.size, edges) else panic("jobs and waits fit a graph")
   order = waits.reverse_toposort() catch cycle {
     fail Problem.circular(cycle.nodes.map(at => jobs[at].name))
   }
