@@ -6,7 +6,24 @@ pub type Weekday = mon | tue | wed | thu | fri | sat | sun
 pub type Week = List<Weekday> where it.size > 0, "must have a working day"
 pub data Calendar { start: Date, week: Week, days_off: Set<Date> }
 
-fn Calendar.is_in_week(self, date: Date) -> Bool { @week.has(Weekday.all[date.weekday() - 1]) }
+// Day 0 is the first of January 1970, which was a Thursday.
+pub spec fn weekday_on(day_number: Int) -> Weekday {
+  match day_number.floor_mod(7) {
+    0 => :thu
+    1 => :fri
+    2 => :sat
+    3 => :sun
+    4 => :mon
+    5 => :tue
+    else => :wed
+  }
+}
+
+fn Calendar.is_in_week(self, date: Date) -> Bool {
+  claim result == @week.has(weekday_on(date.day_number()))
+
+  @week.has(Weekday.all[date.weekday() - 1])
+}
 
 pub fn Calendar.is_worked(self, date: Date) -> Bool {
   @is_in_week(date) and not @days_off.has(date)

@@ -35,6 +35,12 @@ pub spec fn shows(rows: [Text], cell: Cell, kind: Kind) -> Bool {
     and row.chars.remaining().get(cell.column) == kind.symbol
 }
 
+pub spec fn Front.is_drawn_as(self, rows: [Text]) -> Bool {
+  @height == rows.size and (every row in rows { row.char_count() == @width }) and every cell: Cell {
+    every kind: Kind { (@sections.get(cell) == kind) == shows(rows, cell, kind) }
+  }
+}
+
 pub spec fn is_well_drawn(rows: [Text]) -> Bool {
   every row in rows {
     row.char_count() == rows[0].char_count() and every symbol in row.chars.remaining() {
@@ -46,17 +52,7 @@ pub spec fn is_well_drawn(rows: [Text]) -> Bool {
 // Reads a drawing that has a character for each section.
 pub fn parse(rows: [Text]) -> Front {
   claim succeeds == is_well_drawn(rows)
-  claim if succeeds {
-    result.height == rows.size and every row in rows { row.char_count() == result.width }
-  }
-
-  claim if succeeds {
-    every cell: Cell {
-      every kind: Kind {
-        (result.sections.get(cell) == kind) == shows(rows, cell, kind)
-      }
-    }
-  }
+  claim if succeeds { result.is_drawn_as(rows) }
 
   width = rows.first()?.char_count() else 0
   var sections = Map<Cell, Kind>()

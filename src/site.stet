@@ -4,9 +4,11 @@ import graph
 import json { Json }
 import time { Date }
 import ./access { Access, reaches_all }
-import ./calendar { Calendar, Week }
+import ./calendar { Calendar, Week, weekday_on }
 import ./front { Front, Kind }
 import ./scaffold { Cell, Towers, poles_standing }
+
+part reading
 
 // Dates run from the year 0 to the year 9999, so no job can be longer than this.
 const days_in_calendar = 3_652_425
@@ -105,21 +107,31 @@ pub Problem is Shown {
 }
 
 pub fn parse(source: [u8]) -> Site {
-  file = json.decode_strict<SiteFile>(source)
+  claim if succeeds { result.is_read_from(json.decode_strict<SiteFile>(source)) }
+
+  Site.new(json.decode_strict<SiteFile>(source))
+}
+
+fn Site.new(file: SiteFile) -> Site {
+  claim if succeeds { result.is_read_from(file) }
+
   building = front.parse(file.front)
   if file.jobs.is_empty() { fail Problem.no_jobs }
 
   var positions = Map<Text, Size>()
   for at, entry in file.jobs {
+    invariant every name, id in positions { file.jobs.get(id)?.name == name }
+
     if positions.has(entry.name) { fail Problem.repeated_name(entry.name) }
     positions[entry.name] = at
   }
 
   var jobs = List<Job>()
-  for entry in file.jobs {
+  for at, entry in file.jobs {
+    invariant jobs.size == at and every id, done in jobs { done.is_read_from(file.jobs[id], file) }
     invariant every done in jobs { done.can_be_done(building.width, file.poles) }
 
-    job = entry.resolve(building, positions, file.start)
+    job = entry.resolve(file, building, positions)
     job.check_fits(file.poles)
     jobs.push(job)
   }
@@ -145,7 +157,10 @@ fn Job.check_fits(self, stock: Size) {
   if needed > stock { fail Problem.too_few_poles(@name, needed, stock) }
 }
 
-fn JobEntry.resolve(self, building: Front, positions: Map<Text, Size>, start: Date) -> Job {
+fn JobEntry.resolve(self, file: SiteFile, building: Front, positions: Map<Text, Size>) -> Job {
+  proved require building.is_drawn_as(file.front)
+  proved require every name, id in positions { file.jobs.get(id)?.name == name }
+  claim if succeeds { result.is_read_from(self, file) }
   claim if succeeds {
     not result.access.sections.is_empty() and result.access.bays.heights.size == building.width
   }
@@ -158,15 +173,20 @@ fn JobEntry.resolve(self, building: Front, positions: Map<Text, Size>, start: Da
   Job {
     name: @name,
     days: @days,
-    access: Access.new(building.width, @sections(building), @reach),
+    access: Access.new(building.width, @sections(building, file.front), @reach),
     after,
-    not_before: @not_before else start,
+    not_before: @not_before else file.start,
     paint: @paint,
     trim: @trim,
   }
 }
 
-fn JobEntry.sections(self, building: Front) -> List<Cell> {
+fn JobEntry.sections(self, building: Front, _drawing: [Text]) -> List<Cell> {
+  proved require building.is_drawn_as(_drawing)
+  claim if succeeds {
+    every cell: Cell { result.has(cell) == @covers(_drawing, cell) }
+  }
+
   (left, right) = if @columns is some((first, last)) { (first, last) } else { (1, building.width) }
   (bottom, top) = if @floors is some((first, last)) { (first, last) } else { (1, building.height) }
   if right > building.width or top > building.height { fail Problem.outside_front(@name) }
