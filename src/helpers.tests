@@ -5,7 +5,7 @@ import ./site as sites { Site }
 // The first of March 2027 is a Monday.
 pub fn march(day: Int) -> Date { Date.of(2027, 3, day) else panic("March has 31 days") }
 
-fn json_list<T: Shown>(items: [T]) -> Text { "[{items.map(item => "\"{item}\"").join(", ")}]" }
+pub fn json_list<T: Shown>(items: [T]) -> Text { "[{items.map(item => "\"{item}\"").join(", ")}]" }
 
 // Each job is given as its members in JSON.
 pub fn site_file(

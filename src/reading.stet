@@ -36,3 +36,48 @@ spec fn JobEntry.covers(self, drawing: [Text], cell: Cell) -> Bool {
 spec fn is_within(span: Span?, number: Int) -> Bool {
   if span is some((first, last)) { first <= number <= last }
 }
+
+// Whether the file really has the problem that it's refused for.
+pub spec fn SiteFile.has(self, problem: Problem) -> Bool {
+  match problem {
+    :no_jobs => @jobs.is_empty()
+    :repeated_name(name) => @jobs.count(entry => entry.name == name) >= 2
+    // This is only tested, as `graph` claims nothing of a cycle that it finds.
+    :circular(_) => true
+    else => any entry in @jobs { entry.has(problem, self) }
+  }
+}
+
+spec fn JobEntry.has(self, problem: Problem, file: SiteFile) -> Bool {
+  match problem {
+    :unknown_job(name, first) => name == @name
+      and @after.has(first)
+      and every other in file.jobs { other.name != first }
+    :outside_front(name) => name == @name and @goes_past(file.front)
+    :no_sections(name) => name == @name and every cell: Cell { not @covers(file.front, cell) }
+    :too_few_poles(name, needed, stock) =>
+      name == @name and stock == file.poles and needed > stock and @needs(needed, file.front)
+    :no_jobs | :repeated_name(_) | :circular(_) => false
+  }
+}
+
+spec fn JobEntry.goes_past(self, drawing: [Text]) -> Bool {
+  (@columns is some((_, right)) and every row in drawing { right > row.char_count() })
+    or (@floors is some((_, top)) and top > drawing.size)
+}
+
+// Some scaffold reaches all the job's sections with this many poles, and none does with fewer.
+spec fn JobEntry.needs(self, poles: Int, drawing: [Text]) -> Bool {
+  (any towers: Towers {
+    @is_reached_by(towers, drawing) and poles_standing(towers) == poles
+  })
+    and every towers: Towers {
+      if @is_reached_by(towers, drawing) { poles_standing(towers) >= poles }
+    }
+}
+
+spec fn JobEntry.is_reached_by(self, towers: Towers, drawing: [Text]) -> Bool {
+  every cell: Cell {
+    if @covers(drawing, cell) { has_platform_for(towers, cell, @reach) }
+  }
+}

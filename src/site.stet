@@ -3,7 +3,7 @@ import colors { Color }
 import graph
 import json { Json }
 import time { Date }
-import ./access { Access, reaches_all }
+import ./access { Access, has_platform_for, reaches_all }
 import ./calendar { Calendar, Week, weekday_on }
 import ./front { Front, Kind }
 import ./scaffold { Cell, Towers, poles_standing }
@@ -108,19 +108,21 @@ pub Problem is Shown {
 
 pub fn parse(source: [u8]) -> Site {
   claim if succeeds { result.is_read_from(json.decode_strict<SiteFile>(source)) }
+  claim if fails Problem(problem) { json.decode_strict<SiteFile>(source).has(problem) }
 
   Site.new(json.decode_strict<SiteFile>(source))
 }
 
 fn Site.new(file: SiteFile) -> Site {
   claim if succeeds { result.is_read_from(file) }
+  claim if fails Problem(problem) { file.has(problem) }
 
   building = front.parse(file.front)
   if file.jobs.is_empty() { fail Problem.no_jobs }
 
   var positions = Map<Text, Size>()
   for at, entry in file.jobs {
-    invariant every name, id in positions { file.jobs.get(id)?.name == name }
+    invariant are_positions_of(positions, file.jobs[..at])
 
     if positions.has(entry.name) { fail Problem.repeated_name(entry.name) }
     positions[entry.name] = at
@@ -148,6 +150,11 @@ fn Site.new(file: SiteFile) -> Site {
   }
 }
 
+spec fn are_positions_of(positions: Map<Text, Size>, entries: [JobEntry]) -> Bool {
+  (every entry in entries { positions.has(entry.name) })
+    and every name, id in positions { entries.get(id)?.name == name }
+}
+
 fn Job.check_fits(self, stock: Size) {
   claim succeeds == any towers: Towers {
     reaches_all(towers, @access.sections, @access.reach) and poles_standing(towers) <= stock
@@ -158,8 +165,8 @@ fn Job.check_fits(self, stock: Size) {
 }
 
 fn JobEntry.resolve(self, file: SiteFile, building: Front, positions: Map<Text, Size>) -> Job {
-  proved require building.is_drawn_as(file.front)
-  proved require every name, id in positions { file.jobs.get(id)?.name == name }
+  proved require building.is_drawn_as(file.front) and are_positions_of(positions, file.jobs)
+  claim if fails Problem(problem) { @has(problem, file) }
   claim if succeeds { result.is_read_from(self, file) }
   claim if succeeds {
     not result.access.sections.is_empty() and result.access.bays.heights.size == building.width
@@ -185,6 +192,10 @@ fn JobEntry.sections(self, building: Front, _drawing: [Text]) -> List<Cell> {
   proved require building.is_drawn_as(_drawing)
   claim if succeeds {
     every cell: Cell { result.has(cell) == @covers(_drawing, cell) }
+  }
+
+  claim if fails :no_sections(_) {
+    every cell: Cell { not @covers(_drawing, cell) }
   }
 
   (left, right) = if @columns is some((first, last)) { (first, last) } else { (1, building.width) }

@@ -1,4 +1,4 @@
-import ./helpers { SampleSite, march, site_file }
+import ./helpers { SampleSite, json_list, march, site_file }
 
 fn bays_for(members: Str) -> List<Size> {
   parse(site_file([`"name": "a", "days": 1` + members])).jobs[0].access.bays.heights
@@ -61,6 +61,27 @@ test "jobs that can't be done are refused by name" {
   expect refusal(site_file([a + `, "floors": [4, 4]`])) == "'a' goes past the edge of the front"
   expect refusal(site_file([a + `, "only": ["chimney"]`])) == "'a' has no wall sections to work on"
   expect refusal(site_file([a], front: [])) == "'a' has no wall sections to work on"
+}
+
+type JobName = a | b | c | d | e
+
+// Each pair is a job, and one that comes first.
+test "jobs are refused for waiting in a circle only if they do" (waits: [(JobName, JobName)]) {
+  // A job that waits for itself would hide most of the longer circles, so try without those too.
+  for pairs in [copy waits, waits.filter(((job, first)) => job != first)] {
+    entries = JobName.all.map(job => {
+      firsts = pairs.filter(pair => pair.0 == job).map(pair => pair.1)
+      "\"name\": \"{job}\", \"days\": 1, \"after\": {json_list(firsts)}"
+    })
+
+    _ = parse(site_file(entries.map(entry => entry[..]))) catch Problem(:circular(circle)) {
+      expect not circle.is_empty()
+      for at, job in circle {
+        first = circle[(at + 1) % circle.size]
+        expect pairs.any(pair => pair.0.name == job and pair.1.name == first)
+      }
+    }
+  }
 }
 
 test "a job may use the very last pole" {
