@@ -20,6 +20,7 @@ pub spec fn hold_on(site: Site, earlier: [Day], day: Day) -> Bool {
     and poles_add_up(site, day)
     and bays_in_use_stay(site, earlier, day)
     and jobs_wait_their_turn(site, earlier, day)
+    and begun_jobs_carry_on(site, earlier, day)
     and hours_are_kept(site, day)
 }
 
@@ -66,6 +67,15 @@ pub spec fn jobs_wait_their_turn(site: Site, earlier: [Day], day: Day) -> Bool {
       day.date >= job.not_before and every first_id, first in site.jobs {
         if job.after.has(first_id) { days_done(earlier, first_id) == first.days }
       }
+    }
+  }
+}
+
+// Once a job has begun, it runs on every working day until it's done.
+pub spec fn begun_jobs_carry_on(site: Site, earlier: [Day], day: Day) -> Bool {
+  every id, job in site.jobs {
+    if 0 < days_done(earlier, id) < job.days and site.calendar.is_worked(day.date) {
+      day.working.has(id)
     }
   }
 }

@@ -4,7 +4,7 @@ import ./booking { Planner, Progress }
 import ./crew
 import ./promises
 import ./scaffold { Cell, Scaffold, Towers }
-import ./site { Site }
+import ./site { Job, Site }
 
 pub data Day {
   date: Date,
@@ -58,12 +58,15 @@ pub fn make(site: Site) -> List<Day> {
   }
 }
 
-// `progress` agrees with the days so far, and each job that's under way has its bays.
+// `progress` agrees with the days so far, and each job that's under way has all it needs to go on.
 spec fn is_up_to_date(site: Site, days: [Day], progress: Progress, scaffold: Scaffold) -> Bool {
   progress.days_left.size == site.jobs.size and every id, job in site.jobs {
     progress.days_left[id] == job.days - promises.days_done(days, id)
       and if 0 < progress.days_left[id] < job.days {
-        progress.booked.has(id) and scaffold.towers.includes(job.access.bays)
+        progress.booked.has(id)
+          and scaffold.towers.includes(job.access.bays)
+          and job.not_before.day_number() <= site.calendar.start.day_number() + days.size
+          and every first in job.after { progress.days_left.get(first) == 0 }
       }
   }
 }
@@ -87,10 +90,45 @@ fn play_day(
     return Day { date, morning, evening: morning, working: [] }
   }
 
-  decision = planner.decide(site, progress, morning.towers)
+  working = work_day(site, planner, date, edit progress, edit scaffold)
+  Day { date, morning, evening: scaffold, working }
+}
+
+// Returns the jobs that ran.
+fn work_day(
+  site: Site,
+  planner: Planner,
+  date: Date,
+  edit progress: Progress,
+  edit scaffold: Scaffold,
+) -> List<Size> {
+  proved require progress.days_left.size == site.jobs.size
+  claim progress.days_left.size == site.jobs.size and scaffold.stock == old scaffold.stock
+  claim crew.bays_moved(old scaffold.towers, scaffold.towers) <= site.bays_per_day
+  claim every id, left in progress.days_left {
+    left == (old progress).days_left[id] - if result.has(id) { 1 } else { 0 }
+  }
+
+  // A job runs only if it's ready, and one that's booked and ready does run.
+  claim every id, job in site.jobs {
+    if result.has(id) or (old progress).booked.has(id) {
+      result.has(id)
+        == ((old progress).days_left[id] > 0
+          and is_ready(job, old progress, date, old scaffold.towers))
+    }
+  }
+
+  claim every id, job in site.jobs {
+    if result.has(id) {
+      scaffold.towers.includes(job.access.bays)
+        and (progress.booked.has(id) or progress.days_left[id] == 0)
+    }
+  }
+
+  decision = planner.decide(site, progress, scaffold.towers)
   progress.booked.extend(decision.book)
   working =
-    progress.booked.filter(id => can_run(site, progress.days_left, id, date, morning.towers))
+    progress.booked.filter(id => can_run(site, progress.days_left, id, date, scaffold.towers))
   orders = crew.Orders {
     booked: progress.booked.map(id => site.jobs[id].access.bays),
     wanted_soon: decision.wanted_soon,
@@ -105,7 +143,13 @@ fn play_day(
   progress.booked.retain(id => days_left[id] > 0)
   progress.days_left = days_left
   progress.days_worked += 1
-  Day { date, morning, evening: scaffold, working }
+  working
+}
+
+spec fn is_ready(job: Job, progress: Progress, date: Date, standing: Towers) -> Bool {
+  job.not_before.day_number() <= date.day_number()
+    and standing.includes(job.access.bays)
+    and every first in job.after { progress.days_left.get(first) == 0 }
 }
 
 fn can_run(site: Site, days_left: [Size], id: Size, date: Date, standing: Towers) -> Bool {
