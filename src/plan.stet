@@ -1,5 +1,6 @@
 // A site with its schedule, and the questions that the reports and pictures ask of them. Days are
 // numbered by their position in the schedule.
+import ./promises
 import ./scaffold { Cell }
 import ./schedule { Day }
 import ./site { Site }
@@ -16,18 +17,64 @@ pub type Plan {
   pub readonly days: List<Day>,
   pub readonly job_days: List<List<Size>>,  // For each job, these are the days on which it runs.
 }
+  // Whatever is printed or drawn comes from a schedule that keeps the rules.
+  claim promises.are_kept(@site, @days)
+  claim @job_days.size == @site.jobs.size
+  claim every id, run in @job_days { lists_days_of(run, @days, id) }
+
+spec fn lists_days_of(run: [Size], days: [Day], id: Size) -> Bool {
+  (every at in run { at < days.size and days[at].working.has(id) })
+    and (every at, day in days {
+      if day.working.has(id) { run.has(at) }
+    })
+    and every later in 0..run.size {
+      every earlier in 0..later { run[earlier] <= run[later] }
+    }
+}
 
 pub fn Plan.new(take site: Site) -> Plan {
-  days = schedule.make(site)
-  var job_days = List.filled(site.jobs.size, List<Size>())
-  for at, day in days {
-    for id in day.working { job_days[id].push(at) }
-  }
+  claim if succeeds { identical(result.site, site) }
 
+  days = schedule.make(site)
+  job_days = days_by_job(days, site.jobs.size)
   Plan { site, days, job_days }
 }
 
+fn days_by_job(days: [Day], job_count: Size) -> List<List<Size>> {
+  claim result.size == job_count and every id, run in result { lists_days_of(run, days, id) }
+
+  var job_days = List.filled(job_count, List<Size>())
+  for at, day in days {
+    invariant job_days.size == job_count
+      and every id, run in job_days { lists_days_of(run, days[..at], id) }
+
+    for done, id in day.working {
+      invariant job_days.size == job_count and every each, run in job_days {
+        (every when in run { when <= at and days[when].working.has(each) })
+          and (every when in 0..at {
+            if days[when].working.has(each) { run.has(when) }
+          })
+          and (if day.working[..done].has(each) { run.has(at) })
+          and every later in 0..run.size {
+            every earlier in 0..later { run[earlier] <= run[later] }
+          }
+      }
+
+      job_days[id].push(at)
+    }
+  }
+
+  job_days
+}
+
 pub fn Plan.job_period(self, id: Size) -> Period {
+  claim result.last < @days.size
+    and @days[result.first].working.has(id)
+    and @days[result.last].working.has(id)
+  claim every at, day in @days {
+    if day.working.has(id) { result.first <= at <= result.last }
+  }
+
   days = @job_days[id]
   Period { first: days[0], last: days[days.size - 1] }
 }
@@ -46,10 +93,44 @@ pub fn Plan.sections_worked(self, id: Size, day: Size) -> [Cell] {
   job.access.sections[done * count / job.days..((done + 1) * count).ceil_div(job.days)]
 }
 
+// The periods hold just the days that are marked. They're in order, with a gap after each, and
+// their lengths add up to the number of those days.
+pub spec fn are_runs_of(periods: [Period], marks: [Bool]) -> Bool {
+  (every at, is_marked in marks {
+    is_marked == any period in periods { period.first <= at <= period.last }
+  })
+    and (every period in periods { period.last < marks.size })
+    and (every next in 1..periods.size { periods[next - 1].last + 1 < periods[next].first })
+    and periods.sum(period => period.last - period.first + 1) == marks.count(is_marked => is_marked)
+}
+
+// The days on which a bay stands anywhere, with the day that it goes up and the day that it comes
+// down.
+pub fn Plan.front_wrapped(self) -> List<Period> {
+  claim are_runs_of(result, @days.map(day => {
+    any height in day.morning.towers.heights + day.evening.towers.heights { height > 0 }
+  }))
+
+  @periods(day => not day.morning.towers.is_bare() or not day.evening.towers.is_bare())
+}
+
+pub fn Plan.column_wrapped(self, column: Size) -> List<Period> {
+  claim are_runs_of(result, @days.map(day => {
+    day.morning.towers.height(column) > 0 or day.evening.towers.height(column) > 0
+  }))
+
+  foot = Cell { column, level: 0 }
+  @periods(day => day.morning.towers.has(foot) or day.evening.towers.has(foot))
+}
+
 // Finds the unbroken runs of days that pass a test.
 pub fn Plan.periods(self, is_included: fn(Day) -> Bool) -> List<Period> {
+  claim are_runs_of(result, @days.map(day => is_included(day)))
+
   var periods = List<Period>()
   for at, day in @days {
+    invariant are_runs_of(periods, @days[..at].map(each => is_included(each)))
+
     if not is_included(day) { continue }
     if edit periods.last() is some(latest) and latest.last == at - 1 {
       latest.last = at
@@ -63,5 +144,11 @@ pub fn Plan.periods(self, is_included: fn(Day) -> Bool) -> List<Period> {
 
 // The first day that ends with the most bays standing.
 pub fn Plan.busiest_day(self) -> Size {
+  claim result < @days.size and every at, day in @days {
+    bays = day.evening.towers.heights.sum()
+    most = @days[result].evening.towers.heights.sum()
+    if at < result { bays < most } else { bays <= most }
+  }
+
   @days.find_min_by(day => -day.evening.towers.bay_count()) else panic("a schedule has days")
 }

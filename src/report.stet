@@ -6,8 +6,7 @@ import ./plan { Period, Plan }
 import ./scaffold { Cell }
 
 pub fn notice(plan: Plan) -> Text {
-  wrapped =
-    plan.periods(day => not day.morning.towers.is_bare() or not day.evening.towers.is_bare())
+  wrapped = plan.front_wrapped()
   busiest = plan.days[plan.busiest_day()]
   towers = busiest.evening.towers
   """
@@ -44,8 +43,7 @@ fn job_table(plan: Plan) -> Text {
 fn column_table(plan: Plan) -> Text {
   var rows: List<List<Text>> = [["Column", "Wrapped", "When"]]
   for column in 0..plan.site.front.width {
-    foot = Cell { column, level: 0 }
-    wrapped = plan.periods(day => day.morning.towers.has(foot) or day.evening.towers.has(foot))
+    wrapped = plan.column_wrapped(column)
     when = if wrapped.is_empty() { "never" } else { dates(plan, wrapped) }
     rows.push(["{column + 1}", total_days(wrapped), when])
   }
