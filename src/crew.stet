@@ -1,5 +1,5 @@
 // A day's work for the scaffold crew.
-import ./scaffold { Scaffold, Towers }
+import ./scaffold { Scaffold, Towers, poles_standing }
 
 pub data Orders {
   booked: List<Towers>,  // These are raised in order, and never struck.
@@ -17,6 +17,32 @@ pub spec fn bays_moved(from: Towers, to: Towers) -> Int {
   moves_before(from, to, from.heights.size)
 }
 
+// Each column has moved, if at all, toward the tallest tower that's booked there, and not past it.
+pub spec fn Orders.lead(self, from: Towers, to: Towers) -> Bool {
+  to.heights.size == from.heights.size and every column, height in to.heights {
+    (if height > from.heights[column] {
+      any bays in @booked { height <= bays.height(column) }
+    })
+      and if height < from.heights[column] {
+        every bays in @booked { height >= bays.height(column) }
+      }
+  }
+}
+
+// There are bays to raise, within a stock that has room for all that's booked, or else only bays to
+// clear away.
+pub spec fn Orders.give_work(self, scaffold: Scaffold) -> Bool {
+  if @booked.is_empty() {
+    return @wanted_soon.is_bare() and not scaffold.towers.is_bare()
+  }
+
+  (any bays in @booked { not scaffold.towers.includes(bays) }) and any whole: Towers {
+    whole.heights.size == scaffold.towers.heights.size
+      and poles_standing(whole) <= scaffold.stock
+      and every bays in @booked { whole.includes(bays) }
+  }
+}
+
 pub fn work_shift(edit scaffold: Scaffold, orders: Orders, max_moves: Int) {
   require max_moves >= 0
   claim scaffold.stock == old scaffold.stock
@@ -26,9 +52,17 @@ pub fn work_shift(edit scaffold: Scaffold, orders: Orders, max_moves: Int) {
     if (old scaffold.towers).includes(bays) { scaffold.towers.includes(bays) }
   }
 
+  // The crew never undoes its own work, and never stands idle if it has some.
+  claim orders.lead(old scaffold.towers, scaffold.towers)
+  claim if max_moves > 0 and orders.give_work(old scaffold) {
+    scaffold.towers != old scaffold.towers
+  }
+
   spec morning = scaffold.towers
   for moves in 0..max_moves {
     invariant bays_moved(morning, scaffold.towers) <= moves
+    invariant orders.lead(morning, scaffold.towers)
+    invariant if moves == 0 { scaffold == old scaffold } else { scaffold.towers != morning }
 
     spec before = scaffold.towers
     _column = move_one_bay(edit scaffold, orders) else break
@@ -38,6 +72,17 @@ pub fn work_shift(edit scaffold: Scaffold, orders: Orders, max_moves: Int) {
 
 // Returns the column that changed, or none if there's nothing to do.
 fn move_one_bay(edit scaffold: Scaffold, orders: Orders) -> Size? {
+  claim if orders.give_work(old scaffold) { result is not none }
+  claim scaffold.stock == old scaffold.stock and orders.lead(old scaffold.towers, scaffold.towers)
+  claim if result is some(column) {
+    spec before = old scaffold.towers.heights
+    column < before.size
+      and scaffold.towers.heights == before.with_item_at(column, scaffold.towers.heights[column])
+      and (scaffold.towers.heights[column] - before[column]).abs() == 1
+  } else {
+    scaffold.towers == old scaffold.towers
+  }
+
   missing = next_to_raise(scaffold.towers, orders)
   if missing is some(column) and scaffold.raise(column) { return column }
 
@@ -48,6 +93,11 @@ fn move_one_bay(edit scaffold: Scaffold, orders: Orders) -> Size? {
 
 // The first unfinished scaffold rises a level at a time.
 fn next_to_raise(standing: Towers, orders: Orders) -> Size? {
+  claim if result is some(column) {
+    column < standing.heights.size
+      and any bays in orders.booked { standing.height(column) < bays.height(column) }
+  }
+
   bays = try orders.booked.first_where(each => not standing.includes(each))
   standing.columns()
     .filter(column => standing.height(column) < bays.height(column))
@@ -57,6 +107,9 @@ fn next_to_raise(standing: Towers, orders: Orders) -> Size? {
 // Takes the highest spare bay, leaving those that are wanted soon until last.
 fn next_to_strike(standing: Towers, orders: Orders, is_short_of_poles: Bool) -> Size? {
   claim if result is some(column) { orders.is_spare(standing, column) }
+  claim if result is none and (is_short_of_poles or orders.wanted_soon.is_bare()) {
+    every column, _ in standing.heights { not orders.is_spare(standing, column) }
+  }
 
   is_wanted = List.filled_by(
     standing.heights.size,

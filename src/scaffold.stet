@@ -124,6 +124,12 @@ pub fn Scaffold.new(width: Size, stock: Size) -> Scaffold {
   Scaffold { stock, yard: stock, towers }
 }
 
+pub spec fn Scaffold.can_grow_to(self, goal: Towers) -> Bool {
+  goal.heights.size == @towers.heights.size
+    and goal.includes(@towers)
+    and poles_standing(goal) <= @stock
+}
+
 // Adds a bay to the top of a column. Returns false if the yard has too few poles for it.
 pub fn Scaffold.raise(edit self, column: Size) -> Bool {
   require column < @towers.heights.size
@@ -133,7 +139,25 @@ pub fn Scaffold.raise(edit self, column: Size) -> Bool {
     old @towers.heights[column] + if result { 1 } else { 0 },
   )
 
+  // The yard has enough for any scaffold that's within the stock.
+  claim every goal: Towers {
+    if (old self).can_grow_to(goal) and goal.heights[column] > old @towers.heights[column] {
+      result
+    }
+  }
+
   poles = @towers.own_poles(Cell { column, level: @towers.heights[column] })
+  prove every goal: Towers {
+    if @can_grow_to(goal) and goal.heights[column] > @towers.heights[column] { poles <= @yard }
+  } by {
+    spec next = Towers {
+      heights: @towers.heights.with_item_at(column, @towers.heights[column] + 1),
+    }
+
+    one_more_bay(@towers, next, column, @towers.heights.size + 1)
+    fewer_bays_take_no_more(next, goal)
+  }
+
   if poles > @yard { return false }
   spec before = @towers
   @towers.heights[column] += 1
@@ -166,4 +190,13 @@ proof fn one_more_bay(low: Towers, high: Towers, column: Size, end: Int) {
       + (if end > column + 1 { right } else { 0 })
 
   if end > 0 { one_more_bay(low, high, column, end - 1) }
+}
+
+// Adding bays never frees a pole.
+proof fn fewer_bays_take_no_more(low: Towers, high: Towers) {
+  require low.heights.size == high.heights.size
+  require every column, height in low.heights { height <= high.heights[column] }
+  claim poles_standing(low) <= poles_standing(high)
+
+  prove every end in 0..low.heights.size + 2 { poles_before(low, end) <= poles_before(high, end) }
 }
