@@ -35,6 +35,8 @@ pub fn Towers.bay_count(self) -> Int { @heights.sum() }
 
 // Counts the bays that are in both.
 pub fn Towers.shared_count(self, other: Towers) -> Int {
+  claim result <= @heights.sum()
+
   var count = 0
   for column, height in @heights { count += min(height, other.height(column)) }
   count

@@ -48,6 +48,7 @@ pub fn make(site: Site) -> List<Day> {
     // Each day picks up where the last left off, which is all that `play_day` asks.
     invariant promises.comes_next(site, days, date, scaffold)
       and is_up_to_date(site, days, progress, scaffold)
+      and progress.can_go_on(site, scaffold.towers)
 
     spec earlier = days
     day = play_day(site, planner, days, date, edit progress, edit scaffold)
@@ -81,6 +82,8 @@ fn play_day(
 ) -> Day {
   proved require promises.comes_next(site, _earlier, date, scaffold)
   proved require is_up_to_date(site, _earlier, progress, scaffold)
+  proved require planner.is_for(site) and progress.can_go_on(site, scaffold.towers)
+  claim progress.can_go_on(site, scaffold.towers)
   claim result.date == date and result.evening == scaffold
   claim promises.hold_on(site, _earlier, result)
   claim is_up_to_date(site, _earlier + [result], progress, scaffold)
@@ -102,7 +105,8 @@ fn work_day(
   edit progress: Progress,
   edit scaffold: Scaffold,
 ) -> List<Size> {
-  proved require progress.days_left.size == site.jobs.size
+  proved require planner.is_for(site) and progress.can_go_on(site, scaffold.towers)
+  claim progress.can_go_on(site, scaffold.towers)
   claim progress.days_left.size == site.jobs.size and scaffold.stock == old scaffold.stock
   claim crew.bays_moved(old scaffold.towers, scaffold.towers) <= site.bays_per_day
   claim every id, left in progress.days_left {
@@ -125,25 +129,77 @@ fn work_day(
     }
   }
 
-  decision = planner.decide(site, progress, scaffold.towers)
-  progress.booked.extend(decision.book)
+  orders = book_jobs(site, planner, edit progress, scaffold.towers)
   working =
     progress.booked.filter(id => can_run(site, progress.days_left, id, date, scaffold.towers))
-  orders = crew.Orders {
+  spec booked = progress
+  spec morning = scaffold.towers
+  crew.work_shift(edit scaffold, orders, site.bays_per_day)
+  count_day(edit progress, working)
+  proof still_can_go_on(site, booked, morning, progress, scaffold.towers)
+  working
+}
+
+fn book_jobs(
+  site: Site,
+  planner: Planner,
+  edit progress: Progress,
+  standing: Towers,
+) -> crew.Orders {
+  proved require planner.is_for(site) and progress.can_go_on(site, standing)
+  claim progress.can_go_on(site, standing)
+  claim progress.days_left == old progress.days_left
+    and progress.days_worked == old progress.days_worked
+  claim (old progress.booked).is_prefix_of(progress.booked)
+  claim result.booked == progress.booked.map(id => site.jobs[id].access.bays)
+
+  decision = planner.decide(site, progress, standing)
+  progress.booked.extend(decision.book)
+  crew.Orders {
     booked: progress.booked.map(id => site.jobs[id].access.bays),
     wanted_soon: decision.wanted_soon,
   }
+}
 
-  crew.work_shift(edit scaffold, orders, site.bays_per_day)
+// Takes a day off each job that ran, and lets go of those that are finished.
+fn count_day(edit progress: Progress, working: [Size]) {
+  claim progress.days_worked == old progress.days_worked + 1
+  claim has_moved_on(old progress, progress)
+  claim every id, left in progress.days_left {
+    left == (old progress).days_left[id] - if working.has(id) { 1 } else { 0 }
+  }
 
-  days_left: List<Size> = List.filled_by(site.jobs.size, id => {
+  days_left: List<Size> = List.filled_by(progress.days_left.size, id => {
     if working.has(id) { progress.days_left[id] - 1 } else { progress.days_left[id] }
   })
 
   progress.booked.retain(id => days_left[id] > 0)
   progress.days_left = days_left
   progress.days_worked += 1
-  working
+}
+
+// No job has more days left than it had, and those that were booked still are, unless they're done.
+spec fn has_moved_on(before: Progress, after: Progress) -> Bool {
+  after.days_left.size == before.days_left.size
+    and (every id, left in after.days_left { left <= before.days_left[id] })
+    and every id: Size {
+      after.booked.has(id) == (before.booked.has(id) and after.days_left.get(id) != 0)
+    }
+}
+
+proof fn still_can_go_on(
+  site: Site,
+  before: Progress,
+  morning: Towers,
+  after: Progress,
+  evening: Towers,
+) {
+  require before.can_go_on(site, morning), has_moved_on(before, after)
+  require every id in before.booked {
+    if morning.includes(site.jobs[id].access.bays) { evening.includes(site.jobs[id].access.bays) }
+  }
+
+  claim after.can_go_on(site, evening)
 }
 
 spec fn is_ready(job: Job, progress: Progress, date: Date, standing: Towers) -> Bool {
