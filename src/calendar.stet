@@ -42,6 +42,15 @@ pub spec fn Calendar.worked_before(self, end: Int) -> Int {
   @worked_before(end - 1) + if @works_on(end - 1) { 1 } else { 0 }
 }
 
+// A later day has at least this working day more behind it.
+pub proof fn Calendar.counts_a_working_day(self, day: Int, later: Int) {
+  require @start.day_number() <= day < later, @works_on(day)
+  decreases later - day
+  claim @worked_before(day) < @worked_before(later)
+
+  if later > day + 1 { @counts_a_working_day(day, later - 1) }
+}
+
 pub spec fn Calendar.works_on(self, day_number: Int) -> Bool {
   @week.has(weekday_on(day_number))
     and every day_off in @days_off { day_off.day_number() != day_number }

@@ -5,13 +5,33 @@ import ./access { has_platform_for }
 import ./crew { bays_moved }
 import ./scaffold { Scaffold, poles_standing }
 import ./schedule { Day }
-import ./site { Site }
+import ./site { Job, Site }
 
 pub spec fn are_kept(site: Site, days: [Day]) -> Bool {
   (every at, day in days { hold_on(site, days[..at], day) })
     and (every id, job in site.jobs { days_done(days, id) == job.days })
     and days.last() is some(last)
     and last.evening.towers.is_bare()
+}
+
+// The works can't take more working days than this. It allows for waiting until every job's date
+// has come, and then doing the jobs one at a time, with a whole day to raise each bay and one to
+// strike it.
+pub spec fn deadline(site: Site) -> Int {
+  longest_wait(site, site.jobs) + site.jobs.sum(job => job.days + 2 * job.access.bays.heights.sum())
+}
+
+// The working days before the last of these jobs' dates.
+pub spec fn longest_wait(site: Site, jobs: [Job]) -> Int {
+  claim result >= 0 and every job in jobs {
+    site.calendar.worked_before(job.not_before.day_number()) <= result
+  }
+
+  last = jobs.last() else return 0
+  max(
+    longest_wait(site, jobs[..jobs.size - 1]),
+    site.calendar.worked_before(last.not_before.day_number()),
+  )
 }
 
 pub spec fn hold_on(site: Site, earlier: [Day], day: Day) -> Bool {

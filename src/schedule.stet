@@ -6,6 +6,8 @@ import ./promises
 import ./scaffold { Cell, Scaffold, Towers }
 import ./site { Job, Site }
 
+part proofs/schedule
+
 pub data Day {
   date: Date,
   morning: Scaffold,
@@ -23,6 +25,9 @@ pub fn Day.raised(self) -> List<Cell> {
   @evening.towers.bays_not_in(@morning.towers).sorted_by(bay => bay.level)
 }
 
+// This would be the number of the day after the last of the year 9999.
+const end_of_calendar = 2_932_897
+
 pub data PastCalendar {}
 
 pub PastCalendar is Shown {
@@ -33,6 +38,17 @@ pub PastCalendar is Shown {
 pub fn make(site: Site) -> List<Day> {
   claim if succeeds { promises.are_kept(site, result) }
 
+  // The works never stall. They end by their deadline, unless the calendar ends first.
+  claim terminates
+  spec start = site.calendar.start.day_number()
+  claim if succeeds {
+    site.calendar.worked_before(start + result.size) <= promises.deadline(site)
+  }
+
+  claim if fails {
+    site.calendar.worked_before(end_of_calendar) <= promises.deadline(site)
+  }
+
   planner = Planner.new(site)
   var progress = Progress {
     days_worked: 0,
@@ -42,21 +58,39 @@ pub fn make(site: Site) -> List<Day> {
 
   var scaffold = Scaffold.new(site.front.width, site.stock)
   var days = List<Day>(), date = site.calendar.start
+  proof starts_at_the_deadline(site, progress, scaffold.towers)
   loop {
+    decreases end_of_calendar - date.day_number()
     invariant every at, day in days { promises.hold_on(site, days[..at], day) }
 
     // Each day picks up where the last left off, which is all that `play_day` asks.
     invariant promises.comes_next(site, days, date, scaffold)
       and is_up_to_date(site, days, progress, scaffold)
-      and progress.can_go_on(site, scaffold.towers)
+      and is_on_course(site, progress, scaffold, date.day_number())
+      and not is_finished(progress, scaffold.towers)
 
     spec earlier = days
     day = play_day(site, planner, days, date, edit progress, edit scaffold)
     days.push(day)
     prove days[..earlier.size] == earlier
-    if scaffold.towers.is_bare() and progress.days_left.all(left => left == 0) { return days }
+    if is_finished(progress, scaffold.towers) { return days }
     date = date.plus_days(1) else fail PastCalendar {}
   }
+}
+
+fn is_finished(progress: Progress, standing: Towers) -> Bool {
+  standing.is_bare() and progress.days_left.all(left => left == 0)
+}
+
+// On the morning of the day numbered `today`, the works can still end by their deadline.
+spec fn is_on_course(site: Site, progress: Progress, scaffold: Scaffold, today: Int) -> Bool {
+  scaffold.stock == site.stock
+    and scaffold.towers.heights.size == site.front.width
+    and progress.can_go_on(site, scaffold.towers)
+    and today >= site.calendar.start.day_number()
+    and progress.days_worked == site.calendar.worked_before(today)
+    and progress.days_worked + days_to_go(site, progress, scaffold.towers)
+      <= promises.deadline(site)
 }
 
 // `progress` agrees with the days so far, and each job that's under way has all it needs to go on.
@@ -82,8 +116,9 @@ fn play_day(
 ) -> Day {
   proved require promises.comes_next(site, _earlier, date, scaffold)
   proved require is_up_to_date(site, _earlier, progress, scaffold)
-  proved require planner.is_for(site) and progress.can_go_on(site, scaffold.towers)
-  claim progress.can_go_on(site, scaffold.towers)
+  proved require planner.is_for(site) and not is_finished(progress, scaffold.towers)
+  proved require is_on_course(site, progress, scaffold, date.day_number())
+  claim is_on_course(site, progress, scaffold, date.day_number() + 1)
   claim result.date == date and result.evening == scaffold
   claim promises.hold_on(site, _earlier, result)
   claim is_up_to_date(site, _earlier + [result], progress, scaffold)
@@ -105,8 +140,10 @@ fn work_day(
   edit progress: Progress,
   edit scaffold: Scaffold,
 ) -> List<Size> {
-  proved require planner.is_for(site) and progress.can_go_on(site, scaffold.towers)
-  claim progress.can_go_on(site, scaffold.towers)
+  proved require planner.is_for(site) and not is_finished(progress, scaffold.towers)
+  proved require is_on_course(site, progress, scaffold, date.day_number())
+    and site.calendar.is_worked(date)
+  claim is_on_course(site, progress, scaffold, date.day_number() + 1)
   claim progress.days_left.size == site.jobs.size and scaffold.stock == old scaffold.stock
   claim crew.bays_moved(old scaffold.towers, scaffold.towers) <= site.bays_per_day
   claim every id, left in progress.days_left {
@@ -133,10 +170,11 @@ fn work_day(
   working =
     progress.booked.filter(id => can_run(site, progress.days_left, id, date, scaffold.towers))
   spec booked = progress
-  spec morning = scaffold.towers
+  spec morning = scaffold
   crew.work_shift(edit scaffold, orders, site.bays_per_day)
   count_day(edit progress, working)
-  proof still_can_go_on(site, booked, morning, progress, scaffold.towers)
+  proof still_can_go_on(site, booked, morning.towers, progress, scaffold.towers)
+  proof each_working_day_counts(site, date, orders, booked, morning, progress, scaffold.towers)
   working
 }
 
@@ -151,10 +189,22 @@ fn book_jobs(
   claim progress.days_left == old progress.days_left
     and progress.days_worked == old progress.days_worked
   claim (old progress.booked).is_prefix_of(progress.booked)
+  claim days_to_go(site, progress, standing) <= days_to_go(site, old progress, standing)
+  claim if progress.booked.is_empty() and booking.all_dates_have_come(site, progress.days_worked) {
+    progress.days_left.all(left => left == 0) and result.wanted_soon.is_bare()
+  }
+
   claim result.booked == progress.booked.map(id => site.jobs[id].access.bays)
 
   decision = planner.decide(site, progress, standing)
   progress.booked.extend(decision.book)
+  proof booking_adds_nothing(
+    site,
+    progress.days_left,
+    old progress.booked,
+    progress.booked,
+    standing,
+  )
   crew.Orders {
     booked: progress.booked.map(id => site.jobs[id].access.bays),
     wanted_soon: decision.wanted_soon,

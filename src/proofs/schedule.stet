@@ -1,0 +1,252 @@
+// Why the works end by their deadline. `days_to_go` is never negative, and it falls on every
+// working day: a date draws nearer, a job runs, or a bay moves toward what's booked.
+part of schedule
+
+spec fn days_to_go(site: Site, progress: Progress, standing: Towers) -> Int {
+  max(promises.longest_wait(site, site.jobs) - progress.days_worked, 0)
+    + work_left(site, progress.days_left, progress.booked, site.jobs.size)
+    + moves_left(site, progress.booked, standing, site.front.width)
+}
+
+// The days that the jobs before `end` have left, and two for each bay of one that isn't booked yet.
+spec fn work_left(site: Site, days_left: [Size], booked: [Size], end: Int) -> Int {
+  claim result >= 0
+
+  if end <= 0 { return 0 }
+  left = days_left.get(end - 1) else 0
+  is_waiting = left > 0 and every id in booked { id != end - 1 }
+  bays = if is_waiting { bays_before(site, end - 1, site.front.width) } else { 0 }
+  work_left(site, days_left, booked, end - 1) + left + 2 * bays
+}
+
+// The moves that would raise all that's booked, and then clear the columns to the left of `end`.
+spec fn moves_left(site: Site, booked: [Size], standing: Towers, end: Int) -> Int {
+  claim result >= 0
+
+  if end <= 0 { return 0 }
+  height = standing.heights.get(end - 1) else 0
+  missing = max(tallest(site, booked, end - 1) - height, 0)
+  moves_left(site, booked, standing, end - 1) + height + 2 * missing
+}
+
+spec fn tower_of(site: Site, id: Int, column: Int) -> Int {
+  claim result >= 0
+
+  job = site.jobs.get(id) else return 0
+  job.access.bays.heights.get(column) else 0
+}
+
+spec fn bays_before(site: Site, id: Int, end: Int) -> Int {
+  claim result >= 0
+
+  if end <= 0 { 0 } else { bays_before(site, id, end - 1) + tower_of(site, id, end - 1) }
+}
+
+spec fn tallest(site: Site, booked: [Size], column: Int) -> Int {
+  claim result >= 0 and every id in booked { tower_of(site, id, column) <= result }
+  claim result == 0 or any id in booked { tower_of(site, id, column) == result }
+
+  last = booked.last() else return 0
+  max(tallest(site, booked[..booked.size - 1], column), tower_of(site, last, column))
+}
+
+proof fn starts_at_the_deadline(site: Site, progress: Progress, standing: Towers) {
+  require progress.days_worked == 0, progress.booked.is_empty(), standing.is_bare()
+  require every id, job in site.jobs { progress.days_left.get(id) == job.days }
+  claim days_to_go(site, progress, standing) == promises.deadline(site)
+
+  prove every end in 0..site.front.width + 1 {
+    moves_left(site, progress.booked, standing, end) == 0
+  }
+
+  prove every id, job in site.jobs {
+    bays_before(site, id, site.front.width) == job.access.bays.heights.sum()
+  } by {
+    prove every end in 0..site.front.width + 1 {
+      bays_before(site, id, end) == job.access.bays.heights[..end].sum()
+    }
+  }
+
+  prove every end in 0..site.jobs.size + 1 {
+    work_left(site, progress.days_left, progress.booked, end)
+      == site.jobs[..end].sum(job => job.days + 2 * job.access.bays.heights.sum())
+  }
+}
+
+// Booking a job only turns the days that were allowed for its bays into moves.
+proof fn booking_adds_nothing(
+  site: Site,
+  days_left: [Size],
+  before: [Size],
+  after: [Size],
+  standing: Towers,
+) {
+  require before.is_prefix_of(after), days_left.size == site.jobs.size
+  require every id in after { id < days_left.size and days_left[id] > 0 }
+  decreases after.size
+
+  spec count = site.jobs.size
+  spec width = site.front.width
+  claim work_left(site, days_left, after, count) + moves_left(site, after, standing, width)
+    <= work_left(site, days_left, before, count) + moves_left(site, before, standing, width)
+
+  if after.size > before.size {
+    spec rest = after[..after.size - 1]
+    spec id = after[after.size - 1]
+    spec is_new = not rest.has(id)
+    booking_adds_nothing(site, days_left, before, rest, standing)
+    prove every end in 0..width + 1 {
+      moves_left(site, after, standing, end)
+        <= moves_left(site, rest, standing, end)
+          + if is_new { 2 * bays_before(site, id, end) } else { 0 }
+    }
+
+    prove every end in 0..count + 1 {
+      work_left(site, days_left, after, end)
+        == work_left(site, days_left, rest, end)
+          - if is_new and id < end { 2 * bays_before(site, id, width) } else { 0 }
+    }
+  }
+}
+
+proof fn each_working_day_counts(
+  site: Site,
+  date: Date,
+  orders: crew.Orders,
+  before: Progress,
+  morning: Scaffold,
+  after: Progress,
+  evening: Towers,
+) {
+  require is_on_course(site, before, morning, date.day_number()), site.calendar.is_worked(date)
+  require orders.booked == before.booked.map(id => site.jobs[id].access.bays)
+  require if before.booked.is_empty() and booking.all_dates_have_come(site, before.days_worked) {
+    orders.give_work(morning)
+  }
+
+  require orders.lead(morning.towers, evening),
+    if orders.give_work(morning) { evening != morning.towers }
+  require has_moved_on(before, after), after.days_worked == before.days_worked + 1
+  require every id in before.booked {
+    if is_ready(site.jobs[id], before, date, morning.towers) {
+      after.days_left[id] < before.days_left[id]
+    }
+  }
+
+  claim days_to_go(site, after, evening) < days_to_go(site, before, morning.towers)
+
+  each_move_counts(site, before.booked, orders, morning.towers, evening, site.front.width)
+  each_day_of_work_counts(site, before, after, evening)
+  prove after.days_left[0] <= before.days_left[0]
+  if before.days_worked >= promises.longest_wait(site, site.jobs) and not before.booked.is_empty() {
+    prove every job in site.jobs { job.not_before.day_number() <= date.day_number() } by {
+      if date.day_number() < job.not_before.day_number() {
+        site.calendar.counts_a_working_day(date.day_number(), job.not_before.day_number())
+      }
+    }
+
+    someone_has_work(site, before, orders, morning, date)
+  }
+}
+
+proof fn each_move_counts(
+  site: Site,
+  booked: [Size],
+  orders: crew.Orders,
+  from: Towers,
+  to: Towers,
+  end: Int,
+) {
+  require every id in booked { id < site.jobs.size }
+  require orders.booked == booked.map(id => site.jobs[id].access.bays), orders.lead(from, to)
+  require 0 <= end <= from.heights.size
+
+  spec has_moved = any column in 0..end { to.heights[column] != from.heights[column] }
+  claim moves_left(site, booked, to, end)
+    <= moves_left(site, booked, from, end) - if has_moved { 1 } else { 0 }
+
+  if end > 0 {
+    each_move_counts(site, booked, orders, from, to, end - 1)
+    spec goal = tallest(site, booked, end - 1)
+    prove to.heights[end - 1] <= max(from.heights[end - 1], goal)
+    prove to.heights[end - 1] >= min(from.heights[end - 1], goal)
+  }
+}
+
+proof fn each_day_of_work_counts(site: Site, before: Progress, after: Progress, standing: Towers) {
+  require has_moved_on(before, after), before.days_left.size == site.jobs.size
+
+  spec count = site.jobs.size
+  spec width = site.front.width
+  claim moves_left(site, after.booked, standing, width)
+    <= moves_left(site, before.booked, standing, width)
+  claim every id in 0..count {
+    work_left(site, after.days_left, after.booked, count)
+        + before.days_left[id]
+        - after.days_left[id]
+      <= work_left(site, before.days_left, before.booked, count)
+  }
+
+  prove every column in 0..width {
+    tallest(site, after.booked, column) <= tallest(site, before.booked, column)
+  }
+
+  prove every end in 0..width + 1 {
+    moves_left(site, after.booked, standing, end) <= moves_left(site, before.booked, standing, end)
+  }
+
+  prove every end in 0..count + 1 {
+    saved = work_left(site, before.days_left, before.booked, end)
+      - work_left(site, after.days_left, after.booked, end)
+    saved >= 0 and every id in 0..end { saved >= before.days_left[id] - after.days_left[id] }
+  }
+}
+
+// Of the booked jobs, leaving out one with a head start, the first in order waits for no other. So
+// it runs if it has its bays, and otherwise the crew has them to raise.
+proof fn someone_has_work(
+  site: Site,
+  progress: Progress,
+  orders: crew.Orders,
+  scaffold: Scaffold,
+  date: Date,
+) {
+  require progress.can_go_on(site, scaffold.towers), not progress.booked.is_empty()
+  require orders.booked == progress.booked.map(id => site.jobs[id].access.bays)
+  require scaffold.stock == site.stock, scaffold.towers.heights.size == site.front.width
+  require every job in site.jobs { job.not_before.day_number() <= date.day_number() }
+  claim orders.give_work(scaffold)
+    or any id in progress.booked { is_ready(site.jobs[id], progress, date, scaffold.towers) }
+
+  spec booked = progress.booked
+  one_waits_for_no_other(site, booked)
+  prove every early: Size {
+    if booked.all(id => id == early) {
+      booking.fit_together(site, booked)
+    } else {
+      any id in booked {
+        id != early
+          and every first in site.jobs[id].after { first == early or not booked.has(first) }
+      }
+    }
+  } by {
+    if booked.all(id => id == early) {
+      prove booking.have_bays(site, booked, site.jobs[booked[0]].access.bays)
+    } else {
+      one_waits_for_no_other(site, booked.filter(id => id != early))
+    }
+  }
+}
+
+proof fn one_waits_for_no_other(site: Site, ids: [Size]) {
+  require not ids.is_empty(), every id in ids { id < site.jobs.size }
+  claim any id in ids {
+    every first in site.jobs[id].after { not ids.has(first) }
+  }
+
+  prove site.order.has(ids[0])
+
+  if site.order.find_where(id => ids.has(id)) is some(at) {
+    prove every first in site.jobs[site.order[at]].after { not ids.has(first) }
+  }
+}
