@@ -3,6 +3,8 @@
 import ./scaffold { Towers, poles_standing }
 import ./site { Site }
 
+part proofs/booking
+
 pub type Planner {
   opens: List<Int>,  // For each job, this counts the working days before its date.
   chain: List<Int>,  // For each job, this is the longest run of work that begins with it.
@@ -92,65 +94,17 @@ pub fn Planner.decide(self, site: Site, progress: Progress, standing: Towers) ->
   }
 
   var waits = @forecast(site, progress, standing)
-  var held = Towers.bare(site.front.width)
-  var has_place = progress.days_left.map(left => left == 0)
-  for at, id in progress.booked {
-    invariant held.heights.size == site.front.width and have_bays(site, progress.booked[..at], held)
-    invariant at > 0 or held.is_bare()
-    invariant has_place.size == site.jobs.size and every each, placed in has_place {
-      placed == (progress.days_left[each] == 0 or progress.booked[..at].has(each))
-    }
-
-    held = held.union(site.jobs[id].access.bays)
-    has_place[id] = true
-  }
-
-  // Jobs queue in the order that they could start. If one is due, so are all those ahead of it.
-  waiting = site.order.filter(id => not has_place[id]).sorted_by(id => (waits[id], -@chain[id], id))
-  prove every id in waiting {
-    id < site.jobs.size and progress.days_left[id] > 0 and not progress.booked.has(id)
-  }
-
-  prove every id, placed in has_place { placed or waiting.has(id) }
-  prove if waiting.first() is some(next) {
-    every first in site.jobs[next].after {
-      progress.days_left.get(first) == 0 or progress.booked.has(first)
-    }
-  }
-
-  spec is_overdue = progress.booked.is_empty() and all_dates_have_come(site, progress.days_worked)
-  var queue = List<Size>(), due = 0
+  var queue = Queue.new(site, progress)
+  waiting = @in_order_of_start(site, progress, queue.has_place, waits)
   for at, id in waiting {
-    invariant held.heights.size == site.front.width
-      and have_bays(site, progress.booked, held)
-      and have_bays(site, queue, held)
-    invariant queue.is_empty() or poles_standing(held) <= site.stock
-    invariant has_place.size == site.jobs.size and every each, placed in has_place {
-      placed == (progress.days_left[each] == 0 or progress.booked.has(each) or queue.has(each))
+    invariant queue.is_sound(site, progress)
+
+    // If the site is idle, the very first job is due.
+    invariant if progress.is_idle(site) and queue.due == 0 and waiting.first() is some(next) {
+      at == 0 and queue.held.is_bare() and waits.get(next) == 0
     }
 
-    invariant can_all_finish(site, progress.days_left, progress.booked + queue)
-    invariant 0 <= due <= queue.size
-      and can_all_finish(site, progress.days_left, progress.booked + queue[..due])
-    invariant if is_overdue and waiting.size > 0 and due == 0 {
-      at == 0 and held.is_bare() and waits.get(waiting[0]) == 0
-    }
-
-    job = site.jobs[id]
-    if not job.after.all(first => has_place[first]) { continue }
-    together = held.union(job.access.bays)
-    prove if held.is_bare() { together.heights == job.access.bays.heights }
-    if together.poles() > site.stock { continue }
-    held = together
-    has_place[id] = true
-    queue.push(id)
-
-    // The jobs ahead of it may have been put back by the time that their own bays take.
-    waits[id] = wait_in_turn(site, progress, waits, id)
-    lead_time = days_to_raise(site, held, standing)
-    if waits[id] > lead_time { continue }
-    due = queue.size
-    if not standing.includes(job.access.bays) { waits[id] = lead_time }
+    queue.offer(site, progress, standing, edit waits, id)
   }
 
   // A job with no place in the queue can't start until a booked one frees its poles.
@@ -158,17 +112,94 @@ pub fn Planner.decide(self, site: Site, progress: Progress, standing: Towers) ->
   var wanted_soon = Towers.bare(site.front.width)
   for id in waiting {
     bays = site.jobs[id].access.bays
-    wait = if has_place[id] { waits[id] } else { max(waits[id], next_finish) }
+    wait = if queue.has_place[id] { waits[id] } else { max(waits[id], next_finish) }
     if is_worth_keeping(site, bays, standing, wait) { wanted_soon = wanted_soon.union(bays) }
   }
 
-  if due == 0 and waiting.first() is some(next) and not has_place[next] {
+  if queue.due == 0 and waiting.first() is some(next) and not queue.has_place[next] {
     if gets_head_start(site, progress, standing, waits, next) {
       return Decision { book: [next], wanted_soon }
     }
   }
 
-  Decision { book: queue[..due], wanted_soon }
+  Decision { book: queue.jobs[..queue.due], wanted_soon }
+}
+
+// Lists the jobs that have no place yet.
+fn Planner.in_order_of_start(
+  self,
+  site: Site,
+  _progress: Progress,
+  has_place: [Bool],
+  waits: [Int],
+) -> List<Size> {
+  proved require is_forecast(site, _progress, waits) and _progress.days_left.size == site.jobs.size
+  proved require marks_places(has_place, _progress.days_left, _progress.booked)
+  claim every id: Size { result.has(id) == (has_place.get(id) == false) }
+  claim if result.first() is some(next) {
+    next < site.jobs.size and every first in site.jobs[next].after { has_place.get(first) == true }
+  }
+
+  site.order.filter(id => not has_place[id]).sorted_by(id => (waits[id], -@chain[id], id))
+}
+
+// Jobs queue in the order that they could start. If one is due, so are all those ahead of it.
+type Queue {
+  jobs: List<Size> = [],
+  due: Size = 0,          // This many of them, from the first, are booked today.
+  held: Towers,           // These are their bays, with those of the booked jobs.
+  has_place: List<Bool>,  // For each job, this says whether it's finished, booked or in the queue.
+}
+
+fn Queue.new(site: Site, progress: Progress) -> Queue {
+  proved require can_all_finish(site, progress.days_left, progress.booked)
+  claim result.is_sound(site, progress) and result.jobs.is_empty()
+  claim if progress.booked.is_empty() { result.held.is_bare() }
+
+  var held = Towers.bare(site.front.width)
+  var has_place = progress.days_left.map(left => left == 0)
+  for at, id in progress.booked {
+    invariant held.heights.size == site.front.width and have_bays(site, progress.booked[..at], held)
+    invariant at > 0 or held.is_bare()
+    invariant marks_places(has_place, progress.days_left, progress.booked[..at])
+
+    held = held.union(site.jobs[id].access.bays)
+    has_place[id] = true
+  }
+
+  Queue { held, has_place }
+}
+
+// Gives a job a place, if those that come first have theirs and its bays fit the stock with them.
+fn Queue.offer(
+  edit self,
+  site: Site,
+  progress: Progress,
+  standing: Towers,
+  edit waits: List<Int>,
+  id: Size,
+) {
+  proved require @is_sound(site, progress) and id < site.jobs.size and progress.days_left[id] > 0
+  claim @is_sound(site, progress) and @due >= old @due
+  claim if (old @held).is_bare() and (old waits).get(id) == 0 and is_next(site, progress, id) {
+    @due > 0
+  }
+
+  job = site.jobs[id]
+  if not job.after.all(first => @has_place[first]) { return }
+  together = @held.union(job.access.bays)
+  prove if @held.is_bare() { together.heights == job.access.bays.heights }
+  if together.poles() > site.stock { return }
+  @held = together
+  @has_place[id] = true
+  @jobs.push(id)
+
+  // The jobs ahead of it may have been put back by the time that their own bays take.
+  waits[id] = wait_in_turn(site, progress, waits, id)
+  lead_time = days_to_raise(site, @held, standing)
+  if waits[id] > lead_time { return }
+  @due = @jobs.size
+  if not standing.includes(job.access.bays) { waits[id] = lead_time }
 }
 
 // A job that doesn't fit yet can begin to rise from the yard's poles as the booked jobs finish.
@@ -190,14 +221,7 @@ fn gets_head_start(
 // Estimates the working days until each job can run.
 fn Planner.forecast(self, site: Site, progress: Progress, standing: Towers) -> List<Int> {
   proved require @is_for(site) and progress.days_left.size == site.jobs.size
-  claim result.size == site.jobs.size
-    and every id, _ in site.jobs { waits_its_turn(site, progress, result, id) }
-  spec is_overdue = progress.booked.is_empty() and all_dates_have_come(site, progress.days_worked)
-  claim if is_overdue {
-    every id, _ in site.jobs {
-      if is_next(site, progress, id) { result.get(id) == 0 }
-    }
-  }
+  claim is_forecast(site, progress, result)
 
   var waits = @opens.map(opens => max(opens - progress.days_worked, 0))
   var raised = Towers.bare(site.front.width)
@@ -211,7 +235,7 @@ fn Planner.forecast(self, site: Site, progress: Progress, standing: Towers) -> L
   for at, id in site.order {
     invariant waits.size == site.jobs.size
       and every done in site.order[..at] { waits_its_turn(site, progress, waits, done) }
-    invariant if is_overdue {
+    invariant if progress.is_idle(site) {
       every each, _ in site.jobs {
         if is_next(site, progress, each) { waits.get(each) == 0 }
       }
@@ -223,23 +247,6 @@ fn Planner.forecast(self, site: Site, progress: Progress, standing: Towers) -> L
   }
 
   waits
-}
-
-spec fn waits_its_turn(site: Site, progress: Progress, waits: [Int], id: Int) -> Bool {
-  waits.get(id) is some(wait) and is_long_enough(site, progress, waits, id, wait)
-}
-
-// Each job that comes first would be finished by the end of this wait.
-spec fn is_long_enough(site: Site, progress: Progress, waits: [Int], id: Int, wait: Int) -> Bool {
-  site.jobs.get(id) is some(job) and every first in job.after {
-    progress.days_left.get(first) is some(left)
-      and (left == 0 or waits.get(first) is some(start) and start + left <= wait)
-  }
-}
-
-// All the jobs that come first are finished.
-spec fn is_next(site: Site, progress: Progress, id: Int) -> Bool {
-  site.jobs.get(id) is some(job) and every first in job.after { progress.days_left.get(first) == 0 }
 }
 
 // Lengthens a job's wait until the jobs that come first would be finished.

@@ -228,36 +228,6 @@ fn count_day(edit progress: Progress, working: [Size]) {
   progress.days_worked += 1
 }
 
-// No job has more days left than it had, and those that were booked still are, unless they're done.
-spec fn has_moved_on(before: Progress, after: Progress) -> Bool {
-  after.days_left.size == before.days_left.size
-    and (every id, left in after.days_left { left <= before.days_left[id] })
-    and every id: Size {
-      after.booked.has(id) == (before.booked.has(id) and after.days_left.get(id) != 0)
-    }
-}
-
-proof fn still_can_go_on(
-  site: Site,
-  before: Progress,
-  morning: Towers,
-  after: Progress,
-  evening: Towers,
-) {
-  require before.can_go_on(site, morning), has_moved_on(before, after)
-  require every id in before.booked {
-    if morning.includes(site.jobs[id].access.bays) { evening.includes(site.jobs[id].access.bays) }
-  }
-
-  claim after.can_go_on(site, evening)
-}
-
-spec fn is_ready(job: Job, progress: Progress, date: Date, standing: Towers) -> Bool {
-  job.not_before.day_number() <= date.day_number()
-    and standing.includes(job.access.bays)
-    and every first in job.after { progress.days_left.get(first) == 0 }
-}
-
 fn can_run(site: Site, days_left: [Size], id: Size, date: Date, standing: Towers) -> Bool {
   job = site.jobs[id]
   days_left[id] > 0
