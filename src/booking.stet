@@ -1,7 +1,7 @@
 // Decides which jobs get scaffolding next. The safety rules are proved whatever is booked, so the
 // claims here only say what keeps the works from getting stuck.
 import ./scaffold { Towers, poles_standing }
-import ./site { Site }
+import ./site { Site, days_in_calendar, max_jobs }
 
 part proofs/booking
 
@@ -9,15 +9,20 @@ pub type Planner {
   opens: List<Int>,  // For each job, this counts the working days before its date.
   chain: List<Int>,  // For each job, this is the longest run of work that begins with it.
 }
+  claim every days in @chain { days >= 0 }
 
 // A booked job keeps its bays until it's finished, so no bay is raised in vain.
 pub data Progress { days_worked: Size, days_left: List<Size>, booked: List<Size> }
 
 pub data Decision { book: List<Size>, wanted_soon: Towers }
 
+pub spec fn are_days_left(site: Site, days_left: [Size]) -> Bool {
+  days_left.size == site.jobs.size and every left in days_left { left <= days_in_calendar }
+}
+
 // Each booked job has days left, and none waits for a job that's neither finished nor booked.
 pub spec fn can_all_finish(site: Site, days_left: [Size], booked: [Size]) -> Bool {
-  days_left.size == site.jobs.size and every id in booked {
+  are_days_left(site, days_left) and every id in booked {
     id < site.jobs.size
       and days_left[id] > 0
       and every first in site.jobs[id].after { days_left.get(first) == 0 or booked.has(first) }
@@ -38,11 +43,11 @@ pub spec fn Progress.can_go_on(self, site: Site, standing: Towers) -> Bool {
 
 // One scaffold within the stock has the bays of all these jobs.
 pub spec fn fit_together(site: Site, ids: [Size]) -> Bool {
-  any whole: Towers {
-    whole.heights.size == site.front.width
-      and poles_standing(whole) <= site.stock
-      and have_bays(site, ids, whole)
-  }
+  any whole: Towers { fits(site, whole) and have_bays(site, ids, whole) }
+}
+
+pub spec fn fits(site: Site, towers: Towers) -> Bool {
+  towers.heights.size == site.front.width and poles_standing(towers) <= site.stock
 }
 
 pub spec fn have_bays(site: Site, ids: [Size], towers: Towers) -> Bool {
@@ -52,7 +57,7 @@ pub spec fn have_bays(site: Site, ids: [Size], towers: Towers) -> Bool {
 }
 
 pub spec fn Planner.is_for(self, site: Site) -> Bool {
-  @opens.size == site.jobs.size and every id, job in site.jobs {
+  @opens.size == site.jobs.size and @chain.size == site.jobs.size and every id, job in site.jobs {
     @opens[id] == site.calendar.worked_before(job.not_before.day_number())
   }
 }
@@ -64,12 +69,18 @@ pub spec fn all_dates_have_come(site: Site, days_worked: Int) -> Bool {
 }
 
 pub fn Planner.new(site: Site) -> Planner {
+  claim never panics
   claim result.is_for(site)
 
   var chain = site.jobs.map(job => Int(job.days))
-  for id in reverse site.order {
+  for at, id in reverse site.order {
+    invariant are_within(site, chain, (site.jobs.size - at + 1) * days_in_calendar)
+
+    behind = chain[id]
     for first in site.jobs[id].after {
-      chain[first] = max(chain[first], site.jobs[first].days + chain[id])
+      invariant are_within(site, chain, (site.jobs.size - at + 1) * days_in_calendar)
+
+      chain[first] = max(chain[first], site.jobs[first].days + behind)
     }
   }
 
@@ -80,7 +91,8 @@ pub fn Planner.new(site: Site) -> Planner {
 // head start, the booked jobs fit the stock together. None waits for an unbooked one, so the works
 // can't get stuck.
 pub fn Planner.decide(self, site: Site, progress: Progress, standing: Towers) -> Decision {
-  proved require @is_for(site) and can_all_finish(site, progress.days_left, progress.booked)
+  proved require @is_for(site) and progress.can_go_on(site, standing) and fits(site, standing)
+  claim never panics
   claim can_all_finish(site, progress.days_left, progress.booked + result.book)
   claim result.book.is_empty()
     or fit_together(site, progress.booked + result.book)
@@ -95,9 +107,12 @@ pub fn Planner.decide(self, site: Site, progress: Progress, standing: Towers) ->
 
   var waits = @forecast(site, progress, standing)
   var queue = Queue.new(site, progress)
+  proof booked_bays_are_countable(site, progress, standing, queue.held)
   waiting = @in_order_of_start(site, progress, queue.has_place, waits)
   for at, id in waiting {
     invariant queue.is_sound(site, progress)
+      and is_countable(site, queue.held)
+      and are_within(site, waits, wait_limit(max_jobs + at))
 
     // If the site is idle, the very first job is due.
     invariant if progress.is_idle(site) and queue.due == 0 and waiting.first() is some(next) {
@@ -107,15 +122,7 @@ pub fn Planner.decide(self, site: Site, progress: Progress, standing: Towers) ->
     queue.offer(site, progress, standing, edit waits, id)
   }
 
-  // A job with no place in the queue can't start until a booked one frees its poles.
-  next_finish = progress.booked.map(id => waits[id] + progress.days_left[id]).min() else 0
-  var wanted_soon = Towers.bare(site.front.width)
-  for id in waiting {
-    bays = site.jobs[id].access.bays
-    wait = if queue.has_place[id] { waits[id] } else { max(waits[id], next_finish) }
-    if is_worth_keeping(site, bays, standing, wait) { wanted_soon = wanted_soon.union(bays) }
-  }
-
+  wanted_soon = bays_wanted_soon(site, progress, standing, waits, waiting, queue.has_place)
   if queue.due == 0 and waiting.first() is some(next) and not queue.has_place[next] {
     if gets_head_start(site, progress, standing, waits, next) {
       return Decision { book: [next], wanted_soon }
@@ -134,7 +141,9 @@ fn Planner.in_order_of_start(
   waits: [Int],
 ) -> List<Size> {
   proved require is_forecast(site, _progress, waits) and _progress.days_left.size == site.jobs.size
-  proved require marks_places(has_place, _progress.days_left, _progress.booked)
+  proved require @is_for(site) and marks_places(has_place, _progress.days_left, _progress.booked)
+  claim never panics
+  claim result.size <= site.jobs.size
   claim every id: Size { result.has(id) == (has_place.get(id) == false) }
   claim if result.first() is some(next) {
     next < site.jobs.size and every first in site.jobs[next].after { has_place.get(first) == true }
@@ -153,14 +162,15 @@ type Queue {
 
 fn Queue.new(site: Site, progress: Progress) -> Queue {
   proved require can_all_finish(site, progress.days_left, progress.booked)
+  claim never panics
   claim result.is_sound(site, progress) and result.jobs.is_empty()
-  claim if progress.booked.is_empty() { result.held.is_bare() }
+  claim is_made_of(site, progress.booked, result.held)
 
   var held = Towers.bare(site.front.width)
   var has_place = progress.days_left.map(left => left == 0)
   for at, id in progress.booked {
     invariant held.heights.size == site.front.width and have_bays(site, progress.booked[..at], held)
-    invariant at > 0 or held.is_bare()
+    invariant is_made_of(site, progress.booked, held)
     invariant marks_places(has_place, progress.days_left, progress.booked[..at])
 
     held = held.union(site.jobs[id].access.bays)
@@ -180,15 +190,26 @@ fn Queue.offer(
   id: Size,
 ) {
   proved require @is_sound(site, progress) and id < site.jobs.size and progress.days_left[id] > 0
-  claim @is_sound(site, progress) and @due >= old @due
+  proved require is_countable(site, @held) and are_within(site, waits, wait_limit(2 * max_jobs))
+  claim never panics
+  claim @is_sound(site, progress) and @due >= old @due and is_countable(site, @held)
+  claim every limit: Int {
+    if are_within(site, old waits, limit) and limit >= wait_limit(0) {
+      are_within(site, waits, limit + days_in_calendar)
+    }
+  }
+
   claim if (old @held).is_bare() and (old waits).get(id) == 0 and is_next(site, progress, id) {
     @due > 0
   }
 
   job = site.jobs[id]
+  prove every first in job.after { first < @has_place.size }
   if not job.after.all(first => @has_place[first]) { return }
   together = @held.union(job.access.bays)
   prove if @held.is_bare() { together.heights == job.access.bays.heights }
+  proof scaffold.poles_go_with_bays(job.access.bays)
+  proof scaffold.poles_go_with_bays(together)
   if together.poles() > site.stock { return }
   @held = together
   @has_place[id] = true
@@ -202,6 +223,34 @@ fn Queue.offer(
   if not standing.includes(job.access.bays) { waits[id] = lead_time }
 }
 
+fn bays_wanted_soon(
+  site: Site,
+  progress: Progress,
+  standing: Towers,
+  waits: [Int],
+  waiting: [Size],
+  has_place: [Bool],
+) -> Towers {
+  proved require are_days_left(site, progress.days_left) and has_place.size == site.jobs.size
+  proved require are_within(site, waits, wait_limit(2 * max_jobs))
+  proved require every id in progress.booked + waiting { id < site.jobs.size }
+  claim never panics
+  claim if waiting.is_empty() { result.is_bare() }
+
+  // A job with no place in the queue can't start until a booked one frees its poles.
+  next_finish = progress.booked.map(id => waits[id] + progress.days_left[id]).min() else 0
+  var wanted = Towers.bare(site.front.width)
+  for at, id in waiting {
+    invariant wanted.heights.size == site.front.width and (at > 0 or wanted.is_bare())
+
+    bays = site.jobs[id].access.bays
+    wait = if has_place[id] { waits[id] } else { max(waits[id], next_finish) }
+    if is_worth_keeping(site, bays, standing, wait) { wanted = wanted.union(bays) }
+  }
+
+  wanted
+}
+
 // A job that doesn't fit yet can begin to rise from the yard's poles as the booked jobs finish.
 // They must all have their bays already, so that it can't hold poles that they're waiting for.
 fn gets_head_start(
@@ -211,6 +260,11 @@ fn gets_head_start(
   waits: [Int],
   id: Size,
 ) -> Bool {
+  proved require id < site.jobs.size and can_all_finish(site, progress.days_left, progress.booked)
+  proved require are_within(site, waits, wait_limit(2 * max_jobs))
+  claim never panics
+
+  proof scaffold.poles_go_with_bays(site.jobs[id].access.bays)
   lead_time = days_to_raise(site, site.jobs[id].access.bays, standing)
   waits[id] <= lead_time and progress.booked.all(other => {
     standing.includes(site.jobs[other].access.bays)
@@ -220,20 +274,24 @@ fn gets_head_start(
 
 // Estimates the working days until each job can run.
 fn Planner.forecast(self, site: Site, progress: Progress, standing: Towers) -> List<Int> {
-  proved require @is_for(site) and progress.days_left.size == site.jobs.size
-  claim is_forecast(site, progress, result)
+  proved require @is_for(site) and progress.can_go_on(site, standing) and fits(site, standing)
+  claim never panics
+  claim is_forecast(site, progress, result) and are_within(site, result, wait_limit(max_jobs))
 
   var waits = @opens.map(opens => max(opens - progress.days_worked, 0))
   var raised = Towers.bare(site.front.width)
   for id in progress.booked {
+    invariant is_made_of(site, progress.booked, raised) and are_within(site, waits, wait_limit(0))
+
     bays = site.jobs[id].access.bays
     if standing.includes(bays) { continue }
     raised = raised.union(bays)
+    proof booked_bays_are_countable(site, progress, standing, raised)
     waits[id] = max(waits[id], days_to_raise(site, raised, standing))
   }
 
   for at, id in site.order {
-    invariant waits.size == site.jobs.size
+    invariant are_within(site, waits, wait_limit(at))
       and every done in site.order[..at] { waits_its_turn(site, progress, waits, done) }
     invariant if progress.is_idle(site) {
       every each, _ in site.jobs {
@@ -251,6 +309,10 @@ fn Planner.forecast(self, site: Site, progress: Progress, standing: Towers) -> L
 
 // Lengthens a job's wait until the jobs that come first would be finished.
 fn wait_in_turn(site: Site, progress: Progress, waits: [Int], id: Size) -> Int {
+  proved require id < site.jobs.size and are_days_left(site, progress.days_left)
+  proved require are_within(site, waits, wait_limit(2 * max_jobs))
+  claim never panics
+  claim result >= 0 and any start in waits { result <= start + days_in_calendar }
   claim is_long_enough(site, progress, waits, id, result)
   claim result == waits[id] or not is_long_enough(site, progress, waits, id, waits[id])
 
@@ -264,13 +326,19 @@ fn wait_in_turn(site: Site, progress: Progress, waits: [Int], id: Size) -> Int {
 }
 
 fn days_to_raise(site: Site, bays: Towers, standing: Towers) -> Int {
-  claim result >= 0
+  proved require is_countable(site, bays)
+  claim never panics
+  claim 0 <= result <= wait_limit(0)
 
   (bays.bay_count() - bays.shared_count(standing)).ceil_div(site.bays_per_day)
 }
 
 // Idle bays stay up if the wait is no longer than it takes to strike them and raise them again.
 fn is_worth_keeping(site: Site, bays: Towers, standing: Towers, wait: Int) -> Bool {
+  proved require fits(site, bays)
+  claim never panics
+
+  proof scaffold.poles_go_with_bays(bays)
   days_to_strike = bays.shared_count(standing).ceil_div(site.bays_per_day)
   wait <= days_to_strike + bays.bay_count().ceil_div(site.bays_per_day)
 }

@@ -35,10 +35,15 @@ pub fn Towers.bay_count(self) -> Int { @heights.sum() }
 
 // Counts the bays that are in both.
 pub fn Towers.shared_count(self, other: Towers) -> Int {
-  claim result <= @heights.sum()
+  claim 0 <= result <= @heights.sum()
 
   var count = 0
-  for column, height in @heights { count += min(height, other.height(column)) }
+  for column, height in @heights {
+    invariant 0 <= count <= @heights[..column].sum()
+
+    count += min(height, other.height(column))
+  }
+
   count
 }
 
@@ -57,6 +62,7 @@ pub fn Towers.includes(self, other: Towers) -> Bool {
 pub fn Towers.union(self, other: Towers) -> Towers {
   require @heights.size == other.heights.size
   claim result.heights.size == @heights.size
+  claim result.heights.sum() <= @heights.sum() + other.heights.sum()
   claim every column, height in result.heights {
     height == max(@heights[column], other.heights[column])
   }
@@ -92,11 +98,23 @@ pub spec fn poles_up_to(towers: Towers, column: Int) -> Int {
   poles_before(towers, column + 1) + poles_per_side * (towers.heights.get(column) else 0)
 }
 
+pub proof fn poles_go_with_bays(towers: Towers) {
+  claim towers.heights.sum() <= poles_standing(towers) <= poles_per_lone_bay * towers.heights.sum()
+
+  prove every end in 0..towers.heights.size + 1 {
+    towers.heights[..end].sum() <= poles_before(towers, end)
+      and poles_up_to(towers, end - 1) <= poles_per_lone_bay * towers.heights[..end].sum()
+  }
+}
+
 pub fn Towers.poles(self) -> Int {
   claim result == poles_standing(self)
 
   var poles = 0
   for column in 0..@heights.size + 1 {
+    invariant poles == poles_before(self, column)
+
+    proof counts_up(self, column + 1, @heights.size + 1)
     here = @height(column)
     poles += poles_per_bay * here + poles_per_side * max(@height(column - 1), here)
   }
@@ -201,4 +219,12 @@ proof fn fewer_bays_take_no_more(low: Towers, high: Towers) {
   claim poles_standing(low) <= poles_standing(high)
 
   prove every end in 0..low.heights.size + 2 { poles_before(low, end) <= poles_before(high, end) }
+}
+
+proof fn counts_up(towers: Towers, end: Int, further: Int) {
+  require end <= further
+  decreases further - end
+  claim poles_before(towers, end) <= poles_before(towers, further)
+
+  if end < further { counts_up(towers, end, further - 1) }
 }

@@ -40,6 +40,7 @@ pub fn make(site: Site) -> List<Day> {
 
   // The works never stall. They end by their deadline, unless the calendar ends first.
   claim terminates
+  claim never panics
   spec start = site.calendar.start.day_number()
   claim if succeeds {
     site.calendar.worked_before(start + result.size) <= promises.deadline(site)
@@ -143,6 +144,7 @@ fn work_day(
   proved require planner.is_for(site) and not is_finished(progress, scaffold.towers)
   proved require is_on_course(site, progress, scaffold, date.day_number())
     and site.calendar.is_worked(date)
+  claim never panics
   claim is_on_course(site, progress, scaffold, date.day_number() + 1)
   claim progress.days_left.size == site.jobs.size and scaffold.stock == old scaffold.stock
   claim crew.bays_moved(old scaffold.towers, scaffold.towers) <= site.bays_per_day
@@ -167,8 +169,7 @@ fn work_day(
   }
 
   orders = book_jobs(site, planner, edit progress, scaffold.towers)
-  working =
-    progress.booked.filter(id => can_run(site, progress.days_left, id, date, scaffold.towers))
+  working = ready_jobs(site, progress, date, scaffold.towers)
   spec booked = progress
   spec morning = scaffold
   crew.work_shift(edit scaffold, orders, site.bays_per_day)
@@ -185,6 +186,8 @@ fn book_jobs(
   standing: Towers,
 ) -> crew.Orders {
   proved require planner.is_for(site) and progress.can_go_on(site, standing)
+  proved require booking.fits(site, standing)
+  claim never panics
   claim progress.can_go_on(site, standing)
   claim progress.days_left == old progress.days_left
     and progress.days_worked == old progress.days_worked
@@ -205,6 +208,7 @@ fn book_jobs(
     progress.booked,
     standing,
   )
+  prove every id in progress.booked { id < site.jobs.size }
   crew.Orders {
     booked: progress.booked.map(id => site.jobs[id].access.bays),
     wanted_soon: decision.wanted_soon,
@@ -213,6 +217,10 @@ fn book_jobs(
 
 // Takes a day off each job that ran, and lets go of those that are finished.
 fn count_day(edit progress: Progress, working: [Size]) {
+  proved require progress.days_worked <= site.days_in_calendar
+  proved require every id in progress.booked { id < progress.days_left.size }
+  proved require every id in working { progress.days_left.get(id) != 0 }
+  claim never panics
   claim progress.days_worked == old progress.days_worked + 1
   claim has_moved_on(old progress, progress)
   claim every id, left in progress.days_left {
@@ -228,7 +236,21 @@ fn count_day(edit progress: Progress, working: [Size]) {
   progress.days_worked += 1
 }
 
+fn ready_jobs(site: Site, progress: Progress, date: Date, standing: Towers) -> List<Size> {
+  proved require booking.can_all_finish(site, progress.days_left, progress.booked)
+  claim never panics
+  claim every id: Size {
+    result.has(id)
+      == (progress.booked.has(id) and is_ready(site.jobs[id], progress, date, standing))
+  }
+
+  progress.booked.filter(id => can_run(site, progress.days_left, id, date, standing))
+}
+
 fn can_run(site: Site, days_left: [Size], id: Size, date: Date, standing: Towers) -> Bool {
+  proved require id < site.jobs.size and days_left.size == site.jobs.size
+  claim never panics
+
   job = site.jobs[id]
   days_left[id] > 0
     and date >= job.not_before

@@ -11,7 +11,10 @@ import ./scaffold { Cell, Towers, poles_standing }
 part reading
 
 // Dates run from the year 0 to the year 9999, so no job can be longer than this.
-const days_in_calendar = 3_652_425
+pub const days_in_calendar = 3_652_425
+
+// This is the most nodes that a graph can have.
+pub const max_jobs = 1 << 30
 
 pub type Days = Int where 1 <= it <= days_in_calendar
 pub type Positive = Int where it >= 1
@@ -63,9 +66,12 @@ pub type Site {
   pub readonly jobs: List<Job>,
   pub readonly order: List<Size>,  // This lists each job's position after those that come first.
 }
-  claim not @jobs.is_empty()
+  claim 1 <= @jobs.size <= max_jobs
   claim every job in @jobs { job.can_be_done(@front.width, @stock) }
   claim is_dependency_order(@order, @jobs)
+  claim every job in @jobs {
+    every first in job.after { first < @jobs.size }
+  }
 
 // The job has something to work on, and bays that fit the front and the stock.
 pub spec fn Job.can_be_done(self, width: Size, stock: Size) -> Bool {
@@ -213,7 +219,7 @@ fn JobEntry.sections(self, building: Front, _drawing: [Text]) -> List<Cell> {
 }
 
 fn dependency_order(jobs: [Job]) -> List<Size> {
-  claim if succeeds { is_dependency_order(result, jobs) }
+  claim if succeeds { is_dependency_order(result, jobs) and jobs.size <= max_jobs }
 
   var edges = List<(Int, Int)>()
   for id, job in jobs {

@@ -45,3 +45,54 @@ spec fn marks_places(has_place: [Bool], days_left: [Size], placed: [Size]) -> Bo
   has_place.size == days_left.size
     and every id, is_marked in has_place { is_marked == (days_left[id] == 0 or placed.has(id)) }
 }
+
+// The rest shows that no count overflows. The booked bays take no more than the stock, apart from
+// those of a head start, which may take it again.
+spec fn is_countable(site: Site, towers: Towers) -> Bool { towers.heights.sum() <= 2 * site.stock }
+
+// Each tower is one that some of these jobs need.
+spec fn is_made_of(site: Site, ids: [Size], towers: Towers) -> Bool {
+  towers.heights.size == site.front.width and every column, height in towers.heights {
+    height == 0 or any id in ids {
+      id < site.jobs.size and site.jobs[id].access.bays.heights.get(column) == height
+    }
+  }
+}
+
+proof fn booked_bays_are_countable(
+  site: Site,
+  progress: Progress,
+  standing: Towers,
+  towers: Towers,
+) {
+  require progress.can_go_on(site, standing),
+    fits(site, standing),
+    is_made_of(site, progress.booked, towers)
+  claim is_countable(site, towers)
+
+  prove every other: Towers {
+    if fits(site, other) and every id in progress.booked {
+      standing.includes(site.jobs[id].access.bays) or other.includes(site.jobs[id].access.bays)
+    } {
+      is_countable(site, towers)
+    }
+  } by {
+    scaffold.poles_go_with_bays(standing)
+    scaffold.poles_go_with_bays(other)
+    prove every column, height in towers.heights {
+      height <= standing.heights[column] + other.heights[column]
+    }
+
+    prove every end in 0..site.front.width + 1 {
+      towers.heights[..end].sum() <= standing.heights[..end].sum() + other.heights[..end].sum()
+    }
+  }
+}
+
+// A wait begins as no more than the days to raise two stocks of bays, and each job that's put ahead
+// of it adds no more than a calendar.
+spec fn wait_limit(jobs_ahead: Int) -> Int { (1 << 57) + jobs_ahead * days_in_calendar }
+
+spec fn are_within(site: Site, days: [Int], limit: Int) -> Bool {
+  days.size == site.jobs.size and every count in days { 0 <= count <= limit }
+}
