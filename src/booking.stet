@@ -78,8 +78,6 @@ pub fn Planner.new(site: Site) -> Planner {
 
     behind = chain[id]
     for first in site.jobs[id].after {
-      invariant are_within(site, chain, (site.jobs.size - at + 1) * days_in_calendar)
-
       chain[first] = max(chain[first], site.jobs[first].days + behind)
     }
   }
@@ -170,8 +168,6 @@ fn Queue.new(site: Site, progress: Progress) -> Queue {
   var has_place = progress.days_left.map(left => left == 0)
   for at, id in progress.booked {
     invariant held.heights.size == site.front.width and have_bays(site, progress.booked[..at], held)
-    invariant is_made_of(site, progress.booked, held)
-    invariant marks_places(has_place, progress.days_left, progress.booked[..at])
 
     held = held.union(site.jobs[id].access.bays)
     has_place[id] = true
@@ -204,10 +200,8 @@ fn Queue.offer(
   }
 
   job = site.jobs[id]
-  prove every first in job.after { first < @has_place.size }
   if not job.after.all(first => @has_place[first]) { return }
   together = @held.union(job.access.bays)
-  prove if @held.is_bare() { together.heights == job.access.bays.heights }
   proof scaffold.poles_go_with_bays(job.access.bays)
   proof scaffold.poles_go_with_bays(together)
   if together.poles() > site.stock { return }

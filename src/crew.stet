@@ -61,8 +61,10 @@ pub fn work_shift(edit scaffold: Scaffold, orders: Orders, max_moves: Int) {
   spec morning = scaffold.towers
   for moves in 0..max_moves {
     invariant bays_moved(morning, scaffold.towers) <= moves
+
+    // Every move is toward what's booked, so no later one can put things back as they were.
     invariant orders.lead(morning, scaffold.towers)
-    invariant if moves == 0 { scaffold == old scaffold } else { scaffold.towers != morning }
+      and if moves == 0 { scaffold == old scaffold } else { scaffold.towers != morning }
 
     spec before = scaffold.towers
     _column = move_one_bay(edit scaffold, orders) else break

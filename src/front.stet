@@ -57,12 +57,6 @@ pub fn parse(rows: [Text]) -> Front {
   width = rows.first()?.char_count() else 0
   var sections = Map<Cell, Kind>()
   for at, row in rows {
-    invariant every cell: Cell {
-      every kind: Kind {
-        (sections.get(cell) == kind) == (shows(rows, cell, kind) and cell.level >= rows.size - at)
-      }
-    }
-
     if row.char_count() != width { fail Problem.uneven_row(at + 1) }
     for column, symbol in row.char_list() {
       invariant every cell: Cell {

@@ -45,9 +45,6 @@ fn days_by_job(days: [Day], job_count: Size) -> List<List<Size>> {
 
   var job_days = List.filled(job_count, List<Size>())
   for at, day in days {
-    invariant job_days.size == job_count
-      and every id, run in job_days { lists_days_of(run, days[..at], id) }
-
     for done, id in day.working {
       invariant job_days.size == job_count and every each, run in job_days {
         (every when in run { when <= at and days[when].working.has(each) })

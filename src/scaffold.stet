@@ -169,13 +169,6 @@ pub fn Scaffold.raise(edit self, column: Size) -> Bool {
   poles = @towers.own_poles(Cell { column, level: @towers.heights[column] })
   prove every goal: Towers {
     if @can_grow_to(goal) and goal.heights[column] > @towers.heights[column] { poles <= @yard }
-  } by {
-    spec next = Towers {
-      heights: @towers.heights.with_item_at(column, @towers.heights[column] + 1),
-    }
-
-    one_more_bay(@towers, next, column, @towers.heights.size + 1)
-    fewer_bays_take_no_more(next, goal)
   }
 
   if poles > @yard { return false }
@@ -210,15 +203,6 @@ proof fn one_more_bay(low: Towers, high: Towers, column: Size, end: Int) {
       + (if end > column + 1 { right } else { 0 })
 
   if end > 0 { one_more_bay(low, high, column, end - 1) }
-}
-
-// Adding bays never frees a pole.
-proof fn fewer_bays_take_no_more(low: Towers, high: Towers) {
-  require low.heights.size == high.heights.size
-  require every column, height in low.heights { height <= high.heights[column] }
-  claim poles_standing(low) <= poles_standing(high)
-
-  prove every end in 0..low.heights.size + 2 { poles_before(low, end) <= poles_before(high, end) }
 }
 
 proof fn counts_up(towers: Towers, end: Int, further: Int) {

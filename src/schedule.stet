@@ -208,7 +208,6 @@ fn book_jobs(
     progress.booked,
     standing,
   )
-  prove every id in progress.booked { id < site.jobs.size }
   crew.Orders {
     booked: progress.booked.map(id => site.jobs[id].access.bays),
     wanted_soon: decision.wanted_soon,

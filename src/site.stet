@@ -137,7 +137,6 @@ fn Site.new(file: SiteFile) -> Site {
   var jobs = List<Job>()
   for at, entry in file.jobs {
     invariant jobs.size == at and every id, done in jobs { done.is_read_from(file.jobs[id], file) }
-    invariant every done in jobs { done.can_be_done(building.width, file.poles) }
 
     job = entry.resolve(file, building, positions)
     job.check_fits(file.poles)

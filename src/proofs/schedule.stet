@@ -55,21 +55,8 @@ proof fn starts_at_the_deadline(site: Site, progress: Progress, standing: Towers
   require every id, job in site.jobs { progress.days_left.get(id) == job.days }
   claim days_to_go(site, progress, standing) == promises.deadline(site)
 
-  prove every end in 0..site.front.width + 1 {
-    moves_left(site, progress.booked, standing, end) == 0
-  }
-
   prove every id, job in site.jobs {
     bays_before(site, id, site.front.width) == job.access.bays.heights.sum()
-  } by {
-    prove every end in 0..site.front.width + 1 {
-      bays_before(site, id, end) == job.access.bays.heights[..end].sum()
-    }
-  }
-
-  prove every end in 0..site.jobs.size + 1 {
-    work_left(site, progress.days_left, progress.booked, end)
-      == site.jobs[..end].sum(job => job.days + 2 * job.access.bays.heights.sum())
   }
 }
 
@@ -137,7 +124,6 @@ proof fn each_working_day_counts(
 
   each_move_counts(site, before.booked, orders, morning.towers, evening, site.front.width)
   each_day_of_work_counts(site, before, after, evening)
-  prove after.days_left[0] <= before.days_left[0]
   if before.days_worked >= promises.longest_wait(site, site.jobs) and not before.booked.is_empty() {
     prove every job in site.jobs { job.not_before.day_number() <= date.day_number() } by {
       if date.day_number() < job.not_before.day_number() {
@@ -165,12 +151,7 @@ proof fn each_move_counts(
   claim moves_left(site, booked, to, end)
     <= moves_left(site, booked, from, end) - if has_moved { 1 } else { 0 }
 
-  if end > 0 {
-    each_move_counts(site, booked, orders, from, to, end - 1)
-    spec goal = tallest(site, booked, end - 1)
-    prove to.heights[end - 1] <= max(from.heights[end - 1], goal)
-    prove to.heights[end - 1] >= min(from.heights[end - 1], goal)
-  }
+  if end > 0 { each_move_counts(site, booked, orders, from, to, end - 1) }
 }
 
 proof fn each_day_of_work_counts(site: Site, before: Progress, after: Progress, standing: Towers) {
@@ -185,20 +166,6 @@ proof fn each_day_of_work_counts(site: Site, before: Progress, after: Progress, 
         + before.days_left[id]
         - after.days_left[id]
       <= work_left(site, before.days_left, before.booked, count)
-  }
-
-  prove every column in 0..width {
-    tallest(site, after.booked, column) <= tallest(site, before.booked, column)
-  }
-
-  prove every end in 0..width + 1 {
-    moves_left(site, after.booked, standing, end) <= moves_left(site, before.booked, standing, end)
-  }
-
-  prove every end in 0..count + 1 {
-    saved = work_left(site, before.days_left, before.booked, end)
-      - work_left(site, after.days_left, after.booked, end)
-    saved >= 0 and every id in 0..end { saved >= before.days_left[id] - after.days_left[id] }
   }
 }
 
