@@ -14,3 +14,21 @@ test "each frame has just the bays that stand, and every worker is on one" (samp
     expect day.working.size <= on_platforms <= 2 * day.working.size
   }
 }
+
+test "each frame marks the day's moves, and dresses workers in their job's color" (
+  sample: SampleSite,
+) {
+  plan = Plan.new(sample.site())
+  drawn = draw(plan)
+  for at, day in plan.days {
+    frame = layers.still(drawn, at).xml()
+    for (mark, bays) in [(Sprite.raised, day.raised()), (Sprite.struck, day.struck())] {
+      expect frame.count("#{mark}'") == bays.size
+      expect bays.all(bay => frame.contains(sprite(mark, bay).text()))
+    }
+
+    for id in day.working {
+      expect frame.contains("<g fill='{job_color(id)}'><use href='#worker'")
+    }
+  }
+}
