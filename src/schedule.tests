@@ -44,6 +44,20 @@ test "the job with the most work behind it gets the poles first" {
   expect two_floors([left, right, last], poles: 14).starts_with("002 002b")
 }
 
+test "the work behind a job is counted to the end of its chain" {
+  second = `"name": "c", "days": 1, "columns": [3, 3], "after": ["b"]`
+  third = `"name": "d", "days": 1, "columns": [3, 3], "after": ["c"]`
+  expect two_floors([left, right, second, third], poles: 14).starts_with("002 002b")
+}
+
+test "of two jobs with equal work behind them, the one listed first gets the poles" {
+  other = `"name": "b", "days": 2, "columns": [3, 3]`
+  expect two_floors([left, other], poles: 14).starts_with("200 200a")
+  expect two_floors([other, left], poles: 14).starts_with("002 002b")
+}
+
+expect Date.of(9999, 12, 31)?.day_number() == end_of_calendar - 1
+
 test "works can end on the calendar's last day, but not after it" {
   source = site_file([left], ["#"], more: every_day)
   expect story(source.replace("2027-03-01", "9999-12-28")) == "1 1a 1a 0"
@@ -77,7 +91,6 @@ test "bays stay through a short wait, and come down for a long one" {
   expect two_floors([left, again + `"2027-03-07"`]) == "200 200a 200a 000 000 200 200c 000"
 }
 
-// The proof covers the schedules that are made. This shows that one always is.
 test "any site gets a schedule, in which every bay that's raised is used" (sample: SampleSite) {
   site = sample.site()
   var unused = Set<Cell>()
