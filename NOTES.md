@@ -10,6 +10,9 @@
 7. Every job gets all its days, and then the last pole goes back to the yard.
 8. A job is refused for too few poles only if no scaffold within the stock could reach all its sections at once.
 9. No job's scaffold takes more poles than it has to.
+10. Once a job has begun, it runs on every working day until it's done.
+11. Every site that's accepted gets a schedule, unless its works would run past the year 9999.
+12. The notice gives exactly the days on which a bay stands, for the front and for each column.
 
 ## Other rules
 - Work dates are the earliest allowed: the site's first day, its working week and days off, and a day before which a job can't begin.
@@ -17,7 +20,7 @@
 - Any number of jobs may run at once, even on one section. The builder keeps two jobs apart by putting one after the other.
 - A job's bays are those that reach all its sections with the fewest poles, counted by themselves with their supports, whatever stands for other jobs. Ties go to the layout with fewer bays, and then to the one that's taller in the rightmost column where they differ.
 - No tower stands left of its job's leftmost section or right of its rightmost. A tower may rise in front of open air.
-- A job needs all its bays at once. It can start on the working day after they're up and the jobs before it are finished, and then runs on every working day until it's done.
+- A job needs all its bays at once. It can start on the working day after they're up and the jobs before it are finished.
 - Scaffolding goes up just in time for a job, so the front may stay bare after the start, or between jobs.
 - The job that could start soonest gets the poles first. Ties go to the one with the longest run of work behind it, and then to the one listed first. A job that fits the stock may pass one that doesn't yet.
 - A job that doesn't fit yet may begin to rise from the yard's poles while the others finish.

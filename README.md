@@ -57,23 +57,59 @@ it can't write.
 
 ## What's proved
 
-For every schedule that it makes (src/promises.stet):
+**Reading a site file** (src/reading.stet and src/site.stet):
+
+- A job covers exactly the sections that are drawn within its `columns` and `floors` and are of its
+  kinds. It has the days, reach, date and earlier jobs that the file gives it.
+- A date is worked exactly if its weekday is in `week` and it isn't in `days_off`.
+- In a site that's accepted, every job has sections and fits the stock, and no jobs wait in a circle.
+- A job is refused for too few poles only if no scaffold within the stock could reach all its
+  sections at once, and the refusal has the fewest poles that would do.
+- A file is refused for no jobs, a repeated or unknown name, a job past the edge or one with no
+  sections only if that's so.
+
+These start from the decoded JSON. Decoding it, the defaults for `week`, `days_off`, `reach` and
+`after`, which character stands for which kind, that a circle which is refused is a real one, and
+that reading never crashes are only tested.
+
+**A job's bays,** taken by themselves (src/access.stet):
+
+- They reach all its sections, and no scaffold could do that with fewer poles.
+
+Which of two layouts with equally few poles it gets, and that its towers stay within its columns,
+are only tested.
+
+**Every schedule** (src/promises.stet and src/schedule.stet):
 
 - No job runs without a platform within reach of each of its sections, at both ends of the day.
 - No bay stands without bays beneath it, down to the ground.
 - Poles standing plus poles in the yard equal the stock.
 - A job's platforms, and the bays under them, stay up from its first day to its last.
 - No job runs before its date, or before the jobs that come first have had all their days.
+- Once a job has begun, it runs on every working day until it's done.
 - The crew moves no more than `bays_per_day`, and nothing happens on a day that isn't worked.
 - Every job gets exactly its days, and no bay is left standing at the end.
+- The works never stall. Once every job's date has come, they take no more working days than doing
+  the jobs one at a time would, with a whole day to raise each bay and another to strike it.
+- Scheduling never crashes or hangs, given enough memory. Any site that's accepted gets a schedule,
+  unless that limit reaches the end of the year 9999.
 
-For every job, taken by itself (src/access.stet and src/site.stet):
+That limit is loose, and doesn't show that a schedule is a good one. Schedules come from rules of
+thumb, which NOTES.md lists, and aren't always the shortest possible. Those rules, and that no bay
+is raised in vain, are only tested.
 
-- No scaffold could reach all its sections with fewer poles than its bays take.
-- It's refused for too few poles only if no scaffold within the stock could reach them all at once.
+**The days behind the notice** (src/plan.stet):
 
-These are only tested: which of two layouts with equally few poles a job gets, that its towers stay
-within its columns, that a schedule is always found, that no bay is raised in vain, reading the
-site file (including which sections a job covers and which dates are worked), the order of a day's
-moves in the diary, and that the notice and pictures match the schedule. Schedules come from rules
-of thumb, which NOTES.md lists, and aren't always the shortest possible.
+- The periods under poles, for the front and for each column, hold exactly the days on which a bay
+  stands there in the morning or the evening, and add up to that many days.
+- A job's period runs from its first day of work to its last.
+- The largest day is the first that ends with the most bays.
+
+Putting those into words is only tested, against a notice that's worked out another way.
+
+The diary and the pictures are only tested. The diary is replayed bay by bay, for support, poles,
+platforms, `bays_per_day` and working days, and each frame's bays, workers and dates are compared
+with the schedule. Those tests, and the notice's, draw sites of up to 9 columns, 6 floors and 10
+jobs, with any weekday for the start, any working week and days off.
+
+The proofs take the claims of Stet's libraries as given, such as those on dates and graphs.
