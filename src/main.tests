@@ -46,6 +46,15 @@ test "the time-lapse is saved where it's wanted, but never over the site file" w
   })
 }
 
+test "the site file is safe from a path through the new folder for stills" with scenarios {
+  with_tool(() => {
+    site_before = read_file("site.json")
+    outcome = run_command("site.json --stills days -o days/../site.json")
+    expect read_file("site.json") == site_before
+    expect outcome == refusal(2, "the time-lapse would overwrite the site file")
+  })
+}
+
 test "each day gets a still, in a folder that holds no others" with scenarios {
   with_tool(() => {
     expect run_command("site.json --stills days").exit_code == 0
