@@ -32,6 +32,16 @@ fn run(options: Options) {
 }
 
 fn save_pictures(works: Plan, options: Options) {
+  // The time-lapse never replaces the site file. A new folder can change where a path leads, so an
+  // answer from before it was made doesn't count.
+  claim before io.save_or_print(target, _) {
+    target is some(film)
+      and io.is_same_file(film, options.site.path()) returned false
+      and after io.make_folders returned _ {
+        io.is_same_file(film, options.site.path()) returned false
+      }
+  }
+
   out: Path = if options.out is some(named) { named.path() } else { "time-lapse.svg" }
   if io.is_same_file(out, options.site.path()) {
     fail Failure.bad_option("the time-lapse would overwrite the site file")
