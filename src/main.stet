@@ -42,12 +42,12 @@ fn save_pictures(works: Plan, options: Options) {
       }
   }
 
+  if options.stills is some(folder) { make_empty_folder(folder.path()) }
+
   out: Path = if options.out is some(named) { named.path() } else { "time-lapse.svg" }
   if io.is_same_file(out, options.site.path()) {
     fail Failure.bad_option("the time-lapse would overwrite the site file")
   }
-
-  if options.stills is some(folder) { make_empty_folder(folder.path()) }
 
   pictures = Scene.new(works)
   io.save_or_print(out, add => add(pictures.time_lapse()))
