@@ -71,6 +71,14 @@ test "each day gets a still, in a folder that holds no others" with scenarios {
   })
 }
 
+test "the time-lapse may go among the stills, but not under the name of one" with scenarios {
+  with_tool(() => {
+    expect run_command("site.json --stills all -o all/film.svg").exit_code == 0
+    expect run_command("site.json --stills days -o days/2027-03-02.svg")
+      == refusal(2, "a still would overwrite the time-lapse")
+  })
+}
+
 test "a gable is painted from one tower, with the last of the poles" with scenarios {
   gable = site_file([`"name": "Paint", "days": 2, "reach": 1`], [".#.", "###", "###"], poles: 21)
   stdout = """
