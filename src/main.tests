@@ -1,4 +1,5 @@
 // These tests run the real main on a simulated machine.
+import file_details
 import server/scenarios { CommandResult, read_file, run_command, start_command }
 import ./helpers { site_file }
 
@@ -76,6 +77,37 @@ test "the time-lapse may go among the stills, but not under the name of one" wit
     expect run_command("site.json --stills all -o all/film.svg").exit_code == 0
     expect run_command("site.json --stills days -o days/2027-03-02.svg")
       == refusal(2, "a still would overwrite the time-lapse")
+  })
+}
+
+test "however the paths are spelled, no file is saved over another of the run's" with scenarios {
+  folder = each("", "days/", "./days/../days/", "days/../", "link/")
+  name = each("film.svg", "site.json", "2027-03-01.svg", "2027-03-04.svg", "2027-03-05.svg")
+  is_linked = each(false, true)
+  with_tool(() => {
+    site_before = read_file("site.json")
+    film = "{folder}{name}"
+    scenarios.main_host().run_function(() => {
+      file_details.make_symlink("days", "link") catch _ { panic("the name is free") }
+      file_details.make_symlink(system.any_path(film), "latest.svg") catch _ {
+        panic("the name is free")
+      }
+    })
+
+    outcome =
+      run_command("site.json --stills days -o {if is_linked { "latest.svg" } else { film }}")
+    expect read_file("site.json") == site_before
+
+    stills = List.filled_by(4, day => "2027-03-0{day + 1}.svg")
+    is_in_days = folder is not "" | "days/../"
+    is_taken = if is_in_days { stills.has(name) } else { name == "site.json" }
+    expect outcome.exit_code == if is_taken { 2 } else { 0 }
+    if is_taken { return }
+
+    expect read_file(if is_in_days { "days/{name}" } else { name })?.contains("<animate") == true
+    for still in stills {
+      expect read_file("days/{still}")?.contains("<animate") == false
+    }
   })
 }
 
