@@ -31,4 +31,4 @@
 - A section looks worn until a job finishes it. A job works from its top left.
 - If the stock is over 256, each pole in the yard's rack stands for several. The sign has the true count.
 - An unknown field in the site file is refused, and so are works that would run past the year 9999.
-- The time-lapse replaces any file of its name, except the site file.
+- The time-lapse replaces any file of its name, except the site file. It may go in the folder for stills, but if it has the name of one, no stills are saved and the command exits with 2.

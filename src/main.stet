@@ -51,11 +51,17 @@ fn save_pictures(works: Plan, options: Options) {
 
   pictures = Scene.new(works)
   io.save_or_print(out, add => add(pictures.time_lapse()))
-  if options.stills is some(folder) {
-    for at, day in works.days {
-      io.save("{folder.path()}/{day.date}.svg", pictures.still(at), durable: false)
-    }
+  if options.stills is some(folder) { save_stills(works, pictures, folder.path(), out) }
+}
+
+// The time-lapse is saved first, as only a file that's there can be recognized by any of its names.
+fn save_stills(works: Plan, pictures: Scene, folder: Path, time_lapse: Path) {
+  stills: List<Path> = works.days.map(day => "{folder}/{day.date}.svg")
+  if stills.any(still => io.is_same_file(still, time_lapse)) {
+    fail Failure.bad_option("a still would overwrite the time-lapse")
   }
+
+  for at, still in stills { io.save(still, pictures.still(at), durable: false) }
 }
 
 // Days that were left from an earlier, longer plan would pass for part of this one.
