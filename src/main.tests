@@ -111,6 +111,16 @@ test "however the paths are spelled, no file is saved over another of the run's"
   })
 }
 
+test "two runs at once can't mix their stills in one folder" with scenarios {
+  with_tool(() => {
+    scenarios.write_file("short.json", site_file([`"name": "Wash", "days": 1`], ["#"]))
+    scenarios.check_concurrent(
+      "site.json --stills days -o long.svg",
+      "short.json --stills days -o short.svg",
+    )
+  })
+}
+
 test "a gable is painted from one tower, with the last of the poles" with scenarios {
   gable = site_file([`"name": "Paint", "days": 2, "reach": 1`], [".#.", "###", "###"], poles: 21)
   stdout = """
