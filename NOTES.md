@@ -32,3 +32,4 @@
 - If the stock is over 256, each pole in the yard's rack stands for several. The sign has the true count.
 - An unknown field in the site file is refused, and so are works that would run past the year 9999.
 - The time-lapse replaces any file of its name, except the site file. It may go in the folder for stills, but if it has the name of one, no stills are saved and the command exits with 2.
+- Runs that name the same folder for stills take turns, so the later one finds it full and is refused.

@@ -42,7 +42,11 @@ fn save_pictures(works: Plan, options: Options) {
       }
   }
 
-  if options.stills is some(folder) { make_empty_folder(folder.path()) }
+  _lock: io.Lock? = if options.stills is some(folder) {
+    lock_empty_folder(folder.path())
+  } else {
+    none
+  }
 
   out: Path = if options.out is some(named) { named.path() } else { "time-lapse.svg" }
   if io.is_same_file(out, options.site.path()) {
@@ -64,12 +68,15 @@ fn save_stills(works: Plan, pictures: Scene, folder: Path, time_lapse: Path) {
   for at, still in stills { io.save(still, pictures.still(at), durable: false) }
 }
 
-// Days that were left from an earlier, longer plan would pass for part of this one.
-fn make_empty_folder(folder: Path) {
+// Days from another run's plan would pass for part of this one.
+fn lock_empty_folder(folder: Path) -> io.Lock {
   io.make_folders(folder)
+  lock = io.lock("{folder}/")
   if not io.list_names(folder).is_empty() {
     fail Failure.bad_option("the folder for stills isn't empty")
   }
+
+  lock
 }
 
 fn report_error(exit_code: u8, message: Str) -> u8 {
