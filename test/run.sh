@@ -29,6 +29,10 @@ expect_text out 'Scaffolding stands for 9 days: Mon 1 Mar 2027 to Tue 9 Mar 2027
 expect_exit 0 "$PROGRAM" -o film.svg --stills pictures/days site.json
 cmp film.svg time-lapse.svg
 
+# A film that's printed has standard output to itself.
+expect_exit 0 "$PROGRAM" site.json -o /dev/stdout
+cmp out film.svg
+
 # Every file is valid XML, and playing the film gives each day's still in turn.
 python3 - <<'END'
 import glob
