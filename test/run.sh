@@ -29,9 +29,27 @@ expect_text out 'Scaffolding stands for 9 days: Mon 1 Mar 2027 to Tue 9 Mar 2027
 expect_exit 0 "$PROGRAM" -o film.svg --stills pictures/days site.json
 cmp film.svg time-lapse.svg
 
-# A film that's printed has standard output to itself.
-expect_exit 0 "$PROGRAM" site.json -o /dev/stdout
+# A film that's printed has standard output to itself, under any name, and the words aren't lost.
+"$PROGRAM" site.json --diary > words
+ln -s /dev/stdout link
+for name in /dev/stdout /dev/fd/1 link; do
+  expect_exit 0 "$PROGRAM" site.json --diary -o "$name"
+  cmp out film.svg
+  cmp err words
+  "$PROGRAM" site.json --diary -o "$name" 2> err | cmp - film.svg
+  cmp err words
+done
+
+# That includes the name of the file that standard output is redirected to.
+expect_exit 0 "$PROGRAM" site.json --diary -o out
 cmp out film.svg
+cmp err words
+
+# A film that goes anywhere else, or is thrown away, leaves the words on standard output.
+"$PROGRAM" site.json --diary -o /dev/stderr 2> err | cmp - words
+cmp err film.svg
+"$PROGRAM" site.json -o /dev/null > /dev/null 2> err
+cmp err /dev/null
 
 # Every file is valid XML, and playing the film gives each day's still in turn.
 python3 - <<'END'
