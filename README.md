@@ -19,6 +19,9 @@ goes on with the dates for each job and each column of the front:
 
     tmp/scaffold examples/alder-street.json -o tmp/alder.svg --stills tmp/days --diary
 
+With `-o /dev/stdout`, the time-lapse can be piped or redirected, and the notice and diary then go to
+standard error.
+
 It exits with 1 if the site can't be planned, 2 for a wrong option or an unreadable file, and 3 if
 it can't write.
 

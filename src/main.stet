@@ -24,14 +24,10 @@ type Failure = bad_site(Text) | bad_option(Text) | read_failed(Text) | write_fai
 fn run(options: Options) {
   source = io.reader(options.site.path()).read_all() catch e { fail Failure.read_failed("{e}") }
   works = Plan.new(site.parse(source)) catch e { fail Failure.bad_site("{e}") }
-  save_pictures(works, options) catch io.Error(e) { fail Failure.write_failed("{e}") }
-
-  var text = report.notice(works)
-  if options.diary { text.add("\n{report.diary(works)}") }
-  io.with_stdout(add => add(text)) catch e { fail Failure.write_failed("{e}") }
+  write_results(works, options) catch io.Error(e) { fail Failure.write_failed("{e}") }
 }
 
-fn save_pictures(works: Plan, options: Options) {
+fn write_results(works: Plan, options: Options) {
   // The time-lapse never replaces the site file. A new folder can change where a path leads, so an
   // answer from before it was made doesn't count.
   claim before io.save_or_print(target, _) {
@@ -53,9 +49,24 @@ fn save_pictures(works: Plan, options: Options) {
     fail Failure.bad_option("the time-lapse would overwrite the site file")
   }
 
+  // This is asked before the save, which puts a new file in the old one's place.
+  is_film_printed = is_standard_output(out)
   pictures = Scene.new(works)
   io.save_or_print(out, add => add(pictures.time_lapse()))
   if options.stills is some(folder) { save_stills(works, pictures, folder.path(), out) }
+
+  var text = report.notice(works)
+  if options.diary { text.add("\n{report.diary(works)}") }
+  if not is_film_printed {
+    io.with_stdout(add => add(text))
+  } else if Stderr.write(text) is :failed(_) {
+    fail Failure.write_failed("the notice couldn't be printed")
+  }
+}
+
+// A terminal or /dev/null doesn't count, as it keeps no file for the notice to spoil.
+fn is_standard_output(path: Path) -> Bool {
+  io.is_same_file(path, "/dev/stdout") and io.stat(path)?.kind != :char_device
 }
 
 // The time-lapse is saved first, as only a file that's there can be recognized by any of its names.
