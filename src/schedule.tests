@@ -91,6 +91,18 @@ test "bays stay through a short wait, and come down for a long one" {
   expect two_floors([left, again + `"2027-03-07"`]) == "200 200a 200a 000 000 200 200c 000"
 }
 
+test "a bay isn't kept for a job that can't have its poles, just because another ends soon" {
+  jobs = [
+    `"name": "long", "days": 20, "columns": [5, 5]`,
+    `"name": "low", "days": 1, "columns": [1, 1], "floors": [1, 1]`,
+    `"name": "high", "days": 1, "columns": [1, 1], "after": ["low"]`,
+    `"name": "short", "days": 3, "columns": [3, 3], "floors": [1, 1]`,
+  ]
+  days = make(sites.parse(site_file(jobs, ["#####", "#####", "#####"], 35, 2, every_day)))
+  low = days.find_where(day => day.working.has(1)) else panic("every job runs")
+  expect days[low + 1].struck() == [Cell { column: 0, level: 0 }]
+}
+
 test "any site gets a schedule, in which every bay that's raised is used" (sample: SampleSite) {
   site = sample.site()
   var unused = Set<Cell>()
