@@ -121,3 +121,61 @@ test "a working day is idle only while a job waits for its date" (sample: Sample
     if is_idle { expect site.jobs.any(job => job.not_before > day.date) }
   }
 }
+
+type Column = Int where 1 <= it <= 6
+type Floor = Int where 1 <= it <= 4
+type Few = Int where 1 <= it <= 3
+type SparePoles = Int where 0 <= it <= 20
+
+// A long job holds its poles while many short ones come and go.
+data TowerJob { column: Column, top: Floor, days: Few, is_long: Bool, follows_last: Bool }
+type TowerJobs = List<TowerJob> where 1 <= it.size <= 12
+
+fn tower_site(jobs: TowerJobs, spare_poles: SparePoles, pace: Few) -> Site {
+  entries = List.filled_by(jobs.size, id => {
+    job = jobs[id]
+    days = if job.is_long { 10 * job.days } else { job.days }
+    after = if id > 0 and job.follows_last { "\"j{id - 1}\"" } else { "" }
+    """
+      "name": "j{id}", "days": {days}, "after": [{after}],
+      "columns": [{job.column}, {job.column}], "floors": [1, {job.top}]
+      """
+  })
+
+  front = ["######", "######", "######", "######"]
+  sites.parse(site_file(entries.map(entry => entry[..]), front, 28 + spare_poles, pace))
+}
+
+// Whether jobs that are under way will keep this one from its poles for more than `wait` days.
+fn is_shut_out(site: Site, days_left: [Int], id: Size, wait: Int) -> Bool {
+  var together = site.jobs[id].access.bays
+  for other, job in site.jobs {
+    if wait < days_left[other] < job.days { together = together.union(job.access.bays) }
+  }
+
+  together.poles() > site.stock
+}
+
+test "a crew with time to spare leaves no bay up for jobs that can't start for a long while" (
+  jobs: TowerJobs,
+  spare_poles: SparePoles,
+  pace: Few,
+) {
+  site = tower_site(jobs, spare_poles, pace)
+  var days_left = site.jobs.map(job => Int(job.days))
+  for day in make(site) {
+    var wanted = Towers.bare(site.front.width)
+    for id, job in site.jobs {
+      down_and_up = 2 * job.access.bays.bay_count().ceil_div(pace)
+      unfinished = (job.after + [id]).filter(each => days_left[each] > 0)
+      is_far_off = unfinished.any(each => is_shut_out(site, days_left, each, down_and_up))
+      if days_left[id] > 0 and not is_far_off { wanted = wanted.union(job.access.bays) }
+    }
+
+    if site.calendar.is_worked(day.date) and day.raised().size + day.struck().size < pace {
+      expect day.evening.towers.bays_not_in(wanted) == []
+    }
+
+    for id in day.working { days_left[id] -= 1 }
+  }
+}
