@@ -25,7 +25,7 @@
 - The job that could start soonest gets the poles first. Ties go to the one with the longest run of work behind it, and then to the one listed first. A job that fits the stock may pass one that doesn't yet.
 - A job that doesn't fit yet may begin to rise from the yard's poles while the others finish.
 - The crew raises before it clears away, and strikes spare bays first only when it needs their poles.
-- An idle bay stays up if a job is expected to want it within the time that it would take to strike that job's bays and raise them again.
+- An idle bay stays up if a job is expected to want it within the time that it would take to strike that job's bays and raise them again. A job that doesn't fit the stock isn't expected until enough of the jobs that hold the poles have finished, and nor are those that come after it.
 - The notice counts calendar days, including the day that a bay goes up and the day that it comes down.
 - A frame shows the end of its day. That day's new bays are yellow, those just struck are dashed, and workers wear their job's color. The film loops, and a viewer that can't animate shows the day with the most bays.
 - A section looks worn until a job finishes it. A job works from its top left.

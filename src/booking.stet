@@ -120,7 +120,9 @@ pub fn Planner.decide(self, site: Site, progress: Progress, standing: Towers) ->
     queue.offer(site, progress, standing, edit waits, id)
   }
 
-  wanted_soon = bays_wanted_soon(site, progress, standing, waits, waiting, queue.has_place)
+  holds = holds_on_poles(site, progress, standing, waits)
+  starts = allow_for_poles(site, progress, holds, waits, waiting, queue.has_place)
+  wanted_soon = bays_wanted_soon(site, standing, starts, waiting)
   if queue.due == 0 and waiting.first() is some(next) and not queue.has_place[next] {
     if gets_head_start(site, progress, standing, waits, next) {
       return Decision { book: [next], wanted_soon }
@@ -217,29 +219,84 @@ fn Queue.offer(
   if not standing.includes(job.access.bays) { waits[id] = lead_time }
 }
 
-fn bays_wanted_soon(
+// Lengthens the waits of the jobs that have no place in the queue. None can start until a booked
+// job finishes, or before enough of them have finished for its bays to fit.
+fn allow_for_poles(
   site: Site,
   progress: Progress,
-  standing: Towers,
+  holds: [Hold],
   waits: [Int],
   waiting: [Size],
   has_place: [Bool],
-) -> Towers {
-  proved require are_days_left(site, progress.days_left) and has_place.size == site.jobs.size
+) -> List<Int> {
+  proved require every hold in holds { hold.is_in_bounds(site) }
+  proved require are_days_left(site, progress.days_left)
   proved require are_within(site, waits, wait_limit(2 * max_jobs))
-  proved require every id in progress.booked + waiting { id < site.jobs.size }
+  proved require has_place.size == site.jobs.size and waiting.size <= site.jobs.size
+  proved require every id in waiting { id < site.jobs.size }
+  claim never panics
+  claim result.size == site.jobs.size
+
+  next_finish = holds.last()?.days else 0
+  var starts = copy waits
+  for at, id in waiting {
+    invariant are_within(site, starts, wait_limit(2 * max_jobs + 1 + at))
+
+    if has_place[id] { continue }
+    bays = site.jobs[id].access.bays
+    blocking = holds.partition_point(hold => fit_with(site, hold.bays, bays))
+    for_poles = holds.get(blocking)?.days else next_finish
+    starts[id] = max(for_poles, wait_in_turn(site, progress, starts, id))
+  }
+
+  starts
+}
+
+// These bays are all booked for this many more working days.
+data Hold { bays: Towers, days: Int }
+
+// Begins with the booked job that finishes last, and adds the bays of one more job at each step.
+fn holds_on_poles(site: Site, progress: Progress, _standing: Towers, waits: [Int]) -> List<Hold> {
+  proved require progress.can_go_on(site, _standing) and fits(site, _standing)
+  proved require are_within(site, waits, wait_limit(2 * max_jobs))
+  claim never panics
+  claim every hold in result { hold.is_in_bounds(site) }
+
+  var holds = List<Hold>(), bays = Towers.bare(site.front.width)
+  for id in progress.booked.sorted_by(id => -(waits[id] + progress.days_left[id])) {
+    invariant is_made_of(site, progress.booked, bays)
+      and every hold in holds { hold.is_in_bounds(site) }
+
+    bays = bays.union(site.jobs[id].access.bays)
+    proof booked_bays_are_countable(site, progress, _standing, bays)
+    holds.push(Hold { bays, days: waits[id] + progress.days_left[id] })
+  }
+
+  holds
+}
+
+fn fit_with(site: Site, held: Towers, bays: Towers) -> Bool {
+  proved require held.heights.size == site.front.width and is_countable(site, held)
+  proved require fits(site, bays)
+  claim never panics
+
+  together = held.union(bays)
+  proof scaffold.poles_go_with_bays(bays)
+  proof scaffold.poles_go_with_bays(together)
+  together.poles() <= site.stock
+}
+
+fn bays_wanted_soon(site: Site, standing: Towers, starts: [Int], waiting: [Size]) -> Towers {
+  proved require starts.size == site.jobs.size and every id in waiting { id < site.jobs.size }
   claim never panics
   claim if waiting.is_empty() { result.is_bare() }
 
-  // A job with no place in the queue can't start until a booked one frees its poles.
-  next_finish = progress.booked.map(id => waits[id] + progress.days_left[id]).min() else 0
   var wanted = Towers.bare(site.front.width)
   for at, id in waiting {
     invariant wanted.heights.size == site.front.width and (at > 0 or wanted.is_bare())
 
     bays = site.jobs[id].access.bays
-    wait = if has_place[id] { waits[id] } else { max(waits[id], next_finish) }
-    if is_worth_keeping(site, bays, standing, wait) { wanted = wanted.union(bays) }
+    if is_worth_keeping(site, bays, standing, starts[id]) { wanted = wanted.union(bays) }
   }
 
   wanted
@@ -304,7 +361,7 @@ fn Planner.forecast(self, site: Site, progress: Progress, standing: Towers) -> L
 // Lengthens a job's wait until the jobs that come first would be finished.
 fn wait_in_turn(site: Site, progress: Progress, waits: [Int], id: Size) -> Int {
   proved require id < site.jobs.size and are_days_left(site, progress.days_left)
-  proved require are_within(site, waits, wait_limit(2 * max_jobs))
+  proved require are_within(site, waits, wait_limit(3 * max_jobs))
   claim never panics
   claim result >= 0 and any start in waits { result <= start + days_in_calendar }
   claim is_long_enough(site, progress, waits, id, result)

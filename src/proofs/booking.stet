@@ -96,3 +96,9 @@ spec fn wait_limit(jobs_ahead: Int) -> Int { (1 << 57) + jobs_ahead * days_in_ca
 spec fn are_within(site: Site, days: [Int], limit: Int) -> Bool {
   days.size == site.jobs.size and every count in days { 0 <= count <= limit }
 }
+
+spec fn Hold.is_in_bounds(self, site: Site) -> Bool {
+  @bays.heights.size == site.front.width
+    and is_countable(site, @bays)
+    and 0 <= @days <= wait_limit(2 * max_jobs + 1)
+}
