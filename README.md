@@ -62,8 +62,9 @@ it can't write.
 
 **Reading a site file** (src/reading.stet and src/site.stet):
 
+- The front has exactly the sections that are drawn.
 - A job covers exactly the sections that are drawn within its `columns` and `floors` and are of its
-  kinds. It has the days, reach, date and earlier jobs that the file gives it.
+  kinds. It has the days, reach, date, colors and earlier jobs that the file gives it.
 - A date is worked exactly if its weekday is in `week` and it isn't in `days_off`.
 - In a site that's accepted, every job has sections and fits the stock, and no jobs wait in a circle.
 - A job is refused for too few poles only if no scaffold within the stock could reach all its
@@ -91,7 +92,7 @@ are only tested.
 - No job runs before its date, or before the jobs that come first have had all their days.
 - Once a job has begun, it runs on every working day until it's done.
 - The crew moves no more than `bays_per_day`, and nothing happens on a day that isn't worked.
-- Every job gets exactly its days, and no bay is left standing at the end.
+- Every job gets exactly its days, and the schedule ends on the day that the last bay comes down.
 - The works never stall. Once every job's date has come, they take no more working days than doing
   the jobs one at a time would, with a whole day to raise each bay and another to strike it.
 - Scheduling never crashes or hangs, given enough memory. Any site that's accepted gets a schedule,
@@ -114,5 +115,9 @@ The diary and the pictures are only tested. The diary is replayed bay by bay, fo
 platforms, `bays_per_day` and working days, and each frame's bays, workers and dates are compared
 with the schedule. Those tests, and the notice's, draw sites of up to 9 columns, 6 floors and 10
 jobs, with any weekday for the start, any working week and days off.
+
+**Saving** (src/main.stet): the time-lapse is saved only after the system has said that it isn't the
+site file, with the folder for stills already made. That a still doesn't replace it, that two runs
+can't mix their stills, and that the notice stays out of a printed film are only tested.
 
 The proofs take the claims of Stet's libraries as given, such as those on dates and graphs.

@@ -12,6 +12,7 @@ pub spec fn are_kept(site: Site, days: [Day]) -> Bool {
     and (every id, job in site.jobs { days_done(days, id) == job.days })
     and days.last() is some(last)
     and last.evening.towers.is_bare()
+    and not last.morning.towers.is_bare()
 }
 
 // The works can't take more working days than this. It allows for waiting until every job's date

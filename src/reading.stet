@@ -5,7 +5,7 @@ pub spec fn Site.is_read_from(self, file: SiteFile) -> Bool {
   @name == file.name
     and @stock == file.poles
     and @bays_per_day == file.bays_per_day
-    and (every row in file.front { row.char_count() == @front.width })
+    and @front.is_drawn_as(file.front)
     and @calendar.start == file.start
     and (every date: Date { @calendar.is_worked(date) == file.works_on(date) })
     and @jobs.size == file.jobs.size
@@ -21,6 +21,8 @@ spec fn Job.is_read_from(self, entry: JobEntry, file: SiteFile) -> Bool {
     and @days == entry.days
     and @not_before == (entry.not_before else file.start)
     and @access.reach == entry.reach
+    and @paint == entry.paint
+    and @trim == entry.trim
     and (every cell: Cell { @access.sections.has(cell) == entry.covers(file.front, cell) })
     and @after.size == entry.after.size
     and every at, first in @after { file.jobs.get(first)?.name == entry.after[at] }

@@ -1,5 +1,6 @@
 // Plays the works through, a day at a time.
 import time { Date }
+import ./access
 import ./booking { Planner, Progress }
 import ./crew
 import ./promises
@@ -123,6 +124,7 @@ fn play_day(
   claim result.date == date and result.evening == scaffold
   claim promises.hold_on(site, _earlier, result)
   claim is_up_to_date(site, _earlier + [result], progress, scaffold)
+  claim if is_finished(progress, scaffold.towers) { not result.morning.towers.is_bare() }
 
   morning = scaffold
   if not site.calendar.is_worked(date) {
@@ -130,6 +132,7 @@ fn play_day(
   }
 
   working = work_day(site, planner, date, edit progress, edit scaffold)
+  proof no_job_runs_on_a_bare_front(site, morning.towers)
   Day { date, morning, evening: scaffold, working }
 }
 

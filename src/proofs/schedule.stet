@@ -247,3 +247,13 @@ spec fn is_ready(job: Job, progress: Progress, date: Date, standing: Towers) -> 
     and standing.includes(job.access.bays)
     and every first in job.after { progress.days_left.get(first) == 0 }
 }
+
+proof fn no_job_runs_on_a_bare_front(site: Site, standing: Towers) {
+  claim every job in site.jobs {
+    if standing.includes(job.access.bays) { not standing.is_bare() }
+  }
+
+  prove every job in site.jobs {
+    access.has_platform_for(job.access.bays, job.access.sections[0], job.access.reach)
+  }
+}
