@@ -27,14 +27,14 @@ type Small = Int where 0 <= it <= 4
 type Medium = Int where 0 <= it <= 30
 
 // This is README.md's key to the drawing, kept apart from the one that the tool reads by.
-table Symbol | character: Char {
-  wall       | '#'
-  open_air   | '.'
-  window     | 'W'
-  door       | 'D'
-  shop       | 'S'
-  roof       | '^'
-  chimney    | 'C'
+pub table Symbol | character: Char {
+  wall           | '#'
+  open_air       | '.'
+  window         | 'W'
+  door           | 'D'
+  shop           | 'S'
+  roof           | '^'
+  chimney        | 'C'
 }
 
 const max_width = 9
@@ -89,10 +89,10 @@ pub fn SampleSite.is_worked(self, date: Date) -> Bool {
 pub fn SampleSite.bays_per_day(self) -> Int { @pace + 1 }
 
 // Both numbers count from 1, as they do in a site file.
-data Section { column: Int, floor: Int, symbol: Symbol }
+pub data Section { column: Int, floor: Int, symbol: Symbol }
 
 // Lists the sections from the top left.
-fn SampleSite.sections(self) -> List<Section> {
+pub fn SampleSite.sections(self) -> List<Section> {
   var sections = List<Section>()
   for level, row in reverse @floors {
     for at, symbol in row[..@width] {

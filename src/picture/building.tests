@@ -1,4 +1,4 @@
-import ../helpers { site_file }
+import ../helpers { SampleSite, site_file }
 import ../site
 
 test "sections are repaired from the top down, and keep their paint through a later job" {
@@ -13,6 +13,33 @@ test "sections are repaired from the top down, and keep their paint through a la
     for at, section in shown {
       expect section.contains("#112233") == (at < repaired)
       expect section.contains("#damage") == (at >= repaired)
+    }
+  }
+}
+
+test "the woodwork takes a job's trim, and keeps it through a later job" {
+  jobs = [
+    `"name": "frames", "days": 1, "paint": "#112233", "trim": "#445566"`,
+    `"name": "walls", "days": 1, "paint": "#778899", "after": ["frames"]`,
+  ]
+  drawn = draw(Plan.new(site.parse(site_file(jobs, ["W"]))))
+  expect not layers.still(drawn, 0).xml().contains("#445566")
+  for (day, paint) in [(1, "#112233"), (2, "#778899")] {
+    frame = layers.still(drawn, day).xml()
+    expect frame.contains("'#block' fill='{paint}'") and frame.contains("'#window' fill='#445566'")
+  }
+}
+
+test "each frame has every section once, where the site file draws it" (sample: SampleSite) {
+  plan = Plan.new(sample.site())
+  drawn = draw(plan)
+  sections = sample.sections()
+  for day in 0..plan.days.size {
+    shown = drawn.filter(layer => layer.shown.has(day)).map(layer => layer.drawing.xml())
+    expect shown.size == sections.size
+    for at, section in sections {
+      expect shown[at].contains("translate({(section.column - 1) * 64} {section.floor * -72})")
+      expect shown[at].contains("href='#{section.symbol}'")
     }
   }
 }

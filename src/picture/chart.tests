@@ -1,5 +1,6 @@
 import ../helpers { site_file }
 import ../site
+import ./yard
 
 test "a job's bar breaks for the weekend, and the cursor moves a day at a time" {
   // The job runs from Tuesday to the next Tuesday, in works of ten days that are each 94 wide.
@@ -8,4 +9,13 @@ test "a job's bar breaks for the weekend, and the cursor moves a day at a time" 
     .xml()
     .contains("<path d='M324 101H700v16H324z'/><path d='M888 101H1076v16H888z'/>")
   expect Chart.new(plan).cursor[9].drawing.xml().contains("M1076 37H1170")
+}
+
+test "the chart and the rack show the poles at the end of each day" {
+  // Two bays go up a day apart, and come down again. They take all 14 poles, and a day is 188 wide.
+  plan = Plan.new(site.parse(site_file([`"name": "a", "days": 1`], ["#", "#"], 14, 1)))
+  expect poles_standing(plan).xml().contains("d='M230 88H230V64H418V40H794V64H982V88z'")
+  for day, in_yard in [7, 0, 0, 7, 14] {
+    expect yard.draw(plan, day).xml().contains("y='590' width='{in_yard * 10}' height='10'")
+  }
 }
