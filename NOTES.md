@@ -1,5 +1,10 @@
 # Notes
 
+## Open questions
+- Should there be a limit on how long the works may last, such as ten years? There's none but the year 9999, and every day is kept and drawn. Alder Street with one date mistyped as 2207 gives an 83 MB film. With 9999-12-31 it takes 900 MB of memory before it's refused, and a front of 200 columns takes 12 GB. A limit would refuse all of these early.
+- Should a job whose bays already stand go ahead of one that has waited longer for poles? It doesn't. With poles for one bay, a job that follows another on the same bay sees it struck for a waiting job, and then raised again. Letting it go first would often end the works sooner, but could keep the other job waiting through a long chain.
+- Should a head start wait until it saves time? It begins as early as the job's whole scaffold would need, even if the yard has poles for only a few bays. Those bays can then stand for a week or two longer than they have to, without the job starting any sooner.
+
 ## Rules that always hold
 1. No job runs without a platform within reach.
 2. No bay stands without support beneath it.
@@ -22,8 +27,8 @@
 - No tower stands left of its job's leftmost section or right of its rightmost. A tower may rise in front of open air.
 - A job needs all its bays at once. It can start on the working day after they're up and the jobs before it are finished.
 - Scaffolding goes up just in time for a job, so the front may stay bare after the start, or between jobs.
-- The job that could start soonest gets the poles first. Ties go to the one with the longest run of work behind it, and then to the one listed first. A job that fits the stock may pass one that doesn't yet.
-- A job that doesn't fit yet may begin to rise from the yard's poles while the others finish.
+- The job that could start soonest, going by its date and the jobs before it, gets the poles first. Ties go to the one with the longest run of work behind it, and then to the one listed first. A job that fits the stock may pass one that doesn't yet.
+- A job that doesn't fit yet may begin to rise from the yard's poles while the others finish. It keeps its turn from then on.
 - The crew raises before it clears away, and strikes spare bays first only when it needs their poles.
 - An idle bay stays up if a job is expected to want it within the time that it would take to strike that job's bays and raise them again. A job that doesn't fit the stock isn't expected until enough of the jobs that hold the poles have finished, and nor are those that come after it.
 - The notice counts calendar days, including the day that a bay goes up and the day that it comes down.
@@ -33,3 +38,4 @@
 - An unknown field in the site file is refused, and so are works that would run past the year 9999.
 - The time-lapse replaces any file of its name, except the site file. It may go in the folder for stills, but if it has the name of one, no stills are saved and the command exits with 2.
 - Runs that name the same folder for stills take turns, so the later one finds it full and is refused.
+- A run that's stopped, or can't write, may leave some of the stills. Their folder has to be emptied before the next.

@@ -112,9 +112,9 @@ is raised in vain, are only tested.
 Putting those into words is only tested, against a notice that's worked out another way.
 
 The diary and the pictures are only tested. The diary is replayed bay by bay, for support, poles,
-platforms, `bays_per_day` and working days, and each frame's bays, workers and dates are compared
-with the schedule. Those tests, and the notice's, draw sites of up to 9 columns, 6 floors and 10
-jobs, with any weekday for the start, any working week and days off.
+platforms, `bays_per_day` and working days, and each frame's sections, bays, workers and dates are
+compared with the site and its schedule. Those tests, and the notice's, draw sites of up to 9
+columns, 6 floors and 10 jobs, with any weekday for the start, any working week and days off.
 
 **Saving** (src/main.stet): the time-lapse is saved only after the system has said that it isn't the
 site file, with the folder for stills already made. That a still doesn't replace it, that two runs
