@@ -167,6 +167,8 @@ pub fn Scaffold.raise(edit self, column: Size) -> Bool {
   }
 
   poles = @towers.own_poles(Cell { column, level: @towers.heights[column] })
+
+  // A goal that has this bay has all its poles, and they aren't standing yet.
   prove every goal: Towers {
     if @can_grow_to(goal) and goal.heights[column] > @towers.heights[column] { poles <= @yard }
   }

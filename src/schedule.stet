@@ -1,6 +1,5 @@
 // Plays the works through, a day at a time.
 import time { Date }
-import ./access
 import ./booking { Planner, Progress }
 import ./crew
 import ./promises

@@ -165,6 +165,7 @@ proof fn Search.one_of_three_wins(
 
   if @rival_serves(rival, column, target) and height_at(rival, column) >= @need(target) {
     if not @tower_serves(column, height_at(rival, column), missed) {
+      // The rival's last tower doesn't serve `missed`, so those to its left must.
       @last_tower_is_spare(rival, column, missed)
       if height_at(rival, column - 1) < @need(missed) {
         @spare_tower_costs(before.overall.poles, rival, column - 1, missed)

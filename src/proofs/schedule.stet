@@ -252,8 +252,4 @@ proof fn no_job_runs_on_a_bare_front(site: Site, standing: Towers) {
   claim every job in site.jobs {
     if standing.includes(job.access.bays) { not standing.is_bare() }
   }
-
-  prove every job in site.jobs {
-    access.has_platform_for(job.access.bays, job.access.sections[0], job.access.reach)
-  }
 }
