@@ -1,10 +1,5 @@
 # Notes
 
-## Open questions
-- Should there be a limit on how long the works may last, such as ten years? There's none but the year 9999, and every day is kept and drawn. Alder Street with one date mistyped as 2207 gives an 83 MB film. With 9999-12-31 it takes 900 MB of memory before it's refused, and a front of 200 columns takes 12 GB. A limit would refuse all of these early.
-- Should a job whose bays already stand go ahead of one that has waited longer for poles? It doesn't. With poles for one bay, a job that follows another on the same bay sees it struck for a waiting job, and then raised again. Letting it go first would often end the works sooner, but could keep the other job waiting through a long chain.
-- Should a head start wait until it saves time? It begins as early as the job's whole scaffold would need, even if the yard has poles for only a few bays. Those bays can then stand for a week or two longer than they have to, without the job starting any sooner.
-
 ## Rules that always hold
 1. No job runs without a platform within reach.
 2. No bay stands without support beneath it.
@@ -16,8 +11,9 @@
 8. A job is refused for too few poles only if no scaffold within the stock could reach all its sections at once.
 9. No job's scaffold takes more poles than it has to.
 10. Once a job has begun, it runs on every working day until it's done.
-11. Every site that's accepted gets a schedule, unless its works would run past the year 9999.
+11. No schedule is longer than 3,650 days. The works never stall, and every site that's accepted gets a schedule unless it would pass that limit or the year 9999.
 12. The notice gives exactly the days on which a bay stands, for the front and for each column.
+13. A job never sits out a working day when its date has come, the jobs before it are finished and its bays all stand in the morning.
 
 ## Other rules
 - Work dates are the earliest allowed: the site's first day, its working week and days off, and a day before which a job can't begin.
@@ -27,15 +23,19 @@
 - No tower stands left of its job's leftmost section or right of its rightmost. A tower may rise in front of open air.
 - A job needs all its bays at once. It can start on the working day after they're up and the jobs before it are finished.
 - Scaffolding goes up just in time for a job, so the front may stay bare after the start, or between jobs.
-- The job that could start soonest, going by its date and the jobs before it, gets the poles first. Ties go to the one with the longest run of work behind it, and then to the one listed first. A job that fits the stock may pass one that doesn't yet.
-- A job that doesn't fit yet may begin to rise from the yard's poles while the others finish. It keeps its turn from then on.
+- A job that can run on the bays that stand goes ahead, even of one that has waited longer for those poles, has more work behind it or has a head start. This goes on down a chain of any length, with or without `after`, even if the works end later for it. A job that can't run that day waits its turn, and its bays may be struck for another.
+- Otherwise the job that could start soonest, going by its date and the jobs before it, gets the poles first. Ties go to the one with the longest run of work behind it, and then to the one listed first. A job that fits the stock may pass one that doesn't yet.
+- A job that doesn't fit yet may get a head start, and begin to rise from the yard's poles while the others finish. From then on it keeps its bays, and its turn over any job that can't run yet.
+- A head start is timed from the end of the jobs that hold bays, and of those that will carry on with them. A job counts if all its bays are held, without a break, until the first morning that it can run. The head start begins as early as the job's whole scaffold would need, even if that saves no time.
 - The crew raises before it clears away, and strikes spare bays first only when it needs their poles.
 - An idle bay stays up if a job is expected to want it within the time that it would take to strike that job's bays and raise them again. A job that doesn't fit the stock isn't expected until enough of the jobs that hold the poles have finished, and nor are those that come after it.
 - The notice counts calendar days, including the day that a bay goes up and the day that it comes down.
 - A frame shows the end of its day. That day's new bays are yellow, those just struck are dashed, and workers wear their job's color. The film loops, and a viewer that can't animate shows the day with the most bays.
 - A section looks worn until a job finishes it. A job works from its top left.
 - If the stock is over 256, each pole in the yard's rack stands for several. The sign has the true count.
-- An unknown field in the site file is refused, and so are works that would run past the year 9999.
+- An unknown field in the site file is refused, and so is a job of more days than the years 0 to 9999 have. The file's faults are reported before the length of the works.
+- The 3,650 days are calendar days, with `start` as the first, whether or not anything stands on them. If the last bay wouldn't be down by the last of them, the refusal names the first job in the file whose own date is past that day, if there is one, with the date as the file has it. It prints and saves nothing else, and takes no more time or memory than planning 3,650 days.
+- Works that would pass the year 9999 before that limit are refused for the year. If the 3,650th day is the last of 9999, they're refused for the limit.
 - The time-lapse replaces any file of its name, except the site file. It may go in the folder for stills, but if it has the name of one, no stills are saved and the command exits with 2.
 - Runs that name the same folder for stills take turns, so the later one finds it full and is refused.
 - A run that's stopped, or can't write, may leave some of the stills. Their folder has to be emptied before the next.
