@@ -25,6 +25,10 @@ standard error.
 It exits with 1 if the site can't be planned, 2 for a wrong option or an unreadable file, and 3 if
 it can't write.
 
+The works may last 3,650 calendar days at most, counting `start` as the first. Longer ones are
+refused with 1, and nothing is saved. If a job's `not_before` is past that limit, the message names
+the first such job and its date.
+
 ## The site file
 
 ```json

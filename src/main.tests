@@ -24,6 +24,43 @@ test "it prints the notice, or says what's wrong" with scenarios {
   })
 }
 
+test "a mistyped year is refused, and nothing is saved" with scenarios {
+  prime = `"name": "Prime", "days": 2, "columns": [1, 1]`
+  sign = `"name": "Sign", "days": 1, "columns": [3, 3], "not_before": "2207-04-12"`
+  too_long = "the works would last more than 3,650 days: 'Sign' can't begin before 2207-04-12"
+  with_tool(() => {
+    scenarios.write_file("typo.json", site_file([prime, sign], ["D#S"], 14, 1))
+    scenarios.write_file("time-lapse.svg", "last week's film")
+    expect run_command("typo.json --diary --stills days") == refusal(1, too_long)
+    expect read_file("time-lapse.svg") == "last week's film"
+    expect run_command("typo.json -o film.svg") == refusal(1, too_long)
+    expect read_file("film.svg") is none
+    expect run_command("site.json -o days/film.svg")
+      == refusal(3, `"days/film.svg": no such file or folder`)
+
+    // The file's other faults come first.
+    scenarios.write_file("typo.json", site_file([sign, prime, prime], ["D#S"], 14, 1))
+    expect run_command("typo.json") == refusal(1, "two jobs are named 'Prime'")
+  })
+}
+
+test "the longest works get their notice" {
+  week = `"week": ["mon", "tue", "wed", "thu", "fri", "sat", "sun"],`
+  source = site_file([`"name": "Carve", "days": 3648`], ["#"], 7, 1, week)
+  expect report.notice(Plan.new(site.parse(source))) == """
+    1 Test Lane
+    Scaffolding stands for 3,650 days: Mon 1 Mar 2027 to Wed 25 Feb 2037.
+    It's largest on Mon 1 Mar 2027, with 1 bay and 7 of the 7 poles.
+
+    Job          Work  When
+    Carve  3,648 days  Tue 2 Mar 2027 to Tue 24 Feb 2037
+
+    Column     Wrapped  When
+         1  3,650 days  Mon 1 Mar 2027 to Wed 25 Feb 2037
+
+    """
+}
+
 test "the diary follows the notice, if it's asked for" with scenarios {
   with_tool(() => {
     notice = run_command("site.json").stdout

@@ -4,15 +4,27 @@ import time { Date }
 import ./access { has_platform_for }
 import ./crew { bays_moved }
 import ./scaffold { Scaffold, poles_standing }
-import ./schedule { Day }
+import ./schedule { Day, LateJob }
 import ./site { Job, Site }
 
 pub spec fn are_kept(site: Site, days: [Day]) -> Bool {
   (every at, day in days { hold_on(site, days[..at], day) })
     and (every id, job in site.jobs { days_done(days, id) == job.days })
+    and days.size <= 3650
     and days.last() is some(last)
     and last.evening.towers.is_bare()
     and not last.morning.towers.is_bare()
+}
+
+// A refusal names the first job in the file whose date is past the 3,650th day, if there is one.
+pub spec fn is_first_late_job(site: Site, named: LateJob?) -> Bool {
+  limit = site.calendar.start.day_number() + 3650
+  late = named else return every job in site.jobs { job.not_before.day_number() < limit }
+  late.date.day_number() >= limit and any id, job in site.jobs {
+    job.name == late.name
+      and job.not_before == late.date
+      and every earlier in site.jobs[..id] { earlier.not_before.day_number() < limit }
+  }
 }
 
 // The works can't take more working days than this. It allows for waiting until every job's date

@@ -28,17 +28,32 @@ pub fn Day.raised(self) -> List<Cell> {
 // This would be the number of the day after the last of the year 9999.
 const end_of_calendar = 2_932_897
 
+// The works may last this many calendar days, with the site's start as the first.
+const max_days = 3650
+
 pub data PastCalendar {}
 
 pub PastCalendar is Shown {
   fn text(self) -> Text { "the works would run past the year 9999" }
 }
 
+// A job's date that lies past the limit is probably mistyped.
+pub data TooLong { late_job: LateJob? }
+pub data LateJob { name: Text, date: Date }
+
+pub TooLong is Shown {
+  fn text(self) -> Text {
+    refusal = "the works would last more than {max_days.with_commas()} days"
+    job = @late_job else return refusal
+    "{refusal}: '{job.name}' can't begin before {job.date}"
+  }
+}
+
 // Lists every day, from the site's start until the last bay is down.
 pub fn make(site: Site) -> List<Day> {
   claim if succeeds { promises.are_kept(site, result) }
 
-  // The works never stall. They end by their deadline, unless the calendar ends first.
+  // The works never stall. They end by their deadline, unless the limit or the calendar ends first.
   claim terminates
   claim never panics
   spec start = site.calendar.start.day_number()
@@ -46,8 +61,15 @@ pub fn make(site: Site) -> List<Day> {
     site.calendar.worked_before(start + result.size) <= promises.deadline(site)
   }
 
-  claim if fails {
-    site.calendar.worked_before(end_of_calendar) <= promises.deadline(site)
+  claim if fails PastCalendar(_) {
+    end_of_calendar < start + 3650
+      and site.calendar.worked_before(end_of_calendar) <= promises.deadline(site)
+  }
+
+  claim if fails TooLong(refusal) {
+    start + 3650 <= end_of_calendar
+      and site.calendar.worked_before(start + 3650) <= promises.deadline(site)
+      and promises.is_first_late_job(site, refusal.late_job)
   }
 
   planner = Planner.new(site)
@@ -62,6 +84,7 @@ pub fn make(site: Site) -> List<Day> {
   proof starts_at_the_deadline(site, progress, scaffold.towers)
   loop {
     decreases end_of_calendar - date.day_number()
+    invariant days.size < max_days
     invariant every at, day in days { promises.hold_on(site, days[..at], day) }
 
     // Each day picks up where the last left off, which is all that `play_day` asks.
@@ -75,8 +98,14 @@ pub fn make(site: Site) -> List<Day> {
     days.push(day)
     prove days[..earlier.size] == earlier
     if is_finished(progress, scaffold.towers) { return days }
+    if days.size == max_days { fail TooLong { late_job: first_job_after(site, date) } }
     date = date.plus_days(1) else fail PastCalendar {}
   }
+}
+
+fn first_job_after(site: Site, last_day: Date) -> LateJob? {
+  job = try site.jobs.first_where(each => each.not_before > last_day)
+  LateJob { name: job.name, date: job.not_before }
 }
 
 fn is_finished(progress: Progress, standing: Towers) -> Bool {

@@ -64,6 +64,43 @@ test "works can end on the calendar's last day, but not after it" {
   expect story(source.replace("2027-03-01", "9999-12-29")) fails PastCalendar {}
 }
 
+const too_long = "the works would last more than 3,650 days"
+
+// Gives the length of the works on one bay, or the reason that they're refused.
+fn length_of(jobs: [Str], start: Str = "2027-03-01", more: Str = every_day) -> Text {
+  site = sites.parse(site_file(jobs, ["#"], more: more, start: start))
+  days = make(site) catch e { return "{e}" }
+  "{days.size} days"
+}
+
+test "the last bay has to be down by the 3,650th day" {
+  expect length_of([`"name": "a", "days": 3648`]) == "3650 days"
+  expect length_of([`"name": "a", "days": 3649`]) == too_long
+  expect length_of([`"name": "a", "days": 3652425`]) == too_long
+}
+
+test "days off and bare days count toward the limit" {
+  expect length_of([`"name": "a", "days": 520`], more: `"week": ["wed"],`) == "3650 days"
+  expect length_of([`"name": "a", "days": 520`], more: `"week": ["thu"],`) == too_long
+  expect length_of([`"name": "a", "days": 1, "not_before": "2037-02-24"`]) == "3650 days"
+  expect length_of([`"name": "a", "days": 1, "not_before": "2037-02-25"`]) == too_long
+}
+
+test "the refusal names the first job in the file whose own date is past the limit" {
+  follows = `"name": "follows", "days": 1, "after": ["far"]`
+  near = `"name": "near", "days": 1, "not_before": "2037-02-26"`
+  far = `"name": "far", "days": 1, "not_before": "9999-12-31"`
+  expect length_of([follows, near, far]) == "{too_long}: 'near' can't begin before 2037-02-26"
+  expect length_of([follows, far, near]) == "{too_long}: 'far' can't begin before 9999-12-31"
+}
+
+test "the year 9999 is the reason only if it's passed before the limit" {
+  long = [`"name": "a", "days": 3649`]
+  expect length_of([`"name": "a", "days": 3648`], "9990-01-03") == "3650 days"
+  expect length_of(long, "9990-01-03") == too_long
+  expect length_of(long, "9990-01-04") == "the works would run past the year 9999"
+}
+
 test "a scaffold goes up just in time for its job's date" {
   expect two_floors([left + `, "not_before": "2027-03-06"`], bays_per_day: 1)
     == "000 000 000 100 200 200a 200a 100 000"

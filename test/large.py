@@ -5,7 +5,7 @@ import os
 import subprocess
 
 
-def plan(jobs, poles, bays_per_day):
+def write_site(jobs, poles, bays_per_day):
     site = {
         "name": "The Long Block",
         "start": "2027-03-01",
@@ -17,6 +17,9 @@ def plan(jobs, poles, bays_per_day):
     with open("site.json", "w") as file:
         json.dump(site, file)
 
+
+def plan(jobs, poles, bays_per_day):
+    write_site(jobs, poles, bays_per_day)
     command = [os.environ["PROGRAM"], "site.json", "--diary"]
     printed = subprocess.check_output(command, text=True, timeout=45)
     assert printed.count("  work    job") == sum(job["days"] for job in jobs)
@@ -36,6 +39,13 @@ patches = [
     for n in range(1000)
 ]
 plan(patches, poles=9000, bays_per_day=30)
+
+# However far off a date is, planning stops at the limit.
+write_site(patches + [{"name": "Sign", "days": 1, "reach": 9, "not_before": "9999-12-31"}], 9000, 30)
+command = [os.environ["PROGRAM"], "site.json", "--stills", "days"]
+refused = subprocess.run(command, capture_output=True, text=True, timeout=45)
+assert (refused.returncode, refused.stdout) == (1, "") and not os.path.exists("days")
+assert refused.stderr.endswith("more than 3,650 days: 'Sign' can't begin before 9999-12-31\n")
 
 # The search for a job's towers is longest if it covers the whole front and has a long reach.
 whole_front = [{"name": f"job {n}", "days": 1 + n % 9, "reach": 1 + n % 200} for n in range(1000)]
