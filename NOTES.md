@@ -1,5 +1,8 @@
 # Notes
 
+## Open questions
+- Should a job stop rising when another goes ahead of it on bays that had been idle? It doesn't: it keeps its bays and goes on taking the yard's poles, so they can stand unused until the other job is done. A head start allows only for bays that are held without a break, as idle ones may be struck. Stopping would wrap that house for less time, but would delay its job.
+
 ## Rules that always hold
 1. No job runs without a platform within reach.
 2. No bay stands without support beneath it.

@@ -29,16 +29,32 @@ pub spec fn can_all_finish(site: Site, days_left: [Size], booked: [Size]) -> Boo
   }
 }
 
-// Apart from one with a head start, which none of them waits for, the booked jobs have their bays
-// or room for them.
+// The booked jobs have room for their bays, once those that are set to run are done. Or else they
+// all have their bays, apart from one with a head start, which none of them waits for.
 pub spec fn Progress.can_go_on(self, site: Site, standing: Towers) -> Bool {
   can_all_finish(site, @days_left, @booked)
-    and (@booked.is_empty() or fit_together(site, @booked) or any early: Size {
+    and (@booked.is_empty() or @leaves_room(site, standing) or any early: Size {
       every id in @booked {
         id == early
           or (standing.includes(site.jobs[id].access.bays) and not site.jobs[id].after.has(early))
       }
     })
+}
+
+pub spec fn Progress.leaves_room(self, site: Site, standing: Towers) -> Bool {
+  any whole: Towers {
+    fits(site, whole) and every id in @booked {
+      id < site.jobs.size
+        and (whole.includes(site.jobs[id].access.bays) or is_set(site, self, standing, id))
+    }
+  }
+}
+
+// The job's bays all stand, and the jobs that come first are finished.
+pub spec fn is_set(site: Site, progress: Progress, standing: Towers, id: Size) -> Bool {
+  id < site.jobs.size
+    and standing.includes(site.jobs[id].access.bays)
+    and is_next(site, progress, id)
 }
 
 // One scaffold within the stock has the bays of all these jobs.
@@ -85,9 +101,16 @@ pub fn Planner.new(site: Site) -> Planner {
   Planner { opens: site.jobs.map(job => site.calendar.working_days_before(job.not_before)), chain }
 }
 
+// Orders jobs that could all start on the same day. The diary lists jobs as they were booked.
+pub fn Planner.most_work_first(self, ids: [Size]) -> List<Size> {
+  proved require every id in ids { id < @chain.size }
+
+  ids.sorted_by(id => (-@chain[id], id))
+}
+
 // Picks the jobs to book this morning, as late as the crew can still have them ready. Apart from a
-// head start, the booked jobs fit the stock together. None waits for an unbooked one, so the works
-// can't get stuck.
+// head start, they fit the stock together with those that are booked already. None waits for an
+// unbooked one, so the works can't get stuck.
 pub fn Planner.decide(self, site: Site, progress: Progress, standing: Towers) -> Decision {
   proved require @is_for(site) and progress.can_go_on(site, standing) and fits(site, standing)
   claim never panics
@@ -124,7 +147,7 @@ pub fn Planner.decide(self, site: Site, progress: Progress, standing: Towers) ->
   starts = allow_for_poles(site, progress, holds, waits, waiting, queue.has_place)
   wanted_soon = bays_wanted_soon(site, standing, starts, waiting)
   if queue.due == 0 and waiting.first() is some(next) and not queue.has_place[next] {
-    if gets_head_start(site, progress, standing, waits, next) {
+    if gets_head_start(site, progress, standing, waits, waiting, next) {
       return Decision { book: [next], wanted_soon }
     }
   }
@@ -309,18 +332,68 @@ fn gets_head_start(
   progress: Progress,
   standing: Towers,
   waits: [Int],
+  waiting: [Size],
   id: Size,
 ) -> Bool {
   proved require id < site.jobs.size and can_all_finish(site, progress.days_left, progress.booked)
+  proved require every each in waiting { each < site.jobs.size }
   proved require are_within(site, waits, wait_limit(2 * max_jobs))
   claim never panics
 
   proof scaffold.poles_go_with_bays(site.jobs[id].access.bays)
   lead_time = days_to_raise(site, site.jobs[id].access.bays, standing)
-  waits[id] <= lead_time and progress.booked.all(other => {
-    standing.includes(site.jobs[other].access.bays)
-      and waits[other] + progress.days_left[other] <= lead_time
-  })
+  waits[id] <= lead_time
+    and progress.booked.all(other => standing.includes(site.jobs[other].access.bays))
+    and are_bays_free_within(site, progress, waits, waiting, lead_time)
+}
+
+// Whether the booked jobs end within `days`, and so do all that will carry on with their bays. A
+// job can only count on bays that are held until the morning that it can run, as others may be
+// struck. `waiting` is in order of start.
+fn are_bays_free_within(
+  site: Site,
+  progress: Progress,
+  waits: [Int],
+  waiting: [Size],
+  days: Int,
+) -> Bool {
+  proved require can_all_finish(site, progress.days_left, progress.booked)
+  proved require every id in waiting { id < site.jobs.size }
+  proved require are_within(site, waits, wait_limit(2 * max_jobs))
+  claim never panics
+
+  ends = List.filled_by(site.jobs.size, id => waits[id] + progress.days_left[id])
+  if progress.booked.any(id => ends[id] > days) { return false }
+
+  var holders = copy progress.booked, has_to_wait = List.filled(site.jobs.size, false)
+  for id in waiting {
+    invariant has_to_wait.size == site.jobs.size
+      and every other in holders { other < site.jobs.size }
+
+    job = site.jobs[id]
+    holders.retain(other => ends[other] >= waits[id])
+    if job.after.any(first => has_to_wait[first]) or not are_held(site, job.access.bays, holders) {
+      has_to_wait[id] = true
+      continue
+    }
+
+    if ends[id] > days { return false }
+    holders.push(id)
+  }
+
+  true
+}
+
+// Whether these jobs have all of the bays between them.
+fn are_held(site: Site, bays: Towers, holders: [Size]) -> Bool {
+  proved require every id in holders { id < site.jobs.size }
+  claim never panics
+
+  for column, height in bays.heights {
+    if not holders.any(id => site.jobs[id].access.bays.height(column) >= height) { return false }
+  }
+
+  true
 }
 
 // Estimates the working days until each job can run.

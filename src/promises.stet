@@ -54,6 +54,7 @@ pub spec fn hold_on(site: Site, earlier: [Day], day: Day) -> Bool {
     and bays_in_use_stay(site, earlier, day)
     and jobs_wait_their_turn(site, earlier, day)
     and begun_jobs_carry_on(site, earlier, day)
+    and no_job_sits_out(site, earlier, day)
     and hours_are_kept(site, day)
 }
 
@@ -108,6 +109,22 @@ pub spec fn jobs_wait_their_turn(site: Site, earlier: [Day], day: Day) -> Bool {
 pub spec fn begun_jobs_carry_on(site: Site, earlier: [Day], day: Day) -> Bool {
   every id, job in site.jobs {
     if 0 < days_done(earlier, id) < job.days and site.calendar.is_worked(day.date) {
+      day.working.has(id)
+    }
+  }
+}
+
+// A job runs on any working day on which its date has come, the jobs before it are finished, and
+// all its bays stand in the morning.
+pub spec fn no_job_sits_out(site: Site, earlier: [Day], day: Day) -> Bool {
+  every id, job in site.jobs {
+    if site.calendar.is_worked(day.date)
+        and days_done(earlier, id) < job.days
+        and day.date >= job.not_before
+        and day.morning.towers.includes(job.access.bays)
+        and every first_id, first in site.jobs {
+          if job.after.has(first_id) { days_done(earlier, first_id) == first.days }
+        } {
       day.working.has(id)
     }
   }

@@ -183,13 +183,11 @@ fn work_day(
     left == (old progress).days_left[id] - if result.has(id) { 1 } else { 0 }
   }
 
-  // A job runs only if it's ready, and one that's booked and ready does run.
+  // A job runs exactly if it's ready.
   claim every id, job in site.jobs {
-    if result.has(id) or (old progress).booked.has(id) {
-      result.has(id)
-        == ((old progress).days_left[id] > 0
-          and is_ready(job, old progress, date, old scaffold.towers))
-    }
+    result.has(id)
+      == ((old progress).days_left[id] > 0
+        and is_ready(job, old progress, date, old scaffold.towers))
   }
 
   claim every id, job in site.jobs {
@@ -199,7 +197,7 @@ fn work_day(
     }
   }
 
-  orders = book_jobs(site, planner, edit progress, scaffold.towers)
+  orders = book_jobs(site, planner, date, edit progress, scaffold.towers)
   working = ready_jobs(site, progress, date, scaffold.towers)
   spec booked = progress
   spec morning = scaffold
@@ -213,6 +211,7 @@ fn work_day(
 fn book_jobs(
   site: Site,
   planner: Planner,
+  date: Date,
   edit progress: Progress,
   standing: Towers,
 ) -> crew.Orders {
@@ -223,6 +222,7 @@ fn book_jobs(
   claim progress.days_left == old progress.days_left
     and progress.days_worked == old progress.days_worked
   claim (old progress.booked).is_prefix_of(progress.booked)
+  claim has_booked_all_ready(site, progress, date, standing)
   claim days_to_go(site, progress, standing) <= days_to_go(site, old progress, standing)
   claim if progress.booked.is_empty() and booking.all_dates_have_come(site, progress.days_worked) {
     progress.days_left.all(left => left == 0) and result.wanted_soon.is_bare()
@@ -230,6 +230,7 @@ fn book_jobs(
 
   claim result.booked == progress.booked.map(id => site.jobs[id].access.bays)
 
+  book_ready_jobs(site, planner, date, edit progress, standing)
   decision = planner.decide(site, progress, standing)
   progress.booked.extend(decision.book)
   proof booking_adds_nothing(
@@ -243,6 +244,30 @@ fn book_jobs(
     booked: progress.booked.map(id => site.jobs[id].access.bays),
     wanted_soon: decision.wanted_soon,
   }
+}
+
+// A job that can run today on the bays that stand goes ahead, whoever is waiting for their poles.
+fn book_ready_jobs(
+  site: Site,
+  planner: Planner,
+  date: Date,
+  edit progress: Progress,
+  standing: Towers,
+) {
+  proved require planner.is_for(site) and progress.can_go_on(site, standing)
+  proved require booking.fits(site, standing)
+  claim never panics
+  claim progress.can_go_on(site, standing)
+  claim progress.days_left == old progress.days_left
+    and progress.days_worked == old progress.days_worked
+  claim (old progress.booked).is_prefix_of(progress.booked)
+  claim has_booked_all_ready(site, progress, date, standing)
+
+  ready = site.order.filter(id => {
+    can_run(site, progress.days_left, id, date, standing) and not progress.booked.has(id)
+  })
+
+  progress.booked.extend(planner.most_work_first(ready))
 }
 
 // Takes a day off each job that ran, and lets go of those that are finished.

@@ -56,6 +56,47 @@ test "of two jobs with equal work behind them, the one listed first gets the pol
   expect two_floors([other, left], poles: 14).starts_with("002 002b")
 }
 
+// The stock is enough for one of the three bays.
+fn one_bay(jobs: [Str]) -> Text { story(site_file(jobs, ["D#S"], 7, 1, more: "")) }
+
+test "a chain of jobs is finished on its bays, though another has waited longer" {
+  second = `"name": "c", "days": 2, "columns": [1, 1], "after": ["a"]`
+  third = `"name": "d", "days": 2, "columns": [1, 1], "after": ["c"]`
+  expect one_bay([left, second, third, right])
+    == "100 100a 100a 100c 100c 100 100 100d 100d 000 001 001b 001 001 000"
+}
+
+test "a job takes over the bays that stand with no link, and ahead of one with more work" {
+  bell = `"name": "c", "days": 1, "columns": [1, 1], "not_before": "2027-03-04"`
+  sign = `"name": "b", "days": 2, "columns": [3, 3]`
+  expect one_bay([left, bell, sign]) == "100 100a 100a 100c 000 000 000 001 001b 001b 000"
+}
+
+test "a job whose date hasn't come loses its bays to one that's waiting" {
+  gloss = `"name": "c", "days": 2, "columns": [1, 1], "after": ["a"], "not_before": "2027-03-05"`
+  expect one_bay([left, gloss, right])
+    == "100 100a 100a 000 001 001 001 001b 000 100 100c 100c 100 100 000"
+}
+
+test "a job that lacks one of its bays waits its turn" {
+  low = left + `, "floors": [1, 1]`
+  high = `"name": "c", "days": 1, "columns": [1, 1], "after": ["a"], "not_before": "2027-03-05"`
+  expect two_floors([low, right, high], poles: 14) == "100 100a 101a 002 002b 101 200 200c 000"
+}
+
+test "a job runs on the bays that are left, even if another has begun to take their poles" {
+  late = `"name": "c", "days": 3, "columns": [1, 1], "floors": [1, 1], "not_before": "2027-03-06"`
+  expect two_floors([left, right, late], poles: 14, bays_per_day: 1)
+    == "100 200 200a 200a 100 101c 101c 101c 001 002 002b 001 000"
+}
+
+test "jobs that take over one scaffold together are listed with the most work first" {
+  short = `"name": "c", "days": 1, "columns": [1, 1], "after": ["a"]`
+  long = `"name": "d", "days": 2, "columns": [1, 1], "after": ["a"]`
+  also_short = short.replace(`"c"`, `"e"`)
+  expect two_floors([left, short, long, also_short]) == "200 200a 200a 200dce 200d 000"
+}
+
 expect Date.of(9999, 12, 31)?.day_number() == end_of_calendar - 1
 
 test "works can end on the calendar's last day, but not after it" {
@@ -122,6 +163,62 @@ test "a job that's short of poles gets a head start with those in the yard" {
   expect two_floors([left, right], poles: 21) == "200 200a 201a 102 002b 000"
 }
 
+// The yard has poles for one of b's two bays, which take two days to raise. It waits for a and the
+// rest of the jobs, which are given without their column, as they're all on the left.
+fn head_start(rest: [Str]) -> Text {
+  others = rest.map(job => job + `, "columns": [1, 1]`)
+  jobs = [`"name": "a", "days": 3, "columns": [1, 1]`, right] + others.map(job => job[..])
+  two_floors(jobs, poles: 21, bays_per_day: 1)
+}
+
+test "a head start is timed from the end of a chain that carries on with the bays" {
+  second = `"name": "c", "days": 1, "after": ["a"]`
+  expect head_start([]) == "100 200 200a 201a 201a 101 102 002b 001 000"
+  expect head_start([second]) == "100 200 200a 200a 201a 201c 101 102 002b 001 000"
+  expect head_start([`"name": "d", "days": 2, "after": ["c"]`, second])
+    == "100 200 200a 200a 200a 200c 201d 201d 101 102 002b 001 000"
+}
+
+test "the next house isn't wrapped until the last day of work on the first" {
+  paint = `"name": "c", "days": 3, "columns": [1, 1], "after": ["a"]`
+  expect two_floors([left, paint, right], poles: 21, more: "")
+    == "200 200a 200a 200c 200c 200 200 201c 102 002b 000"
+}
+
+test "a head start allows for a job whose date comes just as the bays are free, but no later" {
+  expect head_start([`"name": "c", "days": 2, "not_before": "2027-03-06"`])
+    == "100 200 200a 200a 200a 201c 201c 101 102 002b 001 000"
+  expect head_start([`"name": "c", "days": 2, "not_before": "2027-03-07"`])
+    == "100 200 200a 201a 201a 101 102 102b 101 201 200c 200c 100 000"
+}
+
+test "a head start doesn't wait for a job that comes after one which won't carry on" {
+  jobs = [
+    `"name": "a", "days": 7, "columns": [1, 1]`,
+    right,
+    `"name": "c", "days": 5, "columns": [1, 1], "after": ["b"]`,
+  ]
+  expect two_floors(jobs, poles: 21, bays_per_day: 1)
+    .starts_with("100 200 200a 200a 200a 200a 200a 201a 201a 101 102 102b")
+}
+
+test "a head start doesn't wait for a job whose bays will have been idle" {
+  low = `"name": "c", "days": 1, "floors": [1, 1], "after": ["a"]`
+  expect head_start([low, `"name": "d", "days": 5, "after": ["c"]`])
+    == "100 200 200a 200a 201a 101c 102 102b 101 201 200d 200d 200d 200d 200d 100 000"
+}
+
+test "a head start allows for a job that carries on with the bays of two others" {
+  jobs = [
+    `"name": "a", "days": 3, "columns": [1, 1]`,
+    `"name": "b", "days": 3, "columns": [2, 2]`,
+    `"name": "c", "days": 2, "columns": [1, 2], "after": ["a", "b"]`,
+    `"name": "d", "days": 1, "columns": [4, 5]`,
+  ]
+  expect story(site_file(jobs, ["#####"], 19, 2, every_day))
+    == "11000 11000ab 11000ab 11000ab 11000c 11010c 01011 00011d 00000"
+}
+
 test "bays stay through a short wait, and come down for a long one" {
   again = `"name": "c", "days": 1, "columns": [1, 1], "not_before": `
   expect two_floors([left, again + `"2027-03-06"`]) == "200 200a 200a 200 200 200c 000"
@@ -159,6 +256,23 @@ test "a working day is idle only while a job waits for its date" (sample: Sample
   }
 }
 
+test "the jobs that run are just those whose date, turn and bays have come" (sample: SampleSite) {
+  site = sample.site()
+  var days_left = site.jobs.map(job => Int(job.days))
+  for day in make(site) {
+    for id, job in site.jobs {
+      can_run = sample.is_worked(day.date)
+        and days_left[id] > 0
+        and job.not_before <= day.date
+        and job.after.all(first => days_left[first] == 0)
+        and job.access.bays.bays_not_in(day.morning.towers).is_empty()
+      expect day.working.count(each => each == id) == if can_run { 1 } else { 0 }
+    }
+
+    for id in day.working { days_left[id] -= 1 }
+  }
+}
+
 type Column = Int where 1 <= it <= 6
 type Floor = Int where 1 <= it <= 4
 type Few = Int where 1 <= it <= 3
@@ -193,19 +307,55 @@ fn is_shut_out(site: Site, days_left: [Int], id: Size, wait: Int) -> Bool {
   together.poles() > site.stock
 }
 
+// Lists the jobs that were booked and still waiting when another went ahead on bays that had been
+// idle. They keep their own bays meanwhile, so that none is raised in vain.
+fn overtaken_jobs(site: Site) -> Set<Size> {
+  planner = Planner.new(site)
+  days_left = site.jobs.map(job => Size(job.days))
+  var progress = Progress { days_worked: 0, days_left, booked: [] }
+  var scaffold = Scaffold.new(site.front.width, site.stock), in_use = Towers.bare(site.front.width)
+  var overtaken = Set<Size>()
+  for day in make(site).filter(each => site.calendar.is_worked(each.date)) {
+    booked = progress.booked
+    working = work_day(site, planner, day.date, edit progress, edit scaffold)
+    if working.any(id => not booked.has(id) and not in_use.includes(site.jobs[id].access.bays)) {
+      overtaken.extend(booked.filter(id => not working.has(id)))
+    }
+
+    in_use = Towers.bare(site.front.width)
+    for id in working { in_use = in_use.union(site.jobs[id].access.bays) }
+  }
+
+  overtaken
+}
+
+test "a booked job keeps its bays while another goes ahead of it on idle ones" {
+  jobs = [
+    `"name": "a", "days": 1, "columns": [2, 2]`,
+    `"name": "b", "days": 1, "columns": [3, 3]`,
+    `"name": "c", "days": 1, "columns": [1, 1], "floors": [1, 1], "after": ["b"]`,
+    `"name": "d", "days": 10, "columns": [3, 3], "after": ["c"]`,
+    `"name": "e", "days": 10, "columns": [1, 1]`,
+  ]
+  expect two_floors(jobs, poles: 31, bays_per_day: 1)
+    == "001 002 102b 202c {"212ed ".repeat(10)}112 122 121a 111 011 001 000"
+}
+
 test "a crew with time to spare leaves no bay up for jobs that can't start for a long while" (
   jobs: TowerJobs,
   spare_poles: SparePoles,
   pace: Few,
 ) {
   site = tower_site(jobs, spare_poles, pace)
+  overtaken = overtaken_jobs(site)
   var days_left = site.jobs.map(job => Int(job.days))
   for day in make(site) {
     var wanted = Towers.bare(site.front.width)
     for id, job in site.jobs {
       down_and_up = 2 * job.access.bays.bay_count().ceil_div(pace)
       unfinished = (job.after + [id]).filter(each => days_left[each] > 0)
-      is_far_off = unfinished.any(each => is_shut_out(site, days_left, each, down_and_up))
+      is_far_off = not overtaken.has(id)
+        and unfinished.any(each => is_shut_out(site, days_left, each, down_and_up))
       if days_left[id] > 0 and not is_far_off { wanted = wanted.union(job.access.bays) }
     }
 

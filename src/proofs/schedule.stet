@@ -248,6 +248,14 @@ spec fn is_ready(job: Job, progress: Progress, date: Date, standing: Towers) -> 
     and every first in job.after { progress.days_left.get(first) == 0 }
 }
 
+spec fn has_booked_all_ready(site: Site, progress: Progress, date: Date, standing: Towers) -> Bool {
+  every id, job in site.jobs {
+    if progress.days_left.get(id) != 0 and is_ready(job, progress, date, standing) {
+      progress.booked.has(id)
+    }
+  }
+}
+
 proof fn no_job_runs_on_a_bare_front(site: Site, standing: Towers) {
   claim every job in site.jobs {
     if standing.includes(job.access.bays) { not standing.is_bare() }
