@@ -104,6 +104,8 @@ pub fn Planner.new(site: Site) -> Planner {
 // Orders jobs that could all start on the same day. The diary lists jobs as they were booked.
 pub fn Planner.most_work_first(self, ids: [Size]) -> List<Size> {
   proved require every id in ids { id < @chain.size }
+  claim never panics
+  claim every id: Size { result.has(id) == ids.has(id) }
 
   ids.sorted_by(id => (-@chain[id], id))
 }

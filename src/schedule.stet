@@ -198,7 +198,7 @@ fn work_day(
   }
 
   orders = book_jobs(site, planner, date, edit progress, scaffold.towers)
-  working = ready_jobs(site, progress, date, scaffold.towers)
+  working = ready_jobs(site, progress, progress.booked, date, scaffold.towers)
   spec booked = progress
   spec morning = scaffold
   crew.work_shift(edit scaffold, orders, site.bays_per_day)
@@ -263,11 +263,19 @@ fn book_ready_jobs(
   claim (old progress.booked).is_prefix_of(progress.booked)
   claim has_booked_all_ready(site, progress, date, standing)
 
-  ready = site.order.filter(id => {
-    can_run(site, progress.days_left, id, date, standing) and not progress.booked.has(id)
-  })
-
+  ready = ready_jobs(site, progress, unbooked_jobs(site, progress), date, standing)
   progress.booked.extend(planner.most_work_first(ready))
+  proof set_jobs_can_go_ahead(site, old progress, progress, standing)
+}
+
+fn unbooked_jobs(site: Site, progress: Progress) -> List<Size> {
+  claim never panics
+  claim every id: Size {
+    result.has(id) == (id < site.jobs.size and not progress.booked.has(id))
+  }
+
+  booked = Set.of(progress.booked)
+  site.order.filter(id => not booked.has(id))
 }
 
 // Takes a day off each job that ran, and lets go of those that are finished.
@@ -291,15 +299,24 @@ fn count_day(edit progress: Progress, working: [Size]) {
   progress.days_worked += 1
 }
 
-fn ready_jobs(site: Site, progress: Progress, date: Date, standing: Towers) -> List<Size> {
-  proved require booking.can_all_finish(site, progress.days_left, progress.booked)
+fn ready_jobs(
+  site: Site,
+  progress: Progress,
+  ids: [Size],
+  date: Date,
+  standing: Towers,
+) -> List<Size> {
+  proved require progress.days_left.size == site.jobs.size
+    and every id in ids { id < site.jobs.size }
   claim never panics
   claim every id: Size {
     result.has(id)
-      == (progress.booked.has(id) and is_ready(site.jobs[id], progress, date, standing))
+      == (ids.has(id)
+        and progress.days_left[id] > 0
+        and is_ready(site.jobs[id], progress, date, standing))
   }
 
-  progress.booked.filter(id => can_run(site, progress.days_left, id, date, standing))
+  ids.filter(id => can_run(site, progress.days_left, id, date, standing))
 }
 
 fn can_run(site: Site, days_left: [Size], id: Size, date: Date, standing: Towers) -> Bool {

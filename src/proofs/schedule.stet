@@ -169,8 +169,9 @@ proof fn each_day_of_work_counts(site: Site, before: Progress, after: Progress, 
   }
 }
 
-// Of the booked jobs, leaving out one with a head start, the first in order waits for no other. So
-// it runs if it has its bays, and otherwise the crew has them to raise.
+// A job that's set runs. If none is, then of the booked jobs, leaving out one with a head start,
+// the first in order waits for no other. So it runs if it has its bays, and otherwise the crew has
+// them to raise.
 proof fn someone_has_work(
   site: Site,
   progress: Progress,
@@ -186,6 +187,8 @@ proof fn someone_has_work(
     or any id in progress.booked { is_ready(site.jobs[id], progress, date, scaffold.towers) }
 
   spec booked = progress.booked
+  if any id in booked { booking.is_set(site, progress, scaffold.towers, id) } { return }
+  prove if progress.leaves_room(site, scaffold.towers) { booking.fit_together(site, booked) }
   one_waits_for_no_other(site, booked)
   prove every early: Size {
     if booked.all(id => id == early) {
@@ -240,6 +243,26 @@ proof fn still_can_go_on(
   }
 
   claim after.can_go_on(site, evening)
+}
+
+// Jobs that are set to run need no poles, and wait for no job, so they can't get the works stuck.
+proof fn set_jobs_can_go_ahead(site: Site, before: Progress, after: Progress, standing: Towers) {
+  require before.can_go_on(site, standing), booking.fits(site, standing)
+  require after.days_left == before.days_left, every id in before.booked { after.booked.has(id) }
+  require every id in after.booked {
+    before.booked.has(id) or (booking.is_set(site, after, standing, id) and after.days_left[id] > 0)
+  }
+
+  claim after.can_go_on(site, standing)
+
+  prove booking.can_all_finish(site, after.days_left, after.booked)
+
+  if booking.have_bays(site, before.booked, standing) {
+    prove booking.have_bays(site, after.booked, standing)
+    prove after.leaves_room(site, standing)
+  } else if before.leaves_room(site, standing) {
+    prove after.leaves_room(site, standing)
+  }
 }
 
 spec fn is_ready(job: Job, progress: Progress, date: Date, standing: Towers) -> Bool {
