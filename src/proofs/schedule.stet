@@ -201,6 +201,7 @@ proof fn someone_has_work(
     }
   } by {
     if booked.all(id => id == early) {
+      // A job by itself always fits the stock.
       prove booking.have_bays(site, booked, site.jobs[booked[0]].access.bays)
     } else {
       one_waits_for_no_other(site, booked.filter(id => id != early))
@@ -254,15 +255,6 @@ proof fn set_jobs_can_go_ahead(site: Site, before: Progress, after: Progress, st
   }
 
   claim after.can_go_on(site, standing)
-
-  prove booking.can_all_finish(site, after.days_left, after.booked)
-
-  if booking.have_bays(site, before.booked, standing) {
-    prove booking.have_bays(site, after.booked, standing)
-    prove after.leaves_room(site, standing)
-  } else if before.leaves_room(site, standing) {
-    prove after.leaves_room(site, standing)
-  }
 }
 
 spec fn is_ready(job: Job, progress: Progress, date: Date, standing: Towers) -> Bool {
