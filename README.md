@@ -94,17 +94,24 @@ are only tested.
 - Poles standing plus poles in the yard equal the stock.
 - A job's platforms, and the bays under them, stay up from its first day to its last.
 - No job runs before its date, or before the jobs that come first have had all their days.
+- A job never sits out a working day when its date has come, the jobs before it are finished and
+  its bays all stand in the morning.
 - Once a job has begun, it runs on every working day until it's done.
 - The crew moves no more than `bays_per_day`, and nothing happens on a day that isn't worked.
 - Every job gets exactly its days, and the schedule ends on the day that the last bay comes down.
 - The works never stall. Once every job's date has come, they take no more working days than doing
   the jobs one at a time would, with a whole day to raise each bay and another to strike it.
+- No schedule is longer than 3,650 days.
 - Scheduling never crashes or hangs, given enough memory. Any site that's accepted gets a schedule,
-  unless that limit reaches the end of the year 9999.
+  unless doing its jobs one at a time in that way would reach the 3,650th day or the end of the year
+  9999. A refusal is for whichever of those comes first.
+- A refusal for length has the first job in the file whose date is past the 3,650th day, if there is
+  one, and that date.
 
-That limit is loose, and doesn't show that a schedule is a good one. Schedules come from rules of
-thumb, which NOTES.md lists, and aren't always the shortest possible. Those rules, and that no bay
-is raised in vain, are only tested.
+Doing the jobs one at a time is a loose bound, and doesn't show that a schedule is a good one. That
+works are refused only if their own schedule is too long, and the refusal's words, are only tested.
+Schedules come from rules of thumb, which NOTES.md lists, and aren't always the shortest possible.
+Those rules, such as when a head start begins, and that no bay is raised in vain, are only tested.
 
 **The days behind the notice** (src/plan.stet):
 
