@@ -1,42 +1,43 @@
-// Decides which jobs get scaffolding next. The safety rules are proved whatever is booked, so the
+// Decides which stages get scaffolding next. The safety rules are proved whatever is booked, so the
 // claims here only say what keeps the works from getting stuck.
 import ./scaffold { Towers, poles_standing }
-import ./site { Site, days_in_calendar, max_jobs }
+import ./site { Site, days_in_calendar, max_stages }
 
 part proofs/booking
 
 pub type Planner {
-  opens: List<Int>,  // For each job, this counts the working days before its date.
-  chain: List<Int>,  // For each job, this is the longest run of work that begins with it.
+  opens: List<Int>,  // For each stage, this counts the working days before its date.
+  chain: List<Int>,  // For each stage, this is the longest run of work that begins with it.
 }
   claim every days in @chain { days >= 0 }
 
-// A booked job keeps its bays until it's finished, so no bay is raised in vain.
+// A booked stage keeps its bays until it's finished, so no bay is raised in vain.
 pub data Progress { days_worked: Size, days_left: List<Size>, booked: List<Size> }
 
 pub data Decision { book: List<Size>, wanted_soon: Towers }
 
 pub spec fn are_days_left(site: Site, days_left: [Size]) -> Bool {
-  days_left.size == site.jobs.size and every left in days_left { left <= days_in_calendar }
+  days_left.size == site.stages.size and every left in days_left { left <= days_in_calendar }
 }
 
-// Each booked job has days left, and none waits for a job that's neither finished nor booked.
+// Each booked stage has days left, and none waits for a stage that's neither finished nor booked.
 pub spec fn can_all_finish(site: Site, days_left: [Size], booked: [Size]) -> Bool {
   are_days_left(site, days_left) and every id in booked {
-    id < site.jobs.size
+    id < site.stages.size
       and days_left[id] > 0
-      and every first in site.jobs[id].after { days_left.get(first) == 0 or booked.has(first) }
+      and every first in site.stages[id].after { days_left.get(first) == 0 or booked.has(first) }
   }
 }
 
-// The booked jobs have room for their bays, once those that are set to run are done. Or else they
+// The booked stages have room for their bays, once those that are set to run are done. Or else they
 // all have their bays, apart from one with a head start, which none of them waits for.
 pub spec fn Progress.can_go_on(self, site: Site, standing: Towers) -> Bool {
   can_all_finish(site, @days_left, @booked)
     and (@booked.is_empty() or @leaves_room(site, standing) or any early: Size {
       every id in @booked {
         id == early
-          or (standing.includes(site.jobs[id].access.bays) and not site.jobs[id].after.has(early))
+          or (standing.includes(site.stages[id].access.bays)
+            and not site.stages[id].after.has(early))
       }
     })
 }
@@ -44,20 +45,20 @@ pub spec fn Progress.can_go_on(self, site: Site, standing: Towers) -> Bool {
 pub spec fn Progress.leaves_room(self, site: Site, standing: Towers) -> Bool {
   any whole: Towers {
     fits(site, whole) and every id in @booked {
-      id < site.jobs.size
-        and (whole.includes(site.jobs[id].access.bays) or is_set(site, self, standing, id))
+      id < site.stages.size
+        and (whole.includes(site.stages[id].access.bays) or is_set(site, self, standing, id))
     }
   }
 }
 
-// The job's bays all stand, and the jobs that come first are finished.
+// The stage's bays all stand, and the stages that come first are finished.
 pub spec fn is_set(site: Site, progress: Progress, standing: Towers, id: Size) -> Bool {
-  id < site.jobs.size
-    and standing.includes(site.jobs[id].access.bays)
+  id < site.stages.size
+    and standing.includes(site.stages[id].access.bays)
     and is_next(site, progress, id)
 }
 
-// One scaffold within the stock has the bays of all these jobs.
+// One scaffold within the stock has the bays of all these stages.
 pub spec fn fit_together(site: Site, ids: [Size]) -> Bool {
   any whole: Towers { fits(site, whole) and have_bays(site, ids, whole) }
 }
@@ -68,19 +69,21 @@ pub spec fn fits(site: Site, towers: Towers) -> Bool {
 
 pub spec fn have_bays(site: Site, ids: [Size], towers: Towers) -> Bool {
   every id in ids {
-    id < site.jobs.size and towers.includes(site.jobs[id].access.bays)
+    id < site.stages.size and towers.includes(site.stages[id].access.bays)
   }
 }
 
 pub spec fn Planner.is_for(self, site: Site) -> Bool {
-  @opens.size == site.jobs.size and @chain.size == site.jobs.size and every id, job in site.jobs {
-    @opens[id] == site.calendar.worked_before(job.not_before.day_number())
-  }
+  @opens.size == site.stages.size
+    and @chain.size == site.stages.size
+    and every id, stage in site.stages {
+      @opens[id] == site.calendar.worked_before(stage.not_before.day_number())
+    }
 }
 
 pub spec fn all_dates_have_come(site: Site, days_worked: Int) -> Bool {
-  every job in site.jobs {
-    site.calendar.worked_before(job.not_before.day_number()) <= days_worked
+  every stage in site.stages {
+    site.calendar.worked_before(stage.not_before.day_number()) <= days_worked
   }
 }
 
@@ -88,20 +91,23 @@ pub fn Planner.new(site: Site) -> Planner {
   claim never panics
   claim result.is_for(site)
 
-  var chain = site.jobs.map(job => Int(job.days))
+  var chain = site.stages.map(stage => Int(stage.days))
   for at, id in reverse site.order {
-    invariant are_within(site, chain, (site.jobs.size - at + 1) * days_in_calendar)
+    invariant are_within(site, chain, (site.stages.size - at + 1) * days_in_calendar)
 
     behind = chain[id]
-    for first in site.jobs[id].after {
-      chain[first] = max(chain[first], site.jobs[first].days + behind)
+    for first in site.stages[id].after {
+      chain[first] = max(chain[first], site.stages[first].days + behind)
     }
   }
 
-  Planner { opens: site.jobs.map(job => site.calendar.working_days_before(job.not_before)), chain }
+  Planner {
+    opens: site.stages.map(stage => site.calendar.working_days_before(stage.not_before)),
+    chain,
+  }
 }
 
-// Orders jobs that could all start on the same day. The diary lists jobs as they were booked.
+// Orders stages that could all start on the same day. The diary lists stages as they were booked.
 pub fn Planner.most_work_first(self, ids: [Size]) -> List<Size> {
   proved require every id in ids { id < @chain.size }
   claim never panics
@@ -110,8 +116,8 @@ pub fn Planner.most_work_first(self, ids: [Size]) -> List<Size> {
   ids.sorted_by(id => (-@chain[id], id))
 }
 
-// Picks the jobs to book this morning, as late as the crew can still have them ready. Apart from a
-// head start, they fit the stock together with those that are booked already. None waits for an
+// Picks the stages to book this morning, as late as the crew can still have them ready. Apart from
+// a head start, they fit the stock together with those that are booked already. None waits for an
 // unbooked one, so the works can't get stuck.
 pub fn Planner.decide(self, site: Site, progress: Progress, standing: Towers) -> Decision {
   proved require @is_for(site) and progress.can_go_on(site, standing) and fits(site, standing)
@@ -135,9 +141,9 @@ pub fn Planner.decide(self, site: Site, progress: Progress, standing: Towers) ->
   for at, id in waiting {
     invariant queue.is_sound(site, progress)
       and is_countable(site, queue.held)
-      and are_within(site, waits, wait_limit(max_jobs + at))
+      and are_within(site, waits, wait_limit(max_stages + at))
 
-    // If the site is idle, the very first job is due.
+    // If the site is idle, the very first stage is due.
     invariant if progress.is_idle(site) and queue.due == 0 and waiting.first() is some(next) {
       at == 0 and queue.held.is_bare() and waits.get(next) == 0
     }
@@ -154,10 +160,10 @@ pub fn Planner.decide(self, site: Site, progress: Progress, standing: Towers) ->
     }
   }
 
-  Decision { book: queue.jobs[..queue.due], wanted_soon }
+  Decision { book: queue.stages[..queue.due], wanted_soon }
 }
 
-// Lists the jobs that have no place yet.
+// Lists the stages that have no place yet.
 fn Planner.in_order_of_start(
   self,
   site: Site,
@@ -165,30 +171,33 @@ fn Planner.in_order_of_start(
   has_place: [Bool],
   waits: [Int],
 ) -> List<Size> {
-  proved require is_forecast(site, _progress, waits) and _progress.days_left.size == site.jobs.size
+  proved require is_forecast(site, _progress, waits)
+    and _progress.days_left.size == site.stages.size
   proved require @is_for(site) and marks_places(has_place, _progress.days_left, _progress.booked)
   claim never panics
-  claim result.size <= site.jobs.size
+  claim result.size <= site.stages.size
   claim every id: Size { result.has(id) == (has_place.get(id) == false) }
   claim if result.first() is some(next) {
-    next < site.jobs.size and every first in site.jobs[next].after { has_place.get(first) == true }
+    next < site.stages.size
+      and every first in site.stages[next].after { has_place.get(first) == true }
   }
 
   site.order.filter(id => not has_place[id]).sorted_by(id => (waits[id], -@chain[id], id))
 }
 
-// Jobs queue in the order that they could start. If one is due, so are all those ahead of it.
+// Stages queue in the order that they could start. If one is due, so are all those ahead of it.
 type Queue {
-  jobs: List<Size> = [],
-  due: Size = 0,          // This many of them, from the first, are booked today.
-  held: Towers,           // These are their bays, with those of the booked jobs.
-  has_place: List<Bool>,  // For each job, this says whether it's finished, booked or in the queue.
+  stages: List<Size> = [],
+  due: Size = 0,  // This many of them, from the first, are booked today.
+  held: Towers,   // These are their bays, with those of the booked stages.
+  // For each stage, this says whether it's finished, booked or in the queue.
+  has_place: List<Bool>,
 }
 
 fn Queue.new(site: Site, progress: Progress) -> Queue {
   proved require can_all_finish(site, progress.days_left, progress.booked)
   claim never panics
-  claim result.is_sound(site, progress) and result.jobs.is_empty()
+  claim result.is_sound(site, progress) and result.stages.is_empty()
   claim is_made_of(site, progress.booked, result.held)
 
   var held = Towers.bare(site.front.width)
@@ -196,14 +205,14 @@ fn Queue.new(site: Site, progress: Progress) -> Queue {
   for at, id in progress.booked {
     invariant held.heights.size == site.front.width and have_bays(site, progress.booked[..at], held)
 
-    held = held.union(site.jobs[id].access.bays)
+    held = held.union(site.stages[id].access.bays)
     has_place[id] = true
   }
 
   Queue { held, has_place }
 }
 
-// Gives a job a place, if those that come first have theirs and its bays fit the stock with them.
+// Gives a stage a place, if those that come first have theirs and its bays fit the stock with them.
 fn Queue.offer(
   edit self,
   site: Site,
@@ -212,8 +221,8 @@ fn Queue.offer(
   edit waits: List<Int>,
   id: Size,
 ) {
-  proved require @is_sound(site, progress) and id < site.jobs.size and progress.days_left[id] > 0
-  proved require is_countable(site, @held) and are_within(site, waits, wait_limit(2 * max_jobs))
+  proved require @is_sound(site, progress) and id < site.stages.size and progress.days_left[id] > 0
+  proved require is_countable(site, @held) and are_within(site, waits, wait_limit(2 * max_stages))
   claim never panics
   claim @is_sound(site, progress) and @due >= old @due and is_countable(site, @held)
   claim every limit: Int {
@@ -226,26 +235,26 @@ fn Queue.offer(
     @due > 0
   }
 
-  job = site.jobs[id]
-  if not job.after.all(first => @has_place[first]) { return }
-  together = @held.union(job.access.bays)
-  proof scaffold.poles_go_with_bays(job.access.bays)
+  stage = site.stages[id]
+  if not stage.after.all(first => @has_place[first]) { return }
+  together = @held.union(stage.access.bays)
+  proof scaffold.poles_go_with_bays(stage.access.bays)
   proof scaffold.poles_go_with_bays(together)
   if together.poles() > site.stock { return }
   @held = together
   @has_place[id] = true
-  @jobs.push(id)
+  @stages.push(id)
 
-  // The jobs ahead of it may have been put back by the time that their own bays take.
+  // The stages ahead of it may have been put back by the time that their own bays take.
   waits[id] = wait_in_turn(site, progress, waits, id)
   lead_time = days_to_raise(site, @held, standing)
   if waits[id] > lead_time { return }
-  @due = @jobs.size
-  if not standing.includes(job.access.bays) { waits[id] = lead_time }
+  @due = @stages.size
+  if not standing.includes(stage.access.bays) { waits[id] = lead_time }
 }
 
-// Lengthens the waits of the jobs that have no place in the queue. None can start until a booked
-// job finishes, or before enough of them have finished for its bays to fit.
+// Lengthens the waits of the stages that have no place in the queue. None can start until a booked
+// stage finishes, or before enough of them have finished for its bays to fit.
 fn allow_for_poles(
   site: Site,
   progress: Progress,
@@ -256,19 +265,19 @@ fn allow_for_poles(
 ) -> List<Int> {
   proved require every hold in holds { hold.is_in_bounds(site) }
   proved require are_days_left(site, progress.days_left)
-  proved require are_within(site, waits, wait_limit(2 * max_jobs))
-  proved require has_place.size == site.jobs.size and waiting.size <= site.jobs.size
-  proved require every id in waiting { id < site.jobs.size }
+  proved require are_within(site, waits, wait_limit(2 * max_stages))
+  proved require has_place.size == site.stages.size and waiting.size <= site.stages.size
+  proved require every id in waiting { id < site.stages.size }
   claim never panics
-  claim result.size == site.jobs.size
+  claim result.size == site.stages.size
 
   next_finish = holds.last()?.days else 0
   var starts = copy waits
   for at, id in waiting {
-    invariant are_within(site, starts, wait_limit(2 * max_jobs + 1 + at))
+    invariant are_within(site, starts, wait_limit(2 * max_stages + 1 + at))
 
     if has_place[id] { continue }
-    bays = site.jobs[id].access.bays
+    bays = site.stages[id].access.bays
     blocking = holds.partition_point(hold => fit_with(site, hold.bays, bays))
     for_poles = holds.get(blocking)?.days else next_finish
     starts[id] = max(for_poles, wait_in_turn(site, progress, starts, id))
@@ -280,10 +289,11 @@ fn allow_for_poles(
 // These bays are all booked for this many more working days.
 data Hold { bays: Towers, days: Int }
 
-// Begins with the booked job that finishes last, and adds the bays of one more job at each step.
+// Begins with the booked stage that finishes last, and adds the bays of one more stage at each
+// step.
 fn holds_on_poles(site: Site, progress: Progress, _standing: Towers, waits: [Int]) -> List<Hold> {
   proved require progress.can_go_on(site, _standing) and fits(site, _standing)
-  proved require are_within(site, waits, wait_limit(2 * max_jobs))
+  proved require are_within(site, waits, wait_limit(2 * max_stages))
   claim never panics
   claim every hold in result { hold.is_in_bounds(site) }
 
@@ -292,7 +302,7 @@ fn holds_on_poles(site: Site, progress: Progress, _standing: Towers, waits: [Int
     invariant is_made_of(site, progress.booked, bays)
       and every hold in holds { hold.is_in_bounds(site) }
 
-    bays = bays.union(site.jobs[id].access.bays)
+    bays = bays.union(site.stages[id].access.bays)
     proof booked_bays_are_countable(site, progress, _standing, bays)
     holds.push(Hold { bays, days: waits[id] + progress.days_left[id] })
   }
@@ -312,7 +322,7 @@ fn fit_with(site: Site, held: Towers, bays: Towers) -> Bool {
 }
 
 fn bays_wanted_soon(site: Site, standing: Towers, starts: [Int], waiting: [Size]) -> Towers {
-  proved require starts.size == site.jobs.size and every id in waiting { id < site.jobs.size }
+  proved require starts.size == site.stages.size and every id in waiting { id < site.stages.size }
   claim never panics
   claim if waiting.is_empty() { result.is_bare() }
 
@@ -320,14 +330,14 @@ fn bays_wanted_soon(site: Site, standing: Towers, starts: [Int], waiting: [Size]
   for at, id in waiting {
     invariant wanted.heights.size == site.front.width and (at > 0 or wanted.is_bare())
 
-    bays = site.jobs[id].access.bays
+    bays = site.stages[id].access.bays
     if is_worth_keeping(site, bays, standing, starts[id]) { wanted = wanted.union(bays) }
   }
 
   wanted
 }
 
-// A job that doesn't fit yet can begin to rise from the yard's poles as the booked jobs finish.
+// A stage that doesn't fit yet can begin to rise from the yard's poles as the booked stages finish.
 // They must all have their bays already, so that it can't hold poles that they're waiting for.
 fn gets_head_start(
   site: Site,
@@ -337,20 +347,20 @@ fn gets_head_start(
   waiting: [Size],
   id: Size,
 ) -> Bool {
-  proved require id < site.jobs.size and can_all_finish(site, progress.days_left, progress.booked)
-  proved require every each in waiting { each < site.jobs.size }
-  proved require are_within(site, waits, wait_limit(2 * max_jobs))
+  proved require id < site.stages.size and can_all_finish(site, progress.days_left, progress.booked)
+  proved require every each in waiting { each < site.stages.size }
+  proved require are_within(site, waits, wait_limit(2 * max_stages))
   claim never panics
 
-  proof scaffold.poles_go_with_bays(site.jobs[id].access.bays)
-  lead_time = days_to_raise(site, site.jobs[id].access.bays, standing)
+  proof scaffold.poles_go_with_bays(site.stages[id].access.bays)
+  lead_time = days_to_raise(site, site.stages[id].access.bays, standing)
   waits[id] <= lead_time
-    and progress.booked.all(other => standing.includes(site.jobs[other].access.bays))
+    and progress.booked.all(other => standing.includes(site.stages[other].access.bays))
     and are_bays_free_within(site, progress, waits, waiting, lead_time)
 }
 
-// Whether the booked jobs end within `days`, and so do all that will carry on with their bays. A
-// job can only count on bays that are held until the morning that it can run, as others may be
+// Whether the booked stages end within `days`, and so do all that will carry on with their bays. A
+// stage can only count on bays that are held until the morning that it can run, as others may be
 // struck. `waiting` is in order of start.
 fn are_bays_free_within(
   site: Site,
@@ -360,21 +370,22 @@ fn are_bays_free_within(
   days: Int,
 ) -> Bool {
   proved require can_all_finish(site, progress.days_left, progress.booked)
-  proved require every id in waiting { id < site.jobs.size }
-  proved require are_within(site, waits, wait_limit(2 * max_jobs))
+  proved require every id in waiting { id < site.stages.size }
+  proved require are_within(site, waits, wait_limit(2 * max_stages))
   claim never panics
 
-  ends = List.filled_by(site.jobs.size, id => waits[id] + progress.days_left[id])
+  ends = List.filled_by(site.stages.size, id => waits[id] + progress.days_left[id])
   if progress.booked.any(id => ends[id] > days) { return false }
 
-  var holders = copy progress.booked, has_to_wait = List.filled(site.jobs.size, false)
+  var holders = copy progress.booked, has_to_wait = List.filled(site.stages.size, false)
   for id in waiting {
-    invariant has_to_wait.size == site.jobs.size
-      and every other in holders { other < site.jobs.size }
+    invariant has_to_wait.size == site.stages.size
+      and every other in holders { other < site.stages.size }
 
-    job = site.jobs[id]
+    stage = site.stages[id]
     holders.retain(other => ends[other] >= waits[id])
-    if job.after.any(first => has_to_wait[first]) or not are_held(site, job.access.bays, holders) {
+    if stage.after.any(first => has_to_wait[first])
+        or not are_held(site, stage.access.bays, holders) {
       has_to_wait[id] = true
       continue
     }
@@ -386,30 +397,30 @@ fn are_bays_free_within(
   true
 }
 
-// Whether these jobs have all of the bays between them.
+// Whether these stages have all of the bays between them.
 fn are_held(site: Site, bays: Towers, holders: [Size]) -> Bool {
-  proved require every id in holders { id < site.jobs.size }
+  proved require every id in holders { id < site.stages.size }
   claim never panics
 
   for column, height in bays.heights {
-    if not holders.any(id => site.jobs[id].access.bays.height(column) >= height) { return false }
+    if not holders.any(id => site.stages[id].access.bays.height(column) >= height) { return false }
   }
 
   true
 }
 
-// Estimates the working days until each job can run.
+// Estimates the working days until each stage can run.
 fn Planner.forecast(self, site: Site, progress: Progress, standing: Towers) -> List<Int> {
   proved require @is_for(site) and progress.can_go_on(site, standing) and fits(site, standing)
   claim never panics
-  claim is_forecast(site, progress, result) and are_within(site, result, wait_limit(max_jobs))
+  claim is_forecast(site, progress, result) and are_within(site, result, wait_limit(max_stages))
 
   var waits = @opens.map(opens => max(opens - progress.days_worked, 0))
   var raised = Towers.bare(site.front.width)
   for id in progress.booked {
     invariant is_made_of(site, progress.booked, raised) and are_within(site, waits, wait_limit(0))
 
-    bays = site.jobs[id].access.bays
+    bays = site.stages[id].access.bays
     if standing.includes(bays) { continue }
     raised = raised.union(bays)
     proof booked_bays_are_countable(site, progress, standing, raised)
@@ -420,30 +431,30 @@ fn Planner.forecast(self, site: Site, progress: Progress, standing: Towers) -> L
     invariant are_within(site, waits, wait_limit(at))
       and every done in site.order[..at] { waits_its_turn(site, progress, waits, done) }
     invariant if progress.is_idle(site) {
-      every each, _ in site.jobs {
+      every each, _ in site.stages {
         if is_next(site, progress, each) { waits.get(each) == 0 }
       }
     }
 
     prove site.order[..at].has(id)
-      or every done in site.order[..at] { not site.jobs[done].after.has(id) }
+      or every done in site.order[..at] { not site.stages[done].after.has(id) }
     waits[id] = wait_in_turn(site, progress, waits, id)
   }
 
   waits
 }
 
-// Lengthens a job's wait until the jobs that come first would be finished.
+// Lengthens a stage's wait until the stages that come first would be finished.
 fn wait_in_turn(site: Site, progress: Progress, waits: [Int], id: Size) -> Int {
-  proved require id < site.jobs.size and are_days_left(site, progress.days_left)
-  proved require are_within(site, waits, wait_limit(3 * max_jobs))
+  proved require id < site.stages.size and are_days_left(site, progress.days_left)
+  proved require are_within(site, waits, wait_limit(3 * max_stages))
   claim never panics
   claim result >= 0 and any start in waits { result <= start + days_in_calendar }
   claim is_long_enough(site, progress, waits, id, result)
   claim result == waits[id] or not is_long_enough(site, progress, waits, id, waits[id])
 
   var wait = waits[id]
-  for first in site.jobs[id].after {
+  for first in site.stages[id].after {
     left = progress.days_left[first]
     if left > 0 { wait = max(wait, waits[first] + left) }
   }

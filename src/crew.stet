@@ -124,7 +124,7 @@ fn next_to_strike(standing: Towers, orders: Orders, is_short_of_poles: Bool) -> 
     .min_by(column => (is_wanted[column], -standing.height(column)))
 }
 
-// Whether a column has a top bay that no booked job needs.
+// Whether a column has a top bay that no booked stage needs.
 fn Orders.is_spare(self, standing: Towers, column: Size) -> Bool {
   height = standing.height(column)
   height > 0 and @booked.all(bays => bays.height(column) < height)

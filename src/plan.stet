@@ -15,12 +15,13 @@ pub fn Period.length(self) -> Int { @last - @first + 1 }
 pub type Plan {
   pub readonly site: Site,
   pub readonly days: List<Day>,
-  pub readonly job_days: List<List<Size>>,  // For each job, these are the days on which it runs.
+  // For each stage, these are the days on which it runs.
+  pub readonly stage_days: List<List<Size>>,
 }
   // Whatever is printed or drawn comes from a schedule that keeps the rules.
   claim promises.are_kept(@site, @days)
-  claim @job_days.size == @site.jobs.size
-  claim every id, run in @job_days { lists_days_of(run, @days, id) }
+  claim @stage_days.size == @site.stages.size
+  claim every id, run in @stage_days { lists_days_of(run, @days, id) }
 
 spec fn lists_days_of(run: [Size], days: [Day], id: Size) -> Bool {
   (every at in run { at < days.size and days[at].working.has(id) })
@@ -36,17 +37,17 @@ pub fn Plan.new(take site: Site) -> Plan {
   claim if succeeds { identical(result.site, site) }
 
   days = schedule.make(site)
-  job_days = days_by_job(days, site.jobs.size)
-  Plan { site, days, job_days }
+  stage_days = days_by_stage(days, site.stages.size)
+  Plan { site, days, stage_days }
 }
 
-fn days_by_job(days: [Day], job_count: Size) -> List<List<Size>> {
-  claim result.size == job_count and every id, run in result { lists_days_of(run, days, id) }
+fn days_by_stage(days: [Day], stage_count: Size) -> List<List<Size>> {
+  claim result.size == stage_count and every id, run in result { lists_days_of(run, days, id) }
 
-  var job_days = List.filled(job_count, List<Size>())
+  var stage_days = List.filled(stage_count, List<Size>())
   for at, day in days {
     for done, id in day.working {
-      invariant job_days.size == job_count and every each, run in job_days {
+      invariant stage_days.size == stage_count and every each, run in stage_days {
         (every when in run { when <= at and days[when].working.has(each) })
           and (every when in 0..at {
             if days[when].working.has(each) { run.has(when) }
@@ -57,14 +58,14 @@ fn days_by_job(days: [Day], job_count: Size) -> List<List<Size>> {
           }
       }
 
-      job_days[id].push(at)
+      stage_days[id].push(at)
     }
   }
 
-  job_days
+  stage_days
 }
 
-pub fn Plan.job_period(self, id: Size) -> Period {
+pub fn Plan.stage_period(self, id: Size) -> Period {
   claim result.last < @days.size
     and @days[result.first].working.has(id)
     and @days[result.last].working.has(id)
@@ -72,22 +73,31 @@ pub fn Plan.job_period(self, id: Size) -> Period {
     if day.working.has(id) { result.first <= at <= result.last }
   }
 
-  days = @job_days[id]
+  days = @stage_days[id]
   Period { first: days[0], last: days[days.size - 1] }
 }
 
-// A job spreads its days evenly over its sections. This is the day that finishes the one at `at`.
-pub fn Plan.finish_day(self, id: Size, at: Size) -> Size {
-  job = @site.jobs[id]
-  @job_days[id][((at + 1) * job.days).ceil_div(job.access.sections.size) - 1]
+// A job may pause between its stages, and its period includes those days.
+pub fn Plan.job_period(self, job: Size) -> Period {
+  stages = @site.job_stages[job]
+  Period {
+    first: @stage_period(stages[0]).first,
+    last: @stage_period(stages[stages.size - 1]).last,
+  }
 }
 
-// The sections that a job works on during one of its days. There's always at least one.
+// A stage spreads its days evenly over its sections. This is the day that finishes the one at `at`.
+pub fn Plan.finish_day(self, id: Size, at: Size) -> Size {
+  stage = @site.stages[id]
+  @stage_days[id][((at + 1) * stage.days).ceil_div(stage.access.sections.size) - 1]
+}
+
+// The sections that a stage works on during one of its days. There's always at least one.
 pub fn Plan.sections_worked(self, id: Size, day: Size) -> [Cell] {
-  job = @site.jobs[id]
-  done = @job_days[id].partition_point(each => each < day)
-  count = job.access.sections.size
-  job.access.sections[done * count / job.days..((done + 1) * count).ceil_div(job.days)]
+  stage = @site.stages[id]
+  done = @stage_days[id].partition_point(each => each < day)
+  count = stage.access.sections.size
+  stage.access.sections[done * count / stage.days..((done + 1) * count).ceil_div(stage.days)]
 }
 
 // The periods hold just the days that are marked. They're in order, with a gap after each, and

@@ -5,11 +5,12 @@ import ./access { has_platform_for }
 import ./crew { bays_moved }
 import ./scaffold { Scaffold, poles_standing }
 import ./schedule { Day, LateJob }
-import ./site { Job, Site }
+import ./site { Site }
+import ./staging { Stage }
 
 pub spec fn are_kept(site: Site, days: [Day]) -> Bool {
   (every at, day in days { hold_on(site, days[..at], day) })
-    and (every id, job in site.jobs { days_done(days, id) == job.days })
+    and (every id, stage in site.stages { days_done(days, id) == stage.days })
     and days.size <= 3650
     and days.last() is some(last)
     and last.evening.towers.is_bare()
@@ -27,22 +28,23 @@ pub spec fn is_first_late_job(site: Site, named: LateJob?) -> Bool {
   }
 }
 
-// The works can't take more working days than this. It allows for waiting until every job's date
-// has come, and then doing the jobs one at a time, with a whole day to raise each bay and one to
+// The works can't take more working days than this. It allows for waiting until every stage's date
+// has come, and then doing the stages one at a time, with a whole day to raise each bay and one to
 // strike it.
 pub spec fn deadline(site: Site) -> Int {
-  longest_wait(site, site.jobs) + site.jobs.sum(job => job.days + 2 * job.access.bays.heights.sum())
+  longest_wait(site, site.stages)
+    + site.stages.sum(stage => stage.days + 2 * stage.access.bays.heights.sum())
 }
 
-// The working days before the last of these jobs' dates.
-pub spec fn longest_wait(site: Site, jobs: [Job]) -> Int {
-  claim result >= 0 and every job in jobs {
-    site.calendar.worked_before(job.not_before.day_number()) <= result
+// The working days before the last of these stages' dates.
+pub spec fn longest_wait(site: Site, stages: [Stage]) -> Int {
+  claim result >= 0 and every stage in stages {
+    site.calendar.worked_before(stage.not_before.day_number()) <= result
   }
 
-  last = jobs.last() else return 0
+  last = stages.last() else return 0
   max(
-    longest_wait(site, jobs[..jobs.size - 1]),
+    longest_wait(site, stages[..stages.size - 1]),
     site.calendar.worked_before(last.not_before.day_number()),
   )
 }
@@ -52,9 +54,9 @@ pub spec fn hold_on(site: Site, earlier: [Day], day: Day) -> Bool {
     and platforms_are_in_reach(site, day)
     and poles_add_up(site, day)
     and bays_in_use_stay(site, earlier, day)
-    and jobs_wait_their_turn(site, earlier, day)
-    and begun_jobs_carry_on(site, earlier, day)
-    and no_job_sits_out(site, earlier, day)
+    and stages_wait_their_turn(site, earlier, day)
+    and begun_stages_carry_on(site, earlier, day)
+    and no_stage_sits_out(site, earlier, day)
     and hours_are_kept(site, day)
 }
 
@@ -72,11 +74,11 @@ pub spec fn comes_next(site: Site, earlier: [Day], date: Date, morning: Scaffold
 }
 
 pub spec fn platforms_are_in_reach(site: Site, day: Day) -> Bool {
-  every id, job in site.jobs {
+  every id, stage in site.stages {
     if day.working.has(id) {
-      every section in job.access.sections {
-        has_platform_for(day.morning.towers, section, job.access.reach)
-          and has_platform_for(day.evening.towers, section, job.access.reach)
+      every section in stage.access.sections {
+        has_platform_for(day.morning.towers, section, stage.access.reach)
+          and has_platform_for(day.evening.towers, section, stage.access.reach)
       }
     }
   }
@@ -86,44 +88,45 @@ pub spec fn poles_add_up(site: Site, day: Day) -> Bool {
   poles_standing(day.evening.towers) + day.evening.yard == site.stock
 }
 
-// A job depends on its bays from its first day to its last, and on the days off between.
+// A stage depends on its bays from its first day to its last, and on the days off between.
 pub spec fn bays_in_use_stay(site: Site, earlier: [Day], day: Day) -> Bool {
-  every id, job in site.jobs {
-    if day.working.has(id) or 0 < days_done(earlier, id) < job.days {
-      day.morning.towers.includes(job.access.bays) and day.evening.towers.includes(job.access.bays)
+  every id, stage in site.stages {
+    if day.working.has(id) or 0 < days_done(earlier, id) < stage.days {
+      day.morning.towers.includes(stage.access.bays)
+        and day.evening.towers.includes(stage.access.bays)
     }
   }
 }
 
-pub spec fn jobs_wait_their_turn(site: Site, earlier: [Day], day: Day) -> Bool {
-  every id, job in site.jobs {
+pub spec fn stages_wait_their_turn(site: Site, earlier: [Day], day: Day) -> Bool {
+  every id, stage in site.stages {
     if day.working.has(id) {
-      day.date >= job.not_before and every first_id, first in site.jobs {
-        if job.after.has(first_id) { days_done(earlier, first_id) == first.days }
+      day.date >= stage.not_before and every first_id, first in site.stages {
+        if stage.after.has(first_id) { days_done(earlier, first_id) == first.days }
       }
     }
   }
 }
 
-// Once a job has begun, it runs on every working day until it's done.
-pub spec fn begun_jobs_carry_on(site: Site, earlier: [Day], day: Day) -> Bool {
-  every id, job in site.jobs {
-    if 0 < days_done(earlier, id) < job.days and site.calendar.is_worked(day.date) {
+// Once a stage has begun, it runs on every working day until it's done.
+pub spec fn begun_stages_carry_on(site: Site, earlier: [Day], day: Day) -> Bool {
+  every id, stage in site.stages {
+    if 0 < days_done(earlier, id) < stage.days and site.calendar.is_worked(day.date) {
       day.working.has(id)
     }
   }
 }
 
-// A job runs on any working day on which its date has come, the jobs before it are finished, and
-// all its bays stand in the morning.
-pub spec fn no_job_sits_out(site: Site, earlier: [Day], day: Day) -> Bool {
-  every id, job in site.jobs {
+// A stage runs on any working day on which its date has come, the stages before it are finished,
+// and all its bays stand in the morning.
+pub spec fn no_stage_sits_out(site: Site, earlier: [Day], day: Day) -> Bool {
+  every id, stage in site.stages {
     if site.calendar.is_worked(day.date)
-        and days_done(earlier, id) < job.days
-        and day.date >= job.not_before
-        and day.morning.towers.includes(job.access.bays)
-        and every first_id, first in site.jobs {
-          if job.after.has(first_id) { days_done(earlier, first_id) == first.days }
+        and days_done(earlier, id) < stage.days
+        and day.date >= stage.not_before
+        and day.morning.towers.includes(stage.access.bays)
+        and every first_id, first in site.stages {
+          if stage.after.has(first_id) { days_done(earlier, first_id) == first.days }
         } {
       day.working.has(id)
     }

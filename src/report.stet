@@ -63,7 +63,7 @@ pub fn diary(plan: Plan) -> Text {
 
     text.add("\n{short_date(day.date)}\n")
     for id in day.working {
-      text.add("  work    {replace_control_chars(plan.site.jobs[id].name)}\n")
+      text.add("  work    {replace_control_chars(plan.site.jobs[plan.site.stages[id].job].name)}\n")
     }
 
     if not struck.is_empty() { text.add("  strike  {bay_names(struck)}\n") }

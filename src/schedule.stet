@@ -4,7 +4,8 @@ import ./booking { Planner, Progress }
 import ./crew
 import ./promises
 import ./scaffold { Cell, Scaffold, Towers }
-import ./site { Job, Site }
+import ./site { Site }
+import ./staging { Stage }
 
 part proofs/schedule
 
@@ -12,7 +13,7 @@ pub data Day {
   date: Date,
   morning: Scaffold,
   evening: Scaffold,
-  working: List<Size>,  // These are the positions of the jobs that run all day.
+  working: List<Size>,  // These are the positions of the stages that run all day.
 }
 
 // Bays are struck from the top down.
@@ -75,7 +76,7 @@ pub fn make(site: Site) -> List<Day> {
   planner = Planner.new(site)
   var progress = Progress {
     days_worked: 0,
-    days_left: site.jobs.map(job => Size(job.days)),
+    days_left: site.stages.map(stage => Size(stage.days)),
     booked: [],
   }
 
@@ -123,15 +124,16 @@ spec fn is_on_course(site: Site, progress: Progress, scaffold: Scaffold, today: 
       <= promises.deadline(site)
 }
 
-// `progress` agrees with the days so far, and each job that's under way has all it needs to go on.
+// `progress` agrees with the days so far, and each stage that's under way has all it needs to go
+// on.
 spec fn is_up_to_date(site: Site, days: [Day], progress: Progress, scaffold: Scaffold) -> Bool {
-  progress.days_left.size == site.jobs.size and every id, job in site.jobs {
-    progress.days_left[id] == job.days - promises.days_done(days, id)
-      and if 0 < progress.days_left[id] < job.days {
+  progress.days_left.size == site.stages.size and every id, stage in site.stages {
+    progress.days_left[id] == stage.days - promises.days_done(days, id)
+      and if 0 < progress.days_left[id] < stage.days {
         progress.booked.has(id)
-          and scaffold.towers.includes(job.access.bays)
-          and job.not_before.day_number() <= site.calendar.start.day_number() + days.size
-          and every first in job.after { progress.days_left.get(first) == 0 }
+          and scaffold.towers.includes(stage.access.bays)
+          and stage.not_before.day_number() <= site.calendar.start.day_number() + days.size
+          and every first in stage.after { progress.days_left.get(first) == 0 }
       }
   }
 }
@@ -160,11 +162,11 @@ fn play_day(
   }
 
   working = work_day(site, planner, date, edit progress, edit scaffold)
-  proof no_job_runs_on_a_bare_front(site, morning.towers)
+  proof no_stage_runs_on_a_bare_front(site, morning.towers)
   Day { date, morning, evening: scaffold, working }
 }
 
-// Returns the jobs that ran.
+// Returns the stages that ran.
 fn work_day(
   site: Site,
   planner: Planner,
@@ -177,28 +179,28 @@ fn work_day(
     and site.calendar.is_worked(date)
   claim never panics
   claim is_on_course(site, progress, scaffold, date.day_number() + 1)
-  claim progress.days_left.size == site.jobs.size and scaffold.stock == old scaffold.stock
+  claim progress.days_left.size == site.stages.size and scaffold.stock == old scaffold.stock
   claim crew.bays_moved(old scaffold.towers, scaffold.towers) <= site.bays_per_day
   claim every id, left in progress.days_left {
     left == (old progress).days_left[id] - if result.has(id) { 1 } else { 0 }
   }
 
-  // A job runs exactly if it's ready.
-  claim every id, job in site.jobs {
+  // A stage runs exactly if it's ready.
+  claim every id, stage in site.stages {
     result.has(id)
       == ((old progress).days_left[id] > 0
-        and is_ready(job, old progress, date, old scaffold.towers))
+        and is_ready(stage, old progress, date, old scaffold.towers))
   }
 
-  claim every id, job in site.jobs {
+  claim every id, stage in site.stages {
     if result.has(id) {
-      scaffold.towers.includes(job.access.bays)
+      scaffold.towers.includes(stage.access.bays)
         and (progress.booked.has(id) or progress.days_left[id] == 0)
     }
   }
 
-  orders = book_jobs(site, planner, date, edit progress, scaffold.towers)
-  working = ready_jobs(site, progress, progress.booked, date, scaffold.towers)
+  orders = book_stages(site, planner, date, edit progress, scaffold.towers)
+  working = ready_stages(site, progress, progress.booked, date, scaffold.towers)
   spec booked = progress
   spec morning = scaffold
   crew.work_shift(edit scaffold, orders, site.bays_per_day)
@@ -208,7 +210,7 @@ fn work_day(
   working
 }
 
-fn book_jobs(
+fn book_stages(
   site: Site,
   planner: Planner,
   date: Date,
@@ -228,9 +230,9 @@ fn book_jobs(
     progress.days_left.all(left => left == 0) and result.wanted_soon.is_bare()
   }
 
-  claim result.booked == progress.booked.map(id => site.jobs[id].access.bays)
+  claim result.booked == progress.booked.map(id => site.stages[id].access.bays)
 
-  book_ready_jobs(site, planner, date, edit progress, standing)
+  book_ready_stages(site, planner, date, edit progress, standing)
   decision = planner.decide(site, progress, standing)
   progress.booked.extend(decision.book)
   proof booking_adds_nothing(
@@ -241,13 +243,13 @@ fn book_jobs(
     standing,
   )
   crew.Orders {
-    booked: progress.booked.map(id => site.jobs[id].access.bays),
+    booked: progress.booked.map(id => site.stages[id].access.bays),
     wanted_soon: decision.wanted_soon,
   }
 }
 
-// A job that can run today on the bays that stand goes ahead, whoever is waiting for their poles.
-fn book_ready_jobs(
+// A stage that can run today on the bays that stand goes ahead, whoever is waiting for their poles.
+fn book_ready_stages(
   site: Site,
   planner: Planner,
   date: Date,
@@ -263,22 +265,22 @@ fn book_ready_jobs(
   claim (old progress.booked).is_prefix_of(progress.booked)
   claim has_booked_all_ready(site, progress, date, standing)
 
-  ready = ready_jobs(site, progress, unbooked_jobs(site, progress), date, standing)
+  ready = ready_stages(site, progress, unbooked_stages(site, progress), date, standing)
   progress.booked.extend(planner.most_work_first(ready))
-  proof set_jobs_can_go_ahead(site, old progress, progress, standing)
+  proof set_stages_can_go_ahead(site, old progress, progress, standing)
 }
 
-fn unbooked_jobs(site: Site, progress: Progress) -> List<Size> {
+fn unbooked_stages(site: Site, progress: Progress) -> List<Size> {
   claim never panics
   claim every id: Size {
-    result.has(id) == (id < site.jobs.size and not progress.booked.has(id))
+    result.has(id) == (id < site.stages.size and not progress.booked.has(id))
   }
 
   booked = Set.of(progress.booked)
   site.order.filter(id => not booked.has(id))
 }
 
-// Takes a day off each job that ran, and lets go of those that are finished.
+// Takes a day off each stage that ran, and lets go of those that are finished.
 fn count_day(edit progress: Progress, working: [Size]) {
   proved require progress.days_worked <= site.days_in_calendar
   proved require every id in progress.booked { id < progress.days_left.size }
@@ -299,33 +301,33 @@ fn count_day(edit progress: Progress, working: [Size]) {
   progress.days_worked += 1
 }
 
-fn ready_jobs(
+fn ready_stages(
   site: Site,
   progress: Progress,
   ids: [Size],
   date: Date,
   standing: Towers,
 ) -> List<Size> {
-  proved require progress.days_left.size == site.jobs.size
-    and every id in ids { id < site.jobs.size }
+  proved require progress.days_left.size == site.stages.size
+    and every id in ids { id < site.stages.size }
   claim never panics
   claim every id: Size {
     result.has(id)
       == (ids.has(id)
         and progress.days_left[id] > 0
-        and is_ready(site.jobs[id], progress, date, standing))
+        and is_ready(site.stages[id], progress, date, standing))
   }
 
   ids.filter(id => can_run(site, progress.days_left, id, date, standing))
 }
 
 fn can_run(site: Site, days_left: [Size], id: Size, date: Date, standing: Towers) -> Bool {
-  proved require id < site.jobs.size and days_left.size == site.jobs.size
+  proved require id < site.stages.size and days_left.size == site.stages.size
   claim never panics
 
-  job = site.jobs[id]
+  stage = site.stages[id]
   days_left[id] > 0
-    and date >= job.not_before
-    and job.after.all(first => days_left[first] == 0)
-    and standing.includes(job.access.bays)
+    and date >= stage.not_before
+    and stage.after.all(first => days_left[first] == 0)
+    and standing.includes(stage.access.bays)
 }

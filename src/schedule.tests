@@ -7,7 +7,7 @@ fn story(source: Str) -> Text {
   make(site)
     .map(day => {
       day.evening.towers.heights.map(height => "{height}").join("")
-        + day.working.map(id => site.jobs[id].name).join("")
+        + day.working.map(id => site.jobs[site.stages[id].job].name).join("")
     })
     .join(" ")
 }
@@ -241,31 +241,31 @@ test "any site gets a schedule, in which every bay that's raised is used" (sampl
   site = sample.site()
   var unused = Set<Cell>()
   for day in make(site) {
-    unused.retain(bay => not day.working.any(id => site.jobs[id].access.bays.has(bay)))
+    unused.retain(bay => not day.working.any(id => site.stages[id].access.bays.has(bay)))
     for bay in day.struck() { expect not unused.has(bay) }
     unused.extend(day.raised())
   }
 }
 
-test "a working day is idle only while a job waits for its date" (sample: SampleSite) {
+test "a working day is idle only while a stage waits for its date" (sample: SampleSite) {
   site = sample.site()
   for day in make(site) {
     is_idle =
       site.calendar.is_worked(day.date) and day.working.is_empty() and day.morning == day.evening
-    if is_idle { expect site.jobs.any(job => job.not_before > day.date) }
+    if is_idle { expect site.stages.any(stage => stage.not_before > day.date) }
   }
 }
 
-test "the jobs that run are just those whose date, turn and bays have come" (sample: SampleSite) {
+test "the stages that run are just those whose date, turn and bays have come" (sample: SampleSite) {
   site = sample.site()
-  var days_left = site.jobs.map(job => Int(job.days))
+  var days_left = site.stages.map(stage => Int(stage.days))
   for day in make(site) {
-    for id, job in site.jobs {
+    for id, stage in site.stages {
       can_run = sample.is_worked(day.date)
         and days_left[id] > 0
-        and job.not_before <= day.date
-        and job.after.all(first => days_left[first] == 0)
-        and job.access.bays.bays_not_in(day.morning.towers).is_empty()
+        and stage.not_before <= day.date
+        and stage.after.all(first => days_left[first] == 0)
+        and stage.access.bays.bays_not_in(day.morning.towers).is_empty()
       expect day.working.count(each => each == id) == if can_run { 1 } else { 0 }
     }
 

@@ -7,6 +7,7 @@ import ./access { Access, has_platform_for, reaches_all }
 import ./calendar { Calendar, Week, weekday_on }
 import ./front { Front, Kind }
 import ./scaffold { Cell, Towers, poles_standing }
+import ./staging { Stage }
 
 part reading
 
@@ -14,7 +15,7 @@ part reading
 pub const days_in_calendar = 3_652_425
 
 // This is the most nodes that a graph can have.
-pub const max_jobs = 1 << 30
+pub const max_stages = 1 << 30
 
 pub type Days = Int where 1 <= it <= days_in_calendar
 pub type Positive = Int where it >= 1
@@ -50,8 +51,8 @@ SiteFile is Json
 pub data Job {
   name: Text,
   days: Days,
-  access: Access,
-  after: List<Size>,  // These are the positions of the jobs that come first.
+  access: Frozen<Access>,  // This is for the whole job at once.
+  after: List<Size>,       // These are the positions of the jobs that come first.
   not_before: Date,
   paint: Color?,
   trim: Color?,
@@ -64,28 +65,25 @@ pub type Site {
   pub readonly bays_per_day: Positive,
   pub readonly front: Front,
   pub readonly jobs: List<Job>,
-  pub readonly order: List<Size>,  // This lists each job's position after those that come first.
+  pub readonly stages: List<Stage>,
+  // For each job, these are its stages in working order.
+  pub readonly job_stages: List<List<Size>>,
+  pub readonly order: List<Size>,  // This lists each stage's position after those that come first.
 }
-  claim 1 <= @jobs.size <= max_jobs
-  claim every job in @jobs { job.can_be_done(@front.width, @stock) }
-  claim is_dependency_order(@order, @jobs)
-  claim every job in @jobs {
-    every first in job.after { first < @jobs.size }
+  claim 1 <= @stages.size <= max_stages
+  claim every stage in @stages { stage.can_be_done(@front.width, @stock) }
+  claim is_dependency_order(@order, @stages.map(stage => stage.after))
+  claim every stage in @stages {
+    every first in stage.after { first < @stages.size }
   }
 
-// The job has something to work on, and bays that fit the front and the stock.
-pub spec fn Job.can_be_done(self, width: Size, stock: Size) -> Bool {
-  not @access.sections.is_empty()
-    and @access.bays.heights.size == width
-    and poles_standing(@access.bays) <= stock
-}
-
-// Every job is listed once, after those that come first. Jobs that wait in a circle have no such
-// order.
-pub spec fn is_dependency_order(order: [Size], jobs: [Job]) -> Bool {
-  order.size == jobs.size and (every id, _ in jobs { order.has(id) }) and every at, id in order {
-    id < jobs.size and every first in jobs[id].after { order[..at].has(first) }
-  }
+// Each is listed once, after those that come first. There's no such order if some wait in a circle.
+pub spec fn is_dependency_order(order: [Size], afters: [List<Size>]) -> Bool {
+  order.size == afters.size
+    and (every id, _ in afters { order.has(id) })
+    and every at, id in order {
+      id < afters.size and every first in afters[id] { order[..at].has(first) }
+    }
 }
 
 pub type Problem =
@@ -143,7 +141,13 @@ fn Site.new(file: SiteFile) -> Site {
     jobs.push(job)
   }
 
-  order = dependency_order(jobs)
+  check_no_circle(jobs)
+  stages = staging.split(jobs)
+  job_stages = staging.by_job(stages, jobs.size)
+  order = dependency_order(stages.map(stage => stage.after)) catch _ {
+    panic("stages wait in a circle only if their jobs do")
+  }
+
   Site {
     name: file.name,
     calendar: Calendar { start: file.start, week: file.week, days_off: Set.of(file.days_off) },
@@ -151,6 +155,8 @@ fn Site.new(file: SiteFile) -> Site {
     bays_per_day: file.bays_per_day,
     front: building,
     jobs,
+    stages,
+    job_stages,
     order,
   }
 }
@@ -185,7 +191,7 @@ fn JobEntry.resolve(self, file: SiteFile, building: Front, positions: Map<Text, 
   Job {
     name: @name,
     days: @days,
-    access: Access.new(building.width, @sections(building, file.front), @reach),
+    access: Frozen.of(Access.new(building.width, @sections(building, file.front), @reach)),
     after,
     not_before: @not_before else file.start,
     paint: @paint,
@@ -217,23 +223,28 @@ fn JobEntry.sections(self, building: Front, _drawing: [Text]) -> List<Cell> {
   sections
 }
 
-fn dependency_order(jobs: [Job]) -> List<Size> {
-  claim if succeeds { is_dependency_order(result, jobs) and jobs.size <= max_jobs }
+fn check_no_circle(jobs: [Job]) {
+  _ = dependency_order(jobs.map(job => job.after)) catch cycle {
+    fail Problem.circular(cycle.nodes.map(at => jobs[at].name))
+  }
+}
+
+// For each job or stage, `afters` has the positions of those that come first.
+fn dependency_order(afters: [List<Size>]) -> List<Size> {
+  claim if succeeds {
+    is_dependency_order(result, afters) and afters.size <= max_stages
+  }
 
   var edges = List<(Int, Int)>()
-  for id, job in jobs {
+  for id, firsts in afters {
     invariant every done in 0..id {
-      every first in jobs[done].after { edges.has((done, first)) }
+      every first in afters[done] { edges.has((done, first)) }
     }
 
-    edges.append(job.after.map(first => (id, Int(first))))
+    edges.append(firsts.map(first => (id, Int(first))))
   }
 
   // Unlike `Graph.of`, this is proved to keep every edge.
-  waits = graph.Graph.from_edges(jobs.size, edges) else panic("jobs and waits fit a graph")
-  order = waits.reverse_toposort() catch cycle {
-    fail Problem.circular(cycle.nodes.map(at => jobs[at].name))
-  }
-
-  order.map(at => Size(at))
+  waits = graph.Graph.from_edges(afters.size, edges) else panic("stages and waits fit a graph")
+  waits.reverse_toposort().map(at => Size(at))
 }

@@ -26,9 +26,10 @@ data Repair { day: Size, job: Size }
 
 pub fn draw(plan: Plan) -> List<Layer> {
   var repairs = Map<Cell, List<Repair>>()
-  for id, job in plan.site.jobs {
-    for at, section in job.access.sections {
-      repairs.get_or_insert(section, []).push(Repair { day: plan.finish_day(id, at), job: id })
+  for id, stage in plan.site.stages {
+    for at, section in stage.access.sections {
+      repairs.get_or_insert(section, [])
+        .push(Repair { day: plan.finish_day(id, at), job: stage.job })
     }
   }
 

@@ -81,7 +81,10 @@ fn poles_standing(plan: Plan) -> Html {
 fn job_row(plan: Plan, id: Size) -> Html {
   name = plan.site.jobs[id].name
   top = jobs_top + id * row_height
-  bars = plan.periods(day => day.working.has(id)).map(period => bar(plan, period, top + 3, 16))
+  stages = plan.site.job_stages[id]
+  bars = plan
+    .periods(day => stages.any(stage => day.working.has(stage)))
+    .map(period => bar(plan, period, top + 3, 16))
   """
     <text x='30' y='{top + 16}' font-size='{fitted_size(name, 14, left - 40)}'>{name}</text>
     <path d='M30 {top}H{left + width}' stroke='#ddd7c6'/>

@@ -50,14 +50,14 @@ fn draw_bay(bay: Cell) -> Html {
 
 // Puts someone at each end of the day's stretch of work.
 fn draw_workers(plan: Plan, id: Size, day: Size) -> Html {
-  job_access = plan.site.jobs[id].access
+  stage = plan.site.stages[id]
   sections = plan.sections_worked(id, day)
   var platforms = List<Cell>()
   for section in [sections[0], sections[sections.size - 1]] {
-    platform = platform_for(job_access.bays, section, job_access.reach)
+    platform = platform_for(stage.access.bays, section, stage.access.reach)
       else panic("every section has a platform")
     _ = platforms.push_unique(platform)
   }
 
-  "<g fill='{job_color(id)}'>{platforms.map(platform => sprite(:worker, platform))}</g>"
+  "<g fill='{job_color(stage.job)}'>{platforms.map(platform => sprite(:worker, platform))}</g>"
 }

@@ -28,7 +28,7 @@ test "each frame marks the day's moves, and dresses workers in their job's color
     }
 
     for id in day.working {
-      expect frame.contains("<g fill='{job_color(id)}'><use href='#worker'")
+      expect frame.contains("<g fill='{job_color(plan.site.stages[id].job)}'><use href='#worker'")
     }
   }
 }

@@ -1,13 +1,13 @@
 // What the forecast and the queue keep true while the planner decides.
 part of booking
 
-// Nothing is booked, and no job is waiting for its date.
+// Nothing is booked, and no stage is waiting for its date.
 spec fn Progress.is_idle(self, site: Site) -> Bool {
   @booked.is_empty() and all_dates_have_come(site, @days_worked)
 }
 
 spec fn is_forecast(site: Site, progress: Progress, waits: [Int]) -> Bool {
-  waits.size == site.jobs.size and every id, _ in site.jobs {
+  waits.size == site.stages.size and every id, _ in site.stages {
     waits_its_turn(site, progress, waits, id)
       and if progress.is_idle(site) and is_next(site, progress, id) { waits[id] == 0 }
   }
@@ -17,28 +17,29 @@ spec fn waits_its_turn(site: Site, progress: Progress, waits: [Int], id: Int) ->
   waits.get(id) is some(wait) and is_long_enough(site, progress, waits, id, wait)
 }
 
-// Each job that comes first would be finished by the end of this wait.
+// Each stage that comes first would be finished by the end of this wait.
 spec fn is_long_enough(site: Site, progress: Progress, waits: [Int], id: Int, wait: Int) -> Bool {
-  site.jobs.get(id) is some(job) and every first in job.after {
+  site.stages.get(id) is some(stage) and every first in stage.after {
     progress.days_left.get(first) is some(left)
       and (left == 0 or waits.get(first) is some(start) and start + left <= wait)
   }
 }
 
-// All the jobs that come first are finished.
+// All the stages that come first are finished.
 spec fn is_next(site: Site, progress: Progress, id: Int) -> Bool {
-  site.jobs.get(id) is some(job) and every first in job.after { progress.days_left.get(first) == 0 }
+  site.stages.get(id) is some(stage)
+    and every first in stage.after { progress.days_left.get(first) == 0 }
 }
 
 // The whole queue could be booked, and so could just the part that's due.
 spec fn Queue.is_sound(self, site: Site, progress: Progress) -> Bool {
-  can_all_finish(site, progress.days_left, progress.booked + @jobs)
-    and @due <= @jobs.size
-    and can_all_finish(site, progress.days_left, progress.booked + @jobs[..@due])
+  can_all_finish(site, progress.days_left, progress.booked + @stages)
+    and @due <= @stages.size
+    and can_all_finish(site, progress.days_left, progress.booked + @stages[..@due])
     and @held.heights.size == site.front.width
-    and have_bays(site, progress.booked + @jobs, @held)
-    and (@jobs.is_empty() or poles_standing(@held) <= site.stock)
-    and marks_places(@has_place, progress.days_left, progress.booked + @jobs)
+    and have_bays(site, progress.booked + @stages, @held)
+    and (@stages.is_empty() or poles_standing(@held) <= site.stock)
+    and marks_places(@has_place, progress.days_left, progress.booked + @stages)
 }
 
 spec fn marks_places(has_place: [Bool], days_left: [Size], placed: [Size]) -> Bool {
@@ -50,11 +51,11 @@ spec fn marks_places(has_place: [Bool], days_left: [Size], placed: [Size]) -> Bo
 // those of a head start, which may take it again.
 spec fn is_countable(site: Site, towers: Towers) -> Bool { towers.heights.sum() <= 2 * site.stock }
 
-// Each tower is one that some of these jobs need.
+// Each tower is one that some of these stages need.
 spec fn is_made_of(site: Site, ids: [Size], towers: Towers) -> Bool {
   towers.heights.size == site.front.width and every column, height in towers.heights {
     height == 0 or any id in ids {
-      id < site.jobs.size and site.jobs[id].access.bays.heights.get(column) == height
+      id < site.stages.size and site.stages[id].access.bays.heights.get(column) == height
     }
   }
 }
@@ -72,7 +73,7 @@ proof fn booked_bays_are_countable(
 
   prove every other: Towers {
     if fits(site, other) and every id in progress.booked {
-      standing.includes(site.jobs[id].access.bays) or other.includes(site.jobs[id].access.bays)
+      standing.includes(site.stages[id].access.bays) or other.includes(site.stages[id].access.bays)
     } {
       is_countable(site, towers)
     }
@@ -89,16 +90,16 @@ proof fn booked_bays_are_countable(
   }
 }
 
-// A wait begins as no more than the days to raise two stocks of bays, and each job that's put ahead
-// of it adds no more than a calendar.
-spec fn wait_limit(jobs_ahead: Int) -> Int { (1 << 57) + jobs_ahead * days_in_calendar }
+// A wait begins as no more than the days to raise two stocks of bays, and each stage that's put
+// ahead of it adds no more than a calendar.
+spec fn wait_limit(stages_ahead: Int) -> Int { (1 << 57) + stages_ahead * days_in_calendar }
 
 spec fn are_within(site: Site, days: [Int], limit: Int) -> Bool {
-  days.size == site.jobs.size and every count in days { 0 <= count <= limit }
+  days.size == site.stages.size and every count in days { 0 <= count <= limit }
 }
 
 spec fn Hold.is_in_bounds(self, site: Site) -> Bool {
   @bays.heights.size == site.front.width
     and is_countable(site, @bays)
-    and 0 <= @days <= wait_limit(2 * max_jobs + 1)
+    and 0 <= @days <= wait_limit(2 * max_stages + 1)
 }

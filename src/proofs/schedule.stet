@@ -1,14 +1,15 @@
 // Why the works end by their deadline. `days_to_go` is never negative, and it falls on every
-// working day: a date draws nearer, a job runs, or a bay moves toward what's booked.
+// working day: a date draws nearer, a stage runs, or a bay moves toward what's booked.
 part of schedule
 
 spec fn days_to_go(site: Site, progress: Progress, standing: Towers) -> Int {
-  max(promises.longest_wait(site, site.jobs) - progress.days_worked, 0)
-    + work_left(site, progress.days_left, progress.booked, site.jobs.size)
+  max(promises.longest_wait(site, site.stages) - progress.days_worked, 0)
+    + work_left(site, progress.days_left, progress.booked, site.stages.size)
     + moves_left(site, progress.booked, standing, site.front.width)
 }
 
-// The days that the jobs before `end` have left, and two for each bay of one that isn't booked yet.
+// The days that the stages before `end` have left, and two for each bay of one that isn't booked
+// yet.
 spec fn work_left(site: Site, days_left: [Size], booked: [Size], end: Int) -> Int {
   claim result >= 0
 
@@ -32,8 +33,8 @@ spec fn moves_left(site: Site, booked: [Size], standing: Towers, end: Int) -> In
 spec fn tower_of(site: Site, id: Int, column: Int) -> Int {
   claim result >= 0
 
-  job = site.jobs.get(id) else return 0
-  job.access.bays.heights.get(column) else 0
+  stage = site.stages.get(id) else return 0
+  stage.access.bays.heights.get(column) else 0
 }
 
 spec fn bays_before(site: Site, id: Int, end: Int) -> Int {
@@ -52,15 +53,15 @@ spec fn tallest(site: Site, booked: [Size], column: Int) -> Int {
 
 proof fn starts_at_the_deadline(site: Site, progress: Progress, standing: Towers) {
   require progress.days_worked == 0, progress.booked.is_empty(), standing.is_bare()
-  require every id, job in site.jobs { progress.days_left.get(id) == job.days }
+  require every id, stage in site.stages { progress.days_left.get(id) == stage.days }
   claim days_to_go(site, progress, standing) == promises.deadline(site)
 
-  prove every id, job in site.jobs {
-    bays_before(site, id, site.front.width) == job.access.bays.heights.sum()
+  prove every id, stage in site.stages {
+    bays_before(site, id, site.front.width) == stage.access.bays.heights.sum()
   }
 }
 
-// Booking a job only turns the days that were allowed for its bays into moves.
+// Booking a stage only turns the days that were allowed for its bays into moves.
 proof fn booking_adds_nothing(
   site: Site,
   days_left: [Size],
@@ -68,11 +69,11 @@ proof fn booking_adds_nothing(
   after: [Size],
   standing: Towers,
 ) {
-  require before.is_prefix_of(after), days_left.size == site.jobs.size
+  require before.is_prefix_of(after), days_left.size == site.stages.size
   require every id in after { id < days_left.size and days_left[id] > 0 }
   decreases after.size
 
-  spec count = site.jobs.size
+  spec count = site.stages.size
   spec width = site.front.width
   claim work_left(site, days_left, after, count) + moves_left(site, after, standing, width)
     <= work_left(site, days_left, before, count) + moves_left(site, before, standing, width)
@@ -106,7 +107,7 @@ proof fn each_working_day_counts(
   evening: Towers,
 ) {
   require is_on_course(site, before, morning, date.day_number()), site.calendar.is_worked(date)
-  require orders.booked == before.booked.map(id => site.jobs[id].access.bays)
+  require orders.booked == before.booked.map(id => site.stages[id].access.bays)
   require if before.booked.is_empty() and booking.all_dates_have_come(site, before.days_worked) {
     orders.give_work(morning)
   }
@@ -115,7 +116,7 @@ proof fn each_working_day_counts(
     if orders.give_work(morning) { evening != morning.towers }
   require has_moved_on(before, after), after.days_worked == before.days_worked + 1
   require every id in before.booked {
-    if is_ready(site.jobs[id], before, date, morning.towers) {
+    if is_ready(site.stages[id], before, date, morning.towers) {
       after.days_left[id] < before.days_left[id]
     }
   }
@@ -124,10 +125,11 @@ proof fn each_working_day_counts(
 
   each_move_counts(site, before.booked, orders, morning.towers, evening, site.front.width)
   each_day_of_work_counts(site, before, after, evening)
-  if before.days_worked >= promises.longest_wait(site, site.jobs) and not before.booked.is_empty() {
-    prove every job in site.jobs { job.not_before.day_number() <= date.day_number() } by {
-      if date.day_number() < job.not_before.day_number() {
-        site.calendar.counts_a_working_day(date.day_number(), job.not_before.day_number())
+  if before.days_worked >= promises.longest_wait(site, site.stages)
+      and not before.booked.is_empty() {
+    prove every stage in site.stages { stage.not_before.day_number() <= date.day_number() } by {
+      if date.day_number() < stage.not_before.day_number() {
+        site.calendar.counts_a_working_day(date.day_number(), stage.not_before.day_number())
       }
     }
 
@@ -143,8 +145,8 @@ proof fn each_move_counts(
   to: Towers,
   end: Int,
 ) {
-  require every id in booked { id < site.jobs.size }
-  require orders.booked == booked.map(id => site.jobs[id].access.bays), orders.lead(from, to)
+  require every id in booked { id < site.stages.size }
+  require orders.booked == booked.map(id => site.stages[id].access.bays), orders.lead(from, to)
   require 0 <= end <= from.heights.size
 
   spec has_moved = any column in 0..end { to.heights[column] != from.heights[column] }
@@ -155,9 +157,9 @@ proof fn each_move_counts(
 }
 
 proof fn each_day_of_work_counts(site: Site, before: Progress, after: Progress, standing: Towers) {
-  require has_moved_on(before, after), before.days_left.size == site.jobs.size
+  require has_moved_on(before, after), before.days_left.size == site.stages.size
 
-  spec count = site.jobs.size
+  spec count = site.stages.size
   spec width = site.front.width
   claim moves_left(site, after.booked, standing, width)
     <= moves_left(site, before.booked, standing, width)
@@ -169,9 +171,9 @@ proof fn each_day_of_work_counts(site: Site, before: Progress, after: Progress, 
   }
 }
 
-// A job that's set runs. If none is, then of the booked jobs, leaving out one with a head start,
-// the first in order waits for no other. So it runs if it has its bays, and otherwise the crew has
-// them to raise.
+// A stage that's set runs. If none is, then of the booked stages, leaving out one with a head
+// start, the first in order waits for no other. So it runs if it has its bays, and otherwise the
+// crew has them to raise.
 proof fn someone_has_work(
   site: Site,
   progress: Progress,
@@ -180,11 +182,11 @@ proof fn someone_has_work(
   date: Date,
 ) {
   require progress.can_go_on(site, scaffold.towers), not progress.booked.is_empty()
-  require orders.booked == progress.booked.map(id => site.jobs[id].access.bays)
+  require orders.booked == progress.booked.map(id => site.stages[id].access.bays)
   require scaffold.stock == site.stock, scaffold.towers.heights.size == site.front.width
-  require every job in site.jobs { job.not_before.day_number() <= date.day_number() }
+  require every stage in site.stages { stage.not_before.day_number() <= date.day_number() }
   claim orders.give_work(scaffold)
-    or any id in progress.booked { is_ready(site.jobs[id], progress, date, scaffold.towers) }
+    or any id in progress.booked { is_ready(site.stages[id], progress, date, scaffold.towers) }
 
   spec booked = progress.booked
   if any id in booked { booking.is_set(site, progress, scaffold.towers, id) } { return }
@@ -196,13 +198,13 @@ proof fn someone_has_work(
     } else {
       any id in booked {
         id != early
-          and every first in site.jobs[id].after { first == early or not booked.has(first) }
+          and every first in site.stages[id].after { first == early or not booked.has(first) }
       }
     }
   } by {
     if booked.all(id => id == early) {
-      // A job by itself always fits the stock.
-      prove booking.have_bays(site, booked, site.jobs[booked[0]].access.bays)
+      // A stage by itself always fits the stock.
+      prove booking.have_bays(site, booked, site.stages[booked[0]].access.bays)
     } else {
       one_waits_for_no_other(site, booked.filter(id => id != early))
     }
@@ -210,19 +212,20 @@ proof fn someone_has_work(
 }
 
 proof fn one_waits_for_no_other(site: Site, ids: [Size]) {
-  require not ids.is_empty(), every id in ids { id < site.jobs.size }
+  require not ids.is_empty(), every id in ids { id < site.stages.size }
   claim any id in ids {
-    every first in site.jobs[id].after { not ids.has(first) }
+    every first in site.stages[id].after { not ids.has(first) }
   }
 
   prove site.order.has(ids[0])
 
   if site.order.find_where(id => ids.has(id)) is some(at) {
-    prove every first in site.jobs[site.order[at]].after { not ids.has(first) }
+    prove every first in site.stages[site.order[at]].after { not ids.has(first) }
   }
 }
 
-// No job has more days left than it had, and those that were booked still are, unless they're done.
+// No stage has more days left than it had, and those that were booked still are, unless they're
+// done.
 spec fn has_moved_on(before: Progress, after: Progress) -> Bool {
   after.days_left.size == before.days_left.size
     and (every id, left in after.days_left { left <= before.days_left[id] })
@@ -240,14 +243,17 @@ proof fn still_can_go_on(
 ) {
   require before.can_go_on(site, morning), has_moved_on(before, after)
   require every id in before.booked {
-    if morning.includes(site.jobs[id].access.bays) { evening.includes(site.jobs[id].access.bays) }
+    if morning.includes(site.stages[id].access.bays) {
+      evening.includes(site.stages[id].access.bays)
+    }
   }
 
   claim after.can_go_on(site, evening)
 }
 
-// Jobs that are set to run need no poles, and wait for no job, so they can't get the works stuck.
-proof fn set_jobs_can_go_ahead(site: Site, before: Progress, after: Progress, standing: Towers) {
+// Stages that are set to run need no poles, and wait for no stage, so they can't get the works
+// stuck.
+proof fn set_stages_can_go_ahead(site: Site, before: Progress, after: Progress, standing: Towers) {
   require before.can_go_on(site, standing), booking.fits(site, standing)
   require after.days_left == before.days_left, every id in before.booked { after.booked.has(id) }
   require every id in after.booked {
@@ -257,22 +263,22 @@ proof fn set_jobs_can_go_ahead(site: Site, before: Progress, after: Progress, st
   claim after.can_go_on(site, standing)
 }
 
-spec fn is_ready(job: Job, progress: Progress, date: Date, standing: Towers) -> Bool {
-  job.not_before.day_number() <= date.day_number()
-    and standing.includes(job.access.bays)
-    and every first in job.after { progress.days_left.get(first) == 0 }
+spec fn is_ready(stage: Stage, progress: Progress, date: Date, standing: Towers) -> Bool {
+  stage.not_before.day_number() <= date.day_number()
+    and standing.includes(stage.access.bays)
+    and every first in stage.after { progress.days_left.get(first) == 0 }
 }
 
 spec fn has_booked_all_ready(site: Site, progress: Progress, date: Date, standing: Towers) -> Bool {
-  every id, job in site.jobs {
-    if progress.days_left.get(id) != 0 and is_ready(job, progress, date, standing) {
+  every id, stage in site.stages {
+    if progress.days_left.get(id) != 0 and is_ready(stage, progress, date, standing) {
       progress.booked.has(id)
     }
   }
 }
 
-proof fn no_job_runs_on_a_bare_front(site: Site, standing: Towers) {
-  claim every job in site.jobs {
-    if standing.includes(job.access.bays) { not standing.is_bare() }
+proof fn no_stage_runs_on_a_bare_front(site: Site, standing: Towers) {
+  claim every stage in site.stages {
+    if standing.includes(stage.access.bays) { not standing.is_bare() }
   }
 }
