@@ -1,6 +1,7 @@
 // Derives the bays that a job needs from the wall sections that it works on.
 import ./layout
 import ./scaffold { Cell, Towers, poles_standing }
+import ./sweep { Stretch }
 
 // A platform serves the section behind it, and `reach` more to each side on the same level.
 pub spec fn has_platform_for(towers: Towers, section: Cell, reach: Int) -> Bool {
@@ -43,6 +44,11 @@ pub fn Access.new(width: Size, sections: [Cell], reach: Size) -> Access {
   }
 
   Access { sections: ordered, reach, bays: layout.cheapest(needs, reach) }
+}
+
+// The sections in some of the columns, with the bays that they'd need by themselves.
+pub fn Access.within(self, stretch: Stretch) -> Access {
+  Access.new(@bays.heights.size, @sections.filter(section => stretch.has(section.column)), @reach)
 }
 
 // Finds the nearest bay from which a section can be worked on.
