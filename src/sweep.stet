@@ -1,6 +1,6 @@
-// Cuts the front into the stretches that a sweep's jobs move along.
+// Cuts the front into the stretches that a sweep's jobs move along, and shares out their days.
 import ./access { Access }
-import ./site { Positive }
+import ./site { Days, Positive }
 
 pub type End = left | right
 
@@ -56,4 +56,28 @@ fn Sweep.widest_from(self, start: Size, most: Size) -> Stretch {
 
 fn Sweep.fits(self, job: Access, start: Size, count: Size) -> Bool {
   job.within(@from.stretch(start, count)).bays.poles() <= @stock
+}
+
+// Each stage gets a day. The rest go one at a time to the stage with the most sections per day so
+// far, and a tie goes to the earlier one.
+pub fn share_days(total: Days, sections: [Size]) -> List<Days> {
+  require 1 <= sections.size <= total and sections.all(count => count > 0)
+
+  // A job may have millions of days. A stage that's short of its whole share of the spare ones is
+  // always busier than one that has it, so those shares can be given at once.
+  spare = total - sections.size
+  all_sections = sections.sum()
+  var days = sections.map(count => Days(1 + count * spare / all_sections))
+  for _ in days.sum()..total { days[busiest(sections, days)] += 1 }
+
+  days
+}
+
+fn busiest(sections: [Size], days: [Days]) -> Size {
+  var most: Size = 0
+  for at, count in sections {
+    if count * days[most] > sections[most] * days[at] { most = at }
+  }
+
+  most
 }

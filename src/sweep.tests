@@ -78,3 +78,28 @@ test "any sweep is cut into the fewest stretches that hold each section once" (
     expect job.sections.all(section => stretches.count(each => each.has(section.column)) == 1)
   }
 }
+
+test "days go to the stage with the most sections per day, and a tie to the earlier" {
+  expect share_days(3, [1, 90, 1]) == [1, 1, 1]
+  expect share_days(5, [6, 6]) == [3, 2]
+  expect share_days(12, [9, 9, 6]) == [5, 4, 3]
+  expect share_days(4, [2, 4]) == [2, 2]
+  expect share_days(3_652_425, [1, 3]) == [913_107, 2_739_318]
+}
+
+type Sections = Int where 1 <= it <= 40
+type Stages = List<Sections> where 1 <= it.size <= 12
+
+test "any job's days are shared as they would be one at a time" (stages: Stages, spare: u8) {
+  var days = stages.map(_ => 1)
+  for _ in 0..spare {
+    at = List
+        .filled_by(stages.size, each => F64(stages[each]) / F64(days[each]))
+        .find_min_by(per_day => -per_day)
+      else panic("a job has stages")
+    days[at] += 1
+  }
+
+  expect share_days(stages.size + spare, stages.map(count => Size(count))).map(each => Int(each))
+    == days
+}
