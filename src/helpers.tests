@@ -23,6 +23,11 @@ pub fn site_file(
     """
 }
 
+// Gives the member of a site file, for `more`. Each sweep is given as its members in JSON.
+pub fn sweeps(entries: [Str]) -> Text {
+  "\"sweeps\": [{entries.map(entry => "\{{entry}}").join(", ")}],"
+}
+
 type Small = Int where 0 <= it <= 4
 type Medium = Int where 0 <= it <= 30
 

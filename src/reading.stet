@@ -59,7 +59,7 @@ spec fn JobEntry.has(self, problem: Problem, file: SiteFile) -> Bool {
     :no_sections(name) => name == @name and every cell: Cell { not @covers(file.front, cell) }
     :too_few_poles(name, needed, stock) =>
       name == @name and stock == file.poles and needed > stock and @needs(needed, file.front)
-    :no_jobs | :repeated_name(_) | :circular(_) => false
+    else => false
   }
 }
 

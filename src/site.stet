@@ -6,8 +6,9 @@ import time { Date }
 import ./access { Access, has_platform_for, reaches_all }
 import ./calendar { Calendar, Week, weekday_on }
 import ./front { Front, Kind }
-import ./scaffold { Cell, Towers, poles_standing }
+import ./scaffold { Cell, Towers, poles_per_lone_bay, poles_standing }
 import ./staging { Stage }
+import ./sweep { End, Sweep }
 
 part reading
 
@@ -21,6 +22,7 @@ pub type Days = Int where 1 <= it <= days_in_calendar
 pub type Positive = Int where it >= 1
 type Name = Text where not it.is_blank(), "can't be blank"
 type Span = (Int, Int) where 1 <= it.0 <= it.1, "must be [first, last], counting from 1"
+type JobNames = List<Text> where it.size > 0, "must have a job"
 
 data SiteFile {
   name: Name,
@@ -31,6 +33,7 @@ data SiteFile {
   bays_per_day: Positive,
   front: List<Text>,
   jobs: List<JobEntry>,
+  sweeps: List<SweepEntry> = [],
 }
 
 data JobEntry {
@@ -46,6 +49,8 @@ data JobEntry {
   trim: Color?,
 }
 
+data SweepEntry { jobs: JobNames, from: End = :left, width: Positive? }
+
 SiteFile is Json
 
 pub data Job {
@@ -53,6 +58,7 @@ pub data Job {
   days: Days,
   access: Frozen<Access>,  // This is for the whole job at once.
   after: List<Size>,       // These are the positions of the jobs that come first.
+  sweep: Size?,            // This is a position in the file's `sweeps`.
   not_before: Date,
   paint: Color?,
   trim: Color?,
@@ -94,6 +100,10 @@ pub type Problem =
   | no_sections(job: Text)
   | too_few_poles(job: Text, needed: Int, stock: Int)
   | circular(jobs: List<Text>)
+  | unknown_in_sweep(job: Text)
+  | swept_twice(job: Text)
+  | costly_column(job: Text, column: Int, needed: Int, stock: Int)
+  | too_few_days(job: Text, stages: Int, days: Int)
 
 pub Problem is Shown {
   fn text(self) -> Text {
@@ -106,6 +116,12 @@ pub Problem is Shown {
       :too_few_poles(job, needed, stock) =>
         "'{job}' needs {needed} poles at once, but the stock is {stock}: split it, or add poles"
       :circular(jobs) => "jobs wait in a circle: '{jobs.join("' after '")}' after '{jobs[0]}'"
+      :unknown_in_sweep(job) => "a sweep has '{job}', but there's no such job"
+      :swept_twice(job) => "'{job}' appears twice in the sweeps"
+      :costly_column(job, column, needed, stock) =>
+        "'{job}' needs {needed} poles for column {column}, but the stock is {stock}"
+      :too_few_days(job, stages, days) =>
+        "'{job}' has {stages} stages, but only {days.with_noun("day")}"
     }
   }
 }
@@ -132,17 +148,23 @@ fn Site.new(file: SiteFile) -> Site {
     positions[entry.name] = at
   }
 
+  swept = file.swept_jobs(positions)
   var jobs = List<Job>()
   for at, entry in file.jobs {
     invariant jobs.size == at and every id, done in jobs { done.is_read_from(file.jobs[id], file) }
 
-    job = entry.resolve(file, building, positions)
-    job.check_fits(file.poles)
+    job = entry.resolve(file, building, positions, swept.get(entry.name))
+    if job.sweep is none { job.check_fits(file.poles) } else { job.check_columns_fit(file.poles) }
     jobs.push(job)
   }
 
   check_no_circle(jobs)
-  stages = staging.split(jobs)
+  cuts = file.sweeps.map(entry => {
+    accesses = entry.jobs.map(name => jobs[positions[name]].access)
+    Sweep { jobs: accesses, from: entry.from, width: entry.width, stock: file.poles }.cut()
+  })
+
+  stages = staging.split(jobs, cuts)
   job_stages = staging.by_job(stages, jobs.size)
   order = dependency_order(stages.map(stage => stage.after)) catch _ {
     panic("stages wait in a circle only if their jobs do")
@@ -166,6 +188,20 @@ spec fn are_positions_of(positions: Map<Text, Size>, entries: [JobEntry]) -> Boo
     and every name, id in positions { entries.get(id)?.name == name }
 }
 
+// Gives the position of the sweep for each job that's in one.
+fn SiteFile.swept_jobs(self, positions: Map<Text, Size>) -> Map<Text, Size> {
+  var swept = Map<Text, Size>()
+  for at, entry in @sweeps {
+    for name in entry.jobs {
+      if not positions.has(name) { fail Problem.unknown_in_sweep(name) }
+      if swept.has(name) { fail Problem.swept_twice(name) }
+      swept[name] = at
+    }
+  }
+
+  swept
+}
+
 fn Job.check_fits(self, stock: Size) {
   claim succeeds == any towers: Towers {
     reaches_all(towers, @access.sections, @access.reach) and poles_standing(towers) <= stock
@@ -175,7 +211,23 @@ fn Job.check_fits(self, stock: Size) {
   if needed > stock { fail Problem.too_few_poles(@name, needed, stock) }
 }
 
-fn JobEntry.resolve(self, file: SiteFile, building: Front, positions: Map<Text, Size>) -> Job {
+// A column by itself takes one tower, so the costliest has the section that's first from the top
+// left.
+fn Job.check_columns_fit(self, stock: Size) {
+  top = @access.sections[0]
+  needed = poles_per_lone_bay * (top.level + 1)
+  if needed > stock {
+    fail Problem.costly_column(@name, top.column + 1, needed, stock)
+  }
+}
+
+fn JobEntry.resolve(
+  self,
+  file: SiteFile,
+  building: Front,
+  positions: Map<Text, Size>,
+  in_sweep: Size?,
+) -> Job {
   proved require building.is_drawn_as(file.front) and are_positions_of(positions, file.jobs)
   claim if fails Problem(problem) { @has(problem, file) }
   claim if succeeds { result.is_read_from(self, file) }
@@ -193,6 +245,7 @@ fn JobEntry.resolve(self, file: SiteFile, building: Front, positions: Map<Text, 
     days: @days,
     access: Frozen.of(Access.new(building.width, @sections(building, file.front), @reach)),
     after,
+    sweep: in_sweep,
     not_before: @not_before else file.start,
     paint: @paint,
     trim: @trim,

@@ -1,4 +1,4 @@
-import ./helpers { SampleSite, json_list, march, site_file }
+import ./helpers { SampleSite, json_list, march, site_file, sweeps }
 
 fn bays_for(members: Str) -> List<Size> {
   parse(site_file([`"name": "a", "days": 1` + members])).jobs[0].access.bays.heights
@@ -134,4 +134,50 @@ test "a job's towers stand where they take the fewest poles" {
 test "towers stand together to share uprights, and a tie goes to the right" {
   expect layout(["W##W", "WD#W"], 24, `"reach": 1`) == ([0, 2, 2, 0], 24)
   expect layout(["W#W#W#W", "W#WDW#W"], 100, `"reach": 1`) == ([0, 2, 0, 0, 2, 2, 0], 38)
+}
+
+test "a sweep is refused for its fields, and for a name that's unknown or appears twice" {
+  jobs = [`"name": "a", "days": 9`, `"name": "b", "days": 9`]
+  for (entry, message) in [
+    (`"jobs": []`, `"sweeps[0].jobs": must have a job`),
+    (`"from": "left"`, `"sweeps[0].jobs": is needed`),
+    (`"jobs": ["a"], "from": "top"`, `"sweeps[0].from": must be left or right`),
+    (`"jobs": ["a"], "width": 0`, `"sweeps[0].width": must be at least 1`),
+    (
+      `"jobs": ["a"], "widht": 2`,
+      `"sweeps[0]": line 2: widht isn't allowed here. Did you mean width?`,
+    ),
+    (`"jobs": ["a", "z"]`, "a sweep has 'z', but there's no such job"),
+    (`"jobs": ["a", "b", "a"]`, "'a' appears twice in the sweeps"),
+  ] {
+    // With so few poles, both jobs would be refused too.
+    expect refusal(site_file(jobs, poles: 1, more: sweeps([entry]))) == message
+  }
+
+  expect refusal(site_file(jobs, more: sweeps([`"jobs": ["a", "b"]`, `"jobs": ["b"]`])))
+    == "'b' appears twice in the sweeps"
+  expect refusal(site_file(jobs, more: sweeps([]))) == "accepted"
+}
+
+test "a job in a sweep is refused for poles only by its costliest column, the leftmost on a tie" {
+  stacks = ["..C..C", ".^^^^^", "W#WW#W", "WDWWDW"]
+  point = `"name": "Point", "days": 12`
+  swept = sweeps([`"jobs": ["Point"], "from": "right"`])
+  expect refusal(site_file([point], stacks, 20, more: swept))
+    == "'Point' needs 28 poles for column 3, but the stock is 20"
+  expect refusal(site_file([point], stacks, 27, more: swept)).contains("column 3")
+  expect refusal(site_file([point], stacks, 28, more: swept)) == "accepted"
+  expect refusal(site_file([point, `"name": "a", "days": 1`], stacks, 28, more: swept))
+    == "'a' needs 105 poles at once, but the stock is 28: split it, or add poles"
+}
+
+test "a job needs a day for each of its stages" {
+  cottages = ["W#WW#W", "WDWWDW"]
+  paint = `"name": "Paint", "days": 3`
+  swept = sweeps([`"jobs": ["Paint"]`])
+  expect refusal(site_file([paint], cottages, 24, more: swept)) == "accepted"
+  expect refusal(site_file([paint.replace("3", "2")], cottages, 24, more: swept))
+    == "'Paint' has 3 stages, but only 2 days"
+  expect refusal(site_file([paint.replace("3", "1")], cottages, 24, more: swept))
+    == "'Paint' has 3 stages, but only 1 day"
 }
