@@ -4,6 +4,7 @@ import server/scenarios { CommandResult, read_file, run_command, start_command }
 import ./helpers { site_file }
 
 const example: [u8] = embed "../examples/alder-street.json"
+const terrace: Str = embed "../examples/long-terrace.json"
 
 fn with_tool(scene: fn()) {
   good = site_file([`"name": "Paint", "days": 2`], ["W#", "D#"])
@@ -229,6 +230,64 @@ test "the example keeps its plan" {
     """
 }
 
+test "the terrace is done nine columns at a time" {
+  expect report.notice(Plan.new(site.parse(terrace))) == """
+    Long terrace
+    Scaffolding stands for 81 days: Mon 1 Mar 2027 to Thu 20 May 2027.
+    It's largest on Mon 8 Mar 2027, with 36 bays and 188 of the 190 poles.
+
+    Job                    Work  When
+    Roof                12 days  Tue 9 Mar 2027 to Fri 7 May 2027
+      columns 1 to 9     5 days  Tue 9 Mar 2027 to Mon 15 Mar 2027
+      columns 10 to 18   4 days  Mon 12 Apr 2027 to Thu 15 Apr 2027
+      columns 19 to 24   3 days  Wed 5 May 2027 to Fri 7 May 2027
+    Render              15 days  Tue 16 Mar 2027 to Thu 13 May 2027
+      columns 1 to 9     6 days  Tue 16 Mar 2027 to Tue 23 Mar 2027
+      columns 10 to 18   5 days  Fri 16 Apr 2027 to Thu 22 Apr 2027
+      columns 19 to 24   4 days  Mon 10 May 2027 to Thu 13 May 2027
+    Paint                9 days  Wed 24 Mar 2027 to Mon 17 May 2027
+      columns 1 to 9     4 days  Wed 24 Mar 2027 to Mon 29 Mar 2027
+      columns 10 to 18   3 days  Fri 23 Apr 2027 to Tue 27 Apr 2027
+      columns 19 to 24   2 days  Fri 14 May 2027 to Mon 17 May 2027
+
+    Column  Wrapped  When
+         1  38 days  Mon 1 Mar 2027 to Wed 7 Apr 2027
+         2  38 days  Mon 1 Mar 2027 to Wed 7 Apr 2027
+         3  38 days  Mon 1 Mar 2027 to Wed 7 Apr 2027
+         4  39 days  Mon 1 Mar 2027 to Thu 8 Apr 2027
+         5  39 days  Mon 1 Mar 2027 to Thu 8 Apr 2027
+         6  39 days  Mon 1 Mar 2027 to Thu 8 Apr 2027
+         7  39 days  Tue 2 Mar 2027 to Fri 9 Apr 2027
+         8  39 days  Tue 2 Mar 2027 to Fri 9 Apr 2027
+         9  39 days  Tue 2 Mar 2027 to Fri 9 Apr 2027
+        10  45 days  Mon 22 Mar 2027 to Wed 5 May 2027
+        11  45 days  Mon 22 Mar 2027 to Wed 5 May 2027
+        12  45 days  Mon 22 Mar 2027 to Wed 5 May 2027
+        13  46 days  Mon 22 Mar 2027 to Thu 6 May 2027
+        14  46 days  Mon 22 Mar 2027 to Thu 6 May 2027
+        15  46 days  Mon 22 Mar 2027 to Thu 6 May 2027
+        16  45 days  Tue 23 Mar 2027 to Thu 6 May 2027
+        17  45 days  Tue 23 Mar 2027 to Thu 6 May 2027
+        18  45 days  Tue 23 Mar 2027 to Thu 6 May 2027
+        19  29 days  Thu 22 Apr 2027 to Thu 20 May 2027
+        20  29 days  Thu 22 Apr 2027 to Thu 20 May 2027
+        21  29 days  Thu 22 Apr 2027 to Thu 20 May 2027
+        22  29 days  Thu 22 Apr 2027 to Thu 20 May 2027
+        23  29 days  Thu 22 Apr 2027 to Thu 20 May 2027
+        24  29 days  Thu 22 Apr 2027 to Thu 20 May 2027
+
+    """
+}
+
+test "narrower stages finish the terrace sooner, if the jobs have the days" with scenarios {
+  with_tool(() => {
+    scenarios.write_file("narrow.json", terrace.replace(`"Paint"] }`, `"Paint"], "width": 4 }`))
+    expect run_command("narrow.json").stdout.contains("Scaffolding stands for 52 days")
+    scenarios.write_file("narrow.json", terrace.replace(`"Paint"] }`, `"Paint"], "width": 2 }`))
+    expect run_command("narrow.json") == refusal(1, "'Paint' has 12 stages, but only 9 days")
+  })
+}
+
 test "the first house is finished before its poles go to the second" {
   jobs = [
     `"name": "Roof 1", "days": 3, "columns": [1, 3], "floors": [3, 3]`,
@@ -261,7 +320,7 @@ test "the first house is finished before its poles go to the second" {
 
 // Changes one byte of a valid input, or truncates the input there.
 test "damaged input is refused or planned, with no panic" (position: u16, new_byte: u8?) {
-  var input = copy example
+  var input = if each(false, true) { copy terrace.bytes } else { copy example }
   index = Int(position) % input.size
   if new_byte is some(byte) { input[index] = byte } else { input.truncate(index) }
   _ = Plan.new(site.parse(input)) catch _ { return }

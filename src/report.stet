@@ -4,6 +4,8 @@ import unicode
 import ./calendar { short_date }
 import ./plan { Period, Plan }
 import ./scaffold { Cell }
+import ./site { Site }
+import ./staging { Stage }
 
 pub fn notice(plan: Plan) -> Text {
   wrapped = plan.front_wrapped()
@@ -34,9 +36,23 @@ fn job_table(plan: Plan) -> Text {
   var rows: List<List<Text>> = [["Job", "Work", "When"]]
   for id, job in plan.site.jobs {
     rows.push([job.name, job.days.with_noun("day"), date_range(plan, plan.job_period(id))])
+    if not has_several_stages(plan.site, id) { continue }
+    for stage_id in plan.site.job_stages[id] {
+      stage = plan.site.stages[stage_id]
+      when = date_range(plan, plan.stage_period(stage_id))
+      rows.push(["  {columns_of(stage)}", stage.days.with_noun("day"), when])
+    }
   }
 
   unicode.format_table(rows, [:left, :right])
+}
+
+fn has_several_stages(site: Site, job: Size) -> Bool { site.job_stages[job].size > 1 }
+
+fn columns_of(stage: Stage) -> Text {
+  columns = stage.access.sections.map(section => section.column + 1).sorted()
+  (left, right) = (columns[0], columns[columns.size - 1])
+  if left == right { "column {left}" } else { "columns {left} to {right}" }
 }
 
 // Tells each neighbor how long there will be poles outside their own part of the front.
@@ -55,6 +71,7 @@ fn column_table(plan: Plan) -> Text {
 // are struck first, from the top, so the yard has the poles for those that then rise from the
 // ground.
 pub fn diary(plan: Plan) -> Text {
+  names = plan.site.stages.map(stage => work_name(plan.site, stage))
   var text = "Bays are given as column/floor.\n"
   for day in plan.days {
     struck = day.struck()
@@ -62,16 +79,18 @@ pub fn diary(plan: Plan) -> Text {
     if struck.is_empty() and raised.is_empty() and day.working.is_empty() { continue }
 
     text.add("\n{short_date(day.date)}\n")
-    for id in day.working {
-      text.add("  work    {replace_control_chars(plan.site.jobs[plan.site.stages[id].job].name)}\n")
-    }
-
+    for id in day.working { text.add("  work    {names[id]}\n") }
     if not struck.is_empty() { text.add("  strike  {bay_names(struck)}\n") }
     if not raised.is_empty() { text.add("  raise   {bay_names(raised)}\n") }
     text.add("  poles   {day.evening.towers.poles()} standing, {day.evening.yard} in the yard\n")
   }
 
   text
+}
+
+fn work_name(site: Site, stage: Stage) -> Text {
+  name = replace_control_chars(site.jobs[stage.job].name)
+  if has_several_stages(site, stage.job) { "{name}, {columns_of(stage)}" } else { name }
 }
 
 fn bay_names(bays: [Cell]) -> Text {

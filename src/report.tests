@@ -1,5 +1,5 @@
 import time { Date }
-import ./helpers { SampleSite, site_file }
+import ./helpers { SampleSite, site_file, sweeps }
 import ./site
 
 fn two_visits() -> Plan {
@@ -55,6 +55,168 @@ test "the diary lists each day's work, moves and poles" {
 
     Fri 12 Mar 2027
     """)
+}
+
+test "the notice and the diary name each stage by its columns" {
+  jobs = [`"name": "Paint", "days": 5`]
+  swept = sweeps([`"jobs": ["Paint"]`])
+  works = Plan.new(site.parse(site_file(jobs, ["W#WW#W", "WDWWDW"], 34, 6, swept)))
+  expect "{notice(works)}\n{diary(works)}" == """
+    1 Test Lane
+    Scaffolding stands for 11 days: Mon 1 Mar 2027 to Thu 11 Mar 2027.
+    It's largest on Mon 1 Mar 2027, with 6 bays and 34 of the 34 poles.
+
+    Job                 Work  When
+    Paint             5 days  Tue 2 Mar 2027 to Wed 10 Mar 2027
+      columns 1 to 3  3 days  Tue 2 Mar 2027 to Thu 4 Mar 2027
+      columns 4 to 6  2 days  Tue 9 Mar 2027 to Wed 10 Mar 2027
+
+    Column  Wrapped  When
+         1   8 days  Mon 1 Mar 2027 to Mon 8 Mar 2027
+         2   8 days  Mon 1 Mar 2027 to Mon 8 Mar 2027
+         3   8 days  Mon 1 Mar 2027 to Mon 8 Mar 2027
+         4   7 days  Fri 5 Mar 2027 to Thu 11 Mar 2027
+         5   7 days  Fri 5 Mar 2027 to Thu 11 Mar 2027
+         6   7 days  Fri 5 Mar 2027 to Thu 11 Mar 2027
+
+    Bays are given as column/floor.
+
+    Mon 1 Mar 2027
+      raise   1/1 2/1 3/1 1/2 2/2 3/2
+      poles   34 standing, 0 in the yard
+
+    Tue 2 Mar 2027
+      work    Paint, columns 1 to 3
+      poles   34 standing, 0 in the yard
+
+    Wed 3 Mar 2027
+      work    Paint, columns 1 to 3
+      poles   34 standing, 0 in the yard
+
+    Thu 4 Mar 2027
+      work    Paint, columns 1 to 3
+      poles   34 standing, 0 in the yard
+
+    Fri 5 Mar 2027
+      strike  1/2 2/2 3/2
+      raise   4/1 5/1 6/1
+      poles   32 standing, 2 in the yard
+
+    Mon 8 Mar 2027
+      strike  1/1 2/1 3/1
+      raise   4/2 5/2 6/2
+      poles   34 standing, 0 in the yard
+
+    Tue 9 Mar 2027
+      work    Paint, columns 4 to 6
+      poles   34 standing, 0 in the yard
+
+    Wed 10 Mar 2027
+      work    Paint, columns 4 to 6
+      poles   34 standing, 0 in the yard
+
+    Thu 11 Mar 2027
+      strike  4/2 5/2 6/2 4/1 5/1 6/1
+      poles   0 standing, 34 in the yard
+
+    """
+}
+
+test "a stage is named by the job's own sections, in working order" {
+  jobs = [
+    `"name": "Wash", "days": 7, "reach": 1`,
+    `"name": "Doors", "days": 2, "only": ["door"], "after": ["Wash"]`,
+  ]
+  swept = sweeps([`"jobs": ["Doors", "Wash"], "from": "right", "width": 4`])
+  works =
+    Plan.new(site.parse(site_file(jobs, ["###.......", "W#W..W#W#W", "WDW..WDW#W"], 45, 4, swept)))
+  expect notice(works) == """
+    1 Test Lane
+    Scaffolding stands for 17 days: Mon 1 Mar 2027 to Wed 17 Mar 2027.
+    It's largest on Wed 3 Mar 2027, with 7 bays and 43 of the 45 poles.
+
+    Job                  Work  When
+    Wash               7 days  Tue 2 Mar 2027 to Mon 15 Mar 2027
+      columns 7 to 10  3 days  Tue 2 Mar 2027 to Thu 4 Mar 2027
+      columns 3 to 6   2 days  Mon 8 Mar 2027 to Tue 9 Mar 2027
+      columns 1 to 2   2 days  Fri 12 Mar 2027 to Mon 15 Mar 2027
+    Doors              2 days  Tue 9 Mar 2027 to Tue 16 Mar 2027
+      column 7          1 day  Tue 9 Mar 2027
+      column 2          1 day  Tue 16 Mar 2027
+
+    Column  Wrapped  When
+         1   0 days  never
+         2   9 days  Tue 9 Mar 2027 to Wed 17 Mar 2027
+         3   0 days  never
+         4   9 days  Wed 3 Mar 2027 to Thu 11 Mar 2027
+         5   9 days  Wed 3 Mar 2027 to Thu 11 Mar 2027
+         6   0 days  never
+         7   4 days  Mon 8 Mar 2027 to Thu 11 Mar 2027
+         8   8 days  Mon 1 Mar 2027 to Mon 8 Mar 2027
+         9   8 days  Mon 1 Mar 2027 to Mon 8 Mar 2027
+        10   0 days  never
+
+    """
+}
+
+test "a job with one stage has one row, and the rest wait for the jobs that it follows" {
+  jobs = [
+    `"name": "Survey", "days": 1, "columns": [6, 6], "floors": [1, 1], "not_before": "2027-03-03"`,
+    `"name": "Roof", "days": 8, "only": ["roof"], "after": ["Survey"]`,
+    `"name": "Shops", "days": 1, "only": ["shop"], "after": ["Roof"]`,
+    `"name": "Windows", "days": 2, "only": ["window"], "after": ["Shops"]`,
+    `"name": "Sign", "days": 1, "columns": [1, 2], "floors": [1, 1], "after": ["Windows"]`,
+  ]
+  swept = sweeps([`"jobs": ["Roof", "Shops", "Windows"], "width": 3`])
+  works = Plan.new(site.parse(site_file(jobs, ["^^^^^^", "W#WW#W", "SSDW#W"], 200, 12, swept)))
+  expect notice(works) == """
+    1 Test Lane
+    Scaffolding stands for 17 days: Tue 2 Mar 2027 to Thu 18 Mar 2027.
+    It's largest on Tue 9 Mar 2027, with 18 bays and 96 of the 200 poles.
+
+    Job                 Work  When
+    Survey             1 day  Wed 3 Mar 2027
+    Roof              8 days  Thu 4 Mar 2027 to Mon 15 Mar 2027
+      columns 1 to 3  4 days  Thu 4 Mar 2027 to Tue 9 Mar 2027
+      columns 4 to 6  4 days  Wed 10 Mar 2027 to Mon 15 Mar 2027
+    Shops              1 day  Wed 10 Mar 2027
+    Windows           2 days  Thu 11 Mar 2027 to Tue 16 Mar 2027
+      columns 1 to 3   1 day  Thu 11 Mar 2027
+      columns 4 to 6   1 day  Tue 16 Mar 2027
+    Sign               1 day  Wed 17 Mar 2027
+
+    Column  Wrapped  When
+         1  13 days  Wed 3 Mar 2027 to Fri 12 Mar 2027, and Tue 16 Mar 2027 to Thu 18 Mar 2027
+         2  12 days  Wed 3 Mar 2027 to Thu 11 Mar 2027, and Tue 16 Mar 2027 to Thu 18 Mar 2027
+         3  10 days  Wed 3 Mar 2027 to Fri 12 Mar 2027
+         4   9 days  Tue 9 Mar 2027 to Wed 17 Mar 2027
+         5   8 days  Tue 9 Mar 2027 to Tue 16 Mar 2027
+         6  12 days  Tue 2 Mar 2027 to Thu 4 Mar 2027, and Tue 9 Mar 2027 to Wed 17 Mar 2027
+
+    """
+}
+
+test "a sweep that fits the stock is one stage" {
+  jobs = [`"name": "Render", "days": 3`, `"name": "Paint", "days": 1, "after": ["Render"]`]
+  swept = sweeps([`"jobs": ["Render", "Paint"], "from": "right"`])
+  works = Plan.new(site.parse(site_file(jobs, ["W#WW#", "WDWWD"], 60, 6, swept)))
+  expect notice(works) == """
+    1 Test Lane
+    Scaffolding stands for 10 days: Mon 1 Mar 2027 to Wed 10 Mar 2027.
+    It's largest on Tue 2 Mar 2027, with 10 bays and 54 of the 60 poles.
+
+    Job       Work  When
+    Render  3 days  Wed 3 Mar 2027 to Fri 5 Mar 2027
+    Paint    1 day  Mon 8 Mar 2027
+
+    Column  Wrapped  When
+         1   9 days  Mon 1 Mar 2027 to Tue 9 Mar 2027
+         2  10 days  Mon 1 Mar 2027 to Wed 10 Mar 2027
+         3  10 days  Mon 1 Mar 2027 to Wed 10 Mar 2027
+         4  10 days  Mon 1 Mar 2027 to Wed 10 Mar 2027
+         5  10 days  Mon 1 Mar 2027 to Wed 10 Mar 2027
+
+    """
 }
 
 fn read_bay(word: Str) -> (Int, Int) {
