@@ -1,6 +1,7 @@
 import time { Date }
 import ./calendar { Week, Weekday }
 import ./site as sites { Site }
+import ./sweep { End }
 
 // The first of March 2027 is a Monday.
 pub fn march(day: Int) -> Date { Date.of(2027, 3, day) else panic("March has 31 days") }
@@ -62,7 +63,10 @@ pub data SampleJob {
   after: List<Medium>,
   delay: Offset?,
   place_in_file: Medium,
+  sweep: Small,
 }
+
+pub data SampleSweep { from: End, width: Width? }
 
 pub data SampleSite {
   floors: List<[Symbol; max_width]>,  // The ground floor is first.
@@ -71,6 +75,7 @@ pub data SampleSite {
   week: Week?,
   days_off: List<Offset>,
   jobs: List<SampleJob>,
+  sweeps: [SampleSweep; 2]?,
   spare_poles: Medium,
   pace: Small,
 }
@@ -137,36 +142,75 @@ pub fn SampleSite.covered_by(self, job: SampleJob) -> List<(Int, Int)> {
   sections.map(each => (each.column, each.floor))
 }
 
+// Most jobs are in the first sweep, if the site has any.
+pub fn SampleSite.sweep_of(self, job: SampleJob) -> Int? {
+  if @sweeps is none or job.sweep == 4 { none } else { job.sweep / 3 }
+}
+
+// A job in a sweep has a day for each of its columns, so that it has enough for any cut.
+pub fn SampleSite.days_of(self, job: SampleJob) -> Int {
+  if @sweep_of(job) is none { return job.days + 1 }
+  job.days + Set.of(@covered_by(job).map(((column, _)) => column)).size
+}
+
+fn SampleSite.sweep_entries(self) -> List<Text> {
+  var entries = List<Text>()
+  for at, each in @sweeps else return [] {
+    ids = List.filled_by(@jobs.size, id => id).filter(id => @sweep_of(@jobs[id]) == at)
+    if ids.is_empty() { continue }
+    var entry = "\"jobs\": {json_list(ids.map(id => "j{id}"))}, \"from\": \"{each.from}\""
+    if each.width is some(width) { entry.add(", \"width\": {width}") }
+    entries.push(entry)
+  }
+
+  entries
+}
+
 fn SampleSite.entry(self, id: Int) -> Text {
   job = @jobs[id]
-  extent = @extent(job)
   var entry = """
-    "name": "j{id}", "days": {job.days + 1}, "reach": {job.reach / 2}
+    "name": "j{id}", "days": {@days_of(job)}, {@other_members(job)}
     """
   if id > 0 {
     entry.add(", \"after\": {json_list(job.after.map(first => "j{first % id}"))}")
   }
 
-  if job.delay is some(delay) { entry.add(", \"not_before\": \"{@date(delay)}\"") }
-  if extent.columns is some((first, last)) { entry.add(", \"columns\": [{first}, {last}]") }
-  if extent.floors is some((first, last)) { entry.add(", \"floors\": [{first}, {last}]") }
-  if extent.only is some(kinds) { entry.add(", \"only\": {json_list(kinds)}") }
+  if @extent(job).columns is some((first, last)) { entry.add(", \"columns\": [{first}, {last}]") }
   entry
+}
+
+// The members of a job's entry that all its stages share.
+pub fn SampleSite.other_members(self, job: SampleJob) -> Text {
+  extent = @extent(job)
+  var members = "\"reach\": {job.reach / 2}"
+  if job.delay is some(delay) { members.add(", \"not_before\": \"{@date(delay)}\"") }
+  if extent.floors is some((first, last)) { members.add(", \"floors\": [{first}, {last}]") }
+  if extent.only is some(kinds) { members.add(", \"only\": {json_list(kinds)}") }
+  members
 }
 
 pub fn SampleSite.file(self, poles: Int) -> Text {
   ids = List.filled_by(@jobs.size, id => id).sorted_by(id => (@jobs[id].place_in_file, -id))
-  entries = ids.map(id => @entry(id))
-  rows = @floors.reversed().map(row => row[..@width].map(symbol => "{symbol.character}").join(""))
-  var dates = "\"days_off\": {json_list(@days_off.map(offset => @date(offset)))},"
-  if @week is some(week) { dates.add("\"week\": {json_list(week)},") }
-  jobs = entries.map(entry => entry[..])
-  site_file(jobs, rows.map(row => row[..]), poles, @bays_per_day(), dates, "{@date(0)}")
+  @file_with(ids.map(id => @entry(id)), poles, @sweep_entries())
 }
 
-// The stock is barely more than the largest job needs, so that jobs compete for it.
+pub fn SampleSite.file_with(self, entries: [Text], poles: Int, swept: [Text] = []) -> Text {
+  rows = @floors.reversed().map(row => row[..@width].map(symbol => "{symbol.character}").join(""))
+  var more = "\"days_off\": {json_list(@days_off.map(offset => @date(offset)))},"
+  if @week is some(week) { more.add("\"week\": {json_list(week)},") }
+  if not swept.is_empty() { more.add(sweeps(swept.map(entry => entry[..]))) }
+  jobs = entries.map(entry => entry[..])
+  site_file(jobs, rows.map(row => row[..]), poles, @bays_per_day(), more, "{@date(0)}")
+}
+
+// The stock is barely more than the largest job needs, so that jobs compete for it. A job in a
+// sweep needs only its tallest tower.
 pub fn SampleSite.site(self) -> Site {
   roomy = sites.parse(@file(poles: 1000))
-  needed = roomy.jobs.map(job => job.access.bays.poles()).max() else panic("a site has jobs")
+  needs = roomy.jobs.map(job => {
+    if job.sweep is none { job.access.bays.poles() } else { 7 * (job.access.sections[0].level + 1) }
+  })
+
+  needed = needs.max() else panic("a site has jobs")
   sites.parse(@file(poles: needed + @spare_poles))
 }

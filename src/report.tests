@@ -237,15 +237,32 @@ fn count_poles(bays: Set<(Int, Int)>) -> Int {
   poles.size
 }
 
+// Names a stage's columns, unless it's the whole of its job.
+fn worded_columns(works: Plan, stage: Stage) -> Text? {
+  sections = stage.access.sections
+  if sections == works.site.jobs[stage.job].access.sections { return none }
+  left = 1 + try sections.map(section => section.column).min()
+  right = 1 + try sections.map(section => section.column).max()
+  if left == right { "column {left}" } else { "columns {left} to {right}" }
+}
+
+fn in_diary(works: Plan, stage: Stage) -> Text {
+  name = works.site.jobs[stage.job].name
+  if worded_columns(works, stage) is some(columns) { "{name}, {columns}" } else { name }
+}
+
 test "a crew that follows the diary bay by bay is never left hanging, short or overworked" (
   sample: SampleSite,
 ) {
   works = Plan.new(sample.site())
-  var bays = Set<(Int, Int)>(), working = List<site.Job>(), moves = 0
+  var bays = Set<(Int, Int)>(), working = List<Stage>(), moves = 0
   for line in diary(works).lines() {
     words = line.words().list()
     match words {
-      ["work", name] => working.append(works.site.jobs.filter(job => job.name == name))
+      ["work", ..] => working.push(
+        works.site.stages.first_where(stage => in_diary(works, stage) == words[1..].join(" "))
+          else panic("that's no stage")
+      )
       ["strike", ..] => for word in words[1..] {
         (column, floor) = read_bay(word)
         expect bays.has((column, floor)) and not bays.has((column, floor + 1))
@@ -270,10 +287,10 @@ test "a crew that follows the diary bay by bay is never left hanging, short or o
     }
 
     expect moves <= sample.bays_per_day()
-    for job in working {
-      for section in job.access.sections {
+    for stage in working {
+      for section in stage.access.sections {
         expect bays.any(((column, floor)) => {
-          floor == section.level + 1 and (column - 1 - section.column).abs() <= job.access.reach
+          floor == section.level + 1 and (column - 1 - section.column).abs() <= stage.access.reach
         })
       }
     }
@@ -290,7 +307,7 @@ fn worded(date: Date) -> Text {
   "{weekday} {date.day} {months[date.month - 1]} {Int(date.year).zero_pad(4)}"
 }
 
-test "the diary has only working days, and gives each job an unbroken run of them" (
+test "the diary has only working days, and gives each stage an unbroken run of them" (
   sample: SampleSite,
 ) {
   works = Plan.new(sample.site())
@@ -308,9 +325,9 @@ test "the diary has only working days, and gives each job an unbroken run of the
     today = next
   }
 
-  for job in works.site.jobs {
-    run = runs[job.name]
-    expect run == List.filled_by(job.days, done => run[0] + done)
+  for stage in works.site.stages {
+    run = runs[in_diary(works, stage)]
+    expect run == List.filled_by(stage.days, done => run[0] + done)
   }
 }
 
@@ -340,6 +357,11 @@ fn dates_under_poles(works: Plan, left: Int, right: Int) -> List<Date> {
     .map(day => day.date)
 }
 
+fn work_row(works: Plan, name: Str, has_stage: fn(Size) -> Bool) -> Text {
+  run = works.days.filter(day => day.working.any(id => has_stage(id))).map(day => day.date)
+  "{name} {counted(run.size, "day")} {worded_range(run[0], run[run.size - 1])}"
+}
+
 // Works out the notice from the schedule's days, with no padding in its tables.
 fn plain_notice(works: Plan) -> List<Text> {
   width = works.site.front.width
@@ -355,8 +377,12 @@ fn plain_notice(works: Plan) -> List<Text> {
     "Job Work When",
   ]
   for id, job in works.site.jobs {
-    run = works.days.filter(day => day.working.has(id)).map(day => day.date)
-    lines.push("{job.name} {counted(run.size, "day")} {worded_range(run[0], run[run.size - 1])}")
+    lines.push(work_row(works, job.name, each => works.site.stages[each].job == id))
+    for at, stage in works.site.stages {
+      if stage.job == id and worded_columns(works, stage) is some(columns) {
+        lines.push(work_row(works, columns, each => each == at))
+      }
+    }
   }
 
   lines.append(["", "Column Wrapped When"])
