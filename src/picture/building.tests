@@ -1,4 +1,4 @@
-import ../helpers { SampleSite, site_file }
+import ../helpers { SampleSite, site_file, sweeps }
 import ../site
 
 test "sections are repaired from the top down, and keep their paint through a later job" {
@@ -27,6 +27,21 @@ test "the woodwork takes a job's trim, and keeps it through a later job" {
   for (day, paint) in [(1, "#112233"), (2, "#778899")] {
     frame = layers.still(drawn, day).xml()
     expect frame.contains("'#block' fill='{paint}'") and frame.contains("'#window' fill='#445566'")
+  }
+}
+
+test "repairs keep to the stage in hand, from its top left" {
+  swept = sweeps([`"jobs": ["paint"], "from": "right", "width": 2`])
+  source = site_file([`"name": "paint", "days": 3, "paint": "#112233"`], ["###"], more: swept)
+  drawn = draw(Plan.new(site.parse(source)))
+  for day, painted in [
+    [false, false, false],
+    [false, true, false],
+    [false, true, true],
+    [true, true, true],
+  ] {
+    shown = drawn.filter(layer => layer.shown.has(day))
+    expect shown.map(layer => layer.drawing.xml().contains("#112233")) == painted
   }
 }
 

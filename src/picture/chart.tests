@@ -1,4 +1,4 @@
-import ../helpers { site_file }
+import ../helpers { site_file, sweeps }
 import ../site
 import ./yard
 
@@ -9,6 +9,19 @@ test "a job's bar breaks for the weekend, and the cursor moves a day at a time" 
     .xml()
     .contains("<path d='M324 101H700v16H324z'/><path d='M888 101H1076v16H888z'/>")
   expect Chart.new(plan).cursor[9].drawing.xml().contains("M1076 37H1170")
+}
+
+test "a job in stages keeps one row and one color, and its bar breaks where it pauses" {
+  // Its stages run on the second and fifth of eight days, which are each 117.5 wide.
+  jobs = [`"name": "a", "days": 2`, `"name": "b", "days": 1, "columns": [2, 2]`]
+  plan = Plan.new(site.parse(site_file(jobs, ["##"], 7, 1, sweeps([`"jobs": ["a"]`]))))
+  expect Chart.new(plan).height == jobs_top + 2 * row_height + 18
+  expect job_row(plan, 0)
+    .xml()
+    .contains(
+      "<g fill='{job_color(0)}'><path d='M347.5 108H817.5v2H347.5z'/>"
+        + "<path d='M347.5 101H465v16H347.5z'/><path d='M700 101H817.5v16H700z'/></g>"
+    )
 }
 
 test "the chart and the rack show the poles at the end of each day" {

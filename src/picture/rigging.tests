@@ -1,4 +1,5 @@
-import ../helpers { SampleSite }
+import ../helpers { SampleSite, site_file, sweeps }
+import ../site
 
 test "each frame has just the bays that stand, and every worker is on one" (sample: SampleSite) {
   plan = Plan.new(sample.site())
@@ -30,5 +31,16 @@ test "each frame marks the day's moves, and dresses workers in their job's color
     for id in day.working {
       expect frame.contains("<g fill='{job_color(plan.site.stages[id].job)}'><use href='#worker'")
     }
+  }
+}
+
+test "workers keep to the stage in hand, and to their job's color" {
+  swept = sweeps([`"jobs": ["a"], "from": "right", "width": 2`])
+  plan = Plan.new(site.parse(site_file([`"name": "a", "days": 2`], ["####"], more: swept)))
+  drawn = draw(plan)
+  for (day, columns) in [(1, [2, 3]), (2, [0, 1])] {
+    frame = layers.still(drawn, day).xml()
+    workers = columns.map(column => sprite(:worker, Cell { column, level: 0 }).xml()).join("")
+    expect frame.count("#worker'") == 2 and frame.contains("<g fill='{job_color(0)}'>{workers}</g>")
   }
 }
