@@ -1,6 +1,6 @@
 // Derives the bays that a job needs from the wall sections that it works on.
 import ./layout
-import ./scaffold { Cell, Towers, poles_standing }
+import ./scaffold { Cell, Towers, poles_per_lone_bay, poles_standing }
 import ./sweep { Stretch }
 
 // A platform serves the section behind it, and `reach` more to each side on the same level.
@@ -22,6 +22,10 @@ pub type Access {
   pub readonly bays: Towers,
 }
   claim every section in @sections { has_platform_for(@bays, section, @reach) }
+  claim every section in @sections { section.column < @bays.heights.size }
+  claim every section in @sections {
+    (-@sections[0].level, @sections[0].column) <= (-section.level, section.column)
+  }
   // No scaffold could do the job with fewer poles, even one that stood outside the job's columns.
   claim every other: Towers {
     if reaches_all(other, @sections, @reach) { poles_standing(@bays) <= poles_standing(other) }
@@ -46,8 +50,92 @@ pub fn Access.new(width: Size, sections: [Cell], reach: Size) -> Access {
   Access { sections: ordered, reach, bays: layout.cheapest(needs, reach) }
 }
 
+pub spec fn Access.has_column(self, column: Int) -> Bool {
+  any section in @sections { section.column == column }
+}
+
+// Some scaffold within the stock reaches all the sections in these columns.
+pub spec fn Access.fits(self, stretch: Stretch, stock: Size) -> Bool {
+  any towers: Towers {
+    poles_standing(towers) <= stock and every section in @sections {
+      if stretch.has(section.column) { has_platform_for(towers, section, @reach) }
+    }
+  }
+}
+
+pub spec fn Access.fits_by_column(self, stock: Size) -> Bool {
+  every column: Size { @fits(Stretch { left: column, right: column }, stock) }
+}
+
+// This column takes that many poles by itself. None takes more, and those to its left take fewer.
+pub spec fn Access.is_costliest(self, column: Int, poles: Int) -> Bool {
+  column >= 0 and every each: Size {
+    every stock: Size {
+      fits = @fits(Stretch { left: each, right: each }, stock)
+      (if stock >= poles { fits })
+        and (if each < column and stock == poles - 1 { fits })
+        and (if each == column and stock < poles { not fits })
+    }
+  }
+}
+
+// A column by itself takes one tower, as tall as its top section.
+pub proof fn Access.top_left_is_costliest(self) {
+  require not @sections.is_empty()
+  claim @is_costliest(@sections[0].column, poles_per_lone_bay * (@sections[0].level + 1))
+
+  spec top = @sections[0]
+  prove every towers: Towers {
+    if has_platform_for(towers, top, @reach) {
+      poles_standing(towers) >= poles_per_lone_bay * (top.level + 1)
+    }
+  } by {
+    scaffold.no_tower_costs_more(towers)
+  }
+
+  prove every column: Size {
+    every stock: Size {
+      if stock >= poles_per_lone_bay * (top.level + if column < top.column { 0 } else { 1 }) {
+        @fits(Stretch { left: column, right: column }, stock)
+      }
+    }
+  } by {
+    @one_tower_will_do(column, top.level + if column < top.column { 0 } else { 1 }, stock)
+  }
+}
+
+proof fn Access.one_tower_will_do(self, column: Size, height: Int, stock: Size) {
+  require height >= 0, poles_per_lone_bay * height <= stock
+  require every section in @sections {
+    if section.column == column { section.level < height }
+  }
+
+  claim @fits(Stretch { left: column, right: column }, stock)
+
+  if @has_column(column) {
+    spec tower = Towers { heights: @bays.heights.map(_ => Size(0)).with_item_at(column, height) }
+    scaffold.poles_go_with_bays(tower)
+    prove poles_standing(tower) <= stock
+  } else {
+    prove poles_standing(Towers { heights: [] }) == 0
+  }
+}
+
+pub spec fn Access.is_part_of(self, whole: Access, stretch: Stretch) -> Bool {
+  (every cell: Cell {
+    @sections.has(cell) == (whole.sections.has(cell) and stretch.has(cell.column))
+  })
+    and @reach == whole.reach
+    and @bays.heights.size == whole.bays.heights.size
+    and every stock: Size {
+      (poles_standing(@bays) <= stock) == whole.fits(stretch, stock)
+    }
+}
+
 // The sections in some of the columns, with the bays that they'd need by themselves.
 pub fn Access.within(self, stretch: Stretch) -> Access {
+  claim result.is_part_of(self, stretch)
+
   Access.new(@bays.heights.size, @sections.filter(section => stretch.has(section.column)), @reach)
 }
 

@@ -20,6 +20,8 @@ pub type Plan {
 }
   // Whatever is printed or drawn comes from a schedule that keeps the rules.
   claim promises.are_kept(@site, @days)
+  claim every at, day in @days { promises.order_is_kept(@site, @days[..at], day) }
+  claim every at, day in @days { promises.columns_are_ready(@site, @days[..at], day) }
   claim @stage_days.size == @site.stages.size
   claim every id, run in @stage_days { lists_days_of(run, @days, id) }
 
@@ -37,6 +39,11 @@ pub fn Plan.new(take site: Site) -> Plan {
   claim if succeeds { identical(result.site, site) }
 
   days = schedule.make(site)
+  proof promises.waits_are_passed_on(site, days, days.size)
+  prove every at, day in days { promises.columns_are_ready(site, days[..at], day) } by {
+    promises.order_keeps_columns(site, days[..at], day)
+  }
+
   stage_days = days_by_stage(days, site.stages.size)
   Plan { site, days, stage_days }
 }
@@ -79,11 +86,35 @@ pub fn Plan.stage_period(self, id: Size) -> Period {
 
 // A job may pause between its stages, and its period includes those days.
 pub fn Plan.job_period(self, job: Size) -> Period {
-  stages = @site.job_stages[job]
-  Period {
-    first: @stage_period(stages[0]).first,
-    last: @stage_period(stages[stages.size - 1]).last,
+  claim result.last < @days.size
+    and @is_at_work(job, result.first)
+    and @is_at_work(job, result.last)
+  claim every at in 0..@days.size {
+    if @is_at_work(job, at) { result.first <= at <= result.last }
   }
+
+  stages = @site.job_stages[job]
+  var whole = @stage_period(stages[0])
+  for done, id in stages {
+    invariant whole.last < @days.size
+      and @is_at_work(job, whole.first)
+      and @is_at_work(job, whole.last)
+    invariant every each in stages[..done] {
+      every at, day in @days {
+        if day.working.has(each) { whole.first <= at <= whole.last }
+      }
+    }
+
+    part = @stage_period(id)
+    whole = Period { first: min(whole.first, part.first), last: max(whole.last, part.last) }
+  }
+
+  whole
+}
+
+pub spec fn Plan.is_at_work(self, job: Size, at: Int) -> Bool {
+  @days.get(at) is some(day)
+    and any id, stage in @site.stages { stage.job == job and day.working.has(id) }
 }
 
 // A stage spreads its days evenly over its sections. This is the day that finishes the one at `at`.

@@ -17,6 +17,58 @@ pub spec fn are_kept(site: Site, days: [Day]) -> Bool {
     and not last.morning.towers.is_bare()
 }
 
+// No stage runs before all that it has to wait for is finished, though it may list only some of
+// those.
+pub spec fn order_is_kept(site: Site, earlier: [Day], day: Day) -> Bool {
+  every id, stage in site.stages {
+    every first_id, first in site.stages {
+      if day.working.has(id) and staging.has_to_wait(site.jobs, stage, first) {
+        days_done(earlier, first_id) == first.days
+      }
+    }
+  }
+}
+
+// No job works on a section until every job that comes first has finished its work in that column.
+pub spec fn columns_are_ready(site: Site, earlier: [Day], day: Day) -> Bool {
+  every id, stage in site.stages {
+    every first_id, first in site.stages {
+      if day.working.has(id)
+          and staging.comes_first(site.jobs, first.job, stage.job)
+          and staging.share_a_column(first, stage) {
+        days_done(earlier, first_id) == first.days
+      }
+    }
+  }
+}
+
+// A stage that's finished ran on an earlier day, so all that it had to wait for is finished too.
+pub proof fn waits_are_passed_on(site: Site, days: [Day], end: Int) {
+  require are_kept(site, days), 0 <= end <= days.size
+  claim every at, day in days[..end] { order_is_kept(site, days[..at], day) }
+  claim every id, stage in site.stages {
+    every first_id, first in site.stages {
+      if days_done(days[..end], id) > 0 and staging.has_to_wait(site.jobs, stage, first) {
+        days_done(days[..end], first_id) == first.days
+      }
+    }
+  }
+
+  if end > 0 {
+    waits_are_passed_on(site, days, end - 1)
+    prove stages_wait_their_turn(site, days[..end - 1], days[end - 1])
+    prove order_is_kept(site, days[..end - 1], days[end - 1])
+    prove every id, stage in site.stages {
+      days_done(days[..end - 1], id) <= days_done(days[..end], id) <= stage.days
+    }
+  }
+}
+
+pub proof fn order_keeps_columns(site: Site, earlier: [Day], day: Day) {
+  require order_is_kept(site, earlier, day)
+  claim columns_are_ready(site, earlier, day)
+}
+
 // A refusal names the first job in the file whose date is past the 3,650th day, if there is one.
 pub spec fn is_first_late_job(site: Site, named: LateJob?) -> Bool {
   limit = site.calendar.start.day_number() + 3650

@@ -23,9 +23,20 @@ spec fn Job.is_read_from(self, entry: JobEntry, file: SiteFile) -> Bool {
     and @access.reach == entry.reach
     and @paint == entry.paint
     and @trim == entry.trim
+    and file.puts_in(entry.name, @sweep)
     and (every cell: Cell { @access.sections.has(cell) == entry.covers(file.front, cell) })
     and @after.size == entry.after.size
     and every at, first in @after { file.jobs.get(first)?.name == entry.after[at] }
+}
+
+// The job is named by the sweep at this position, if there is one, and by no other.
+spec fn SiteFile.puts_in(self, name: Text, position: Size?) -> Bool {
+  (if position is some(at) { at < @sweeps.size })
+    and every at, entry in @sweeps { entry.jobs.has(name) == (position == at) }
+}
+
+spec fn SiteFile.sweeps_along(self, name: Text) -> Bool {
+  any entry in @sweeps { entry.jobs.has(name) }
 }
 
 // Whether the job works on a section that's drawn at `cell`.
@@ -46,6 +57,14 @@ pub spec fn SiteFile.has(self, problem: Problem) -> Bool {
     :repeated_name(name) => @jobs.count(entry => entry.name == name) >= 2
     // This is only tested, as `graph` claims nothing of a cycle that it finds.
     :circular(_) => true
+    :unknown_in_sweep(name) => @sweeps_along(name) and every entry in @jobs { entry.name != name }
+    :swept_twice(name) => any at, entry in @sweeps {
+      any place, each in entry.jobs {
+        each == name
+          and (entry.jobs[..place].has(name)
+            or any earlier in @sweeps[..at] { earlier.jobs.has(name) })
+      }
+    }
     else => any entry in @jobs { entry.has(problem, self) }
   }
 }
@@ -57,9 +76,21 @@ spec fn JobEntry.has(self, problem: Problem, file: SiteFile) -> Bool {
       and every other in file.jobs { other.name != first }
     :outside_front(name) => name == @name and @goes_past(file.front)
     :no_sections(name) => name == @name and every cell: Cell { not @covers(file.front, cell) }
-    :too_few_poles(name, needed, stock) =>
-      name == @name and stock == file.poles and needed > stock and @needs(needed, file.front)
-    else => false
+    :too_few_poles(name, needed, stock) => name == @name
+      and not file.sweeps_along(name)
+      and stock == file.poles
+      and needed > stock
+      and @needs(needed, file.front)
+    :costly_column(name, column, needed, stock) => name == @name
+      and file.sweeps_along(name)
+      and stock == file.poles
+      and needed > stock
+      and any job: Job {
+        job.is_read_from(self, file) and job.access.is_costliest(column - 1, needed)
+      }
+    :too_few_days(name, stages, days) =>
+      name == @name and file.sweeps_along(name) and days == @days and stages > days
+    :no_jobs | :repeated_name(_) | :circular(_) | :unknown_in_sweep(_) | :swept_twice(_) => false
   }
 }
 

@@ -8,7 +8,7 @@ import ./calendar { Calendar, Week, weekday_on }
 import ./front { Front, Kind }
 import ./scaffold { Cell, Towers, poles_per_lone_bay, poles_standing }
 import ./staging { Stage }
-import ./sweep { End, Sweep }
+import ./sweep { End, Stretch, Sweep }
 
 part reading
 
@@ -76,6 +76,9 @@ pub type Site {
   pub readonly job_stages: List<List<Size>>,
   pub readonly order: List<Size>,  // This lists each stage's position after those that come first.
 }
+  claim staging.are_stages_of(@stages, @jobs)
+  claim every stage in @stages { staging.are_waits_of(stage.after, stage, @stages, @jobs) }
+  claim @job_stages.size == @jobs.size and staging.are_by_job(@job_stages, @stages)
   claim 1 <= @stages.size <= max_stages
   claim every stage in @stages { stage.can_be_done(@front.width, @stock) }
   claim is_dependency_order(@order, @stages.map(stage => stage.after))
@@ -151,7 +154,9 @@ fn Site.new(file: SiteFile) -> Site {
   swept = file.swept_jobs(positions)
   var jobs = List<Job>()
   for at, entry in file.jobs {
-    invariant jobs.size == at and every id, done in jobs { done.is_read_from(file.jobs[id], file) }
+    invariant jobs.size == at and every id, done in jobs {
+      done.is_read_from(file.jobs[id], file) and done.can_be_staged(building.width, file.poles)
+    }
 
     job = entry.resolve(file, building, positions, swept.get(entry.name))
     if job.sweep is none { job.check_fits(file.poles) } else { job.check_columns_fit(file.poles) }
@@ -159,12 +164,13 @@ fn Site.new(file: SiteFile) -> Site {
   }
 
   check_no_circle(jobs)
-  cuts = file.sweeps.map(entry => {
-    accesses = entry.jobs.map(name => jobs[positions[name]].access)
-    Sweep { jobs: accesses, from: entry.from, width: entry.width, stock: file.poles }.cut()
-  })
+  prove every job in jobs {
+    every problem: Problem {
+      if staging.lacks_days(job, problem) { file.has(problem) }
+    }
+  }
 
-  stages = staging.split(jobs, cuts)
+  stages = staging.split(jobs, file.cuts(jobs))
   job_stages = staging.by_job(stages, jobs.size)
   order = dependency_order(stages.map(stage => stage.after)) catch _ {
     panic("stages wait in a circle only if their jobs do")
@@ -188,11 +194,50 @@ spec fn are_positions_of(positions: Map<Text, Size>, entries: [JobEntry]) -> Boo
     and every name, id in positions { entries.get(id)?.name == name }
 }
 
+spec fn are_sweeps_in(swept: Map<Text, Size>, entries: [SweepEntry]) -> Bool {
+  (every at, entry in entries {
+    every name in entry.jobs { swept.get(name) == at }
+  }) and every name, at in swept { at < entries.size and entries[at].jobs.has(name) }
+}
+
+// The job has something to work on, and fits the stock: at once, or in a sweep a column at a time.
+spec fn Job.can_be_staged(self, width: Size, stock: Size) -> Bool {
+  not @access.sections.is_empty()
+    and @access.bays.heights.size == width
+    and if @sweep is none {
+      poles_standing(@access.bays) <= stock
+    } else {
+      @access.fits_by_column(stock)
+    }
+}
+
 // Gives the position of the sweep for each job that's in one.
 fn SiteFile.swept_jobs(self, positions: Map<Text, Size>) -> Map<Text, Size> {
+  proved require are_positions_of(positions, @jobs)
+  claim if succeeds {
+    are_sweeps_in(result, @sweeps) and every name, _ in result { positions.has(name) }
+  }
+
+  claim if fails Problem(problem) { @has(problem) }
+
   var swept = Map<Text, Size>()
   for at, entry in @sweeps {
-    for name in entry.jobs {
+    invariant are_sweeps_in(swept, @sweeps[..at]) and every name, _ in swept { positions.has(name) }
+
+    for done, name in entry.jobs {
+      invariant (every each, _ in swept { positions.has(each) })
+        and (every each, found in swept {
+          if found == at {
+            entry.jobs[..done].has(each)
+          } else {
+            found < at and @sweeps[found].jobs.has(each)
+          }
+        })
+        and (every each in entry.jobs[..done] { swept.get(each) == at })
+        and every earlier, other in @sweeps[..at] {
+          every each in other.jobs { swept.get(each) == earlier }
+        }
+
       if not positions.has(name) { fail Problem.unknown_in_sweep(name) }
       if swept.has(name) { fail Problem.swept_twice(name) }
       swept[name] = at
@@ -200,6 +245,41 @@ fn SiteFile.swept_jobs(self, positions: Map<Text, Size>) -> Map<Text, Size> {
   }
 
   swept
+}
+
+// Lists the stretches of each sweep.
+fn SiteFile.cuts(self, jobs: [Job]) -> List<List<Stretch>> {
+  proved require every job in jobs {
+    if job.sweep is some(at) { at < @sweeps.size and job.access.fits_by_column(@poles) }
+  }
+
+  claim result.size == @sweeps.size and every stretches in result { staging.are_apart(stretches) }
+  claim every job in jobs {
+    if job.sweep is some(at) {
+      (every stretch in result[at] { job.access.fits(stretch, @poles) })
+        and every section in job.access.sections {
+          any stretch in result[at] { stretch.has(section.column) }
+        }
+    }
+  }
+
+  var cuts = List<List<Stretch>>()
+  for at, entry in @sweeps {
+    invariant cuts.size == at and every stretches in cuts { staging.are_apart(stretches) }
+    invariant every job in jobs {
+      if job.sweep is some(done) and done < at {
+        (every stretch in cuts[done] { job.access.fits(stretch, @poles) })
+          and every section in job.access.sections {
+            any stretch in cuts[done] { stretch.has(section.column) }
+          }
+      }
+    }
+
+    accesses = jobs.filter(job => job.sweep == at).map(job => job.access)
+    cuts.push(Sweep { jobs: accesses, from: entry.from, width: entry.width, stock: @poles }.cut())
+  }
+
+  cuts
 }
 
 fn Job.check_fits(self, stock: Size) {
@@ -214,7 +294,17 @@ fn Job.check_fits(self, stock: Size) {
 // A column by itself takes one tower, so the costliest has the section that's first from the top
 // left.
 fn Job.check_columns_fit(self, stock: Size) {
+  claim succeeds == @access.fits_by_column(stock)
+  claim if fails Problem(problem) {
+    problem is :costly_column(name, column, needed, had)
+      and name == @name
+      and had == stock
+      and needed > stock
+      and @access.is_costliest(column - 1, needed)
+  }
+
   top = @access.sections[0]
+  proof @access.top_left_is_costliest()
   needed = poles_per_lone_bay * (top.level + 1)
   if needed > stock {
     fail Problem.costly_column(@name, top.column + 1, needed, stock)
@@ -229,6 +319,7 @@ fn JobEntry.resolve(
   in_sweep: Size?,
 ) -> Job {
   proved require building.is_drawn_as(file.front) and are_positions_of(positions, file.jobs)
+  proved require file.puts_in(@name, in_sweep)
   claim if fails Problem(problem) { @has(problem, file) }
   claim if succeeds { result.is_read_from(self, file) }
   claim if succeeds {
@@ -277,6 +368,8 @@ fn JobEntry.sections(self, building: Front, _drawing: [Text]) -> List<Cell> {
 }
 
 fn check_no_circle(jobs: [Job]) {
+  claim if fails Problem(problem) { problem is :circular(_) }
+
   _ = dependency_order(jobs.map(job => job.after)) catch cycle {
     fail Problem.circular(cycle.nodes.map(at => jobs[at].name))
   }
