@@ -85,14 +85,6 @@ pub proof fn Access.top_left_is_costliest(self) {
   claim @is_costliest(@sections[0].column, poles_per_lone_bay * (@sections[0].level + 1))
 
   spec top = @sections[0]
-  prove every towers: Towers {
-    if has_platform_for(towers, top, @reach) {
-      poles_standing(towers) >= poles_per_lone_bay * (top.level + 1)
-    }
-  } by {
-    scaffold.no_tower_costs_more(towers)
-  }
-
   prove every column: Size {
     every stock: Size {
       if stock >= poles_per_lone_bay * (top.level + if column < top.column { 0 } else { 1 }) {
@@ -115,9 +107,6 @@ proof fn Access.one_tower_will_do(self, column: Size, height: Int, stock: Size) 
   if @has_column(column) {
     spec tower = Towers { heights: @bays.heights.map(_ => Size(0)).with_item_at(column, height) }
     scaffold.poles_go_with_bays(tower)
-    prove poles_standing(tower) <= stock
-  } else {
-    prove poles_standing(Towers { heights: [] }) == 0
   }
 }
 

@@ -58,9 +58,6 @@ pub proof fn waits_are_passed_on(site: Site, days: [Day], end: Int) {
     waits_are_passed_on(site, days, end - 1)
     prove stages_wait_their_turn(site, days[..end - 1], days[end - 1])
     prove order_is_kept(site, days[..end - 1], days[end - 1])
-    prove every id, stage in site.stages {
-      days_done(days[..end - 1], id) <= days_done(days[..end], id) <= stage.days
-    }
   }
 }
 

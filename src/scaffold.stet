@@ -107,17 +107,6 @@ pub proof fn poles_go_with_bays(towers: Towers) {
   }
 }
 
-// A scaffold takes at least the poles that any of its towers would by itself.
-pub proof fn no_tower_costs_more(towers: Towers) {
-  claim every height in towers.heights { poles_per_lone_bay * height <= poles_standing(towers) }
-
-  prove every column, height in towers.heights {
-    poles_per_lone_bay * height <= poles_standing(towers)
-  } by {
-    counts_up(towers, column + 2, towers.heights.size + 1)
-  }
-}
-
 pub fn Towers.poles(self) -> Int {
   claim result == poles_standing(self)
 

@@ -182,7 +182,6 @@ pub fn split(jobs: [Job], cuts: [List<Stretch>]) -> List<Stage> {
     invariant are_split_up_to(stages, jobs, cuts, id)
 
     own = stages_of(id, job, cuts)
-    proof one_more_job(stages, own, jobs, cuts, id)
     stages.append(own)
   }
 
@@ -227,8 +226,6 @@ fn parts_along(whole: Access, stretches: [Stretch]) -> List<Part> {
 
   var parts = List<Part>()
   for at, stretch in stretches {
-    invariant are_parts_up_to(parts, whole, stretches, at)
-
     access = whole.within(stretch)
     if access.sections.is_empty() { continue }
     parts.push(Part { to_go: stretches.size - 1 - at, access: Frozen.of(access) })
@@ -285,11 +282,7 @@ pub fn by_job(stages: [Stage], job_count: Size) -> List<List<Size>> {
   claim result.size == job_count and are_by_job(result, stages)
 
   var job_stages = List.filled(job_count, List<Size>())
-  for id, stage in stages {
-    invariant job_stages.size == job_count and are_by_job(job_stages, stages[..id])
-
-    job_stages[stage.job].push(id)
-  }
+  for id, stage in stages { job_stages[stage.job].push(id) }
 
   job_stages
 }

@@ -102,9 +102,10 @@ fn Sweep.widest_from(self, start: Size, most: Size) -> Stretch {
 
   var count = most
   for at, job in @jobs {
+    // The jobs so far all fit, and one more column would be too many for one of them.
     invariant 1 <= count <= most
-      and every done in @jobs[..at] { done.fits(@from.stretch(start, count), @stock) }
-    invariant count == most or @is_full(@from.stretch(start, count))
+      and (every done in @jobs[..at] { done.fits(@from.stretch(start, count), @stock) })
+      and (count == most or @is_full(@from.stretch(start, count)))
 
     if @fits(job.value, start, count) { continue }
     count = count.partition_point(fewer => @fits(job.value, start, fewer + 1))

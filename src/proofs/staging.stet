@@ -51,16 +51,6 @@ spec fn are_split_up_to(stages: [Stage], jobs: [Job], cuts: [List<Stretch>], end
     }
 }
 
-proof fn one_more_job(stages: [Stage], own: [Stage], jobs: [Job], cuts: [List<Stretch>], id: Size) {
-  require id < jobs.size,
-    are_split_up_to(stages, jobs, cuts, id),
-    are_split_from(own, id, jobs[id], cuts)
-  claim are_split_up_to(stages + own, jobs, cuts, id + 1)
-
-  prove make_up(stages + own, id, jobs[id])
-  prove every done, job in jobs[..id] { make_up(stages + own, done, job) }
-}
-
 proof fn are_all_split(stages: [Stage], jobs: [Job], cuts: [List<Stretch>]) {
   require are_cuts_for(cuts, jobs), are_split_up_to(stages, jobs, cuts, jobs.size)
   claim are_stages_of(stages, jobs)
@@ -162,9 +152,7 @@ proof fn finds_or_stops(
   prove every next in jobs[id].after {
     if comes_within(jobs, first, next, steps - 1) { is_found(first, firsts, stage, stages, jobs) }
   } by {
-    if stops_search(next, stage, stages, jobs) {
-      counts_as_first(jobs, first, next, Steps { count: steps - 1 })
-    } else {
+    if not stops_search(next, stage, stages, jobs) {
       finds_or_stops(first, next, steps - 1, firsts, stage, stages, jobs)
     }
   }
@@ -185,8 +173,6 @@ proof fn one_step_further(jobs: [Job], first: Size, next: Size, id: Size, steps:
   } by {
     one_step_further(jobs, first, next, each, steps - 1)
   }
-
-  prove comes_within(jobs, first, next, steps)
 }
 
 // Each job that a search finds is named by the job that it began at, or by one that it found

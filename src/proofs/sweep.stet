@@ -66,11 +66,6 @@ proof fn Sweep.needs_one_for_each(self, stretches: [Stretch], other: [Stretch]) 
   require @can_be_cut_into(other)
   claim stretches.size <= other.size
 
-  prove every stretch in stretches {
-    0 <= holder(other, @from.first_of(stretch)) < other.size
-      and other[holder(other, @from.first_of(stretch))].has(@from.first_of(stretch))
-  }
-
   pigeonhole_in_range(stretches, stretch => holder(other, @from.first_of(stretch)), 0, other.size)
 }
 
