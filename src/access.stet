@@ -3,6 +3,8 @@ import ./layout
 import ./scaffold { Cell, Towers, poles_per_lone_bay, poles_standing }
 import ./sweep { Stretch }
 
+part proofs/access
+
 // A platform serves the section behind it, and `reach` more to each side on the same level.
 pub spec fn has_platform_for(towers: Towers, section: Cell, reach: Int) -> Bool {
   any column in 0..towers.heights.size {
@@ -76,37 +78,6 @@ pub spec fn Access.is_costliest(self, column: Int, poles: Int) -> Bool {
         and (if each < column and stock == poles - 1 { fits })
         and (if each == column and stock < poles { not fits })
     }
-  }
-}
-
-// A column by itself takes one tower, as tall as its top section.
-pub proof fn Access.top_left_is_costliest(self) {
-  require not @sections.is_empty()
-  claim @is_costliest(@sections[0].column, poles_per_lone_bay * (@sections[0].level + 1))
-
-  spec top = @sections[0]
-  prove every column: Size {
-    every stock: Size {
-      if stock >= poles_per_lone_bay * (top.level + if column < top.column { 0 } else { 1 }) {
-        @fits(Stretch { left: column, right: column }, stock)
-      }
-    }
-  } by {
-    @one_tower_will_do(column, top.level + if column < top.column { 0 } else { 1 }, stock)
-  }
-}
-
-proof fn Access.one_tower_will_do(self, column: Size, height: Int, stock: Size) {
-  require height >= 0, poles_per_lone_bay * height <= stock
-  require every section in @sections {
-    if section.column == column { section.level < height }
-  }
-
-  claim @fits(Stretch { left: column, right: column }, stock)
-
-  if @has_column(column) {
-    spec tower = Towers { heights: @bays.heights.map(_ => Size(0)).with_item_at(column, height) }
-    scaffold.poles_go_with_bays(tower)
   }
 }
 
