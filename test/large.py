@@ -5,7 +5,7 @@ import os
 import subprocess
 
 
-def write_site(jobs, poles, bays_per_day):
+def write_site(jobs, poles, bays_per_day, sweeps=()):
     site = {
         "name": "The Long Block",
         "start": "2027-03-01",
@@ -13,13 +13,14 @@ def write_site(jobs, poles, bays_per_day):
         "bays_per_day": bays_per_day,
         "front": ["WW#W" * 50] * 40,
         "jobs": jobs,
+        "sweeps": sweeps,
     }
     with open("site.json", "w") as file:
         json.dump(site, file)
 
 
-def plan(jobs, poles, bays_per_day):
-    write_site(jobs, poles, bays_per_day)
+def plan(jobs, poles, bays_per_day, sweeps=()):
+    write_site(jobs, poles, bays_per_day, sweeps)
     command = [os.environ["PROGRAM"], "site.json", "--diary"]
     printed = subprocess.check_output(command, text=True, timeout=45)
     assert printed.count("  work    job") == sum(job["days"] for job in jobs)
@@ -50,3 +51,13 @@ assert refused.stderr.endswith("more than 3,650 days: 'Sign' can't begin before 
 # The search for a job's towers is longest if it covers the whole front and has a long reach.
 whole_front = [{"name": f"job {n}", "days": 1 + n % 9, "reach": 1 + n % 200} for n in range(1000)]
 plan(whole_front, poles=20000, bays_per_day=300)
+
+# Ten jobs follow each other along the whole front, a column at a time, in 2,000 stages.
+names = [f"job {n}" for n in range(10)]
+trades = [{"name": name, "days": 200, "after": names[:n][-1:]} for n, name in enumerate(names)]
+plan(trades, poles=900, bays_per_day=80, sweeps=[{"jobs": names, "from": "right", "width": 1}])
+
+# Sharing out the most days that a job can have doesn't hold up its refusal.
+write_site([{**job, "days": 3652425} for job in trades], 900, 80, [{"jobs": names}])
+refused = subprocess.run(command, capture_output=True, text=True, timeout=45)
+assert refused.returncode == 1 and refused.stderr.endswith("more than 3,650 days\n")
