@@ -52,6 +52,7 @@ the first such job and its date.
 | `poles` | The stock. A bay covers one section and takes 3 poles, plus 2 uprights on each side, which it shares with a bay next to it. So one bay takes 7, and two side by side take 12 |
 | `bays_per_day` | How many bays the crew can move in a day, up and down together |
 | `week`, `days_off` | Optional: the weekdays that are worked (`"mon"` to `"fri"` if left out), and dates that aren't |
+| `sweeps` | Optional: jobs that move along the front together, as described below |
 
 | Field of a job | Meaning |
 |-|-|
@@ -62,25 +63,76 @@ the first such job and its date.
 | `after`, `not_before` | The names of the jobs that come first, and its earliest date |
 | `paint`, `trim` | CSS colors that it leaves on the walls or roof, and on the woodwork |
 
+## Moving along the front in stages
+
+A job needs all its bays at once, unless it's in a sweep. examples/long-terrace.json roofs, renders
+and paints 24 columns with poles for only nine, by doing all three jobs there and then moving along:
+
+    "sweeps": [{ "jobs": ["Roof", "Render", "Paint"] }]
+
+| Field of a sweep | Meaning |
+|-|-|
+| `jobs` | The names of its jobs, in any order. A job can be in only one sweep |
+| `from` | Optional: the end that it starts from, `"left"` (the default) or `"right"` |
+| `width` | Optional: the most columns in a stage, counting open air |
+
+Each stage begins at the next column where one of the jobs has a section, and takes as many columns
+as it can while each job's sections there fit the stock. A job skips a stage where it has none. Each
+of its stages gets one of its days, and the rest go one at a time to the stage with the most
+sections per day, or the earlier on a tie. So a job is refused if it has fewer days than stages, or
+if one column alone needs too many poles.
+
+A job's stage waits for the job's date and its earlier stages. It also waits for every job that
+comes first, directly or through others: up to and including the same stage if that job is in the
+same sweep, and otherwise for all of it. A job may pause between stages, but never within one. The
+notice and the diary name each stage by its columns:
+
+    Job                    Work  When
+    Roof                12 days  Tue 9 Mar 2027 to Fri 7 May 2027
+      columns 1 to 9     5 days  Tue 9 Mar 2027 to Mon 15 Mar 2027
+      columns 10 to 18   4 days  Mon 12 Apr 2027 to Thu 15 Apr 2027
+      columns 19 to 24   3 days  Wed 5 May 2027 to Fri 7 May 2027
+
+The widest stages aren't always the quickest. Nine columns take 188 of the terrace's 190 poles, so
+most of the next stage can't rise until the work on this one is done. A smaller `width` leaves poles
+in the yard, and the next stage rises during the work. With this, the terrace takes 52 days in place
+of 81:
+
+    "sweeps": [{ "jobs": ["Roof", "Render", "Paint"], "width": 4 }]
+
 ## What's proved
 
 **Reading a site file** (src/reading.stet and src/site.stet):
 
 - The front has exactly the sections that are drawn.
 - A job covers exactly the sections that are drawn within its `columns` and `floors` and are of its
-  kinds. It has the days, reach, date, colors and earlier jobs that the file gives it.
+  kinds. It has the days, reach, date, colors, earlier jobs and sweep that the file gives it.
 - A date is worked exactly if its weekday is in `week` and it isn't in `days_off`.
-- In a site that's accepted, every job has sections and fits the stock, and no jobs wait in a circle.
-- A job is refused for too few poles only if no scaffold within the stock could reach all its
-  sections at once, and the refusal has the fewest poles that would do.
-- A file is refused for no jobs, a repeated or unknown name, a job past the edge or one with no
-  sections only if that's so.
+- In a site that's accepted, every stage has sections and fits the stock, and no jobs wait in a
+  circle. A job outside any sweep is one stage.
+- A job outside any sweep is refused for too few poles only if no scaffold within the stock could
+  reach all its sections at once, and the refusal has the fewest poles that would do.
+- A job in a sweep is refused for poles only if one column alone needs too many. The refusal has its
+  costliest column, the leftmost on a tie, and the fewest poles that would do there.
+- A file is refused for no jobs, a repeated or unknown name in `jobs` or `sweeps`, a job past the
+  edge or one with no sections only if that's so.
 
-These start from the decoded JSON. Decoding it, the defaults for `week`, `days_off`, `reach` and
-`after`, which character stands for which kind, that a circle which is refused is a real one, and
-that reading never crashes are only tested.
+These start from the decoded JSON. Decoding it, the defaults for `week`, `days_off`, `reach`,
+`after` and `from`, which character stands for which kind, that a circle which is refused is a real
+one, and that reading never crashes are only tested.
 
-**A job's bays,** taken by themselves (src/access.stet):
+**Stages** (src/sweep.stet and src/splitting.stet):
+
+- Each section of a job is in exactly one of its stages, and their days add up to the job's. They
+  have the job's reach and date.
+- A sweep's stages follow each other from its `from` end, keep within its `width` and fit the stock,
+  and it couldn't be cut into fewer that do.
+
+That the cutting is given the file's `jobs`, `from` and `width`, which of the shortest cuts it
+picks, how many days each stage gets, and when a job is refused for too few days are only tested. So
+is that stages are planned just as separate jobs would be, which is compared day by day.
+
+**A stage's bays,** taken by themselves (src/access.stet):
 
 - They reach all its sections, and no scaffold could do that with fewer poles.
 
@@ -89,35 +141,40 @@ are only tested.
 
 **Every schedule** (src/promises.stet and src/schedule.stet):
 
-- No job runs without a platform within reach of each of its sections, at both ends of the day.
+- No stage runs without a platform within reach of each of its sections, at both ends of the day.
 - No bay stands without bays beneath it, down to the ground.
 - Poles standing plus poles in the yard equal the stock.
-- A job's platforms, and the bays under them, stay up from its first day to its last.
-- No job runs before its date, or before the jobs that come first have had all their days.
-- A job never sits out a working day when its date has come, the jobs before it are finished and
+- A stage's platforms, and the bays under them, stay up from its first day to its last.
+- No stage runs before its job's date, or before all that it waits for, as described above, is
+  finished.
+- No job works on a section until every job that comes first, directly or through others, has
+  finished its work in that column.
+- A stage never sits out a working day when its date has come, all that it waits for is finished and
   its bays all stand in the morning.
-- Once a job has begun, it runs on every working day until it's done.
+- Once a stage has begun, it runs on every working day until it's done.
 - The crew moves no more than `bays_per_day`, and nothing happens on a day that isn't worked.
-- Every job gets exactly its days, and the schedule ends on the day that the last bay comes down.
+- Every stage, and so every job, gets exactly its days, and the schedule ends on the day that the
+  last bay comes down.
 - The works never stall. Once every job's date has come, they take no more working days than doing
-  the jobs one at a time would, with a whole day to raise each bay and another to strike it.
+  the stages one at a time would, with a whole day to raise each bay and another to strike it.
 - No schedule is longer than 3,650 days.
 - Scheduling never crashes or hangs, given enough memory. Any site that's accepted gets a schedule,
-  unless doing its jobs one at a time in that way would reach the 3,650th day or the end of the year
-  9999. A refusal is for whichever of those comes first.
+  unless doing its stages one at a time in that way would reach the 3,650th day or the end of the
+  year 9999. A refusal is for whichever of those comes first.
 - A refusal for length has the first job in the file whose date is past the 3,650th day, if there is
   one, and that date.
 
-Doing the jobs one at a time is a loose bound, and doesn't show that a schedule is a good one. That
-works are refused only if their own schedule is too long, and the refusal's words, are only tested.
-Schedules come from rules of thumb, which NOTES.md lists, and aren't always the shortest possible.
-Those rules, such as when a head start begins, and that no bay is raised in vain, are only tested.
+Doing the stages one at a time is a loose bound, and doesn't show that a schedule is a good one.
+That works are refused only if their own schedule is too long, and the refusal's words, are only
+tested. Schedules come from rules of thumb, which NOTES.md lists, and aren't always the shortest
+possible. Those rules, such as when a head start begins, and that no bay is raised in vain, are only
+tested.
 
 **The days behind the notice** (src/plan.stet):
 
 - The periods under poles, for the front and for each column, hold exactly the days on which a bay
   stands there in the morning or the evening, and add up to that many days.
-- A job's period runs from its first day of work to its last.
+- A job's period, and each of its stages', runs from its first day of work to its last.
 - The largest day is the first that ends with the most bays.
 
 Putting those into words is only tested, against a notice that's worked out another way.
@@ -125,7 +182,8 @@ Putting those into words is only tested, against a notice that's worked out anot
 The diary and the pictures are only tested. The diary is replayed bay by bay, for support, poles,
 platforms, `bays_per_day` and working days, and each frame's sections, bays, workers and dates are
 compared with the site and its schedule. Those tests, and the notice's, draw sites of up to 9
-columns, 6 floors and 10 jobs, with any weekday for the start, any working week and days off.
+columns, 6 floors and 10 jobs, with up to two sweeps, any weekday for the start, any working week
+and days off.
 
 **Saving** (src/main.stet): the time-lapse is saved only after the system has said that it isn't the
 site file, with the folder for stills already made. That a still doesn't replace it, that two runs
