@@ -8,7 +8,7 @@ None.
 2. No bay stands without support beneath it.
 3. Poles standing plus poles in the yard always equal the stock.
 4. A bay never comes down while work above it depends on it.
-5. No job begins before its date. No stage begins before its job's earlier stages are finished, and so is every job that comes first, directly or through others: up to and including that stage if it's in the same sweep, and otherwise all of it.
+5. No job begins before its date. A stage waits for its job's earlier stages, and for every job that comes first, directly or through others: up to and including that stage if it's in the same sweep, and otherwise for all of it.
 6. The crew never moves more bays than it can in a day, and nobody works on a day off.
 7. Every job gets all its days, and then the last pole goes back to the yard.
 8. A job is refused for too few poles only if no scaffold within the stock could reach all its sections at once or, in a sweep, those of one column.
