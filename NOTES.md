@@ -1,7 +1,8 @@
 # Notes
 
 ## Open questions
-None.
+- What should become of a job that can't be reached without a bay in a doorway, such as the roof over a `keep_clear` column with a reach of 0? The ticket says that jobs keep their sections, but a bay can't hang over the gap (rule 2) and the job can't go without a platform (rule 1). For now the site is refused. Bridging a doorway would need the owner to change rule 2, and to say what a bridge takes.
+- May a tower stand beyond its job's own columns, to keep a doorway clear? For now it may, if there's no other way to reach a section, as the ticket asks for the fewest poles and rule 8 allows no refusal for them. It may then stand outside a neighbor's part of the front.
 
 ## Rules that always hold
 1. No job runs without a platform within reach.
@@ -19,8 +20,9 @@ None.
 13. A stage never sits out a working day when its date has come, all that it waits for is finished and its bays all stand in the morning.
 14. Each section of a job is in exactly one of its stages, their days add up to the job's, and no sweep could be cut into fewer stages.
 15. No job works on a section until every job that comes first has finished its work in that column.
+16. No bay ever stands in a doorway that's kept clear, and so none stands above one.
 
-A job outside any sweep has one stage, which is all of it.
+A job outside any sweep has one stage, which is all of it. In rules 8, 9 and 14, only a scaffold that leaves the doorways clear counts.
 
 ## Other rules
 - Work dates are the earliest allowed: the site's first day, its working week and days off, and a day before which a job can't begin.
@@ -28,8 +30,9 @@ A job outside any sweep has one stage, which is all of it.
 - A job's stages are planned as separate jobs, listed in its place, would be. So the rules below on bays, turns and head starts apply to each stage by itself.
 - A job that skips a stage still passes on the order of the jobs before it, but its own date doesn't hold back that stage of the jobs after it.
 - Any number of jobs may run at once, even on one section. The builder keeps two jobs apart by putting one after the other.
-- A job's bays are those that reach all its sections with the fewest poles, counted by themselves with their supports, whatever stands for other jobs. Ties go to the layout with fewer bays, and then to the one that's taller in the rightmost column where they differ.
-- No tower stands left of its job's leftmost section or right of its rightmost. A tower may rise in front of open air.
+- A job's bays are those that reach all its sections with the fewest poles and leave the doorways clear, counted by themselves with their supports, whatever stands for other jobs. Ties go to the layout with fewer bays, and then to the one that's taller in the rightmost column where they differ.
+- No tower stands left of its job's leftmost section or right of its rightmost, unless doorways put that section out of reach of every column between them where a tower may stand. Then one may stand in the nearest free column on that side, but never past the end of the front. A tower may rise in front of open air.
+- A job is refused with 1 if every column within reach of one of its sections is kept clear, whatever the floor, the stock or the sweep. The refusal names the job, the leftmost such section's column and `keep_clear`, and comes before that job's lack of poles.
 - A job needs all its bays at once. It can start on the working day after they're up and the jobs before it are finished.
 - Scaffolding goes up just in time for a job, so the front may stay bare after the start, or between jobs.
 - A job that can run on the bays that stand goes ahead, even of one that has waited longer for those poles, has more work behind it or has a head start. This goes on down a chain of any length, with or without `after`, even if the works end later for it. A job that can't run that day waits its turn, and its bays may be struck for another.
@@ -44,6 +47,7 @@ A job outside any sweep has one stage, which is all of it.
 - A section looks worn until a job finishes it. A job works from the top left of the stage in hand, whichever end its sweep starts from.
 - If the stock is over 256, each pole in the yard's rack stands for several. The sign has the true count.
 - An unknown field in the site file is refused, and so is a job of more days than the years 0 to 9999 have. The file's faults are reported before the length of the works.
+- A `keep_clear` column outside the front is reported before any job is checked, and the first in the list is named.
 - A wrong name in `sweeps` is reported before any job's lack of poles, and too few days for a job's stages after the file's other faults. If several jobs lack poles, or several lack days, the first in the site's `jobs` is named.
 - The 3,650 days are calendar days, with `start` as the first, whether or not anything stands on them. If the last bay wouldn't be down by the last of them, the refusal names the first job in the file whose own date is past that day, if there is one, with the date as the file has it. It prints and saves nothing else, and takes no more time or memory than planning 3,650 days.
 - Works that would pass the year 9999 before that limit are refused for the year. If the 3,650th day is the last of 9999, they're refused for the limit.
