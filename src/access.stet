@@ -1,5 +1,6 @@
 // Derives the bays that a job needs from the wall sections that it works on.
 import ./layout
+import ./pavement { Pavement }
 import ./scaffold { Cell, Towers, poles_per_lone_bay, poles_standing }
 import ./sweep { Stretch }
 
@@ -21,25 +22,31 @@ pub spec fn reaches_all(towers: Towers, sections: [Cell], reach: Int) -> Bool {
 pub type Access {
   pub readonly sections: List<Cell>,  // These are in the order of work, from the top left.
   pub readonly reach: Size,
+  pub readonly pavement: Pavement,
   pub readonly bays: Towers,
 }
+  claim @bays.heights.size == @pavement.width() and @pavement.allows(@bays)
   claim every section in @sections { has_platform_for(@bays, section, @reach) }
   claim every section in @sections { section.column < @bays.heights.size }
   claim every section in @sections {
     (-@sections[0].level, @sections[0].column) <= (-section.level, section.column)
   }
-  // No scaffold could do the job with fewer poles, even one that stood outside the job's columns.
+  // No scaffold that leaves the doorways clear could do the job with fewer poles, even one that
+  // stood outside the job's columns.
   claim every other: Towers {
-    if reaches_all(other, @sections, @reach) { poles_standing(@bays) <= poles_standing(other) }
+    if reaches_all(other, @sections, @reach) and @pavement.allows(other) {
+      poles_standing(@bays) <= poles_standing(other)
+    }
   }
 
-pub fn Access.new(width: Size, sections: [Cell], reach: Size) -> Access {
-  require sections.all(section => section.column < width)
+pub fn Access.new(pavement: Pavement, sections: [Cell], reach: Size) -> Access {
+  require sections.all(section => section.column < pavement.width())
+  proved require every section in sections { pavement.can_reach(section.column, reach) }
   claim is_permutation(result.sections, sections) and result.reach == reach
-  claim result.bays.heights.size == width
+  claim result.pavement == pavement
 
   ordered = sections.sorted_by(section => (-section.level, section.column))
-  var needs = Towers.bare(width)
+  var needs = Towers.bare(pavement.width())
   for at, section in ordered {
     invariant every done in ordered[..at] { done.level < needs.heights[done.column] }
     invariant every column, need in needs.heights {
@@ -49,17 +56,18 @@ pub fn Access.new(width: Size, sections: [Cell], reach: Size) -> Access {
     needs.heights[section.column] = max(needs.heights[section.column], section.level + 1)
   }
 
-  Access { sections: ordered, reach, bays: layout.cheapest(needs, reach) }
+  Access { sections: ordered, reach, pavement, bays: layout.cheapest(needs, reach, pavement) }
 }
 
 pub spec fn Access.has_column(self, column: Int) -> Bool {
   any section in @sections { section.column == column }
 }
 
-// Some scaffold within the stock reaches all the sections in these columns.
+// Some scaffold within the stock reaches all the sections in these columns, and leaves the doorways
+// clear.
 pub spec fn Access.fits(self, stretch: Stretch, stock: Size) -> Bool {
   any towers: Towers {
-    poles_standing(towers) <= stock and every section in @sections {
+    poles_standing(towers) <= stock and @pavement.allows(towers) and every section in @sections {
       if stretch.has(section.column) { has_platform_for(towers, section, @reach) }
     }
   }
@@ -86,7 +94,7 @@ pub spec fn Access.is_part_of(self, whole: Access, stretch: Stretch) -> Bool {
     @sections.has(cell) == (whole.sections.has(cell) and stretch.has(cell.column))
   })
     and @reach == whole.reach
-    and @bays.heights.size == whole.bays.heights.size
+    and @pavement == whole.pavement
     and every stock: Size {
       (poles_standing(@bays) <= stock) == whole.fits(stretch, stock)
     }
@@ -96,7 +104,7 @@ pub spec fn Access.is_part_of(self, whole: Access, stretch: Stretch) -> Bool {
 pub fn Access.within(self, stretch: Stretch) -> Access {
   claim result.is_part_of(self, stretch)
 
-  Access.new(@bays.heights.size, @sections.filter(section => stretch.has(section.column)), @reach)
+  Access.new(@pavement, @sections.filter(section => stretch.has(section.column)), @reach)
 }
 
 // Finds the nearest bay from which a section can be worked on.

@@ -1,5 +1,11 @@
-fn heights(width: Size, sections: [(Size, Size)], reach: Size) -> List<Size> {
-  Access.new(width, sections.map(((column, level)) => Cell { column, level }), reach).bays.heights
+fn heights(
+  width: Size,
+  sections: [(Size, Size)],
+  reach: Size,
+  doorways: [Size] = [],
+) -> List<Size> {
+  cells = sections.map(((column, level)) => Cell { column, level })
+  Access.new(Pavement.new(width, doorways), cells, reach).bays.heights
 }
 
 test "a high section gets a platform and every bay under it" {
@@ -36,15 +42,53 @@ test "of two layouts with equally few poles, the one with fewer bays is taken" {
   expect heights(6, [(0, 6), (3, 6), (5, 1)], 1) == [0, 7, 0, 0, 7, 0]
 }
 
-// Tries every layout within the job's columns whose towers end on the floor of some section. Any
-// other tower has a top bay that serves nothing.
-fn best_of_all_layouts(width: Size, sections: [(Size, Size)], reach: Size) -> List<Size> {
+test "towers stand aside for a doorway, even for work high above it" {
+  expect heights(3, [(0, 0), (1, 0), (2, 0)], 1, doorways: [1]) == [1, 0, 1]
+  expect heights(3, [(0, 0), (1, 3), (2, 0)], 1, doorways: [1]) == [1, 0, 4]
+  expect heights(3, [(0, 3), (1, 3), (2, 0)], 1, doorways: [1]) == [4, 0, 1]
+}
+
+test "a tower stands beyond the job only if none of the job's own columns will do" {
+  expect heights(5, [(1, 0), (2, 0)], 2, doorways: [2]) == [0, 1, 0, 0, 0]
+  expect heights(5, [(2, 0), (3, 0)], 2, doorways: [2]) == [0, 0, 0, 1, 0]
+  expect heights(5, [(1, 0), (3, 0)], 1, doorways: [2, 3]) == [0, 1, 0, 0, 1]
+  expect heights(5, [(1, 0), (3, 0)], 1, doorways: [1, 2]) == [1, 0, 0, 1, 0]
+}
+
+test "work on a doorway is done from the nearest free column, the right one on a tie" {
+  expect heights(5, [(2, 1)], 1 << 56, doorways: [2]) == [0, 0, 0, 2, 0]
+  expect heights(5, [(2, 1)], 1, doorways: [2, 3]) == [0, 2, 0, 0, 0]
+  expect heights(5, [(4, 1)], 3, doorways: [4]) == [0, 0, 0, 2, 0]
+}
+
+// Lists the columns where NOTES.md lets a job's towers stand.
+fn places_for(width: Size, columns: [Size], reach: Size, doorways: [Size]) -> List<Size> {
+  (some(left), some(right)) = (columns.min(), columns.max()) else return []
+  free = Towers.bare(width).columns().filter(at => not doorways.has(at))
+  own = free.filter(at => left <= at <= right)
+  var places = copy own
+  if own.all(at => at - left > reach) { places.extend(free.filter(at => at < left).last_items(1)) }
+  if own.all(at => right - at > reach) {
+    places.extend(free.filter(at => at > right).first_items(1))
+  }
+
+  places
+}
+
+// Tries every layout in those places whose towers end on the floor of some section. Any other tower
+// has a top bay that serves nothing.
+fn best_of_all_layouts(
+  width: Size,
+  sections: [(Size, Size)],
+  reach: Size,
+  doorways: [Size] = [],
+) -> List<Size> {
+  places = places_for(width, sections.map(((column, _)) => column), reach, doorways)
   tops = Set.of(sections.map(((_, level)) => Size(level + 1)))
   var layouts: List<List<Size>> = [[]]
   for at in 0..width {
-    is_inside = sections.any(each => each.0 <= at) and sections.any(each => each.0 >= at)
     var choices: List<Size> = [0]
-    if is_inside { choices.extend(tops.keys()) }
+    if places.has(at) { choices.extend(tops.keys()) }
     layouts = layouts.flat_map(start => choices.map(height => start + [height]))
   }
 
@@ -54,7 +98,7 @@ fn best_of_all_layouts(width: Size, sections: [(Size, Size)], reach: Size) -> Li
 
   layouts.min_by(layout => {
     (Towers { heights: layout }.poles(), layout.sum(), layout.reversed().map(height => -height))
-  }) else panic("a tower in every column would do")
+  }) else panic("a tower in every place would do")
 }
 
 type Column = Int where 0 <= it < 7
@@ -66,5 +110,23 @@ test "any job gets the best of all layouts" (levels: [Level; 3], places: [(Colum
   sections: List<(Size, Size)> = places.map(((column, at)) => (column, levels[at]))
   for reach in [0, 1, 2, 3, 7] {
     expect heights(7, sections, reach) == best_of_all_layouts(7, sections, reach)
+  }
+}
+
+test "any job gets the best of all layouts that leave the doorways clear" (
+  levels: [Level; 3],
+  places: [(Column, Choice)],
+  is_doorway: [Bool; 7],
+) {
+  columns = Towers.bare(7).columns()
+  doorways = columns.filter(at => is_doorway[at])
+  for reach in [0, 1, 2, 3, 7] {
+    sections: List<(Size, Size)> = places
+      .filter(
+        ((column, _)) => columns.any(at => not is_doorway[at] and (at - column).abs() <= reach)
+      )
+      .map(((column, at)) => (column, levels[at]))
+    expect heights(7, sections, reach, doorways)
+      == best_of_all_layouts(7, sections, reach, doorways)
   }
 }

@@ -3,6 +3,7 @@
 // A tower that's worth having serves a run of columns that no other does, and is just tall enough
 // for them. So the best layout is its rightmost tower added to a best layout for the columns before
 // that tower's run. The search builds those up, allowing towers in one more column at each step.
+import ./pavement { Pavement }
 import ./scaffold {
   Towers, poles_for_tower, poles_per_lone_bay, poles_per_side, poles_standing, poles_up_to,
 }
@@ -20,17 +21,28 @@ pub spec fn meets(towers: Towers, needs: Towers, reach: Int) -> Bool {
 
 // Ties go to the layout with fewer bays, and then to the one that's taller in the rightmost column
 // where they differ.
-pub fn cheapest(needs: Towers, reach: Size) -> Towers {
-  claim result.heights.size == needs.heights.size and meets(result, needs, reach)
-  claim every rival: Towers {
-    if meets(rival, needs, reach) { poles_standing(result) <= poles_standing(rival) }
+pub fn cheapest(needs: Towers, reach: Size, pavement: Pavement) -> Towers {
+  require pavement.width() == needs.heights.size
+  proved require every column, need in needs.heights {
+    need == 0 or pavement.can_reach(column, reach)
   }
 
-  first = needs.heights.find_where(height => height > 0) else return needs
-  last = needs.heights.find_last_where(height => height > 0) else return needs
-  search = Search.new(needs, reach, first, last)
+  claim result.heights.size == needs.heights.size and meets(result, needs, reach)
+  claim pavement.allows(result)
+  claim every rival: Towers {
+    if meets(rival, needs, reach) and pavement.allows(rival) {
+      poles_standing(result) <= poles_standing(rival)
+    }
+  }
+
+  left = needs.heights.find_where(height => height > 0) else return needs
+  right = needs.heights.find_last_where(height => height > 0) else return needs
+  first = pavement.free_to_left(left) else left
+  end = last_place(pavement, left, right, reach)
+  last = max(right, end)
+  search = Search.new(needs, reach, pavement, first, last)
   var step = Step { from: first, bests: [] }
-  for column in first..last + 1 {
+  for column in first..end + 1 {
     // No scaffold in the columns so far beats the layouts that have been kept.
     invariant search.is_finished(step, column - 1)
 
@@ -39,7 +51,7 @@ pub fn cheapest(needs: Towers, reach: Size) -> Towers {
 
   best = step.best_for(last).overall
   towers = best.towers(needs.heights.size)
-  prove search.is_best(best.value, last, last)
+  prove search.is_best(best.value, end, last)
   proof best.has_true_count(towers, towers.heights.size - 1)
   prove every rival: Towers {
     if meets(rival, needs, reach) { best.poles <= poles_standing(rival) }
@@ -50,8 +62,24 @@ pub fn cheapest(needs: Towers, reach: Size) -> Towers {
   towers
 }
 
+// The rightmost column to try, for work that lies between `left` and `right`. Ties go to the right,
+// so a column beyond the work is tried only if none of its own will do.
+fn last_place(pavement: Pavement, left: Size, right: Size, reach: Size) -> Size {
+  if pavement.free_to_left(right) is some(own) and own >= max(left, right - reach) { return own }
+  pavement.free_to_right(right) else right
+}
+
 // A layout's rightmost tower, with those to its left, which it shares with many other layouts.
-type Layout { column: Int, height: Size, rest: Frozen<Layout>?, poles: Int, bays: Int }
+type Layout {
+  column: Int,
+  height: Size,
+  rest: Frozen<Layout>?,
+  // One of its towers is in a doorway. It's kept only until a column to its right offers a way
+  // round.
+  blocks: Bool,
+  poles: Int,
+  bays: Int,
+}
   claim if @rest is some(rest) {
     -1 <= rest.column < @column
       and @poles
@@ -63,10 +91,10 @@ type Layout { column: Int, height: Size, rest: Frozen<Layout>?, poles: Int, bays
   }
 
 fn Layout.bare() -> Frozen<Layout> {
-  Frozen.of(Layout { column: -1, height: 0, rest: none, poles: 0, bays: 0 })
+  Frozen.of(Layout { column: -1, height: 0, rest: none, blocks: false, poles: 0, bays: 0 })
 }
 
-fn add_tower(rest: Frozen<Layout>, column: Size, height: Size) -> Frozen<Layout> {
+fn Search.add_tower(self, rest: Frozen<Layout>, column: Size, height: Size) -> Frozen<Layout> {
   require rest.column < column
   claim result.column <= column
   claim every each in 0..column + 1 {
@@ -76,7 +104,8 @@ fn add_tower(rest: Frozen<Layout>, column: Size, height: Size) -> Frozen<Layout>
   if height == 0 { return rest }
   beside = if rest.column == column - 1 { rest.height } else { 0 }
   poles = rest.poles + poles_for_tower(height, beside)
-  Frozen.of(Layout { column, height, rest, poles, bays: rest.bays + height })
+  blocks = rest.blocks or @pavement.is_doorway[column]
+  Frozen.of(Layout { column, height, rest, blocks, poles, bays: rest.bays + height })
 }
 
 fn Layout.towers(self, width: Size) -> Towers {
@@ -100,8 +129,10 @@ fn Layout.towers(self, width: Size) -> Towers {
 
 // `rightmost` wins a tie, so it must be the one that's taller on the right.
 fn better(take rightmost: Frozen<Layout>, take other: Frozen<Layout>) -> Frozen<Layout> {
-  if (other.poles, other.bays) < (rightmost.poles, rightmost.bays) { other } else { rightmost }
+  if other.cost() < rightmost.cost() { other } else { rightmost }
 }
+
+fn Layout.cost(self) -> (Bool, Int, Int) { (@blocks, @poles, @bays) }
 
 // The best layouts that serve a target column and all those to its left.
 data Best {
@@ -121,6 +152,7 @@ fn Step.best_for(self, target: Int) -> read Best { @bests[target - @from] }
 type Search {
   needs: Towers,
   reach: Size,
+  pavement: Pavement,
   first: Size,
   last: Size,
   // For each column, this is the nearest to its left that needs a taller tower, or else -1.
@@ -129,10 +161,11 @@ type Search {
   claim @first <= @last < @needs.heights.size and @taller.size == @needs.heights.size
   claim every column, left in @taller { is_nearest_taller(@needs, left, column) }
 
-fn Search.new(needs: Towers, reach: Size, first: Size, last: Size) -> Search {
+fn Search.new(needs: Towers, reach: Size, pavement: Pavement, first: Size, last: Size) -> Search {
   require first <= last < needs.heights.size
   claim result.needs == needs
     and result.reach == reach
+    and result.pavement == pavement
     and result.first == first
     and result.last == last
 
@@ -147,7 +180,7 @@ fn Search.new(needs: Towers, reach: Size, first: Size, last: Size) -> Search {
     taller.push(left)
   }
 
-  Search { needs, reach, first, last, taller }
+  Search { needs, reach, pavement, first, last, taller }
 }
 
 fn Search.next_step(self, previous: Step, column: Size) -> Step {
@@ -193,13 +226,13 @@ fn Search.best_at_edge(
   // The lowest tower that serves the target also serves all the columns between it and `missed`.
   height = @needs.heights[target]
   missed = max(@taller[target], step.from - 1)
-  if missed < @first { return add_tower(Layout.bare(), column, height) }
+  if missed < @first { return @add_tower(Layout.bare(), column, height) }
   if column == @first { return step.best_for(missed).at_edge }
 
   // `missed` is served by the tower next door, by one further off, or by making this one taller.
   var best = better(
-    add_tower(previous.best_for(missed).at_edge, column, height),
-    add_tower(previous.best_for(missed).overall, column, height),
+    @add_tower(previous.best_for(missed).at_edge, column, height),
+    @add_tower(previous.best_for(missed).overall, column, height),
   )
   if step.has(missed) { best = better(step.best_for(missed).at_edge, best) }
   prove every rival: Towers { @beats_at_edge(best.poles, rival, column, target) } by {

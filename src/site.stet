@@ -6,6 +6,7 @@ import time { Date }
 import ./access { Access, has_platform_for, reaches_all }
 import ./calendar { Calendar, Week, weekday_on }
 import ./front { Front, Kind }
+import ./pavement { Pavement }
 import ./scaffold { Cell, Towers, poles_per_lone_bay, poles_standing }
 import ./staging { Stage }
 import ./sweep { End, Stretch, Sweep }
@@ -284,7 +285,9 @@ fn SiteFile.cuts(self, jobs: [Job]) -> List<List<Stretch>> {
 
 fn Job.check_fits(self, stock: Size) {
   claim succeeds == any towers: Towers {
-    reaches_all(towers, @access.sections, @access.reach) and poles_standing(towers) <= stock
+    reaches_all(towers, @access.sections, @access.reach)
+      and @access.pavement.allows(towers)
+      and poles_standing(towers) <= stock
   }
 
   needed = @access.bays.poles()
@@ -334,7 +337,9 @@ fn JobEntry.resolve(
   Job {
     name: @name,
     days: @days,
-    access: Frozen.of(Access.new(building.width, @sections(building, file.front), @reach)),
+    access: Frozen.of(
+      Access.new(Pavement.new(building.width, []), @sections(building, file.front), @reach)
+    ),
     after,
     sweep: in_sweep,
     not_before: @not_before else file.start,

@@ -52,7 +52,7 @@ data PlainStage { job: Size, sweep: Int?, turn: Int, access: Access }
 
 fn plain_part(job: Job, columns: [Int]) -> Access {
   sections = job.access.sections.filter(section => columns.has(section.column))
-  Access.new(job.access.bays.heights.size, sections, job.access.reach)
+  Access.new(job.access.pavement, sections, job.access.reach)
 }
 
 // Takes a column at a time, for as long as the stretch is allowed.

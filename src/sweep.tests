@@ -1,3 +1,4 @@
+import ./pavement { Pavement }
 import ./scaffold { Cell }
 
 // A job is given as the number of floors that it covers in each column.
@@ -7,7 +8,7 @@ fn job_on(floors: [Int], reach: Size = 0) -> Frozen<Access> {
     for level in 0..count { sections.push(Cell { column, level }) }
   }
 
-  Frozen.of(Access.new(floors.size, sections, reach))
+  Frozen.of(Access.new(Pavement.new(floors.size, []), sections, reach))
 }
 
 // Gives each stretch's ends, counting from 1.
