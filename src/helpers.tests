@@ -29,6 +29,9 @@ pub fn sweeps(entries: [Str]) -> Text {
   "\"sweeps\": [{entries.map(entry => "\{{entry}}").join(", ")}],"
 }
 
+// Gives the member of a site file, for `more`.
+pub fn keep_clear(columns: [Int]) -> Text { "\"keep_clear\": {columns}," }
+
 type Small = Int where 0 <= it <= 4
 type Medium = Int where 0 <= it <= 30
 

@@ -30,6 +30,13 @@ pub spec fn Pavement.can_reach(self, target: Int, reach: Int) -> Bool {
   }
 }
 
+pub fn Pavement.has_room_near(self, column: Size, reach: Size) -> Bool {
+  require column < @width()
+  claim result == @can_reach(column, reach)
+
+  @is_doorway[max(column - reach, 0)..min(column + reach + 1, @width())].has(false)
+}
+
 // Finds the nearest column where a tower may stand, from this one leftward.
 pub fn Pavement.free_to_left(self, column: Size) -> Size? {
   require column < @width()

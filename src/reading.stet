@@ -6,10 +6,29 @@ pub spec fn Site.is_read_from(self, file: SiteFile) -> Bool {
     and @stock == file.poles
     and @bays_per_day == file.bays_per_day
     and @front.is_drawn_as(file.front)
+    and file.marks(@pavement)
     and @calendar.start == file.start
     and (every date: Date { @calendar.is_worked(date) == file.works_on(date) })
     and @jobs.size == file.jobs.size
     and every id, job in @jobs { job.is_read_from(file.jobs[id], file) }
+}
+
+// The doorways are just the columns in `keep_clear`, which are all on the front.
+spec fn SiteFile.marks(self, street: Pavement) -> Bool {
+  (every column in @keep_clear { 1 <= column <= street.width() })
+    and every column, is_doorway in street.is_doorway { is_doorway == @keep_clear.has(column + 1) }
+}
+
+// Whether a tower may stand in a column, which is counted from 1.
+spec fn SiteFile.has_room_at(self, column: Int) -> Bool {
+  1 <= column <= @width() and not @keep_clear.has(column)
+}
+
+spec fn SiteFile.width(self) -> Int { @front.first()?.char_count() else 0 }
+
+// No tower is in a doorway, or gets around one at the end of the front by standing past it.
+spec fn SiteFile.allows(self, towers: Towers) -> Bool {
+  every column, height in towers.heights { height == 0 or @has_room_at(min(column + 1, @width())) }
 }
 
 spec fn SiteFile.works_on(self, date: Date) -> Bool {
@@ -21,6 +40,8 @@ spec fn Job.is_read_from(self, entry: JobEntry, file: SiteFile) -> Bool {
     and @days == entry.days
     and @not_before == (entry.not_before else file.start)
     and @access.reach == entry.reach
+    and @access.pavement.width() == file.width()
+    and file.marks(@access.pavement)
     and @paint == entry.paint
     and @trim == entry.trim
     and file.puts_in(entry.name, @sweep)
@@ -53,6 +74,7 @@ spec fn is_within(span: Span?, number: Int) -> Bool {
 // Whether the file really has the problem that it's refused for.
 pub spec fn SiteFile.has(self, problem: Problem) -> Bool {
   match problem {
+    :doorway_outside_front(column) => @keep_clear.has(column) and not 1 <= column <= @width()
     :no_jobs => @jobs.is_empty()
     :repeated_name(name) => @jobs.count(entry => entry.name == name) >= 2
     // This is only tested, as `graph` claims nothing of a cycle that it finds.
@@ -76,11 +98,14 @@ spec fn JobEntry.has(self, problem: Problem, file: SiteFile) -> Bool {
       and every other in file.jobs { other.name != first }
     :outside_front(name) => name == @name and @goes_past(file.front)
     :no_sections(name) => name == @name and every cell: Cell { not @covers(file.front, cell) }
+    :out_of_reach(name, column) => name == @name
+      and (any cell: Cell { cell.column + 1 == column and @covers(file.front, cell) })
+      and every place in column - @reach..column + @reach + 1 { not file.has_room_at(place) }
     :too_few_poles(name, needed, stock) => name == @name
       and not file.sweeps_along(name)
       and stock == file.poles
       and needed > stock
-      and @needs(needed, file.front)
+      and @needs(needed, file)
     :costly_column(name, column, needed, stock) => name == @name
       and file.sweeps_along(name)
       and stock == file.poles
@@ -90,7 +115,12 @@ spec fn JobEntry.has(self, problem: Problem, file: SiteFile) -> Bool {
       }
     :too_few_days(name, stages, days) =>
       name == @name and file.sweeps_along(name) and days == @days and stages > days
-    :no_jobs | :repeated_name(_) | :circular(_) | :unknown_in_sweep(_) | :swept_twice(_) => false
+    :doorway_outside_front(_)
+      | :no_jobs
+      | :repeated_name(_)
+      | :circular(_)
+      | :unknown_in_sweep(_)
+      | :swept_twice(_) => false
   }
 }
 
@@ -100,17 +130,17 @@ spec fn JobEntry.goes_past(self, drawing: [Text]) -> Bool {
 }
 
 // Some scaffold reaches all the job's sections with this many poles, and none does with fewer.
-spec fn JobEntry.needs(self, poles: Int, drawing: [Text]) -> Bool {
+spec fn JobEntry.needs(self, poles: Int, file: SiteFile) -> Bool {
   (any towers: Towers {
-    @is_reached_by(towers, drawing) and poles_standing(towers) == poles
+    @is_reached_by(towers, file) and poles_standing(towers) == poles
   })
     and every towers: Towers {
-      if @is_reached_by(towers, drawing) { poles_standing(towers) >= poles }
+      if @is_reached_by(towers, file) { poles_standing(towers) >= poles }
     }
 }
 
-spec fn JobEntry.is_reached_by(self, towers: Towers, drawing: [Text]) -> Bool {
-  every cell: Cell {
-    if @covers(drawing, cell) { has_platform_for(towers, cell, @reach) }
+spec fn JobEntry.is_reached_by(self, towers: Towers, file: SiteFile) -> Bool {
+  file.allows(towers) and every cell: Cell {
+    if @covers(file.front, cell) { has_platform_for(towers, cell, @reach) }
   }
 }

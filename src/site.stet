@@ -33,6 +33,7 @@ data SiteFile {
   poles: Size,
   bays_per_day: Positive,
   front: List<Text>,
+  keep_clear: List<Int> = [],
   jobs: List<JobEntry>,
   sweeps: List<SweepEntry> = [],
 }
@@ -71,6 +72,7 @@ pub type Site {
   pub readonly stock: Size,
   pub readonly bays_per_day: Positive,
   pub readonly front: Front,
+  pub readonly pavement: Pavement,
   pub readonly jobs: List<Job>,
   pub readonly stages: List<Stage>,
   // For each job, these are its stages in working order.
@@ -82,6 +84,8 @@ pub type Site {
   claim @job_stages.size == @jobs.size and staging.are_by_job(@job_stages, @stages)
   claim 1 <= @stages.size <= max_stages
   claim every stage in @stages { stage.can_be_done(@front.width, @stock) }
+  claim @pavement.width() == @front.width
+  claim every stage in @stages { stage.access.pavement == @pavement }
   claim is_dependency_order(@order, @stages.map(stage => stage.after))
   claim every stage in @stages {
     every first in stage.after { first < @stages.size }
@@ -97,11 +101,13 @@ pub spec fn is_dependency_order(order: [Size], afters: [List<Size>]) -> Bool {
 }
 
 pub type Problem =
+  | doorway_outside_front(column: Int)
   | no_jobs
   | repeated_name(job: Text)
   | unknown_job(job: Text, first: Text)
   | outside_front(job: Text)
   | no_sections(job: Text)
+  | out_of_reach(job: Text, column: Int)
   | too_few_poles(job: Text, needed: Int, stock: Int)
   | circular(jobs: List<Text>)
   | unknown_in_sweep(job: Text)
@@ -112,11 +118,14 @@ pub type Problem =
 pub Problem is Shown {
   fn text(self) -> Text {
     match self {
+      :doorway_outside_front(column) => "keep_clear has column {column}, which is outside the front"
       :no_jobs => "there are no jobs"
       :repeated_name(job) => "two jobs are named '{job}'"
       :unknown_job(job, first) => "'{job}' comes after '{first}', but there's no such job"
       :outside_front(job) => "'{job}' goes past the edge of the front"
       :no_sections(job) => "'{job}' has no wall sections to work on"
+      :out_of_reach(job, column) =>
+        "'{job}' can't reach column {column}: every column within its reach is in keep_clear"
       :too_few_poles(job, needed, stock) =>
         "'{job}' needs {needed} poles at once, but the stock is {stock}: split it, or add poles"
       :circular(jobs) => "jobs wait in a circle: '{jobs.join("' after '")}' after '{jobs[0]}'"
@@ -142,6 +151,7 @@ fn Site.new(file: SiteFile) -> Site {
   claim if fails Problem(problem) { file.has(problem) }
 
   building = front.parse(file.front)
+  street = file.pavement(building.width)
   if file.jobs.is_empty() { fail Problem.no_jobs }
 
   var positions = Map<Text, Size>()
@@ -156,10 +166,10 @@ fn Site.new(file: SiteFile) -> Site {
   var jobs = List<Job>()
   for at, entry in file.jobs {
     invariant jobs.size == at and every id, done in jobs {
-      done.is_read_from(file.jobs[id], file) and done.can_be_staged(building.width, file.poles)
+      done.is_read_from(file.jobs[id], file) and done.can_be_staged(street, file.poles)
     }
 
-    job = entry.resolve(file, building, positions, swept.get(entry.name))
+    job = entry.resolve(file, building, street, positions, swept.get(entry.name))
     if job.sweep is none { job.check_fits(file.poles) } else { job.check_columns_fit(file.poles) }
     jobs.push(job)
   }
@@ -183,6 +193,7 @@ fn Site.new(file: SiteFile) -> Site {
     stock: file.poles,
     bays_per_day: file.bays_per_day,
     front: building,
+    pavement: street,
     jobs,
     stages,
     job_stages,
@@ -202,14 +213,29 @@ spec fn are_sweeps_in(swept: Map<Text, Size>, entries: [SweepEntry]) -> Bool {
 }
 
 // The job has something to work on, and fits the stock: at once, or in a sweep a column at a time.
-spec fn Job.can_be_staged(self, width: Size, stock: Size) -> Bool {
+spec fn Job.can_be_staged(self, street: Pavement, stock: Size) -> Bool {
   not @access.sections.is_empty()
-    and @access.bays.heights.size == width
+    and @access.pavement == street
     and if @sweep is none {
       poles_standing(@access.bays) <= stock
     } else {
       @access.fits_by_column(stock)
     }
+}
+
+fn SiteFile.pavement(self, width: Size) -> Pavement {
+  claim if succeeds { result.width() == width and @marks(result) }
+  claim if fails Problem(problem) {
+    problem is :doorway_outside_front(column)
+      and @keep_clear.has(column)
+      and not 1 <= column <= width
+  }
+
+  if @keep_clear.first_where(column => column < 1 or column > width) is some(outside) {
+    fail Problem.doorway_outside_front(outside)
+  }
+
+  Pavement.new(width, @keep_clear.map(column => Size(column - 1)))
 }
 
 // Gives the position of the sweep for each job that's in one.
@@ -318,15 +344,17 @@ fn JobEntry.resolve(
   self,
   file: SiteFile,
   building: Front,
+  street: Pavement,
   positions: Map<Text, Size>,
   in_sweep: Size?,
 ) -> Job {
   proved require building.is_drawn_as(file.front) and are_positions_of(positions, file.jobs)
   proved require file.puts_in(@name, in_sweep)
+  proved require street.width() == building.width and file.marks(street)
   claim if fails Problem(problem) { @has(problem, file) }
   claim if succeeds { result.is_read_from(self, file) }
   claim if succeeds {
-    not result.access.sections.is_empty() and result.access.bays.heights.size == building.width
+    not result.access.sections.is_empty() and result.access.pavement == street
   }
 
   var after = List<Size>()
@@ -334,12 +362,16 @@ fn JobEntry.resolve(
     after.push(positions.get(first) else fail Problem.unknown_job(@name, first))
   }
 
+  sections = @sections(building, file.front)
+  stranded = sections.filter(section => not street.has_room_near(section.column, @reach))
+  if stranded.min_by(section => section.column) is some(leftmost) {
+    fail Problem.out_of_reach(@name, leftmost.column + 1)
+  }
+
   Job {
     name: @name,
     days: @days,
-    access: Frozen.of(
-      Access.new(Pavement.new(building.width, []), @sections(building, file.front), @reach)
-    ),
+    access: Frozen.of(Access.new(street, sections, @reach)),
     after,
     sweep: in_sweep,
     not_before: @not_before else file.start,

@@ -1,4 +1,4 @@
-import ./helpers { SampleSite, json_list, march, site_file, sweeps }
+import ./helpers { SampleSite, json_list, keep_clear, march, site_file, sweeps }
 
 fn bays_for(members: Str) -> List<Size> {
   parse(site_file([`"name": "a", "days": 1` + members])).jobs[0].access.bays.heights
@@ -180,4 +180,70 @@ test "a job needs a day for each of its stages" {
     == "'Paint' has 3 stages, but only 2 days"
   expect refusal(site_file([paint.replace("3", "1")], cottages, 24, more: swept))
     == "'Paint' has 3 stages, but only 1 day"
+}
+
+const shopfront = `"name": "Paint", "days": 2, "reach": 1`
+
+test "the poles that leave a doorway clear are the ones that have to fit the stock" {
+  site = parse(site_file([shopfront], ["SDS"], 14, more: keep_clear([2])))
+  expect site.stages[0].access.bays.heights == [1, 0, 1]
+  expect refusal(site_file([shopfront], ["SDS"], 13, more: keep_clear([2])))
+    == "'Paint' needs 14 poles at once, but the stock is 13: split it, or add poles"
+}
+
+test "keep_clear is refused unless it's a list of the front's columns" {
+  for (value, message) in [
+    ("[2, 4]", "keep_clear has column 4, which is outside the front"),
+    ("[0]", "keep_clear has column 0, which is outside the front"),
+    ("[3, -1, 9]", "keep_clear has column -1, which is outside the front"),
+    ("[3, 1, 3]", "accepted"),
+    ("[]", "accepted"),
+  ] {
+    expect refusal(site_file([shopfront], ["SDS"], more: "\"keep_clear\": {value},")) == message
+  }
+
+  for value in [
+    "2",
+    "null",
+    "\{}",
+    `"2"`,
+    `["2"]`,
+    "[1.5]",
+    "[true]",
+    "[null]",
+    "[[2]]",
+    "[1e30]",
+  ] {
+    expect refusal(site_file([shopfront], ["SDS"], more: "\"keep_clear\": {value},"))
+      .starts_with(`"keep_clear`)
+  }
+}
+
+test "a job is refused if no tower may stand within reach of a section, on any floor" {
+  front = ["^^^^^", "SDDDS"]
+  roof = `"name": "Roof", "days": 9, "only": ["roof"]`
+  message = "'Roof' can't reach column 3: every column within its reach is in keep_clear"
+  swept = each("", sweeps([`"jobs": ["Roof"], "from": "right"`]))
+  cases: List<(Int, List<Int>, Text)> = [
+    (0, [4, 3], message),
+    (1, [2, 3, 4], message),
+    (2, [2, 3, 4], "accepted"),
+    (2, [3, 4, 5], message.replace("3", "5")),
+    (1 << 56, [1, 2, 3, 4, 5], message.replace("3", "1")),
+  ]
+  for (reach, doorways, answer) in cases {
+    more = keep_clear(doorways) + swept
+    expect refusal(site_file([roof + ", \"reach\": {reach}"], front, more: more)) == answer
+  }
+
+  expect refusal(site_file([roof], front, poles: 1, more: keep_clear([3]) + swept)) == message
+}
+
+test "a job on a door is done from beside it, and a sweep's stage may reach back over one" {
+  door = parse(site_file([shopfront + `, "only": ["door"]`], ["SD."], 7, more: keep_clear([2])))
+  expect door.stages[0].access.bays.heights == [0, 0, 1]
+
+  more = keep_clear([2]) + sweeps([`"jobs": ["Paint"], "width": 1`])
+  swept = parse(site_file([shopfront], ["SD"], 7, more: more))
+  expect swept.stages.map(stage => stage.access.bays.heights) == [[1, 0], [1, 0]]
 }
