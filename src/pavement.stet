@@ -17,6 +17,11 @@ pub fn Pavement.new(width: Size, doorways: [Size]) -> Pavement {
 
 pub fn Pavement.width(self) -> Size { @is_doorway.size }
 
+// Lists the columns that are kept clear, from the left.
+pub fn Pavement.doorways(self) -> List<Size> {
+  Towers.bare(@width()).columns().filter(column => @is_doorway[column])
+}
+
 pub spec fn Pavement.is_free(self, column: Int) -> Bool { @is_doorway.get(column) == false }
 
 // No tower is in a doorway, or gets around one at the end of the front by standing past it.

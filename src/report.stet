@@ -15,10 +15,18 @@ pub fn notice(plan: Plan) -> Text {
     {replace_control_chars(plan.site.name)}
     Scaffolding stands for {total_days(wrapped)}: {dates(plan, wrapped)}.
     It's largest on {short_date(busiest.date)}, with {towers.bay_count().with_noun("bay")} and {towers.poles()} of the {plan.site.stock} poles.
-
+    {doorway_line(plan.site)}
     {job_table(plan)}
     {column_table(plan)}
     """
+}
+
+// This is empty if nothing is kept clear.
+fn doorway_line(site: Site) -> Text {
+  columns = site.pavement.doorways().map(column => "{column + 1}")
+  if columns.is_empty() { return "" }
+  noun = if columns.size == 1 { "column" } else { "columns" }
+  "Kept clear at street level: {noun} {columns.join(", ")}.\n"
 }
 
 fn total_days(periods: [Period]) -> Text { periods.sum(period => period.length()).with_noun("day") }
