@@ -16,6 +16,7 @@ const sprites: Html = embed "sprites.svg"
 const page_width = 1200
 const street_height = 660
 const ground = 610
+const pavement_depth = 26
 
 // The building is scaled to fit this part of the street.
 const plot_left = 100
@@ -26,6 +27,7 @@ const max_scale = 1.6
 pub type Scene {
   name: Text,
   front: Front,
+  doorways: List<Size>,
   last_date: Date,
   day_count: Size,
   poster: Size,
@@ -40,6 +42,7 @@ pub fn Scene.new(plan: Plan) -> Scene {
   Scene {
     name: plan.site.name,
     front: plan.site.front,
+    doorways: plan.site.pavement.doorways(),
     last_date: plan.days[day_count - 1].date,
     day_count,
     poster: plan.busiest_day(),
@@ -67,7 +70,7 @@ fn Scene.compose(self, show: fn([Layer]) -> Html) -> Text {
     <svg xmlns='http://www.w3.org/2000/svg' viewBox='0 0 {page_width} {street_height + @timeline.height}' fill='#22303c'>
     <title>{@name}</title>
     {sprites}
-    <use href='#street'/>
+    <use href='#street'/>{hatching(@doorways, left, F64(cell_width) * scale)}
     {show(@sky)}
     <g transform='translate({left} {ground}) scale({scale})'>{show(@plot)}</g>
     <text x='30' y='48' font-size='{fitted_size(@name, 30, 700)}' font-weight='bold'>{@name}</text>
@@ -82,6 +85,23 @@ fn Scene.compose(self, show: fn([Layer]) -> Html) -> Text {
 
     """
   page.xml()
+}
+
+// Marks the pavement in front of each doorway. The pattern isn't in sprites.svg, so that a film
+// with no doorways doesn't carry it.
+fn hatching(doorways: [Size], left: F64, spacing: F64) -> Html {
+  if doorways.is_empty() { return "" }
+  var patches: Html = ""
+  for column in doorways {
+    x = left + F64(column) * spacing
+    patches.add("<rect x='{x}' y='{ground}' width='{spacing}' height='{pavement_depth}'/>")
+  }
+
+  """
+    <pattern id='hatching' width='10' height='10' patternUnits='userSpaceOnUse' patternTransform='rotate(45)'>
+    <path d='M0 0h10v10H0z' fill='#565b63'/><path d='M0 0h5v10H0z' fill='#ffd21f'/></pattern>
+    <g fill='url(#hatching)' stroke='#ffd21f'>{patches}</g>
+    """
 }
 
 // Paints the notice's column numbers on the road, leaving some out if they'd overlap.

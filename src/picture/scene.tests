@@ -1,4 +1,5 @@
-import ../helpers { SampleSite }
+import ../helpers { SampleSite, keep_clear, site_file }
+import ../site
 
 test "each frame gives its own date, and the date that the last pole comes down" (
   sample: SampleSite,
@@ -27,4 +28,28 @@ test "the road numbers the columns as the notice does" {
   expect column_numbers(2, 100.0, 40.0)
     .xml()
     .contains("><text x='120' y='655'>1</text><text x='160' y='655'>2</text></g>")
+}
+
+fn shopfront(more: Str) -> Scene {
+  source = site_file([`"name": "Paint", "days": 2, "reach": 1`], ["SDSS."], more: more)
+  Scene.new(Plan.new(site.parse(source)))
+}
+
+// Five columns of 102.4 are centered on the plot, and so begin at 254.
+test "the film and every still hatch the pavement in front of each doorway" {
+  scene = shopfront(keep_clear([5, 2, 5]))
+  patches = ["356.4", "663.6"].map(x => "<rect x='{x}' y='610' width='102.4' height='26'/>")
+  marks = "<g fill='url(#hatching)' stroke='#ffd21f'>{patches.join("")}</g>"
+  for picture in List.filled_by(scene.day_count, day => scene.still(day)) + [scene.time_lapse()] {
+    expect picture.contains("translate(254 610) scale(1.6)")
+    expect picture.count(marks) == 1 and picture.count("<pattern id='hatching'") == 1
+
+    // Nothing before the marks is timed, so they're on view throughout.
+    expect not picture.cut_text(marks).0.contains("<animate")
+  }
+}
+
+test "a film with no doorways has no trace of the hatching" {
+  film = shopfront(each("", keep_clear([]))).time_lapse()
+  expect not film.contains("hatching") and film.contains("<use href='#street'/>\n<g")
 }
