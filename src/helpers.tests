@@ -79,6 +79,7 @@ pub data SampleSite {
   days_off: List<Offset>,
   jobs: List<SampleJob>,
   sweeps: [SampleSweep; 2]?,
+  doorways: List<Width>?,
   spare_poles: Medium,
   pace: Small,
 }
@@ -145,6 +146,25 @@ pub fn SampleSite.covered_by(self, job: SampleJob) -> List<(Int, Int)> {
   sections.map(each => (each.column, each.floor))
 }
 
+// Lists the doorways as the file does, in any order and with repeats. Some column is left free.
+pub fn SampleSite.kept_clear(self) -> List<Int> {
+  drawn = @doorways else return []
+  columns = drawn.map(column => 1 + (column - 1) % @width)
+  if Set.of(columns).size < @width { columns } else { columns.filter(each => each != columns[0]) }
+}
+
+// A job's reach is long enough to work on all its sections from the columns that are free.
+pub fn SampleSite.reach_of(self, job: SampleJob) -> Int {
+  doorways = @kept_clear()
+  free = List.filled_by(@width, at => at + 1).filter(column => not doorways.has(column))
+  var reach = job.reach / 2
+  for (column, _) in @covered_by(job) {
+    while free.all(each => (each - column).abs() > reach) { reach += 1 }
+  }
+
+  reach
+}
+
 // Most jobs are in the first sweep, if the site has any.
 pub fn SampleSite.sweep_of(self, job: SampleJob) -> Int? {
   if @sweeps is none or job.sweep == 4 { none } else { job.sweep / 3 }
@@ -185,7 +205,7 @@ fn SampleSite.entry(self, id: Int) -> Text {
 // The members of a job's entry that all its stages share.
 pub fn SampleSite.other_members(self, job: SampleJob) -> Text {
   extent = @extent(job)
-  var members = "\"reach\": {job.reach / 2}"
+  var members = "\"reach\": {@reach_of(job)}"
   if job.delay is some(delay) { members.add(", \"not_before\": \"{@date(delay)}\"") }
   if extent.floors is some((first, last)) { members.add(", \"floors\": [{first}, {last}]") }
   if extent.only is some(kinds) { members.add(", \"only\": {json_list(kinds)}") }
@@ -201,6 +221,7 @@ pub fn SampleSite.file_with(self, entries: [Text], poles: Int, swept: [Text] = [
   rows = @floors.reversed().map(row => row[..@width].map(symbol => "{symbol.character}").join(""))
   var more = "\"days_off\": {json_list(@days_off.map(offset => @date(offset)))},"
   if @week is some(week) { more.add("\"week\": {json_list(week)},") }
+  if @doorways is not none { more.add(keep_clear(@kept_clear())) }
   if not swept.is_empty() { more.add(sweeps(swept.map(entry => entry[..]))) }
   jobs = entries.map(entry => entry[..])
   site_file(jobs, rows.map(row => row[..]), poles, @bays_per_day(), more, "{@date(0)}")

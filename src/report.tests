@@ -363,10 +363,11 @@ fn in_diary(works: Plan, stage: Stage) -> Text {
   if worded_columns(works, stage) is some(columns) { "{name}, {columns}" } else { name }
 }
 
-test "a crew that follows the diary bay by bay is never left hanging, short or overworked" (
+test "a crew that follows the diary bay by bay is never left hanging, short, overworked or in a doorway" (
   sample: SampleSite,
 ) {
   works = Plan.new(sample.site())
+  doorways = sample.kept_clear()
   var bays = Set<(Int, Int)>(), working = List<Stage>(), moves = 0
   for line in diary(works).lines() {
     words = line.words().list()
@@ -384,6 +385,7 @@ test "a crew that follows the diary bay by bay is never left hanging, short or o
       ["raise", ..] => for word in words[1..] {
         (column, floor) = read_bay(word)
         expect not bays.has((column, floor)) and (floor == 1 or bays.has((column, floor - 1)))
+        expect not doorways.has(column)
         bays.add((column, floor))
         moves += 1
         expect count_poles(bays) <= works.site.stock
@@ -475,7 +477,7 @@ fn work_row(works: Plan, name: Str, has_stage: fn(Size) -> Bool) -> Text {
 }
 
 // Works out the notice from the schedule's days, with no padding in its tables.
-fn plain_notice(works: Plan) -> List<Text> {
+fn plain_notice(works: Plan, doorways: [Int]) -> List<Text> {
   width = works.site.front.width
   wrapped = dates_under_poles(works, 1, width)
   largest = works.days.sorted_by(day => (-day.evening.towers.heights.sum(), day.date))[0]
@@ -485,9 +487,14 @@ fn plain_notice(works: Plan) -> List<Text> {
     works.site.name,
     "Scaffolding stands for {counted(wrapped.size, "day")}: {worded_runs(wrapped)}.",
     "It's largest on {worded(largest.date)}, with {bays} and {poles} of the {works.site.stock} poles.",
-    "",
-    "Job Work When",
   ]
+  match Set.of(doorways).keys().sorted().map(column => "{column}") {
+    [] => {}
+    [one] => lines.push("Kept clear at street level: column {one}.")
+    several => lines.push("Kept clear at street level: columns {several.join(", ")}.")
+  }
+
+  lines.append(["", "Job Work When"])
   for id, job in works.site.jobs {
     lines.push(work_row(works, job.name, each => works.site.stages[each].job == id))
     for at, stage in works.site.stages {
@@ -508,5 +515,6 @@ fn plain_notice(works: Plan) -> List<Text> {
 
 test "any site's notice agrees with its schedule, word for word" (sample: SampleSite) {
   works = Plan.new(sample.site())
-  expect notice(works).lines().map(line => line.words().list().join(" ")) == plain_notice(works)
+  expect notice(works).lines().map(line => line.words().list().join(" "))
+    == plain_notice(works, sample.kept_clear())
 }

@@ -33,7 +33,7 @@ test "any job is read with the sections, days and turn that its entry gives" (sa
     job = site.jobs.first_where(each => each.name == "j{id}") else panic("a job was lost")
     expect job.access.sections.map(cell => (cell.column + 1, cell.level + 1))
       == sample.covered_by(entry)
-    expect job.days == sample.days_of(entry) and job.access.reach == entry.reach / 2
+    expect job.days == sample.days_of(entry) and job.access.reach == sample.reach_of(entry)
     expect job.not_before == sample.date(entry.delay else 0)
     firsts: List<Text> = if id == 0 { [] } else { entry.after.map(first => "j{first % id}") }
     expect job.after.map(first => site.jobs[first].name) == firsts

@@ -5,13 +5,14 @@ import os
 import subprocess
 
 
-def write_site(jobs, poles, bays_per_day, sweeps=()):
+def write_site(jobs, poles, bays_per_day, sweeps=(), keep_clear=()):
     site = {
         "name": "The Long Block",
         "start": "2027-03-01",
         "poles": poles,
         "bays_per_day": bays_per_day,
         "front": ["WW#W" * 50] * 40,
+        "keep_clear": keep_clear,
         "jobs": jobs,
         "sweeps": sweeps,
     }
@@ -19,12 +20,13 @@ def write_site(jobs, poles, bays_per_day, sweeps=()):
         json.dump(site, file)
 
 
-def plan(jobs, poles, bays_per_day, sweeps=()):
-    write_site(jobs, poles, bays_per_day, sweeps)
+def plan(jobs, poles, bays_per_day, sweeps=(), keep_clear=()):
+    write_site(jobs, poles, bays_per_day, sweeps, keep_clear)
     command = [os.environ["PROGRAM"], "site.json", "--diary"]
     printed = subprocess.check_output(command, text=True, timeout=45)
     assert printed.count("  work    job") == sum(job["days"] for job in jobs)
     assert printed.endswith(f"0 standing, {poles} in the yard\n")
+    assert not any(f" {column}/" in printed for column in keep_clear)
     with open("time-lapse.svg", encoding="utf-8") as file:
         assert file.read().endswith("</svg>\n")
 
@@ -51,6 +53,9 @@ assert refused.stderr.endswith("more than 3,650 days: 'Sign' can't begin before 
 # The search for a job's towers is longest if it covers the whole front and has a long reach.
 whole_front = [{"name": f"job {n}", "days": 1 + n % 9, "reach": 1 + n % 200} for n in range(1000)]
 plan(whole_front, poles=20000, bays_per_day=300)
+
+# The same jobs work around a doorway in every other column.
+plan(whole_front, poles=30000, bays_per_day=300, keep_clear=list(range(2, 201, 2)))
 
 # Ten jobs follow each other along the whole front, a column at a time, in 2,000 stages.
 names = [f"job {n}" for n in range(10)]

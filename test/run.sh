@@ -80,6 +80,21 @@ for day, name in enumerate(stills):
     assert list(on_view(film, day * 450 + 225)) == list(on_view(xml.parse(name).getroot(), 0)), name
 END
 
+# A doorway is hatched in valid XML, and a site that can't keep it clear is refused.
+sed 's/"jobs"/"keep_clear": [3], &/' site.json > short.json
+expect_exit 1 "$PROGRAM" short.json
+expect_text err "'Paint' can't reach column 3"
+sed 's/"days"/"reach": 1, &/' short.json > door.json
+expect_exit 0 "$PROGRAM" door.json -o door.svg
+expect_text out 'Kept clear at street level: column 3.'
+python3 - <<'END'
+import xml.etree.ElementTree as xml
+
+film = xml.parse("door.svg").getroot()
+assert film.find("*[@id='hatching']") is not None
+assert len(film.find("*[@fill='url(#hatching)']")) == 1
+END
+
 expect_exit 2 "$PROGRAM" missing
 expect_text err 'no such file or folder'
 
