@@ -54,10 +54,14 @@ pub fn cheapest(needs: Towers, reach: Size, pavement: Pavement) -> Towers {
   prove search.is_best(best.value, end, last)
   proof best.has_true_count(towers, towers.heights.size - 1)
   prove every rival: Towers {
-    if meets(rival, needs, reach) { best.poles <= poles_standing(rival) }
+    if meets(rival, needs, reach) and pavement.allows(rival) {
+      best.is_within(poles_standing(rival))
+    }
   } by {
-    search.beats_any_scaffold(best.poles, rival)
+    search.beats_any_scaffold(best.value, rival, end)
   }
+
+  proof some_scaffold_will_do(needs, reach, pavement)
 
   towers
 }
@@ -65,6 +69,11 @@ pub fn cheapest(needs: Towers, reach: Size, pavement: Pavement) -> Towers {
 // The rightmost column to try, for work that lies between `left` and `right`. Ties go to the right,
 // so a column beyond the work is tried only if none of its own will do.
 fn last_place(pavement: Pavement, left: Size, right: Size, reach: Size) -> Size {
+  require left <= right < pavement.width()
+  claim max(left, right - reach) <= result < pavement.width()
+  claim pavement.is_free(result)
+    or every column in result..pavement.width() { not pavement.is_free(column) }
+
   if pavement.free_to_left(right) is some(own) and own >= max(left, right - reach) { return own }
   pavement.free_to_right(right) else right
 }
@@ -97,6 +106,7 @@ fn Layout.bare() -> Frozen<Layout> {
 fn Search.add_tower(self, rest: Frozen<Layout>, column: Size, height: Size) -> Frozen<Layout> {
   require rest.column < column
   claim result.column <= column
+  claim result.blocks == (rest.blocks or height > 0 and not @pavement.is_free(column))
   claim every each in 0..column + 1 {
     result.height_at(each) == if each == column { height } else { rest.height_at(each) }
   }
@@ -159,10 +169,12 @@ type Search {
   taller: List<Int>,
 }
   claim @first <= @last < @needs.heights.size and @taller.size == @needs.heights.size
+  claim @pavement.width() == @needs.heights.size and is_place_to_begin(@pavement, @first)
   claim every column, left in @taller { is_nearest_taller(@needs, left, column) }
 
 fn Search.new(needs: Towers, reach: Size, pavement: Pavement, first: Size, last: Size) -> Search {
-  require first <= last < needs.heights.size
+  require first <= last < needs.heights.size and pavement.width() == needs.heights.size
+  proved require is_place_to_begin(pavement, first)
   claim result.needs == needs
     and result.reach == reach
     and result.pavement == pavement
@@ -198,7 +210,7 @@ fn Search.next_step(self, previous: Step, column: Size) -> Step {
       at_edge
     }
 
-    prove every rival: Towers { @beats(overall.poles, rival, column, target) } by {
+    prove every rival: Towers { @beats(overall.value, 0, rival, column, target) } by {
       if @rival_serves(rival, column, target) and height_at(rival, column) < @need(target) {
         @last_tower_is_spare(rival, column, target)
       }
@@ -235,8 +247,8 @@ fn Search.best_at_edge(
     @add_tower(previous.best_for(missed).overall, column, height),
   )
   if step.has(missed) { best = better(step.best_for(missed).at_edge, best) }
-  prove every rival: Towers { @beats_at_edge(best.poles, rival, column, target) } by {
-    @one_of_three_wins(previous, step, rival, column, target, best.poles)
+  prove every rival: Towers { @beats_at_edge(best.value, rival, column, target) } by {
+    @one_of_three_wins(previous, step, rival, column, target, best.value)
   }
 
   best

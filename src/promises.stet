@@ -3,7 +3,7 @@
 import time { Date }
 import ./access { has_platform_for }
 import ./crew { bays_moved }
-import ./scaffold { Scaffold, poles_standing }
+import ./scaffold { Scaffold, Towers, poles_standing }
 import ./schedule { Day, LateJob }
 import ./site { Site }
 import ./staging { Stage }
@@ -102,6 +102,7 @@ pub spec fn hold_on(site: Site, earlier: [Day], day: Day) -> Bool {
   comes_next(site, earlier, day.date, day.morning)
     and platforms_are_in_reach(site, day)
     and poles_add_up(site, day)
+    and doorways_stay_clear(site, day)
     and bays_in_use_stay(site, earlier, day)
     and stages_wait_their_turn(site, earlier, day)
     and begun_stages_carry_on(site, earlier, day)
@@ -130,6 +131,17 @@ pub spec fn platforms_are_in_reach(site: Site, day: Day) -> Bool {
           and has_platform_for(day.evening.towers, section, stage.access.reach)
       }
     }
+  }
+}
+
+pub spec fn doorways_stay_clear(site: Site, day: Day) -> Bool {
+  leaves_doorways_clear(site, day.morning.towers)
+    and leaves_doorways_clear(site, day.evening.towers)
+}
+
+pub spec fn leaves_doorways_clear(site: Site, towers: Towers) -> Bool {
+  every column, is_doorway in site.pavement.is_doorway {
+    if is_doorway { towers.height(column) == 0 }
   }
 }
 

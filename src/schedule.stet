@@ -113,10 +113,12 @@ fn is_finished(progress: Progress, standing: Towers) -> Bool {
   standing.is_bare() and progress.days_left.all(left => left == 0)
 }
 
-// On the morning of the day numbered `today`, the works can still end by their deadline.
+// On the morning of the day numbered `today`, the doorways are clear and the works can still end by
+// their deadline.
 spec fn is_on_course(site: Site, progress: Progress, scaffold: Scaffold, today: Int) -> Bool {
   scaffold.stock == site.stock
     and scaffold.towers.heights.size == site.front.width
+    and promises.leaves_doorways_clear(site, scaffold.towers)
     and progress.can_go_on(site, scaffold.towers)
     and today >= site.calendar.start.day_number()
     and progress.days_worked == site.calendar.worked_before(today)

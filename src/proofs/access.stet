@@ -1,7 +1,7 @@
 // Why the column with a job's highest section is its costliest.
 part of access
 
-// A column by itself takes one tower, as tall as its top section.
+// A column by itself takes one tower, as tall as its top section, wherever that has to stand.
 pub proof fn Access.top_left_is_costliest(self) {
   require not @sections.is_empty()
   claim @is_costliest(@sections[0].column, poles_per_lone_bay * (@sections[0].level + 1))
@@ -27,7 +27,16 @@ proof fn Access.one_tower_will_do(self, column: Size, height: Int, stock: Size) 
   claim @fits(Stretch { left: column, right: column }, stock)
 
   if @has_column(column) {
-    spec tower = Towers { heights: @bays.heights.map(_ => Size(0)).with_item_at(column, height) }
-    scaffold.poles_go_with_bays(tower)
+    spec from = max(column - @reach, 0)
+    prove @pavement.can_reach(column, @reach)
+    if @pavement.is_doorway[from..].find(false) is some(offset) {
+      spec tower = Towers {
+        heights: @bays.heights.map(_ => Size(0)).with_item_at(from + offset, height),
+      }
+
+      scaffold.poles_go_with_bays(tower)
+    }
+  } else {
+    scaffold.poles_go_with_bays(Towers { heights: [] })
   }
 }
