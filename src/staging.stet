@@ -92,26 +92,13 @@ fn parts_along(whole: Access, stretches: [Stretch]) -> List<Part> {
 }
 
 // A stage waits for its job's stage before it, and for each job that comes first, directly or
-// through others. The search stops at a job that has to get just as far, since its stage already
-// waits for the rest. So a long chain doesn't give every stage a long list.
+// through others.
 fn waits_of(jobs: [Job], stages: [Stage], job_stages: [List<Size>], stage: Stage) -> List<Size> {
   proved require are_stages_of(stages, jobs) and are_by_job(job_stages, stages)
   proved require job_stages.size == jobs.size and stages.has(stage) and are_linked(jobs)
   claim are_waits_of(result, stage, stages, jobs)
 
-  firsts = graph
-    .reachable(jobs[stage.job].after, first => {
-      to_go = may_have_to_go(jobs, first, stage)
-      if job_stages[first].any(each => stages[each].to_go == to_go) {
-        []
-      } else {
-        jobs[first].after
-      }
-    })
-    .keys()
-
-  proof finds_only_firsts(jobs, firsts, stage.job)
-  prove is_search_for(firsts, stage, stages, jobs)
+  firsts = search_firsts(jobs, stages, job_stages, stage)
   var waits = firsts.filter_map(first => {
     last_up_to(stages, job_stages[first], may_have_to_go(jobs, first, stage))
   })
@@ -120,8 +107,63 @@ fn waits_of(jobs: [Job], stages: [Stage], job_stages: [List<Size>], stage: Stage
     waits.push(previous)
   }
 
+  prove every first in firsts {
+    if last_up_to(stages, job_stages[first], may_have_to_go(jobs, first, stage)) is some(last) {
+      waits.has(last)
+    }
+  }
+
+  prove every first in firsts {
+    limit_for(jobs, first, stage) == may_have_to_go(jobs, first, stage)
+  }
+
   proof search_finds_the_waits(waits, firsts, stage, stages, jobs)
   waits
+}
+
+// Lists the jobs that come first. The search stops at a job that has to get just as far, since its
+// stage already waits for the rest. So a long chain doesn't give every stage a long list.
+fn search_firsts(
+  jobs: [Job],
+  stages: [Stage],
+  job_stages: [List<Size>],
+  stage: Stage,
+) -> List<Size> {
+  proved require are_by_job(job_stages, stages) and job_stages.size == jobs.size
+  proved require stage.job < jobs.size and are_linked(jobs)
+  proved require if jobs[stage.job].sweep is none { stage.to_go == 0 }
+  claim is_search_for(result, stage, stages, jobs)
+
+  firsts = graph
+    .reachable(jobs[stage.job].after, first => search_on(jobs, stages, job_stages, stage, first))
+    .keys()
+
+  proof finds_only_firsts(jobs, firsts, stage.job)
+  prove every first in firsts {
+    every next in search_on(jobs, stages, job_stages, stage, first) { firsts.has(next) }
+  }
+
+  firsts
+}
+
+// The jobs that the search goes on to from this one.
+fn search_on(
+  jobs: [Job],
+  stages: [Stage],
+  job_stages: [List<Size>],
+  stage: Stage,
+  first: Size,
+) -> List<Size> {
+  require first < jobs.size
+  proved require are_by_job(job_stages, stages) and job_stages.size == jobs.size
+  proved require stage.job < jobs.size and if jobs[stage.job].sweep is none { stage.to_go == 0 }
+  claim never panics
+  claim terminates
+  claim result == jobs[first].after
+    or result.is_empty() and stops_search(first, stage, stages, jobs)
+
+  to_go = may_have_to_go(jobs, first, stage)
+  if job_stages[first].any(each => stages[each].to_go == to_go) { [] } else { jobs[first].after }
 }
 
 // How many stretches a job that comes first may still have to go when this stage begins.
@@ -131,6 +173,9 @@ fn may_have_to_go(jobs: [Job], first: Size, stage: Stage) -> Size {
 
 // Finds the last of one job's stages that leaves at least this many stretches to go.
 fn last_up_to(stages: [Stage], ids: [Size], to_go: Int) -> Size? {
+  proved require every id in ids { id < stages.size }
+  claim never panics
+
   ids.last_where(id => stages[id].to_go >= to_go)
 }
 
