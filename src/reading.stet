@@ -124,6 +124,14 @@ spec fn JobEntry.has(self, problem: Problem, file: SiteFile) -> Bool {
   }
 }
 
+proof fn SiteFile.lack_of_days_is_real(self, id: Size, job: Job, problem: Problem) {
+  require id < @jobs.size, job.is_read_from(@jobs[id], self), staging.lacks_days(job, problem)
+  claim @has(problem)
+
+  if job.sweep is some(at) { prove @sweeps[at].jobs.has(job.name) }
+  prove @jobs[id].has(problem, self)
+}
+
 spec fn JobEntry.goes_past(self, drawing: [Text]) -> Bool {
   (@columns is some((_, right)) and every row in drawing { right > row.char_count() })
     or (@floors is some((_, top)) and top > drawing.size)
@@ -137,6 +145,15 @@ spec fn JobEntry.needs(self, poles: Int, file: SiteFile) -> Bool {
     and every towers: Towers {
       if @is_reached_by(towers, file) { poles_standing(towers) >= poles }
     }
+}
+
+proof fn JobEntry.needs_its_bays(self, job: Job, file: SiteFile) {
+  require job.is_read_from(self, file)
+  claim @needs(poles_standing(job.access.bays), file)
+  claim file.sweeps_along(@name) == (job.sweep is not none)
+
+  if job.sweep is some(at) { prove file.sweeps[at].jobs.has(@name) }
+  prove @is_reached_by(job.access.bays, file)
 }
 
 spec fn JobEntry.is_reached_by(self, towers: Towers, file: SiteFile) -> Bool {

@@ -170,15 +170,21 @@ fn Site.new(file: SiteFile) -> Site {
     }
 
     job = entry.resolve(file, building, street, positions, swept.get(entry.name))
+
+    // This ties a refusal for poles to the file's own sections and `keep_clear`.
+    proof entry.needs_its_bays(job, file)
     if job.sweep is none { job.check_fits(file.poles) } else { job.check_columns_fit(file.poles) }
     jobs.push(job)
   }
 
   check_no_circle(jobs)
-  prove every job in jobs {
+  prove every id, job in jobs {
     every problem: Problem {
       if staging.lacks_days(job, problem) { file.has(problem) }
     }
+  } by {
+    // Taking one entry at a time keeps this proof quick.
+    file.lack_of_days_is_real(id, job, problem)
   }
 
   stages = staging.split(jobs, file.cuts(jobs))
@@ -224,12 +230,9 @@ spec fn Job.can_be_staged(self, street: Pavement, stock: Size) -> Bool {
 }
 
 fn SiteFile.pavement(self, width: Size) -> Pavement {
+  proved require width == @width()
   claim if succeeds { result.width() == width and @marks(result) }
-  claim if fails Problem(problem) {
-    problem is :doorway_outside_front(column)
-      and @keep_clear.has(column)
-      and not 1 <= column <= width
-  }
+  claim if fails Problem(problem) { @has(problem) }
 
   if @keep_clear.first_where(column => column < 1 or column > width) is some(outside) {
     fail Problem.doorway_outside_front(outside)

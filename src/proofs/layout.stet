@@ -176,7 +176,6 @@ proof fn Search.beats_any_scaffold(self, layout: Layout, rival: Towers, end: Int
 
   spec column = if @pavement.is_free(end) { max(rival.heights.size - 1, end) } else { end }
   prove @rival_serves(rival, column, @last)
-  prove @rival_is_clear(rival, end)
   if column > end { @nothing_is_saved_beyond(layout, rival, end, column) }
 }
 
