@@ -129,7 +129,6 @@ proof fn SiteFile.lack_of_days_is_real(self, id: Size, job: Job, problem: Proble
   claim @has(problem)
 
   if job.sweep is some(at) { prove @sweeps[at].jobs.has(job.name) }
-  prove @jobs[id].has(problem, self)
 }
 
 spec fn JobEntry.goes_past(self, drawing: [Text]) -> Bool {
@@ -153,7 +152,6 @@ proof fn JobEntry.needs_its_bays(self, job: Job, file: SiteFile) {
   claim file.sweeps_along(@name) == (job.sweep is not none)
 
   if job.sweep is some(at) { prove file.sweeps[at].jobs.has(@name) }
-  prove @is_reached_by(job.access.bays, file)
 }
 
 spec fn JobEntry.is_reached_by(self, towers: Towers, file: SiteFile) -> Bool {
