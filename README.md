@@ -52,6 +52,7 @@ the first such job and its date.
 | `poles` | The stock. A bay covers one section and takes 3 poles, plus 2 uprights on each side, which it shares with a bay next to it. So one bay takes 7, and two side by side take 12 |
 | `bays_per_day` | How many bays the crew can move in a day, up and down together |
 | `week`, `days_off` | Optional: the weekdays that are worked (`"mon"` to `"fri"` if left out), and dates that aren't |
+| `keep_clear` | Optional: the columns where no bay may stand at street level, as described below |
 | `sweeps` | Optional: jobs that move along the front together, as described below |
 
 | Field of a job | Meaning |
@@ -62,6 +63,28 @@ the first such job and its date.
 | `reach` | How many sections to each side a platform also serves, on its own floor. It's 0 if left out |
 | `after`, `not_before` | The names of the jobs that come first, and its earliest date |
 | `paint`, `trim` | CSS colors that it leaves on the walls or roof, and on the woodwork |
+
+## Keeping a doorway clear
+
+If a shop stays open, or a fire door has to open onto the street, list its column, from 1 at the left:
+
+    "keep_clear": [3, 9]
+
+No bay stands on the ground floor there on any day, whatever is drawn. The order doesn't matter, a
+repeat counts once, and a column outside the front is refused. The film hatches the pavement there in
+yellow, and the notice says:
+
+    Kept clear at street level: columns 3, 9.
+
+Each job, or each stage of a sweep, takes the bays with the fewest poles that leave those places
+clear, and that's the count that has to fit the stock. Painting `SDS` with a reach of 1 and column 2
+kept clear takes the bays at columns 1 and 3, and 14 poles in place of 7. If none of a job's own
+columns will do, as when it's only on the door, a tower stands beside them.
+
+A bay needs support, so none stands above a doorway either. Work in that column, on any floor, has to
+be reached from the side. A job whose `reach` is too short for that, as the default of 0 is, is refused:
+
+    'Roof' can't reach column 3: every column within its reach is in keep_clear
 
 ## Moving along the front in stages
 
@@ -102,9 +125,12 @@ of 81:
 
 ## What's proved
 
+Wherever scaffolds are compared below, only those that leave the doorways clear count.
+
 **Reading a site file** (src/reading.stet and src/site.stet):
 
-- The front has exactly the sections that are drawn.
+- The front has exactly the sections that are drawn, and its doorways are exactly the columns in
+  `keep_clear`, which are all on the front.
 - A job covers exactly the sections that are drawn within its `columns` and `floors` and are of its
   kinds. It has the days, reach, date, colors, earlier jobs and sweep that the file gives it.
 - A date is worked exactly if its weekday is in `week` and it isn't in `days_off`.
@@ -115,11 +141,13 @@ of 81:
 - A job in a sweep is refused for poles only if one column alone needs too many. The refusal has its
   costliest column, the leftmost on a tie, and the fewest poles that would do there.
 - A file is refused for no jobs, a repeated or unknown name in `jobs` or `sweeps`, a job past the
-  edge or one with no sections only if that's so.
+  edge or one with no sections only if that's so. So it is for a doorway outside the front, and for a
+  section with no free column within reach.
 
 These start from the decoded JSON. Decoding it, the defaults for `week`, `days_off`, `reach`,
-`after` and `from`, which character stands for which kind, that a circle which is refused is a real
-one, and that reading never crashes are only tested.
+`after`, `from` and `keep_clear`, which character stands for which kind, that a circle which is
+refused is a real one, that the column named as out of reach is the leftmost, and that reading never
+crashes are only tested.
 
 **Stages** (src/sweep.stet and src/splitting.stet):
 
@@ -134,15 +162,17 @@ is that stages are planned just as separate jobs would be, which is compared day
 
 **A stage's bays,** taken by themselves (src/access.stet):
 
-- They reach all its sections, and no scaffold could do that with fewer poles.
+- They reach all its sections and leave the doorways clear, and no scaffold could do that with fewer
+  poles.
 
-Which of two layouts with equally few poles it gets, and that its towers stay within its columns,
-are only tested.
+Which of two layouts with equally few poles it gets, and that its towers stay within its columns
+unless a doorway forces them out, are only tested.
 
 **Every schedule** (src/promises.stet and src/schedule.stet):
 
 - No stage runs without a platform within reach of each of its sections, at both ends of the day.
 - No bay stands without bays beneath it, down to the ground.
+- No bay stands in a doorway, or above one, at either end of any day.
 - Poles standing plus poles in the yard equal the stock.
 - A stage's platforms, and the bays under them, stay up from its first day to its last.
 - No stage runs before its job's date, or before all that it waits for, as described above, is
@@ -177,13 +207,14 @@ tested.
 - A job's period, and each of its stages', runs from its first day of work to its last.
 - The largest day is the first that ends with the most bays.
 
-Putting those into words is only tested, against a notice that's worked out another way.
+Putting those into words, and the line on doorways, are only tested, against a notice that's worked
+out another way.
 
 The diary and the pictures are only tested. The diary is replayed bay by bay, for support, poles,
-platforms, `bays_per_day` and working days, and each frame's sections, bays, workers and dates are
-compared with the site and its schedule. Those tests, and the notice's, draw sites of up to 9
-columns, 6 floors and 10 jobs, with up to two sweeps, any weekday for the start, any working week
-and days off.
+platforms, doorways, `bays_per_day` and working days, and each frame's sections, bays, workers and
+dates are compared with the site and its schedule. Those tests, and the notice's, draw sites of up to
+9 columns, 6 floors and 10 jobs, with doorways, up to two sweeps, any weekday for the start, any
+working week and days off. The hatching is tested on examples.
 
 **Saving** (src/main.stet): the time-lapse is saved only after the system has said that it isn't the
 site file, with the folder for stills already made. That a still doesn't replace it, that two runs
