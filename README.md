@@ -125,7 +125,8 @@ of 81:
 
 ## What's proved
 
-Wherever scaffolds are compared below, only those that leave the doorways clear count.
+Wherever scaffolds are compared below, only those that stand within the ends of the front and leave
+the doorways clear count. A job outside any sweep counts as one stage.
 
 **Reading a site file** (src/reading.stet and src/site.stet):
 
@@ -135,30 +136,31 @@ Wherever scaffolds are compared below, only those that leave the doorways clear 
   kinds. It has the days, reach, date, colors, earlier jobs and sweep that the file gives it.
 - A date is worked exactly if its weekday is in `week` and it isn't in `days_off`.
 - In a site that's accepted, every stage has sections and fits the stock, and no jobs wait in a
-  circle. A job outside any sweep is one stage.
+  circle.
 - A job outside any sweep is refused for too few poles only if no scaffold within the stock could
   reach all its sections at once, and the refusal has the fewest poles that would do.
 - A job in a sweep is refused for poles only if one column alone needs too many. The refusal has its
   costliest column, the leftmost on a tie, and the fewest poles that would do there.
-- A file is refused for no jobs, a repeated or unknown name in `jobs` or `sweeps`, a job past the
-  edge or one with no sections only if that's so. So it is for a doorway outside the front, and for a
-  section with no free column within reach.
+- If a file is refused for one of these faults, it really has it: no jobs, a repeated or unknown name
+  in `jobs` or `sweeps`, a job past the edge, a job with no sections, a doorway outside the front, or
+  a section with no free column within reach.
 
-These start from the decoded JSON. Decoding it, the defaults for `week`, `days_off`, `reach`,
-`after`, `from` and `keep_clear`, which character stands for which kind, that a circle which is
-refused is a real one, that the column named as out of reach is the leftmost, and that reading never
-crashes are only tested.
+Decoding the JSON is only tested, along with its defaults and which character stands for which kind.
+It's also only tested that jobs refused for waiting in a circle really do, that the column named as
+out of reach is the leftmost, and that reading never crashes.
 
 **Stages** (src/sweep.stet and src/splitting.stet):
 
 - Each section of a job is in exactly one of its stages, and their days add up to the job's. They
   have the job's reach and date.
 - A sweep's stages follow each other from its `from` end, keep within its `width` and fit the stock,
-  and it couldn't be cut into fewer that do.
+  and it couldn't be cut into fewer that do. This is proved of the step that cuts the front. That
+  the step gets the file's `jobs`, `from`, `width` and `poles`, and that the plan uses its cut
+  unchanged, are only tested.
 
-That the cutting is given the file's `jobs`, `from` and `width`, which of the shortest cuts it
-picks, how many days each stage gets, and when a job is refused for too few days are only tested. So
-is that stages are planned just as separate jobs would be, which is compared day by day.
+The choice between cuts with equally few stages, how many days each stage gets, and when a job is
+refused for too few days are only tested. Tests also check, day by day, that stages are planned just
+as separate jobs would be.
 
 **A stage's bays,** taken by themselves (src/access.stet):
 
@@ -194,11 +196,13 @@ unless a doorway forces them out, are only tested.
 - A refusal for length has the first job in the file whose date is past the 3,650th day, if there is
   one, and that date.
 
-Doing the stages one at a time is a loose bound, and doesn't show that a schedule is a good one.
-That works are refused only if their own schedule is too long, and the refusal's words, are only
-tested. Schedules come from rules of thumb, which NOTES.md lists, and aren't always the shortest
-possible. Those rules, such as when a head start begins, and that no bay is raised in vain, are only
-tested.
+None of this proves that a schedule is short, or that a bay comes down soon after its last use.
+Schedules come from rules of thumb, which NOTES.md lists, and a column can stay wrapped for weeks
+after its work is done. Those rules are only tested, as is that no bay is raised in vain.
+
+Doing the stages one at a time is far slower than most schedules. For works that would pass the
+limit that way, it's only tested that they're accepted if their own schedule fits. The words of a
+refusal are only tested too.
 
 **The days behind the notice** (src/plan.stet):
 
@@ -217,7 +221,8 @@ dates are compared with the site and its schedule. Those tests, and the notice's
 working week and days off. The hatching is tested on examples.
 
 **Saving** (src/main.stet): the time-lapse is saved only after the system has said that it isn't the
-site file, with the folder for stills already made. That a still doesn't replace it, that two runs
-can't mix their stills, and that the notice stays out of a printed film are only tested.
+site file. That's asked after any folder for stills is made. It's only tested that a still never
+replaces the time-lapse or the site file, that two runs can't mix their stills, and that the notice
+stays out of a printed film.
 
 The proofs take the claims of Stet's libraries as given, such as those on dates and graphs.
