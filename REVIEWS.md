@@ -57,3 +57,53 @@ part, add `"name": "x", "start": "2027-03-01"`.
                 {"name": "B", "days": 60, "reach": 1, "columns": [1, 5], "after": ["A"]},
                 {"name": "C", "days": 5, "reach": 1}],
        "sweeps": [{"jobs": ["A", "B"], "width": 4}]
+
+## 8 January 2027, a second look, at f6a138c
+
+**No bug found.**
+
+Tried on the built program, where the first review didn't look:
+- 5,000 random sites without `keep_clear`, and again with an empty one, against a build from before
+  that ticket (ca4c108). The notices, diaries, films and refusals are the same, byte for byte.
+- 21,000 plans with repeated and implied `after`s, reordered lists, and the same working days on
+  another calendar. None changed. More poles or a faster crew made 8 of them longer, by 14% at most.
+- 45,000 more, looking for late starts with poles to spare, and for bays struck and raised again
+  the next day. Both are rare: a job started one day late at worst.
+- Playing the film in Chromium: the day on view in every frame of 66 days, the pause and the loop,
+  and in sample frames of up to 3,302 days. That one is 6 MB, and takes 9 seconds to open.
+- 31 spellings of colors, of which those accepted match Chromium's, and names with markup, line
+  breaks, emoji and right-to-left text. Repeated fields, a byte-order mark and other forms of date.
+- A site from a pipe, the film into a pipe, an appended log or a hard link to the site file, piping
+  the program into itself, a closed or full standard output, and other time zones.
+
+### For the owner to decide
+
+README.md or NOTES.md allows these too. Add `"name": "x", "start": "2027-03-01"` to each site.
+
+6. **A scaffold goes up on the eve of a shutdown, and stands unused right through it.** "Just in
+   time" counts working days. This rises on 17 December for work on 3 January, and wraps the front
+   for 20 days. Raising it on 3 January would wrap it for 4, and finish one day later. Should the
+   crew wait out a long break?
+
+       "poles": 40, "bays_per_day": 6, "front": ["###", "###"],
+       "days_off": ["2027-12-20", "2027-12-21", "2027-12-22", "2027-12-23", "2027-12-24",
+                    "2027-12-27", "2027-12-28", "2027-12-29", "2027-12-30", "2027-12-31"],
+       "jobs": [{"name": "Paint", "days": 2, "not_before": "2028-01-03"}]
+
+7. **A one-day job can hold a large one back, though the crew was idle for months.** The two don't
+   fit the stock together, so nothing rises for Wall until Sign's bay is up, and Wall starts on 14
+   June. Seven of its eight bays fit beside Sign's, and with those raised in May it could start on 4
+   June. The front would be wrapped a little longer. Which matters more?
+
+       "poles": 45, "bays_per_day": 1, "front": ["#####", "#####"],
+       "jobs": [{"name": "Sign", "days": 1, "columns": [1, 1], "floors": [1, 1], "not_before": "2027-06-01"},
+                {"name": "Wall", "days": 5, "columns": [2, 5], "not_before": "2027-06-02"}]
+
+8. **The notice's poles aren't always the most that are used.** The largest day goes by bays. This
+   says "8 bays and 42 of the 60 poles", but the chimney's tower takes 49. A builder who lends out
+   the other 18 would be short. Should the notice give the most poles as well?
+
+       "poles": 60, "bays_per_day": 9,
+       "front": ["C.......", "#.......", "#.......", "#.......", "#.......", "#.......", "########"],
+       "jobs": [{"name": "Stack", "days": 2, "only": ["chimney"]},
+                {"name": "Wall", "days": 2, "floors": [1, 1], "not_before": "2027-04-01"}]
