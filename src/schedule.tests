@@ -237,6 +237,31 @@ test "a bay isn't kept for a job that can't have its poles, just because another
   expect days[low + 1].struck() == [Cell { column: 0, level: 0 }]
 }
 
+test "the house that was finished first is cleared to the ground first" {
+  jobs = [
+    `"name": "a", "days": 2, "columns": [1, 2], "not_before": "2027-03-08"`,
+    `"name": "b", "days": 1, "columns": [3, 4], "not_before": "2027-03-08"`,
+  ]
+  expect story(site_file(jobs, ["W#W#", "D#D#"], 100, 2))
+    == "0000 1100 2200 2211 2222 2222 2222 2222ab 2211a 2200 1100 0000"
+}
+
+test "spare bays over today's work go after a finished column's" {
+  jobs = [`"name": "a", "days": 1`, `"name": "b", "days": 2, "only": ["shop"], "after": ["a"]`]
+  expect story(site_file(jobs, ["W#W", "SSD"], 54, 3)) == "111 222 222a 120b 110b 110 110 000"
+}
+
+test "a bay that's wanted soon goes last, though its column's work ended first" {
+  jobs = [
+    `"name": "a", "days": 3, "columns": [2, 3]`,
+    `"name": "b", "days": 1, "columns": [2, 2], "floors": [1, 1], "after": ["a"]`,
+    `"name": "c", "days": 1, "columns": [1, 1], "after": ["b"]`,
+    `"name": "d", "days": 1, "columns": [3, 3], "floors": [1, 1], "after": ["c"]`,
+  ]
+  expect two_floors(jobs, poles: 24, bays_per_day: 1, more: "")
+    == "010 011 021 022 022a 022 022 022a 022a 021b 121 111 111 111 211 201c 101d 001 000"
+}
+
 test "any site gets a schedule, in which every bay that's raised is used" (sample: SampleSite) {
   site = sample.site()
   var unused = Set<Cell>()
