@@ -3,7 +3,7 @@
 import time { Date }
 import ./access { has_platform_for }
 import ./crew { bays_moved }
-import ./scaffold { Scaffold, Towers, poles_standing }
+import ./scaffold { Cell, Scaffold, Towers, poles_standing }
 import ./schedule { Day, LateJob }
 import ./site { Site }
 import ./staging { Stage }
@@ -108,6 +108,7 @@ pub spec fn hold_on(site: Site, earlier: [Day], day: Day) -> Bool {
     and begun_stages_carry_on(site, earlier, day)
     and no_stage_sits_out(site, earlier, day)
     and hours_are_kept(site, day)
+    and finished_columns_go_first(site, earlier, day)
 }
 
 pub spec fn days_done(days: [Day], id: Size) -> Int { days.count(day => day.working.has(id)) }
@@ -200,4 +201,38 @@ pub spec fn hours_are_kept(site: Site, day: Day) -> Bool {
   } else {
     day.evening == day.morning and day.working.is_empty()
   }
+}
+
+// A bay that no unfinished stage has is never passed over for one in a column whose work ended
+// later. If they ended on the same day, the higher goes first, and then the one on the left.
+pub spec fn finished_columns_go_first(site: Site, earlier: [Day], day: Day) -> Bool {
+  every struck: Cell {
+    every kept: Cell {
+      if day.morning.towers.has(struck)
+          and not day.evening.towers.has(struck)
+          and day.evening.towers.has(kept)
+          and is_done_with(site, earlier, kept) {
+        (last_work(site, earlier + [day], struck.column), kept.level, struck.column)
+          < (last_work(site, earlier + [day], kept.column), struck.level, kept.column)
+      }
+    }
+  }
+}
+
+pub spec fn is_done_with(site: Site, earlier: [Day], bay: Cell) -> Bool {
+  every id, stage in site.stages {
+    if stage.access.bays.has(bay) { days_done(earlier, id) == stage.days }
+  }
+}
+
+// The last day on which a stage ran that has a bay in this column. No stage runs on the site's
+// start, so that stands for none.
+pub spec fn last_work(site: Site, days: [Day], column: Int) -> Date {
+  last = days.last() else return site.calendar.start
+  if has_work_in(site, last.working, column) { return last.date }
+  last_work(site, days[..days.size - 1], column)
+}
+
+pub spec fn has_work_in(site: Site, working: [Size], column: Int) -> Bool {
+  any id, stage in site.stages { working.has(id) and stage.access.bays.height(column) > 0 }
 }

@@ -298,6 +298,28 @@ test "the stages that run are just those whose date, turn and bays have come" (s
   }
 }
 
+test "each day's strikes are the first of the spare bays, in their order" (sample: SampleSite) {
+  site = sample.site()
+  planner = Planner.new(site)
+  bare = Towers.bare(site.front.width)
+  days_left = site.stages.map(stage => Size(stage.days))
+  var progress = Progress { days_worked: 0, days_left, booked: [] }
+  var scaffold = Scaffold.new(site.front.width, site.stock), ended = Map<Size, Date>()
+  for day in make(site).filter(each => sample.is_worked(each.date)) {
+    var preview = copy progress
+    orders = book_stages(site, planner, day.date, edit preview, scaffold.towers)
+    expect work_day(site, planner, day.date, edit progress, edit scaffold) == day.working
+    for id in day.working {
+      for bay in site.stages[id].access.bays.bays_not_in(bare) { ended[bay.column] = day.date }
+    }
+
+    spare = day.morning.towers.bays_not_in(bare)
+      .filter(bay => not orders.booked.any(bays => bays.has(bay)))
+      .sorted_by(bay => (orders.wanted_soon.has(bay), ended[bay.column], -bay.level, bay.column))
+    expect Set.of(day.struck()) == Set.of(spare[..day.struck().size])
+  }
+}
+
 type Column = Int where 1 <= it <= 6
 type Floor = Int where 1 <= it <= 4
 type Few = Int where 1 <= it <= 3
