@@ -21,6 +21,7 @@
 14. Each section of a job is in exactly one of its stages, their days add up to the job's, and no sweep could be cut into fewer stages.
 15. No job works on a section until every job that comes first has finished its work in that column.
 16. No bay ever stands in a doorway that's kept clear, and so none stands above one.
+17. Of the bays that the crew may strike, it takes one from the column whose work ended longest ago: the highest on a tie, and then the leftmost. Bays that are wanted soon go after all the others, in the same order. A column's work ended on the last day, today included, on which a stage ran that has one of its own bays there.
 
 A job outside any sweep has one stage, which is all of it. In rules 8, 9 and 14, only a scaffold that leaves the doorways clear counts.
 
@@ -40,7 +41,6 @@ A job outside any sweep has one stage, which is all of it. In rules 8, 9 and 14,
 - A job that doesn't fit yet may get a head start, and begin to rise from the yard's poles while the others finish. From then on it keeps its bays, and its turn over any job that can't run yet.
 - A job that's overtaken on idle bays keeps its own and goes on rising, though they may stand unused until the other is done.
 - A head start is timed from the end of the jobs that hold bays, and of those that will carry on with them. A job counts if all its bays are held, without a break, until the first morning that it can run. The head start begins as early as the job's whole scaffold would need, even if that saves no time.
-- The crew raises before it clears away, and strikes spare bays first only when it needs their poles.
 - An idle bay stays up if a job is expected to want it within the time that it would take to strike that job's bays and raise them again. A job that doesn't fit the stock isn't expected until enough of the jobs that hold the poles have finished, and nor are those that come after it.
 - The notice counts calendar days, including the day that a bay goes up and the day that it comes down.
 - A frame shows the end of its day. That day's new bays are yellow, those just struck are dashed, and workers wear their job's color. The film loops, and a viewer that can't animate shows the day with the most bays.

@@ -123,6 +123,14 @@ of 81:
 
     "sweeps": [{ "jobs": ["Roof", "Render", "Paint"], "width": 4 }]
 
+## When a column is cleared
+
+The crew raises before it clears away, and strikes spare bays first only when it needs their poles.
+It takes each from the column whose work ended longest ago, so a house that's finished isn't left for
+one that's finished later. Work counts in the columns where its bays stand. Among columns whose work
+ended on the same day, the highest bay goes first, and then the leftmost. Bays that another job wants
+soon go after all the others, in the same order.
+
 ## What's proved
 
 Wherever scaffolds are compared below, only those that stand within the ends of the front and leave
@@ -184,6 +192,9 @@ unless a doorway forces them out, are only tested.
 - A stage never sits out a working day when its date has come, all that it waits for is finished and
   its bays all stand in the morning.
 - Once a stage has begun, it runs on every working day until it's done.
+- A bay that no unfinished stage needs is never left standing on a day when the crew strikes one from
+  a column whose work ended later. If work in both ended on the same day, it isn't passed over for a
+  lower bay, or for one as high that's further right.
 - The crew moves no more than `bays_per_day`, and nothing happens on a day that isn't worked.
 - Every stage, and so every job, gets exactly its days, and the schedule ends on the day that the
   last bay comes down.
@@ -197,12 +208,15 @@ unless a doorway forces them out, are only tested.
   one, and that date.
 
 None of this proves that a schedule is short, or that a bay comes down soon after its last use.
-Schedules come from rules of thumb, which NOTES.md lists, and a column can stay wrapped for weeks
-after its work is done. Those rules are only tested, as is that no bay is raised in vain.
+Schedules come from rules of thumb, which NOTES.md lists, and a finished column stays wrapped for as
+long as the crew is busy raising. Those rules are only tested, as is that no bay is raised in vain.
 
 Doing the stages one at a time is far slower than most schedules. For works that would pass the
 limit that way, it's only tested that they're accepted if their own schedule fits. The words of a
 refusal are only tested too.
+
+**A day's strikes** (src/crew.stet) follow the whole of the order above, given which bays have to stay
+and which are wanted soon. Which bays count as wanted soon is only tested.
 
 **The days behind the notice** (src/plan.stet):
 

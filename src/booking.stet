@@ -1,5 +1,6 @@
 // Decides which stages get scaffolding next. The safety rules are proved whatever is booked, so the
 // claims here only say what keeps the works from getting stuck.
+import time { Date }
 import ./scaffold { Towers, poles_standing }
 import ./site { Site, days_in_calendar, max_stages }
 
@@ -12,7 +13,22 @@ pub type Planner {
   claim every days in @chain { days >= 0 }
 
 // A booked stage keeps its bays until it's finished, so no bay is raised in vain.
-pub data Progress { days_worked: Size, days_left: List<Size>, booked: List<Size> }
+pub data Progress {
+  days_worked: Size,
+  days_left: List<Size>,
+  booked: List<Size>,
+  // For each column, this is the last day on which a stage with a bay there ran, or else the start.
+  last_work: List<Date>,
+}
+
+pub fn Progress.new(site: Site) -> Progress {
+  Progress {
+    days_worked: 0,
+    days_left: site.stages.map(stage => Size(stage.days)),
+    booked: [],
+    last_work: List.filled(site.front.width, site.calendar.start),
+  }
+}
 
 pub data Decision { book: List<Size>, wanted_soon: Towers }
 
@@ -73,6 +89,15 @@ pub spec fn have_bays(site: Site, ids: [Size], towers: Towers) -> Bool {
   }
 }
 
+// Each tower is one that an unfinished stage has.
+pub spec fn are_still_needed(site: Site, days_left: [Size], towers: Towers) -> Bool {
+  every column, height in towers.heights {
+    height == 0 or any id, stage in site.stages {
+      days_left.get(id) != 0 and stage.access.bays.heights.get(column) == height
+    }
+  }
+}
+
 pub spec fn Planner.is_for(self, site: Site) -> Bool {
   @opens.size == site.stages.size
     and @chain.size == site.stages.size
@@ -128,6 +153,7 @@ pub fn Planner.decide(self, site: Site, progress: Progress, standing: Towers) ->
     or (result.book is [early]
       and not progress.booked.has(early)
       and have_bays(site, progress.booked, standing))
+  claim are_still_needed(site, progress.days_left, result.wanted_soon)
   claim if progress.days_left.all(left => left == 0) {
     result.wanted_soon.is_bare()
   } else if progress.booked.is_empty() and all_dates_have_come(site, progress.days_worked) {
@@ -325,10 +351,11 @@ fn bays_wanted_soon(site: Site, standing: Towers, starts: [Int], waiting: [Size]
   proved require starts.size == site.stages.size and every id in waiting { id < site.stages.size }
   claim never panics
   claim if waiting.is_empty() { result.is_bare() }
+  claim is_made_of(site, waiting, result)
 
   var wanted = Towers.bare(site.front.width)
   for at, id in waiting {
-    invariant wanted.heights.size == site.front.width and (at > 0 or wanted.is_bare())
+    invariant is_made_of(site, waiting, wanted) and (at > 0 or wanted.is_bare())
 
     bays = site.stages[id].access.bays
     if is_worth_keeping(site, bays, standing, starts[id]) { wanted = wanted.union(bays) }

@@ -1,5 +1,6 @@
 // A day's work for the scaffold crew.
-import ./scaffold { Scaffold, Towers, poles_standing }
+import time { Date }
+import ./scaffold { Cell, Scaffold, Towers, poles_standing }
 
 pub data Orders {
   booked: List<Towers>,  // These are raised in order, and never struck.
@@ -43,14 +44,40 @@ pub spec fn Orders.give_work(self, scaffold: Scaffold) -> Bool {
   }
 }
 
-pub fn work_shift(edit scaffold: Scaffold, orders: Orders, max_moves: Int) {
+// Every bay that was struck goes before every bay that's left standing and isn't booked.
+pub spec fn Orders.are_struck_in_order(self, last_work: [Date], from: Towers, to: Towers) -> Bool {
+  every struck: Cell {
+    every kept: Cell {
+      if from.has(struck)
+          and not to.has(struck)
+          and to.has(kept)
+          and every bays in @booked { not bays.has(kept) } {
+        @goes_before(last_work, struck, kept)
+      }
+    }
+  }
+}
+
+spec fn Orders.goes_before(self, last_work: [Date], bay: Cell, other: Cell) -> Bool {
+  if @wanted_soon.has(bay) != @wanted_soon.has(other) { return @wanted_soon.has(other) }
+  ended = last_work.get(bay.column) else return false
+  other_ended = last_work.get(other.column) else return false
+  if ended != other_ended { return ended < other_ended }
+  if bay.level != other.level { bay.level > other.level } else { bay.column < other.column }
+}
+
+// `last_work` has the last day of work in each column, which may be today.
+pub fn work_shift(edit scaffold: Scaffold, orders: Orders, last_work: [Date], max_moves: Int) {
   require max_moves >= 0
+  proved require last_work.size == scaffold.towers.heights.size
   claim scaffold.stock == old scaffold.stock
   claim scaffold.towers.heights.size == old scaffold.towers.heights.size
   claim bays_moved(old scaffold.towers, scaffold.towers) <= max_moves
   claim every bays in orders.booked {
     if (old scaffold.towers).includes(bays) { scaffold.towers.includes(bays) }
   }
+
+  claim orders.are_struck_in_order(last_work, old scaffold.towers, scaffold.towers)
 
   // The crew never undoes its own work, and never stands idle if it has some.
   claim orders.lead(old scaffold.towers, scaffold.towers)
@@ -61,21 +88,24 @@ pub fn work_shift(edit scaffold: Scaffold, orders: Orders, max_moves: Int) {
   spec morning = scaffold.towers
   for moves in 0..max_moves {
     invariant bays_moved(morning, scaffold.towers) <= moves
+    invariant orders.are_struck_in_order(last_work, morning, scaffold.towers)
 
     // Every move is toward what's booked, so no later one can put things back as they were.
     invariant orders.lead(morning, scaffold.towers)
       and if moves == 0 { scaffold == old scaffold } else { scaffold.towers != morning }
 
     spec before = scaffold.towers
-    _column = move_one_bay(edit scaffold, orders) else break
+    _column = move_one_bay(edit scaffold, orders, last_work) else break
     proof one_more_move(morning, before, scaffold.towers, _column, morning.heights.size)
   }
 }
 
 // Returns the column that changed, or none if there's nothing to do.
-fn move_one_bay(edit scaffold: Scaffold, orders: Orders) -> Size? {
+fn move_one_bay(edit scaffold: Scaffold, orders: Orders, last_work: [Date]) -> Size? {
+  proved require last_work.size == scaffold.towers.heights.size
   claim if orders.give_work(old scaffold) { result is not none }
   claim scaffold.stock == old scaffold.stock and orders.lead(old scaffold.towers, scaffold.towers)
+  claim orders.are_struck_in_order(last_work, old scaffold.towers, scaffold.towers)
   claim if result is some(column) {
     spec before = old scaffold.towers.heights
     column < before.size
@@ -88,7 +118,8 @@ fn move_one_bay(edit scaffold: Scaffold, orders: Orders) -> Size? {
   missing = next_to_raise(scaffold.towers, orders)
   if missing is some(column) and scaffold.raise(column) { return column }
 
-  spare = try next_to_strike(scaffold.towers, orders, is_short_of_poles: missing is not none)
+  spare =
+    try next_to_strike(scaffold.towers, orders, last_work, is_short_of_poles: missing is not none)
   scaffold.strike(spare)
   spare
 }
@@ -106,9 +137,25 @@ fn next_to_raise(standing: Towers, orders: Orders) -> Size? {
     .min_by(column => standing.height(column))
 }
 
-// Takes the highest spare bay, leaving those that are wanted soon until last.
-fn next_to_strike(standing: Towers, orders: Orders, is_short_of_poles: Bool) -> Size? {
+// Takes the highest spare bay of the columns whose work ended longest ago, leaving those that are
+// wanted soon until last.
+fn next_to_strike(
+  standing: Towers,
+  orders: Orders,
+  last_work: [Date],
+  is_short_of_poles: Bool,
+) -> Size? {
+  proved require last_work.size == standing.heights.size
   claim if result is some(column) { orders.is_spare(standing, column) }
+  claim if result is some(column) {
+    spec top = Cell { column, level: standing.height(column) - 1 }
+    every other, height in standing.heights {
+      if other != column and orders.is_spare(standing, other) {
+        orders.goes_before(last_work, top, Cell { column: other, level: height - 1 })
+      }
+    }
+  }
+
   claim if result is none and (is_short_of_poles or orders.wanted_soon.is_bare()) {
     every column, _ in standing.heights { not orders.is_spare(standing, column) }
   }
@@ -121,7 +168,7 @@ fn next_to_strike(standing: Towers, orders: Orders, is_short_of_poles: Bool) -> 
     .filter(
       column => orders.is_spare(standing, column) and (is_short_of_poles or not is_wanted[column])
     )
-    .min_by(column => (is_wanted[column], -standing.height(column)))
+    .min_by(column => (is_wanted[column], last_work[column], -standing.height(column)))
 }
 
 // Whether a column has a top bay that no booked stage needs.

@@ -216,16 +216,16 @@ test "the example keeps its plan" {
     Column  Wrapped  When
          1  36 days  Tue 2 Mar 2027 to Wed 31 Mar 2027, and Fri 9 Apr 2027 to Wed 14 Apr 2027
          2  37 days  Mon 1 Mar 2027 to Wed 31 Mar 2027, and Fri 9 Apr 2027 to Wed 14 Apr 2027
-         3  37 days  Tue 2 Mar 2027 to Thu 1 Apr 2027, and Fri 9 Apr 2027 to Wed 14 Apr 2027
+         3  36 days  Tue 2 Mar 2027 to Wed 31 Mar 2027, and Fri 9 Apr 2027 to Wed 14 Apr 2027
          4  37 days  Tue 2 Mar 2027 to Thu 1 Apr 2027, and Fri 9 Apr 2027 to Wed 14 Apr 2027
          5  37 days  Tue 2 Mar 2027 to Thu 1 Apr 2027, and Fri 9 Apr 2027 to Wed 14 Apr 2027
          6  37 days  Tue 2 Mar 2027 to Thu 1 Apr 2027, and Fri 9 Apr 2027 to Wed 14 Apr 2027
          7  15 days  Mon 22 Mar 2027 to Mon 5 Apr 2027
          8  18 days  Mon 22 Mar 2027 to Thu 8 Apr 2027
          9  15 days  Mon 22 Mar 2027 to Mon 5 Apr 2027
-        10  16 days  Mon 22 Mar 2027 to Tue 6 Apr 2027
+        10  15 days  Mon 22 Mar 2027 to Mon 5 Apr 2027
         11  21 days  Fri 19 Mar 2027 to Thu 8 Apr 2027
-        12  16 days  Mon 22 Mar 2027 to Tue 6 Apr 2027
+        12  15 days  Mon 22 Mar 2027 to Mon 5 Apr 2027
 
     """
 }

@@ -74,12 +74,7 @@ pub fn make(site: Site) -> List<Day> {
   }
 
   planner = Planner.new(site)
-  var progress = Progress {
-    days_worked: 0,
-    days_left: site.stages.map(stage => Size(stage.days)),
-    booked: [],
-  }
-
+  var progress = Progress.new(site)
   var scaffold = Scaffold.new(site.front.width, site.stock)
   var days = List<Day>(), date = site.calendar.start
   proof starts_at_the_deadline(site, progress, scaffold.towers)
@@ -91,6 +86,7 @@ pub fn make(site: Site) -> List<Day> {
     // Each day picks up where the last left off, which is all that `play_day` asks.
     invariant promises.comes_next(site, days, date, scaffold)
       and is_up_to_date(site, days, progress, scaffold)
+      and has_last_work(site, days, progress)
       and is_on_course(site, progress, scaffold, date.day_number())
       and not is_finished(progress, scaffold.towers)
 
@@ -140,6 +136,11 @@ spec fn is_up_to_date(site: Site, days: [Day], progress: Progress, scaffold: Sca
   }
 }
 
+spec fn has_last_work(site: Site, days: [Day], progress: Progress) -> Bool {
+  progress.last_work.size == site.front.width
+    and every column, date in progress.last_work { date == promises.last_work(site, days, column) }
+}
+
 fn play_day(
   site: Site,
   planner: Planner,
@@ -150,12 +151,14 @@ fn play_day(
 ) -> Day {
   proved require promises.comes_next(site, _earlier, date, scaffold)
   proved require is_up_to_date(site, _earlier, progress, scaffold)
+  proved require has_last_work(site, _earlier, progress)
   proved require planner.is_for(site) and not is_finished(progress, scaffold.towers)
   proved require is_on_course(site, progress, scaffold, date.day_number())
   claim is_on_course(site, progress, scaffold, date.day_number() + 1)
   claim result.date == date and result.evening == scaffold
   claim promises.hold_on(site, _earlier, result)
   claim is_up_to_date(site, _earlier + [result], progress, scaffold)
+  claim has_last_work(site, _earlier + [result], progress)
   claim if is_finished(progress, scaffold.towers) { not result.morning.towers.is_bare() }
 
   morning = scaffold
@@ -179,6 +182,7 @@ fn work_day(
   proved require planner.is_for(site) and not is_finished(progress, scaffold.towers)
   proved require is_on_course(site, progress, scaffold, date.day_number())
     and site.calendar.is_worked(date)
+  proved require progress.last_work.size == site.front.width
   claim never panics
   claim is_on_course(site, progress, scaffold, date.day_number() + 1)
   claim progress.days_left.size == site.stages.size and scaffold.stock == old scaffold.stock
@@ -201,11 +205,22 @@ fn work_day(
     }
   }
 
+  claim is_noted(site, result, date, old progress.last_work, progress.last_work)
+  claim clears_in_order(
+    site,
+    old progress.days_left,
+    progress.last_work,
+    old scaffold.towers,
+    scaffold.towers,
+  )
+
   orders = book_stages(site, planner, date, edit progress, scaffold.towers)
   working = ready_stages(site, progress, progress.booked, date, scaffold.towers)
+  note_work(site, working, date, edit progress.last_work)
   spec booked = progress
   spec morning = scaffold
-  crew.work_shift(edit scaffold, orders, site.bays_per_day)
+  crew.work_shift(edit scaffold, orders, progress.last_work, site.bays_per_day)
+  proof unneeded_bays_are_spare(site, booked, orders, morning.towers, scaffold.towers)
   count_day(edit progress, working)
   proof still_can_go_on(site, booked, morning.towers, progress, scaffold.towers)
   proof each_working_day_counts(site, date, orders, booked, morning, progress, scaffold.towers)
@@ -225,6 +240,7 @@ fn book_stages(
   claim progress.can_go_on(site, standing)
   claim progress.days_left == old progress.days_left
     and progress.days_worked == old progress.days_worked
+    and progress.last_work == old progress.last_work
   claim (old progress.booked).is_prefix_of(progress.booked)
   claim has_booked_all_ready(site, progress, date, standing)
   claim days_to_go(site, progress, standing) <= days_to_go(site, old progress, standing)
@@ -233,6 +249,7 @@ fn book_stages(
   }
 
   claim result.booked == progress.booked.map(id => site.stages[id].access.bays)
+  claim booking.are_still_needed(site, progress.days_left, result.wanted_soon)
 
   book_ready_stages(site, planner, date, edit progress, standing)
   decision = planner.decide(site, progress, standing)
@@ -264,6 +281,7 @@ fn book_ready_stages(
   claim progress.can_go_on(site, standing)
   claim progress.days_left == old progress.days_left
     and progress.days_worked == old progress.days_worked
+    and progress.last_work == old progress.last_work
   claim (old progress.booked).is_prefix_of(progress.booked)
   claim has_booked_all_ready(site, progress, date, standing)
 
@@ -282,6 +300,19 @@ fn unbooked_stages(site: Site, progress: Progress) -> List<Size> {
   site.order.filter(id => not booked.has(id))
 }
 
+// Work counts where its stage's bays stand, which needn't be the columns of its sections.
+fn note_work(site: Site, working: [Size], date: Date, edit last_work: List<Date>) {
+  proved require every id in working { id < site.stages.size }
+  claim never panics
+  claim is_noted(site, working, date, old last_work, last_work)
+
+  for column in 0..last_work.size {
+    if working.any(id => site.stages[id].access.bays.height(column) > 0) {
+      last_work[column] = date
+    }
+  }
+}
+
 // Takes a day off each stage that ran, and lets go of those that are finished.
 fn count_day(edit progress: Progress, working: [Size]) {
   proved require progress.days_worked <= site.days_in_calendar
@@ -289,6 +320,7 @@ fn count_day(edit progress: Progress, working: [Size]) {
   proved require every id in working { progress.days_left.get(id) != 0 }
   claim never panics
   claim progress.days_worked == old progress.days_worked + 1
+  claim progress.last_work == old progress.last_work
   claim has_moved_on(old progress, progress)
   claim every id, left in progress.days_left {
     left == (old progress).days_left[id] - if working.has(id) { 1 } else { 0 }

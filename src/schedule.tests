@@ -302,8 +302,7 @@ test "each day's strikes are the first of the spare bays, in their order" (sampl
   site = sample.site()
   planner = Planner.new(site)
   bare = Towers.bare(site.front.width)
-  days_left = site.stages.map(stage => Size(stage.days))
-  var progress = Progress { days_worked: 0, days_left, booked: [] }
+  var progress = Progress.new(site)
   var scaffold = Scaffold.new(site.front.width, site.stock), ended = Map<Size, Date>()
   for day in make(site).filter(each => sample.is_worked(each.date)) {
     var preview = copy progress
@@ -358,8 +357,7 @@ fn is_shut_out(site: Site, days_left: [Int], id: Size, wait: Int) -> Bool {
 // idle. They keep their own bays meanwhile, so that none is raised in vain.
 fn overtaken_jobs(site: Site) -> Set<Size> {
   planner = Planner.new(site)
-  days_left = site.jobs.map(job => Size(job.days))
-  var progress = Progress { days_worked: 0, days_left, booked: [] }
+  var progress = Progress.new(site)
   var scaffold = Scaffold.new(site.front.width, site.stock), in_use = Towers.bare(site.front.width)
   var overtaken = Set<Size>()
   for day in make(site).filter(each => site.calendar.is_worked(each.date)) {
@@ -385,7 +383,7 @@ test "a booked job keeps its bays while another goes ahead of it on idle ones" {
     `"name": "e", "days": 10, "columns": [1, 1]`,
   ]
   expect two_floors(jobs, poles: 31, bays_per_day: 1)
-    == "001 002 102b 202c {"212ed ".repeat(10)}112 122 121a 111 011 001 000"
+    == "001 002 102b 202c {"212ed ".repeat(10)}112 122 121a 021 020 010 000"
 }
 
 test "a crew with time to spare leaves no bay up for jobs that can't start for a long while" (

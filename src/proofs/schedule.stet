@@ -282,3 +282,48 @@ proof fn no_stage_runs_on_a_bare_front(site: Site, standing: Towers) {
     if standing.includes(stage.access.bays) { not standing.is_bare() }
   }
 }
+
+spec fn is_noted(site: Site, working: [Size], today: Date, before: [Date], after: [Date]) -> Bool {
+  after.size == before.size and every column, date in after {
+    date == if promises.has_work_in(site, working, column) { today } else { before[column] }
+  }
+}
+
+// This is `promises.finished_columns_go_first`, in terms of the progress that's been noted.
+spec fn clears_in_order(
+  site: Site,
+  days_left: [Size],
+  last_work: [Date],
+  morning: Towers,
+  evening: Towers,
+) -> Bool {
+  every struck: Cell {
+    every kept: Cell {
+      if morning.has(struck)
+          and not evening.has(struck)
+          and evening.has(kept)
+          and every id, stage in site.stages {
+            if stage.access.bays.has(kept) { days_left.get(id) == 0 }
+          } {
+        last_work.get(struck.column) is some(ended)
+          and last_work.get(kept.column) is some(kept_ended)
+          and (ended, kept.level, struck.column) < (kept_ended, struck.level, kept.column)
+      }
+    }
+  }
+}
+
+// A bay that no unfinished stage has is neither booked nor wanted soon.
+proof fn unneeded_bays_are_spare(
+  site: Site,
+  progress: Progress,
+  orders: crew.Orders,
+  morning: Towers,
+  evening: Towers,
+) {
+  require booking.can_all_finish(site, progress.days_left, progress.booked)
+  require orders.booked == progress.booked.map(id => site.stages[id].access.bays)
+  require booking.are_still_needed(site, progress.days_left, orders.wanted_soon)
+  require orders.are_struck_in_order(progress.last_work, morning, evening)
+  claim clears_in_order(site, progress.days_left, progress.last_work, morning, evening)
+}
