@@ -134,6 +134,7 @@ test "a stage is named by the job's own sections, in working order" {
     1 Test Lane
     Scaffolding stands for 17 days: Mon 1 Mar 2027 to Wed 17 Mar 2027.
     It's largest on Wed 3 Mar 2027, with 7 bays and 43 of the 45 poles.
+    The most poles standing is 45, on Tue 9 Mar 2027.
 
     Job                  Work  When
     Wash               7 days  Tue 2 Mar 2027 to Mon 15 Mar 2027
@@ -291,6 +292,7 @@ test "a doorway moves only the towers that would have stood in it" {
     Corner shop
     Scaffolding stands for 12 days: Mon 1 Mar 2027 to Fri 12 Mar 2027.
     It's largest on Fri 5 Mar 2027, with 7 bays and 41 of the 45 poles.
+    The most poles standing is 43, on Mon 8 Mar 2027.
     Kept clear at street level: column 4.
 
     Job          Work  When
@@ -327,6 +329,98 @@ test "a sweep is cut by the poles that leave its doorways clear" {
          3   0 days  never
          4   6 days  Wed 3 Mar 2027 to Mon 8 Mar 2027
          5   0 days  never
+
+    """
+}
+
+test "the notice gives the most poles, if a day takes more than the largest" {
+  jobs = [
+    `"name": "Stack", "days": 2, "only": ["chimney"]`,
+    `"name": "Wall", "days": 2, "floors": [1, 1], "not_before": "2027-04-01"`,
+  ]
+  front = ["C.......", "#.......", "#.......", "#.......", "#.......", "#.......", "########"]
+  works = Plan.new(site.parse(site_file(jobs, front, 60, 9)))
+  expect notice(works) == """
+    1 Test Lane
+    Scaffolding stands for 10 days: Mon 1 Mar 2027 to Thu 4 Mar 2027, and Wed 31 Mar 2027 to Mon 5 Apr 2027.
+    It's largest on Wed 31 Mar 2027, with 8 bays and 42 of the 60 poles.
+    The most poles standing is 49, on Mon 1 Mar 2027.
+
+    Job      Work  When
+    Stack  2 days  Tue 2 Mar 2027 to Wed 3 Mar 2027
+    Wall   2 days  Thu 1 Apr 2027 to Fri 2 Apr 2027
+
+    Column  Wrapped  When
+         1  10 days  Mon 1 Mar 2027 to Thu 4 Mar 2027, and Wed 31 Mar 2027 to Mon 5 Apr 2027
+         2   6 days  Wed 31 Mar 2027 to Mon 5 Apr 2027
+         3   6 days  Wed 31 Mar 2027 to Mon 5 Apr 2027
+         4   6 days  Wed 31 Mar 2027 to Mon 5 Apr 2027
+         5   6 days  Wed 31 Mar 2027 to Mon 5 Apr 2027
+         6   6 days  Wed 31 Mar 2027 to Mon 5 Apr 2027
+         7   6 days  Wed 31 Mar 2027 to Mon 5 Apr 2027
+         8   6 days  Wed 31 Mar 2027 to Mon 5 Apr 2027
+
+    """
+}
+
+test "the most poles are given for the first day that has them, and before the doorways" {
+  jobs = [
+    `"name": "Wall", "days": 1, "columns": [1, 5], "floors": [1, 1]`,
+    `"name": "West", "days": 1, "columns": [1, 1], "only": ["chimney"], "not_before": "2027-03-10"`,
+    `"name": "East", "days": 1, "columns": [4, 4], "only": ["chimney"], "not_before": "2027-03-17"`,
+  ]
+  front = ["C..C..", "#..#..", "#..#..", "#####D"]
+  works = Plan.new(site.parse(site_file(jobs, front, 30, 9, keep_clear([6]))))
+  expect notice(works) == """
+    1 Test Lane
+    Scaffolding stands for 9 days: Mon 1 Mar 2027 to Wed 3 Mar 2027, and Tue 9 Mar 2027 to Thu 11 Mar 2027, and Tue 16 Mar 2027 to Thu 18 Mar 2027.
+    It's largest on Mon 1 Mar 2027, with 5 bays and 27 of the 30 poles.
+    The most poles standing is 28, on Tue 9 Mar 2027.
+    Kept clear at street level: column 6.
+
+    Job    Work  When
+    Wall  1 day  Tue 2 Mar 2027
+    West  1 day  Wed 10 Mar 2027
+    East  1 day  Wed 17 Mar 2027
+
+    Column  Wrapped  When
+         1   6 days  Mon 1 Mar 2027 to Wed 3 Mar 2027, and Tue 9 Mar 2027 to Thu 11 Mar 2027
+         2   3 days  Mon 1 Mar 2027 to Wed 3 Mar 2027
+         3   3 days  Mon 1 Mar 2027 to Wed 3 Mar 2027
+         4   6 days  Mon 1 Mar 2027 to Wed 3 Mar 2027, and Tue 16 Mar 2027 to Thu 18 Mar 2027
+         5   3 days  Mon 1 Mar 2027 to Wed 3 Mar 2027
+         6   0 days  never
+
+    """
+}
+
+test "a sweep from the right is cleared from the right, and takes the most poles as it moves" {
+  jobs = [`"name": "Paint", "days": 4`]
+  front = ["########", "########", "########"]
+  swept = sweeps([`"jobs": ["Paint"], "from": "right", "width": 2`])
+  works = Plan.new(site.parse(site_file(jobs, front, 60, 2, swept)))
+  expect notice(works) == """
+    1 Test Lane
+    Scaffolding stands for 32 days: Mon 1 Mar 2027 to Thu 1 Apr 2027.
+    It's largest on Fri 5 Mar 2027, with 10 bays and 56 of the 60 poles.
+    The most poles standing is 60, on Wed 10 Mar 2027.
+
+    Job                 Work  When
+    Paint             4 days  Thu 4 Mar 2027 to Fri 26 Mar 2027
+      columns 7 to 8   1 day  Thu 4 Mar 2027
+      columns 5 to 6   1 day  Wed 10 Mar 2027
+      columns 3 to 4   1 day  Thu 18 Mar 2027
+      columns 1 to 2   1 day  Fri 26 Mar 2027
+
+    Column  Wrapped  When
+         1  15 days  Thu 18 Mar 2027 to Thu 1 Apr 2027
+         2  14 days  Fri 19 Mar 2027 to Thu 1 Apr 2027
+         3  20 days  Wed 10 Mar 2027 to Mon 29 Mar 2027
+         4  19 days  Thu 11 Mar 2027 to Mon 29 Mar 2027
+         5  19 days  Thu 4 Mar 2027 to Mon 22 Mar 2027
+         6  20 days  Thu 4 Mar 2027 to Tue 23 Mar 2027
+         7  12 days  Mon 1 Mar 2027 to Fri 12 Mar 2027
+         8  15 days  Mon 1 Mar 2027 to Mon 15 Mar 2027
 
     """
 }
