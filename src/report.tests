@@ -582,6 +582,12 @@ fn plain_notice(works: Plan, doorways: [Int]) -> List<Text> {
     "Scaffolding stands for {counted(wrapped.size, "day")}: {worded_runs(wrapped)}.",
     "It's largest on {worded(largest.date)}, with {bays} and {poles} of the {works.site.stock} poles.",
   ]
+  barest = works.days.sorted_by(day => (day.evening.yard, day.date))[0]
+  if barest.evening.yard < largest.evening.yard {
+    most = works.site.stock - barest.evening.yard
+    lines.push("The most poles standing is {most}, on {worded(barest.date)}.")
+  }
+
   match Set.of(doorways).keys().sorted().map(column => "{column}") {
     [] => {}
     [one] => lines.push("Kept clear at street level: column {one}.")
@@ -611,4 +617,18 @@ test "any site's notice agrees with its schedule, word for word" (sample: Sample
   works = Plan.new(sample.site())
   expect notice(works).lines().map(line => line.words().list().join(" "))
     == plain_notice(works, sample.kept_clear())
+}
+
+fn poles_given(line: Str) -> Int? {
+  match line.words().list() {
+    ["The", "most", "poles", "standing", "is", poles, ..] => poles.trim_suffix(",").to_int()
+    ["It's", "largest", .., poles, "of", "the", _, "poles."] => poles.to_int()
+    else => none
+  }
+}
+
+test "the poles that the notice gives are just enough for every day" (sample: SampleSite) {
+  works = Plan.new(sample.site())
+  given = notice(works).lines().filter_map(line => poles_given(line))
+  expect given.max() == works.days.map(day => works.site.stock - day.evening.yard).max()
 }
