@@ -22,6 +22,7 @@
 15. No job works on a section until every job that comes first has finished its work in that column.
 16. No bay ever stands in a doorway that's kept clear, and so none stands above one.
 17. Of the bays that the crew may strike, it takes one from the column whose work ended longest ago: the highest on a tie, and then the leftmost. Bays that are wanted soon go after all the others, in the same order. A column's work ended on the last day, today included, on which a stage ran that has one of its own bays there.
+18. No day ends with more poles standing than the notice gives.
 
 A job outside any sweep has one stage, which is all of it. In rules 8, 9 and 14, only a scaffold that leaves the doorways clear counts.
 

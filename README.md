@@ -14,6 +14,11 @@ goes on with the dates for each job and each column of the front:
     Scaffolding stands for 45 days: Mon 1 Mar 2027 to Wed 14 Apr 2027.
     It's largest on Mon 22 Mar 2027, with 34 bays and 184 of the 190 poles.
 
+The largest day goes by bays. If another day ends with more poles standing, as a lone tower's can, the
+notice also gives the most poles, and the first day that ends with that many:
+
+    The most poles standing is 49, on Mon 1 Mar 2027.
+
 `-o` names the time-lapse, `--stills` also saves an SVG of each day in a new or empty folder, and
 `--diary` also prints what the crew raises and strikes each day:
 
@@ -224,6 +229,8 @@ and which are wanted soon. Which bays count as wanted soon is only tested.
   stands there in the morning or the evening, and add up to that many days.
 - A job's period, and each of its stages', runs from its first day of work to its last.
 - The largest day is the first that ends with the most bays.
+- A day is given for the most poles exactly if some day ends with more standing than the largest does.
+  No day ends with more than that one, and no earlier day with as many.
 
 Putting those into words, and the line on doorways, are only tested, against a notice that's worked
 out another way.

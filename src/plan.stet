@@ -1,7 +1,7 @@
 // A site with its schedule, and the questions that the reports and pictures ask of them. Days are
 // numbered by their position in the schedule.
 import ./promises
-import ./scaffold { Cell }
+import ./scaffold { Cell, poles_standing }
 import ./schedule { Day }
 import ./site { Site }
 
@@ -189,4 +189,21 @@ pub fn Plan.busiest_day(self) -> Size {
   }
 
   @days.find_min_by(day => -day.evening.towers.bay_count()) else panic("a schedule has days")
+}
+
+// The first day that ends with the most poles standing, if that's more than on the busiest day.
+// Bays that stand apart share no uprights, so fewer of them can take more poles.
+pub fn Plan.peak_of_poles(self) -> Size? {
+  spec on_busiest = poles_standing(@days[@busiest_day()].evening.towers)
+  claim (result is none) == every day in @days { poles_standing(day.evening.towers) <= on_busiest }
+  claim if result is some(peak) {
+    peak < @days.size and every at, day in @days {
+      poles = poles_standing(day.evening.towers)
+      most = poles_standing(@days[peak].evening.towers)
+      if at < peak { poles < most } else { poles <= most }
+    }
+  }
+
+  peak = @days.find_min_by(day => day.evening.yard) else panic("a schedule has days")
+  if @days[peak].evening.yard < @days[@busiest_day()].evening.yard { peak } else { none }
 }

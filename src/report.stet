@@ -15,10 +15,17 @@ pub fn notice(plan: Plan) -> Text {
     {replace_control_chars(plan.site.name)}
     Scaffolding stands for {total_days(wrapped)}: {dates(plan, wrapped)}.
     It's largest on {short_date(busiest.date)}, with {towers.bay_count().with_noun("bay")} and {towers.poles()} of the {plan.site.stock} poles.
-    {doorway_line(plan.site)}
+    {peak_line(plan)}{doorway_line(plan.site)}
     {job_table(plan)}
     {column_table(plan)}
     """
+}
+
+// This is empty if no day takes more poles than the largest.
+fn peak_line(plan: Plan) -> Text {
+  peak = plan.peak_of_poles() else return ""
+  day = plan.days[peak]
+  "The most poles standing is {day.evening.towers.poles()}, on {short_date(day.date)}.\n"
 }
 
 // This is empty if nothing is kept clear.
