@@ -182,6 +182,17 @@ test "a job needs a day for each of its stages" {
     == "'Paint' has 3 stages, but only 1 day"
 }
 
+test "a job that more poles would cut in two is told what to change" {
+  jobs = [`"name": "Wall", "days": 8`, `"name": "Sign", "days": 1, "columns": [3, 4]`]
+  swept = sweeps([`"jobs": ["Wall", "Sign"]`])
+  expect refusal(site_file(jobs, ["########"], each(14, 22), more: swept)) == "accepted"
+  expect refusal(site_file(jobs, ["########"], 17, more: swept))
+    == "'Sign' has 2 stages, but only 1 day: give it at least 2 days, or try another width for its sweep"
+
+  narrower = sweeps([`"jobs": ["Wall", "Sign"], "width": 2`])
+  expect refusal(site_file(jobs, ["########"], 17, more: narrower)) == "accepted"
+}
+
 const shopfront = `"name": "Paint", "days": 2, "reach": 1`
 
 test "the poles that leave a doorway clear are the ones that have to fit the stock" {
