@@ -193,6 +193,26 @@ test "a job that more poles would cut in two is told what to change" {
   expect refusal(site_file(jobs, ["########"], 17, more: narrower)) == "accepted"
 }
 
+fn with_days(source: Str, job: Job, days: Int) -> Text {
+  entry = "\"name\": \"{job.name}\", \"days\": "
+  source.replace("{entry}{job.days},", "{entry}{days},")
+}
+
+test "any job that's refused for too few days is told the fewest that will do" (
+  sample: SampleSite,
+) {
+  site = sample.site()
+  for id, job in site.jobs {
+    if site.job_stages[id].size == 1 { continue }
+    source = sample.file(site.stock)
+    (_, some(advice)) = refusal(with_days(source, job, 1)).cut_text("give it at least ")
+      else panic("the refusal gives no days")
+    days = advice.cut(' ').0.to_int() else panic("that's no number")
+    expect refusal(with_days(source, job, days)) == "accepted"
+    expect refusal(with_days(source, job, days - 1)).ends_with(advice)
+  }
+}
+
 const shopfront = `"name": "Paint", "days": 2, "reach": 1`
 
 test "the poles that leave a doorway clear are the ones that have to fit the stock" {
