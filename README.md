@@ -108,7 +108,10 @@ Each stage begins at the next column where one of the jobs has a section, and ta
 as it can while each job's sections there fit the stock. A job skips a stage where it has none. Each
 of its stages gets one of its days, and the rest go one at a time to the stage with the most
 sections per day, or the earlier on a tie. So a job is refused if it has fewer days than stages, or
-if one column alone needs too many poles.
+if one column alone needs too many poles. The cut depends on the stock, so even adding poles can leave
+a job short of days. The refusal says what to change:
+
+    'Sign' has 2 stages, but only 1 day: give it at least 2 days, or try another width for its sweep
 
 A job's stage waits for the job's date and its earlier stages. It also waits for every job that
 comes first, directly or through others: up to and including the same stage if that job is in the

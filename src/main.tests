@@ -284,7 +284,10 @@ test "narrower stages finish the terrace sooner, if the jobs have the days" with
     scenarios.write_file("narrow.json", terrace.replace(`"Paint"] }`, `"Paint"], "width": 4 }`))
     expect run_command("narrow.json").stdout.contains("Scaffolding stands for 52 days")
     scenarios.write_file("narrow.json", terrace.replace(`"Paint"] }`, `"Paint"], "width": 2 }`))
-    expect run_command("narrow.json") == refusal(1, "'Paint' has 12 stages, but only 9 days")
+    expect run_command("narrow.json") == refusal(
+      1,
+      "'Paint' has 12 stages, but only 9 days: give it at least 12 days, or try another width for its sweep",
+    )
   })
 }
 

@@ -134,7 +134,8 @@ pub Problem is Shown {
       :costly_column(job, column, needed, stock) =>
         "'{job}' needs {needed} poles for column {column}, but the stock is {stock}"
       :too_few_days(job, stages, days) =>
-        "'{job}' has {stages} stages, but only {days.with_noun("day")}"
+        "'{job}' has {stages} stages, but only {days.with_noun("day")}: "
+          + "give it at least {stages} days, or try another width for its sweep"
     }
   }
 }

@@ -177,9 +177,9 @@ test "a job needs a day for each of its stages" {
   swept = sweeps([`"jobs": ["Paint"]`])
   expect refusal(site_file([paint], cottages, 24, more: swept)) == "accepted"
   expect refusal(site_file([paint.replace("3", "2")], cottages, 24, more: swept))
-    == "'Paint' has 3 stages, but only 2 days"
+    == "'Paint' has 3 stages, but only 2 days: give it at least 3 days, or try another width for its sweep"
   expect refusal(site_file([paint.replace("3", "1")], cottages, 24, more: swept))
-    == "'Paint' has 3 stages, but only 1 day"
+    == "'Paint' has 3 stages, but only 1 day: give it at least 3 days, or try another width for its sweep"
 }
 
 test "a job that more poles would cut in two is told what to change" {
