@@ -1,8 +1,7 @@
 # Notes
 
 ## Open questions
-- What should become of a job that can't be reached without a bay in a doorway, such as the roof over a `keep_clear` column with a reach of 0? The ticket says that jobs keep their sections, but a bay can't hang over the gap (rule 2) and the job can't go without a platform (rule 1). For now the site is refused. Bridging a doorway would need the owner to change rule 2, and to say what a bridge takes.
-- May a tower stand beyond its job's own columns, to keep a doorway clear? For now it may, if there's no other way to reach a section, as the ticket asks for the fewest poles and rule 8 allows no refusal for them. It may then stand outside a neighbor's part of the front.
+None.
 
 ## Rules that always hold
 1. No job runs without a platform within reach.
@@ -33,7 +32,7 @@ A job outside any sweep has one stage, which is all of it. In rules 8, 9 and 14,
 - A job that skips a stage still passes on the order of the jobs before it, but its own date doesn't hold back that stage of the jobs after it.
 - Any number of jobs may run at once, even on one section. The builder keeps two jobs apart by putting one after the other.
 - A job's bays are those that reach all its sections with the fewest poles and leave the doorways clear, counted by themselves with their supports, whatever stands for other jobs. Ties go to the layout with fewer bays, and then to the one that's taller in the rightmost column where they differ.
-- No tower stands left of its job's leftmost section or right of its rightmost, unless doorways put that section out of reach of every column between them where a tower may stand. Then one may stand in the nearest free column on that side, but never past the end of the front. A tower may rise in front of open air.
+- No tower stands left of its job's leftmost section or right of its rightmost, unless doorways put that section out of reach of every column between them where a tower may stand. Then one may stand in the nearest free column on that side, but never past the end of the front. A tower may rise in front of open air, or of a neighbor's part of the front.
 - A job is refused with 1 if every column within reach of one of its sections is kept clear, whatever the floor, the stock or the sweep. The refusal names the job, the leftmost such section's column and `keep_clear`, and comes before that job's lack of poles.
 - A job needs all its bays at once. It can start on the working day after they're up and the jobs before it are finished.
 - Scaffolding goes up just in time for a job, so the front may stay bare after the start, or between jobs.

@@ -86,8 +86,9 @@ clear, and that's the count that has to fit the stock. Painting `SDS` with a rea
 kept clear takes the bays at columns 1 and 3, and 14 poles in place of 7. If none of a job's own
 columns will do, as when it's only on the door, a tower stands beside them.
 
-A bay needs support, so none stands above a doorway either. Work in that column, on any floor, has to
-be reached from the side. A job whose `reach` is too short for that, as the default of 0 is, is refused:
+A bay needs support, so none stands above a doorway or bridges it. Work in that column, on any floor,
+has to be reached from the side. A job whose `reach` is too short for that, as the default of 0 is, is
+refused:
 
     'Roof' can't reach column 3: every column within its reach is in keep_clear
 
@@ -138,6 +139,18 @@ It takes each from the column whose work ended longest ago, so a house that's fi
 one that's finished later. Work counts in the columns where its bays stand. Among columns whose work
 ended on the same day, the highest bay goes first, and then the leftmost. Bays that another job wants
 soon go after all the others, in the same order.
+
+## Limits of the plan
+
+- **A scaffold may stand through a shutdown.** Each job starts as early as it can, so its bays may rise
+  before a run of `days_off` and stand unused until work resumes. A later `not_before` keeps the front
+  bare over the shutdown, if it leaves the crew enough working days to raise the bays afterward. For
+  six bays at six a day, with the crew back on Monday 3 January, make it Tuesday 4 January.
+- **The job that starts sooner has its bays raised first.** So a small job's bays may go up weeks early,
+  ahead of those of a large job that starts just after it. If the two don't fit the stock together, the
+  small job may hold the large one back instead.
+- **A job that's overtaken keeps its part-built towers.** If another job can run on the bays that stand,
+  it goes ahead, and those towers stand unused until their own job's turn comes.
 
 ## What's proved
 

@@ -1,5 +1,8 @@
 # Reviews
 
+The owner has decided all eight cases below. The program has changed for 1, 3 and 8. The rest stay as
+they are, and README.md describes them.
+
 ## 8 January 2027, at 10ea401
 
 **No bug found.**

@@ -150,6 +150,14 @@ test "a scaffold goes up just in time for its job's date" {
   expect two_floors([left + `, "not_before": "1999-01-01"`]) == "200 200a 200a 000"
 }
 
+test "a scaffold stands through a shutdown, unless its job's date leaves time to raise it after" {
+  shutdown = every_day + `"days_off": ["2027-03-03", "2027-03-04", "2027-03-05"],`
+  expect two_floors([left + `, "not_before": "2027-03-06"`], more: shutdown)
+    == "000 200 200 200 200 200a 200a 000"
+  expect two_floors([left + `, "not_before": "2027-03-07"`], more: shutdown)
+    == "000 000 000 000 000 200 200a 200a 000"
+}
+
 test "two jobs with one date are both ready for it" {
   date = `, "not_before": "2027-03-05"`
   expect two_floors([left + date, right + date]) == "000 000 200 202 202ab 200a 000"
