@@ -2,6 +2,7 @@
 # Plans a front far larger than any real one: 200 columns and 40 floors, with 1,000 jobs.
 import json
 import os
+import re
 import subprocess
 
 
@@ -26,6 +27,8 @@ def plan(jobs, poles, bays_per_day, sweeps=(), keep_clear=()):
     printed = subprocess.check_output(command, text=True, timeout=45)
     assert printed.count("  work    job") == sum(job["days"] for job in jobs)
     assert printed.endswith(f"0 standing, {poles} in the yard\n")
+    given = re.search(r"standing is (\d+),", printed) or re.search(r"and (\d+) of the", printed)
+    assert int(given[1]) == max(map(int, re.findall(r"(\d+) standing,", printed)))
     assert not any(f" {column}/" in printed for column in keep_clear)
     with open("time-lapse.svg", encoding="utf-8") as file:
         assert file.read().endswith("</svg>\n")
