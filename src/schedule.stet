@@ -302,13 +302,16 @@ fn unbooked_stages(site: Site, progress: Progress) -> List<Size> {
 
 // Work counts where its stage's bays stand, which needn't be the columns of its sections.
 fn note_work(site: Site, working: [Size], date: Date, edit last_work: List<Date>) {
-  proved require every id in working { id < site.stages.size }
+  proved require last_work.size == site.front.width
+    and every id in working { id < site.stages.size }
   claim never panics
   claim is_noted(site, working, date, old last_work, last_work)
 
-  for column in 0..last_work.size {
-    if working.any(id => site.stages[id].access.bays.height(column) > 0) {
-      last_work[column] = date
+  for at, id in working {
+    invariant is_noted(site, working[..at], date, old last_work, last_work)
+
+    for column, height in site.stages[id].access.bays.heights {
+      if height > 0 { last_work[column] = date }
     }
   }
 }
