@@ -325,9 +325,6 @@ fn holds_on_poles(site: Site, progress: Progress, _standing: Towers, waits: [Int
 
   var holds = List<Hold>(), bays = Towers.bare(site.front.width)
   for id in progress.booked.sorted_by(id => -(waits[id] + progress.days_left[id])) {
-    invariant is_made_of(site, progress.booked, bays)
-      and every hold in holds { hold.is_in_bounds(site) }
-
     bays = bays.union(site.stages[id].access.bays)
     proof booked_bays_are_countable(site, progress, _standing, bays)
     holds.push(Hold { bays, days: waits[id] + progress.days_left[id] })

@@ -88,6 +88,8 @@ pub fn work_shift(edit scaffold: Scaffold, orders: Orders, last_work: [Date], ma
   spec morning = scaffold.towers
   for moves in 0..max_moves {
     invariant bays_moved(morning, scaffold.towers) <= moves
+
+    // The order is fixed for the shift, and a spare bay always goes before the one beneath it.
     invariant orders.are_struck_in_order(last_work, morning, scaffold.towers)
 
     // Every move is toward what's booked, so no later one can put things back as they were.

@@ -253,8 +253,6 @@ fn SiteFile.swept_jobs(self, positions: Map<Text, Size>) -> Map<Text, Size> {
 
   var swept = Map<Text, Size>()
   for at, entry in @sweeps {
-    invariant are_sweeps_in(swept, @sweeps[..at]) and every name, _ in swept { positions.has(name) }
-
     for done, name in entry.jobs {
       invariant (every each, _ in swept { positions.has(each) })
         and (every each, found in swept {
