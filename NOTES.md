@@ -42,6 +42,7 @@ A job outside any sweep has one stage, which is all of it. In rules 8, 9 and 14,
 - A job that's overtaken on idle bays keeps its own and goes on rising, though they may stand unused until the other is done.
 - A head start is timed from the end of the jobs that hold bays, and of those that will carry on with them. A job counts if all its bays are held, without a break, until the first morning that it can run. The head start begins as early as the job's whole scaffold would need, even if that saves no time.
 - An idle bay stays up if a job is expected to want it within the time that it would take to strike that job's bays and raise them again. A job that doesn't fit the stock isn't expected until enough of the jobs that hold the poles have finished, and nor are those that come after it.
+- The diary lists a day's strikes from the top down, and then from the left, whatever order they were chosen in.
 - The notice counts calendar days, including the day that a bay goes up and the day that it comes down.
 - A frame shows the end of its day. That day's new bays are yellow, those just struck are dashed, and workers wear their job's color. The film loops, and a viewer that can't animate shows the day with the most bays.
 - A section looks worn until a job finishes it. A job works from the top left of the stage in hand, whichever end its sweep starts from.

@@ -229,15 +229,16 @@ unless a doorway forces them out, are only tested.
   one, and that date.
 
 None of this proves that a schedule is short, or that a bay comes down soon after its last use.
-Schedules come from rules of thumb, which NOTES.md lists, and a finished column stays wrapped for as
-long as the crew is busy raising. Those rules are only tested, as is that no bay is raised in vain.
+Schedules come from rules of thumb, which NOTES.md lists, and a finished column can stay wrapped while
+the crew is busy raising. Those rules are only tested, as is that no bay is raised in vain.
 
 Doing the stages one at a time is far slower than most schedules. For works that would pass the
 limit that way, it's only tested that they're accepted if their own schedule fits. The words of a
 refusal are only tested too.
 
-**A day's strikes** (src/crew.stet) follow the whole of the order above, given which bays have to stay
-and which are wanted soon. Which bays count as wanted soon is only tested.
+**A day's strikes** (src/crew.stet) are the first in the order under "When a column is cleared", given
+when each column's work ended, which bays have to stay and which are wanted soon. Which bays count as
+wanted soon is only tested.
 
 **The days behind the notice** (src/plan.stet):
 
