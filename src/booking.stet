@@ -1,6 +1,9 @@
 // Decides which stages get scaffolding next. The safety rules are proved whatever is booked, so the
 // claims here only say what keeps the works from getting stuck.
-import time { Date }
+import ./progress {
+  Progress, all_dates_have_come, are_days_left, are_still_needed, can_all_finish, fit_together,
+  fits, have_bays, is_next,
+}
 import ./scaffold { Towers, poles_standing }
 import ./site { Site, days_in_calendar, max_stages }
 
@@ -12,91 +15,7 @@ pub type Planner {
 }
   claim every days in @chain { days >= 0 }
 
-// A booked stage keeps its bays until it's finished, so no bay is raised in vain.
-pub data Progress {
-  days_worked: Size,
-  days_left: List<Size>,
-  booked: List<Size>,
-  // For each column, this is the last day on which a stage with a bay there ran, or else the start.
-  last_work: List<Date>,
-}
-
-pub fn Progress.new(site: Site) -> Progress {
-  Progress {
-    days_worked: 0,
-    days_left: site.stages.map(stage => Size(stage.days)),
-    booked: [],
-    last_work: List.filled(site.front.width, site.calendar.start),
-  }
-}
-
 pub data Decision { book: List<Size>, wanted_soon: Towers }
-
-pub spec fn are_days_left(site: Site, days_left: [Size]) -> Bool {
-  days_left.size == site.stages.size and every left in days_left { left <= days_in_calendar }
-}
-
-// Each booked stage has days left, and none waits for a stage that's neither finished nor booked.
-pub spec fn can_all_finish(site: Site, days_left: [Size], booked: [Size]) -> Bool {
-  are_days_left(site, days_left) and every id in booked {
-    id < site.stages.size
-      and days_left[id] > 0
-      and every first in site.stages[id].after { days_left.get(first) == 0 or booked.has(first) }
-  }
-}
-
-// The booked stages have room for their bays, once those that are set to run are done. Or else they
-// all have their bays, apart from one with a head start, which none of them waits for.
-pub spec fn Progress.can_go_on(self, site: Site, standing: Towers) -> Bool {
-  can_all_finish(site, @days_left, @booked)
-    and (@booked.is_empty() or @leaves_room(site, standing) or any early: Size {
-      every id in @booked {
-        id == early
-          or (standing.includes(site.stages[id].access.bays)
-            and not site.stages[id].after.has(early))
-      }
-    })
-}
-
-pub spec fn Progress.leaves_room(self, site: Site, standing: Towers) -> Bool {
-  any whole: Towers {
-    fits(site, whole) and every id in @booked {
-      id < site.stages.size
-        and (whole.includes(site.stages[id].access.bays) or is_set(site, self, standing, id))
-    }
-  }
-}
-
-// The stage's bays all stand, and the stages that come first are finished.
-pub spec fn is_set(site: Site, progress: Progress, standing: Towers, id: Size) -> Bool {
-  id < site.stages.size
-    and standing.includes(site.stages[id].access.bays)
-    and is_next(site, progress, id)
-}
-
-// One scaffold within the stock has the bays of all these stages.
-pub spec fn fit_together(site: Site, ids: [Size]) -> Bool {
-  any whole: Towers { fits(site, whole) and have_bays(site, ids, whole) }
-}
-
-pub spec fn fits(site: Site, towers: Towers) -> Bool {
-  towers.heights.size == site.front.width and poles_standing(towers) <= site.stock
-}
-
-pub spec fn have_bays(site: Site, ids: [Size], towers: Towers) -> Bool {
-  every id in ids {
-    id < site.stages.size and towers.includes(site.stages[id].access.bays)
-  }
-}
-
-// Each tower is one that an unfinished stage has.
-pub spec fn are_still_needed(site: Site, days_left: [Size], towers: Towers) -> Bool {
-  every column, height in towers.heights {
-    height == 0 or any id, stage in site.stages {
-      days_left.get(id) != 0 and stage.access.bays.heights.get(column) == height
-    }
-  }
-}
 
 pub spec fn Planner.is_for(self, site: Site) -> Bool {
   @opens.size == site.stages.size
@@ -104,12 +23,6 @@ pub spec fn Planner.is_for(self, site: Site) -> Bool {
     and every id, stage in site.stages {
       @opens[id] == site.calendar.worked_before(stage.not_before.day_number())
     }
-}
-
-pub spec fn all_dates_have_come(site: Site, days_worked: Int) -> Bool {
-  every stage in site.stages {
-    site.calendar.worked_before(stage.not_before.day_number()) <= days_worked
-  }
 }
 
 pub fn Planner.new(site: Site) -> Planner {

@@ -1,7 +1,11 @@
 // Plays the works through, a day at a time.
 import time { Date }
-import ./booking { Planner, Progress }
+import ./booking { Planner }
 import ./crew
+import ./progress {
+  Progress, all_dates_have_come, are_still_needed, can_all_finish, fit_together, fits, has_moved_on,
+  have_bays, is_ready, is_set,
+}
 import ./promises
 import ./scaffold { Cell, Scaffold, Towers }
 import ./site { Site }
@@ -215,13 +219,13 @@ fn work_day(
   )
 
   orders = book_stages(site, planner, date, edit progress, scaffold.towers)
-  working = ready_stages(site, progress, progress.booked, date, scaffold.towers)
+  working = progress.ready_stages(site, progress.booked, date, scaffold.towers)
   note_work(site, working, date, edit progress.last_work)
   spec booked = progress
   spec morning = scaffold
   crew.work_shift(edit scaffold, orders, progress.last_work, site.bays_per_day)
   proof unneeded_bays_are_spare(site, booked, orders, morning.towers, scaffold.towers)
-  count_day(edit progress, working)
+  progress.count_day(working)
   proof still_can_go_on(site, booked, morning.towers, progress, scaffold.towers)
   proof each_working_day_counts(site, date, orders, booked, morning, progress, scaffold.towers)
   working
@@ -235,7 +239,7 @@ fn book_stages(
   standing: Towers,
 ) -> crew.Orders {
   proved require planner.is_for(site) and progress.can_go_on(site, standing)
-  proved require booking.fits(site, standing)
+  proved require fits(site, standing)
   claim never panics
   claim progress.can_go_on(site, standing)
   claim progress.days_left == old progress.days_left
@@ -244,12 +248,12 @@ fn book_stages(
   claim (old progress.booked).is_prefix_of(progress.booked)
   claim has_booked_all_ready(site, progress, date, standing)
   claim days_to_go(site, progress, standing) <= days_to_go(site, old progress, standing)
-  claim if progress.booked.is_empty() and booking.all_dates_have_come(site, progress.days_worked) {
+  claim if progress.booked.is_empty() and all_dates_have_come(site, progress.days_worked) {
     progress.days_left.all(left => left == 0) and result.wanted_soon.is_bare()
   }
 
   claim result.booked == progress.booked.map(id => site.stages[id].access.bays)
-  claim booking.are_still_needed(site, progress.days_left, result.wanted_soon)
+  claim are_still_needed(site, progress.days_left, result.wanted_soon)
 
   book_ready_stages(site, planner, date, edit progress, standing)
   decision = planner.decide(site, progress, standing)
@@ -276,7 +280,7 @@ fn book_ready_stages(
   standing: Towers,
 ) {
   proved require planner.is_for(site) and progress.can_go_on(site, standing)
-  proved require booking.fits(site, standing)
+  proved require fits(site, standing)
   claim never panics
   claim progress.can_go_on(site, standing)
   claim progress.days_left == old progress.days_left
@@ -285,7 +289,7 @@ fn book_ready_stages(
   claim (old progress.booked).is_prefix_of(progress.booked)
   claim has_booked_all_ready(site, progress, date, standing)
 
-  ready = ready_stages(site, progress, unbooked_stages(site, progress), date, standing)
+  ready = progress.ready_stages(site, unbooked_stages(site, progress), date, standing)
   progress.booked.extend(planner.most_work_first(ready))
   proof set_stages_can_go_ahead(site, old progress, progress, standing)
 }
@@ -314,57 +318,4 @@ fn note_work(site: Site, working: [Size], date: Date, edit last_work: List<Date>
       if height > 0 { last_work[column] = date }
     }
   }
-}
-
-// Takes a day off each stage that ran, and lets go of those that are finished.
-fn count_day(edit progress: Progress, working: [Size]) {
-  proved require progress.days_worked <= site.days_in_calendar
-  proved require every id in progress.booked { id < progress.days_left.size }
-  proved require every id in working { progress.days_left.get(id) != 0 }
-  claim never panics
-  claim progress.days_worked == old progress.days_worked + 1
-  claim progress.last_work == old progress.last_work
-  claim has_moved_on(old progress, progress)
-  claim every id, left in progress.days_left {
-    left == (old progress).days_left[id] - if working.has(id) { 1 } else { 0 }
-  }
-
-  days_left: List<Size> = List.filled_by(progress.days_left.size, id => {
-    if working.has(id) { progress.days_left[id] - 1 } else { progress.days_left[id] }
-  })
-
-  progress.booked.retain(id => days_left[id] > 0)
-  progress.days_left = days_left
-  progress.days_worked += 1
-}
-
-fn ready_stages(
-  site: Site,
-  progress: Progress,
-  ids: [Size],
-  date: Date,
-  standing: Towers,
-) -> List<Size> {
-  proved require progress.days_left.size == site.stages.size
-    and every id in ids { id < site.stages.size }
-  claim never panics
-  claim every id: Size {
-    result.has(id)
-      == (ids.has(id)
-        and progress.days_left[id] > 0
-        and is_ready(site.stages[id], progress, date, standing))
-  }
-
-  ids.filter(id => can_run(site, progress.days_left, id, date, standing))
-}
-
-fn can_run(site: Site, days_left: [Size], id: Size, date: Date, standing: Towers) -> Bool {
-  proved require id < site.stages.size and days_left.size == site.stages.size
-  claim never panics
-
-  stage = site.stages[id]
-  days_left[id] > 0
-    and date >= stage.not_before
-    and stage.after.all(first => days_left[first] == 0)
-    and standing.includes(stage.access.bays)
 }

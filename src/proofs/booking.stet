@@ -1,11 +1,6 @@
 // What the forecast and the queue keep true while the planner decides.
 part of booking
 
-// Nothing is booked, and no stage is waiting for its date.
-spec fn Progress.is_idle(self, site: Site) -> Bool {
-  @booked.is_empty() and all_dates_have_come(site, @days_worked)
-}
-
 spec fn is_forecast(site: Site, progress: Progress, waits: [Int]) -> Bool {
   waits.size == site.stages.size and every id, _ in site.stages {
     waits_its_turn(site, progress, waits, id)
@@ -23,12 +18,6 @@ spec fn is_long_enough(site: Site, progress: Progress, waits: [Int], id: Int, wa
     progress.days_left.get(first) is some(left)
       and (left == 0 or waits.get(first) is some(start) and start + left <= wait)
   }
-}
-
-// All the stages that come first are finished.
-spec fn is_next(site: Site, progress: Progress, id: Int) -> Bool {
-  site.stages.get(id) is some(stage)
-    and every first in stage.after { progress.days_left.get(first) == 0 }
 }
 
 // The whole queue could be booked, and so could just the part that's due.

@@ -108,7 +108,7 @@ proof fn each_working_day_counts(
 ) {
   require is_on_course(site, before, morning, date.day_number()), site.calendar.is_worked(date)
   require orders.booked == before.booked.map(id => site.stages[id].access.bays)
-  require if before.booked.is_empty() and booking.all_dates_have_come(site, before.days_worked) {
+  require if before.booked.is_empty() and all_dates_have_come(site, before.days_worked) {
     orders.give_work(morning)
   }
 
@@ -189,12 +189,12 @@ proof fn someone_has_work(
     or any id in progress.booked { is_ready(site.stages[id], progress, date, scaffold.towers) }
 
   spec booked = progress.booked
-  if any id in booked { booking.is_set(site, progress, scaffold.towers, id) } { return }
-  prove if progress.leaves_room(site, scaffold.towers) { booking.fit_together(site, booked) }
+  if any id in booked { is_set(site, progress, scaffold.towers, id) } { return }
+  prove if progress.leaves_room(site, scaffold.towers) { fit_together(site, booked) }
   one_waits_for_no_other(site, booked)
   prove every early: Size {
     if booked.all(id => id == early) {
-      booking.fit_together(site, booked)
+      fit_together(site, booked)
     } else {
       any id in booked {
         id != early
@@ -204,7 +204,7 @@ proof fn someone_has_work(
   } by {
     if booked.all(id => id == early) {
       // A stage by itself always fits the stock.
-      prove booking.have_bays(site, booked, site.stages[booked[0]].access.bays)
+      prove have_bays(site, booked, site.stages[booked[0]].access.bays)
     } else {
       one_waits_for_no_other(site, booked.filter(id => id != early))
     }
@@ -222,16 +222,6 @@ proof fn one_waits_for_no_other(site: Site, ids: [Size]) {
   if site.order.find_where(id => ids.has(id)) is some(at) {
     prove every first in site.stages[site.order[at]].after { not ids.has(first) }
   }
-}
-
-// No stage has more days left than it had, and those that were booked still are, unless they're
-// done.
-spec fn has_moved_on(before: Progress, after: Progress) -> Bool {
-  after.days_left.size == before.days_left.size
-    and (every id, left in after.days_left { left <= before.days_left[id] })
-    and every id: Size {
-      after.booked.has(id) == (before.booked.has(id) and after.days_left.get(id) != 0)
-    }
 }
 
 proof fn still_can_go_on(
@@ -254,19 +244,13 @@ proof fn still_can_go_on(
 // Stages that are set to run need no poles, and wait for no stage, so they can't get the works
 // stuck.
 proof fn set_stages_can_go_ahead(site: Site, before: Progress, after: Progress, standing: Towers) {
-  require before.can_go_on(site, standing), booking.fits(site, standing)
+  require before.can_go_on(site, standing), fits(site, standing)
   require after.days_left == before.days_left, every id in before.booked { after.booked.has(id) }
   require every id in after.booked {
-    before.booked.has(id) or (booking.is_set(site, after, standing, id) and after.days_left[id] > 0)
+    before.booked.has(id) or (is_set(site, after, standing, id) and after.days_left[id] > 0)
   }
 
   claim after.can_go_on(site, standing)
-}
-
-spec fn is_ready(stage: Stage, progress: Progress, date: Date, standing: Towers) -> Bool {
-  stage.not_before.day_number() <= date.day_number()
-    and standing.includes(stage.access.bays)
-    and every first in stage.after { progress.days_left.get(first) == 0 }
 }
 
 spec fn has_booked_all_ready(site: Site, progress: Progress, date: Date, standing: Towers) -> Bool {
@@ -321,9 +305,9 @@ proof fn unneeded_bays_are_spare(
   morning: Towers,
   evening: Towers,
 ) {
-  require booking.can_all_finish(site, progress.days_left, progress.booked)
+  require can_all_finish(site, progress.days_left, progress.booked)
   require orders.booked == progress.booked.map(id => site.stages[id].access.bays)
-  require booking.are_still_needed(site, progress.days_left, orders.wanted_soon)
+  require are_still_needed(site, progress.days_left, orders.wanted_soon)
   require orders.are_struck_in_order(progress.last_work, morning, evening)
   claim clears_in_order(site, progress.days_left, progress.last_work, morning, evening)
 }
