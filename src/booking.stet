@@ -1,8 +1,10 @@
 // Decides which stages get scaffolding next. The safety rules are proved whatever is booked, so the
 // claims here only say what keeps the works from getting stuck.
+import time { Date }
+import ./crew
 import ./progress {
-  Progress, all_dates_have_come, are_days_left, are_still_needed, can_all_finish, fit_together,
-  fits, have_bays, is_next,
+  is_ready, is_set, Progress, all_dates_have_come, are_days_left, are_still_needed, can_all_finish,
+  fit_together, fits, have_bays, is_next,
 }
 import ./scaffold { Towers, poles_standing }
 import ./site { Site, days_in_calendar, max_stages }
@@ -15,7 +17,7 @@ pub type Planner {
 }
   claim every days in @chain { days >= 0 }
 
-pub data Decision { book: List<Size>, wanted_soon: Towers }
+data Decision { book: List<Size>, wanted_soon: Towers }
 
 pub spec fn Planner.is_for(self, site: Site) -> Bool {
   @opens.size == site.stages.size
@@ -23,6 +25,19 @@ pub spec fn Planner.is_for(self, site: Site) -> Bool {
     and every id, stage in site.stages {
       @opens[id] == site.calendar.worked_before(stage.not_before.day_number())
     }
+}
+
+pub spec fn has_booked_all_ready(
+  site: Site,
+  progress: Progress,
+  date: Date,
+  standing: Towers,
+) -> Bool {
+  every id, stage in site.stages {
+    if progress.days_left.get(id) != 0 and is_ready(stage, progress, date, standing) {
+      progress.booked.has(id)
+    }
+  }
 }
 
 pub fn Planner.new(site: Site) -> Planner {
@@ -45,8 +60,74 @@ pub fn Planner.new(site: Site) -> Planner {
   }
 }
 
+// Books this morning's stages, and gives the crew its orders.
+pub fn Planner.book(
+  self,
+  site: Site,
+  date: Date,
+  edit progress: Progress,
+  standing: Towers,
+) -> crew.Orders {
+  proved require @is_for(site) and progress.can_go_on(site, standing)
+  proved require fits(site, standing)
+  claim never panics
+  claim progress.can_go_on(site, standing)
+  claim progress.days_left == old progress.days_left
+    and progress.days_worked == old progress.days_worked
+    and progress.last_work == old progress.last_work
+  claim (old progress.booked).is_prefix_of(progress.booked)
+  claim has_booked_all_ready(site, progress, date, standing)
+  claim if progress.booked.is_empty() and all_dates_have_come(site, progress.days_worked) {
+    progress.days_left.all(left => left == 0) and result.wanted_soon.is_bare()
+  }
+
+  claim result.booked == progress.booked.map(id => site.stages[id].access.bays)
+  claim are_still_needed(site, progress.days_left, result.wanted_soon)
+
+  @book_ready_stages(site, date, edit progress, standing)
+  decision = @decide(site, progress, standing)
+  progress.booked.extend(decision.book)
+  crew.Orders {
+    booked: progress.booked.map(id => site.stages[id].access.bays),
+    wanted_soon: decision.wanted_soon,
+  }
+}
+
+// A stage that can run today on the bays that stand goes ahead, whoever is waiting for their poles.
+fn Planner.book_ready_stages(
+  self,
+  site: Site,
+  date: Date,
+  edit progress: Progress,
+  standing: Towers,
+) {
+  proved require @is_for(site) and progress.can_go_on(site, standing)
+  proved require fits(site, standing)
+  claim never panics
+  claim progress.can_go_on(site, standing)
+  claim progress.days_left == old progress.days_left
+    and progress.days_worked == old progress.days_worked
+    and progress.last_work == old progress.last_work
+  claim (old progress.booked).is_prefix_of(progress.booked)
+  claim has_booked_all_ready(site, progress, date, standing)
+
+  ready = progress.ready_stages(site, unbooked_stages(site, progress), date, standing)
+  progress.booked.extend(@most_work_first(ready))
+  proof set_stages_can_go_ahead(site, old progress, progress, standing)
+}
+
+fn unbooked_stages(site: Site, progress: Progress) -> List<Size> {
+  claim never panics
+  claim every id: Size {
+    result.has(id) == (id < site.stages.size and not progress.booked.has(id))
+  }
+
+  booked = Set.of(progress.booked)
+  site.order.filter(id => not booked.has(id))
+}
+
 // Orders stages that could all start on the same day. The diary lists stages as they were booked.
-pub fn Planner.most_work_first(self, ids: [Size]) -> List<Size> {
+fn Planner.most_work_first(self, ids: [Size]) -> List<Size> {
   proved require every id in ids { id < @chain.size }
   claim never panics
   claim every id: Size { result.has(id) == ids.has(id) }
@@ -57,7 +138,7 @@ pub fn Planner.most_work_first(self, ids: [Size]) -> List<Size> {
 // Picks the stages to book this morning, as late as the crew can still have them ready. Apart from
 // a head start, they fit the stock together with those that are booked already. None waits for an
 // unbooked one, so the works can't get stuck.
-pub fn Planner.decide(self, site: Site, progress: Progress, standing: Towers) -> Decision {
+fn Planner.decide(self, site: Site, progress: Progress, standing: Towers) -> Decision {
   proved require @is_for(site) and progress.can_go_on(site, standing) and fits(site, standing)
   claim never panics
   claim can_all_finish(site, progress.days_left, progress.booked + result.book)

@@ -218,7 +218,20 @@ fn work_day(
     scaffold.towers,
   )
 
-  orders = book_stages(site, planner, date, edit progress, scaffold.towers)
+  orders = planner.book(site, date, edit progress, scaffold.towers)
+
+  // Booking never puts the deadline further off.
+  prove days_to_go(site, progress, scaffold.towers)
+      <= days_to_go(site, old progress, scaffold.towers) by {
+    booking_adds_nothing(
+      site,
+      progress.days_left,
+      old progress.booked,
+      progress.booked,
+      scaffold.towers,
+    )
+  }
+
   working = progress.ready_stages(site, progress.booked, date, scaffold.towers)
   note_work(site, working, date, edit progress.last_work)
   spec booked = progress
@@ -229,79 +242,6 @@ fn work_day(
   proof still_can_go_on(site, booked, morning.towers, progress, scaffold.towers)
   proof each_working_day_counts(site, date, orders, booked, morning, progress, scaffold.towers)
   working
-}
-
-fn book_stages(
-  site: Site,
-  planner: Planner,
-  date: Date,
-  edit progress: Progress,
-  standing: Towers,
-) -> crew.Orders {
-  proved require planner.is_for(site) and progress.can_go_on(site, standing)
-  proved require fits(site, standing)
-  claim never panics
-  claim progress.can_go_on(site, standing)
-  claim progress.days_left == old progress.days_left
-    and progress.days_worked == old progress.days_worked
-    and progress.last_work == old progress.last_work
-  claim (old progress.booked).is_prefix_of(progress.booked)
-  claim has_booked_all_ready(site, progress, date, standing)
-  claim days_to_go(site, progress, standing) <= days_to_go(site, old progress, standing)
-  claim if progress.booked.is_empty() and all_dates_have_come(site, progress.days_worked) {
-    progress.days_left.all(left => left == 0) and result.wanted_soon.is_bare()
-  }
-
-  claim result.booked == progress.booked.map(id => site.stages[id].access.bays)
-  claim are_still_needed(site, progress.days_left, result.wanted_soon)
-
-  book_ready_stages(site, planner, date, edit progress, standing)
-  decision = planner.decide(site, progress, standing)
-  progress.booked.extend(decision.book)
-  proof booking_adds_nothing(
-    site,
-    progress.days_left,
-    old progress.booked,
-    progress.booked,
-    standing,
-  )
-  crew.Orders {
-    booked: progress.booked.map(id => site.stages[id].access.bays),
-    wanted_soon: decision.wanted_soon,
-  }
-}
-
-// A stage that can run today on the bays that stand goes ahead, whoever is waiting for their poles.
-fn book_ready_stages(
-  site: Site,
-  planner: Planner,
-  date: Date,
-  edit progress: Progress,
-  standing: Towers,
-) {
-  proved require planner.is_for(site) and progress.can_go_on(site, standing)
-  proved require fits(site, standing)
-  claim never panics
-  claim progress.can_go_on(site, standing)
-  claim progress.days_left == old progress.days_left
-    and progress.days_worked == old progress.days_worked
-    and progress.last_work == old progress.last_work
-  claim (old progress.booked).is_prefix_of(progress.booked)
-  claim has_booked_all_ready(site, progress, date, standing)
-
-  ready = progress.ready_stages(site, unbooked_stages(site, progress), date, standing)
-  progress.booked.extend(planner.most_work_first(ready))
-  proof set_stages_can_go_ahead(site, old progress, progress, standing)
-}
-
-fn unbooked_stages(site: Site, progress: Progress) -> List<Size> {
-  claim never panics
-  claim every id: Size {
-    result.has(id) == (id < site.stages.size and not progress.booked.has(id))
-  }
-
-  booked = Set.of(progress.booked)
-  site.order.filter(id => not booked.has(id))
 }
 
 // Work counts where its stage's bays stand, which needn't be the columns of its sections.

@@ -314,7 +314,7 @@ test "each day's strikes are the first of the spare bays, in their order" (sampl
   var scaffold = Scaffold.new(site.front.width, site.stock), ended = Map<Size, Date>()
   for day in make(site).filter(each => sample.is_worked(each.date)) {
     var preview = copy progress
-    orders = book_stages(site, planner, day.date, edit preview, scaffold.towers)
+    orders = planner.book(site, day.date, edit preview, scaffold.towers)
     expect work_day(site, planner, day.date, edit progress, edit scaffold) == day.working
     for id in day.working {
       for bay in site.stages[id].access.bays.bays_not_in(bare) { ended[bay.column] = day.date }

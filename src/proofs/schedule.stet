@@ -241,26 +241,6 @@ proof fn still_can_go_on(
   claim after.can_go_on(site, evening)
 }
 
-// Stages that are set to run need no poles, and wait for no stage, so they can't get the works
-// stuck.
-proof fn set_stages_can_go_ahead(site: Site, before: Progress, after: Progress, standing: Towers) {
-  require before.can_go_on(site, standing), fits(site, standing)
-  require after.days_left == before.days_left, every id in before.booked { after.booked.has(id) }
-  require every id in after.booked {
-    before.booked.has(id) or (is_set(site, after, standing, id) and after.days_left[id] > 0)
-  }
-
-  claim after.can_go_on(site, standing)
-}
-
-spec fn has_booked_all_ready(site: Site, progress: Progress, date: Date, standing: Towers) -> Bool {
-  every id, stage in site.stages {
-    if progress.days_left.get(id) != 0 and is_ready(stage, progress, date, standing) {
-      progress.booked.has(id)
-    }
-  }
-}
-
 proof fn no_stage_runs_on_a_bare_front(site: Site, standing: Towers) {
   claim every stage in site.stages {
     if standing.includes(stage.access.bays) { not standing.is_bare() }
