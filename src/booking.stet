@@ -1,6 +1,11 @@
 // Decides which stages get scaffolding next. The safety rules are proved whatever is booked, so the
 // claims here only say what keeps the works from getting stuck.
 import time { Date }
+import ./booking/bounds {
+  are_within, is_countable, is_made_of, limit_for_poles, limit_in_queue, limit_of_hold,
+  limit_to_raise,
+}
+import ./booking/forecast { are_opens_of, days_to_raise, forecast, is_forecast, wait_in_turn }
 import ./crew
 import ./progress {
   is_ready, is_set, Progress, all_dates_have_come, are_days_left, are_still_needed, can_all_finish,
@@ -20,11 +25,7 @@ pub type Planner {
 data Decision { book: List<Size>, wanted_soon: Towers }
 
 pub spec fn Planner.is_for(self, site: Site) -> Bool {
-  @opens.size == site.stages.size
-    and @chain.size == site.stages.size
-    and every id, stage in site.stages {
-      @opens[id] == site.calendar.worked_before(stage.not_before.day_number())
-    }
+  are_opens_of(site, @opens) and @chain.size == site.stages.size
 }
 
 pub spec fn has_booked_all_ready(
@@ -46,6 +47,7 @@ pub fn Planner.new(site: Site) -> Planner {
 
   var chain = site.stages.map(stage => Int(stage.days))
   for at, id in reverse site.order {
+    // A chain has the stage's own days, and at most those of each stage that's been done so far.
     invariant are_within(site, chain, (site.stages.size - at + 1) * days_in_calendar)
 
     behind = chain[id]
@@ -154,28 +156,28 @@ fn Planner.decide(self, site: Site, progress: Progress, standing: Towers) -> Dec
     not result.book.is_empty()
   }
 
-  var waits = @forecast(site, progress, standing)
+  var wait_days = forecast(site, @opens, progress, standing)
   var queue = Queue.new(site, progress)
-  proof booked_bays_are_countable(site, progress, standing, queue.held)
-  waiting = @in_order_of_start(site, progress, queue.has_place, waits)
+  proof bounds.booked_bays_are_countable(site, progress, standing, queue.held)
+  waiting = @in_order_of_start(site, progress, queue.has_place, wait_days)
   for at, id in waiting {
     invariant queue.is_sound(site, progress)
       and is_countable(site, queue.held)
-      and are_within(site, waits, wait_limit(max_stages + at))
+      and are_within(site, wait_days, limit_in_queue(at))
 
     // If the site is idle, the very first stage is due.
     invariant if progress.is_idle(site) and queue.due == 0 and waiting.first() is some(next) {
-      at == 0 and queue.held.is_bare() and waits.get(next) == 0
+      at == 0 and queue.held.is_bare() and wait_days.get(next) == 0
     }
 
-    queue.offer(site, progress, standing, edit waits, id)
+    queue.offer(site, progress, standing, edit wait_days, id)
   }
 
-  holds = holds_on_poles(site, progress, standing, waits)
-  starts = allow_for_poles(site, progress, holds, waits, waiting, queue.has_place)
+  holds = holds_on_poles(site, progress, standing, wait_days)
+  starts = allow_for_poles(site, progress, holds, wait_days, waiting, queue.has_place)
   wanted_soon = bays_wanted_soon(site, standing, starts, waiting)
   if queue.due == 0 and waiting.first() is some(next) and not queue.has_place[next] {
-    if gets_head_start(site, progress, standing, waits, waiting, next) {
+    if gets_head_start(site, progress, standing, wait_days, waiting, next) {
       return Decision { book: [next], wanted_soon }
     }
   }
@@ -189,9 +191,9 @@ fn Planner.in_order_of_start(
   site: Site,
   _progress: Progress,
   has_place: [Bool],
-  waits: [Int],
+  wait_days: [Int],
 ) -> List<Size> {
-  proved require is_forecast(site, _progress, waits)
+  proved require is_forecast(site, _progress, wait_days)
     and _progress.days_left.size == site.stages.size
   proved require @is_for(site) and marks_places(has_place, _progress.days_left, _progress.booked)
   claim never panics
@@ -202,7 +204,7 @@ fn Planner.in_order_of_start(
       and every first in site.stages[next].after { has_place.get(first) == true }
   }
 
-  site.order.filter(id => not has_place[id]).sorted_by(id => (waits[id], -@chain[id], id))
+  site.order.filter(id => not has_place[id]).sorted_by(id => (wait_days[id], -@chain[id], id))
 }
 
 // Stages queue in the order that they could start. If one is due, so are all those ahead of it.
@@ -238,20 +240,21 @@ fn Queue.offer(
   site: Site,
   progress: Progress,
   standing: Towers,
-  edit waits: List<Int>,
+  edit wait_days: List<Int>,
   id: Size,
 ) {
   proved require @is_sound(site, progress) and id < site.stages.size and progress.days_left[id] > 0
-  proved require is_countable(site, @held) and are_within(site, waits, wait_limit(2 * max_stages))
+  proved require is_countable(site, @held)
+    and are_within(site, wait_days, limit_in_queue(max_stages))
   claim never panics
   claim @is_sound(site, progress) and @due >= old @due and is_countable(site, @held)
   claim every limit: Int {
-    if are_within(site, old waits, limit) and limit >= wait_limit(0) {
-      are_within(site, waits, limit + days_in_calendar)
+    if are_within(site, old wait_days, limit) and limit >= limit_to_raise() {
+      are_within(site, wait_days, limit + days_in_calendar)
     }
   }
 
-  claim if (old @held).is_bare() and (old waits).get(id) == 0 and is_next(site, progress, id) {
+  claim if (old @held).is_bare() and (old wait_days).get(id) == 0 and is_next(site, progress, id) {
     @due > 0
   }
 
@@ -266,11 +269,11 @@ fn Queue.offer(
   @stages.push(id)
 
   // The stages ahead of it may have been put back by the time that their own bays take.
-  waits[id] = wait_in_turn(site, progress, waits, id)
+  wait_days[id] = wait_in_turn(site, progress, wait_days, id)
   lead_time = days_to_raise(site, @held, standing)
-  if waits[id] > lead_time { return }
+  if wait_days[id] > lead_time { return }
   @due = @stages.size
-  if not standing.includes(stage.access.bays) { waits[id] = lead_time }
+  if not standing.includes(stage.access.bays) { wait_days[id] = lead_time }
 }
 
 // Lengthens the waits of the stages that have no place in the queue. None can start until a booked
@@ -279,22 +282,22 @@ fn allow_for_poles(
   site: Site,
   progress: Progress,
   holds: [Hold],
-  waits: [Int],
+  wait_days: [Int],
   waiting: [Size],
   has_place: [Bool],
 ) -> List<Int> {
   proved require every hold in holds { hold.is_in_bounds(site) }
   proved require are_days_left(site, progress.days_left)
-  proved require are_within(site, waits, wait_limit(2 * max_stages))
+  proved require are_within(site, wait_days, limit_in_queue(max_stages))
   proved require has_place.size == site.stages.size and waiting.size <= site.stages.size
   proved require every id in waiting { id < site.stages.size }
   claim never panics
   claim result.size == site.stages.size
 
   next_finish = holds.last()?.days else 0
-  var starts = copy waits
+  var starts = copy wait_days
   for at, id in waiting {
-    invariant are_within(site, starts, wait_limit(2 * max_stages + 1 + at))
+    invariant are_within(site, starts, limit_for_poles(at))
 
     if has_place[id] { continue }
     bays = site.stages[id].access.bays
@@ -311,17 +314,22 @@ data Hold { bays: Towers, days: Int }
 
 // Begins with the booked stage that finishes last, and adds the bays of one more stage at each
 // step.
-fn holds_on_poles(site: Site, progress: Progress, _standing: Towers, waits: [Int]) -> List<Hold> {
+fn holds_on_poles(
+  site: Site,
+  progress: Progress,
+  _standing: Towers,
+  wait_days: [Int],
+) -> List<Hold> {
   proved require progress.can_go_on(site, _standing) and fits(site, _standing)
-  proved require are_within(site, waits, wait_limit(2 * max_stages))
+  proved require are_within(site, wait_days, limit_in_queue(max_stages))
   claim never panics
   claim every hold in result { hold.is_in_bounds(site) }
 
   var holds = List<Hold>(), bays = Towers.bare(site.front.width)
-  for id in progress.booked.sorted_by(id => -(waits[id] + progress.days_left[id])) {
+  for id in progress.booked.sorted_by(id => -(wait_days[id] + progress.days_left[id])) {
     bays = bays.union(site.stages[id].access.bays)
-    proof booked_bays_are_countable(site, progress, _standing, bays)
-    holds.push(Hold { bays, days: waits[id] + progress.days_left[id] })
+    proof bounds.booked_bays_are_countable(site, progress, _standing, bays)
+    holds.push(Hold { bays, days: wait_days[id] + progress.days_left[id] })
   }
 
   holds
@@ -361,20 +369,20 @@ fn gets_head_start(
   site: Site,
   progress: Progress,
   standing: Towers,
-  waits: [Int],
+  wait_days: [Int],
   waiting: [Size],
   id: Size,
 ) -> Bool {
   proved require id < site.stages.size and can_all_finish(site, progress.days_left, progress.booked)
   proved require every each in waiting { each < site.stages.size }
-  proved require are_within(site, waits, wait_limit(2 * max_stages))
+  proved require are_within(site, wait_days, limit_in_queue(max_stages))
   claim never panics
 
   proof scaffold.poles_go_with_bays(site.stages[id].access.bays)
   lead_time = days_to_raise(site, site.stages[id].access.bays, standing)
-  waits[id] <= lead_time
+  wait_days[id] <= lead_time
     and progress.booked.all(other => standing.includes(site.stages[other].access.bays))
-    and are_bays_free_within(site, progress, waits, waiting, lead_time)
+    and are_bays_free_within(site, progress, wait_days, waiting, lead_time)
 }
 
 // Whether the booked stages end within `days`, and so do all that will carry on with their bays. A
@@ -383,16 +391,16 @@ fn gets_head_start(
 fn are_bays_free_within(
   site: Site,
   progress: Progress,
-  waits: [Int],
+  wait_days: [Int],
   waiting: [Size],
   days: Int,
 ) -> Bool {
   proved require can_all_finish(site, progress.days_left, progress.booked)
   proved require every id in waiting { id < site.stages.size }
-  proved require are_within(site, waits, wait_limit(2 * max_stages))
+  proved require are_within(site, wait_days, limit_in_queue(max_stages))
   claim never panics
 
-  ends = List.filled_by(site.stages.size, id => waits[id] + progress.days_left[id])
+  ends = List.filled_by(site.stages.size, id => wait_days[id] + progress.days_left[id])
   if progress.booked.any(id => ends[id] > days) { return false }
 
   var holders = copy progress.booked, has_to_wait = List.filled(site.stages.size, false)
@@ -401,7 +409,7 @@ fn are_bays_free_within(
       and every other in holders { other < site.stages.size }
 
     stage = site.stages[id]
-    holders.retain(other => ends[other] >= waits[id])
+    holders.retain(other => ends[other] >= wait_days[id])
     if stage.after.any(first => has_to_wait[first])
         or not are_held(site, stage.access.bays, holders) {
       has_to_wait[id] = true
@@ -425,67 +433,6 @@ fn are_held(site: Site, bays: Towers, holders: [Size]) -> Bool {
   }
 
   true
-}
-
-// Estimates the working days until each stage can run.
-fn Planner.forecast(self, site: Site, progress: Progress, standing: Towers) -> List<Int> {
-  proved require @is_for(site) and progress.can_go_on(site, standing) and fits(site, standing)
-  claim never panics
-  claim is_forecast(site, progress, result) and are_within(site, result, wait_limit(max_stages))
-
-  var waits = @opens.map(opens => max(opens - progress.days_worked, 0))
-  var raised = Towers.bare(site.front.width)
-  for id in progress.booked {
-    invariant is_made_of(site, progress.booked, raised) and are_within(site, waits, wait_limit(0))
-
-    bays = site.stages[id].access.bays
-    if standing.includes(bays) { continue }
-    raised = raised.union(bays)
-    proof booked_bays_are_countable(site, progress, standing, raised)
-    waits[id] = max(waits[id], days_to_raise(site, raised, standing))
-  }
-
-  for at, id in site.order {
-    invariant are_within(site, waits, wait_limit(at))
-      and every done in site.order[..at] { waits_its_turn(site, progress, waits, done) }
-    invariant if progress.is_idle(site) {
-      every each, _ in site.stages {
-        if is_next(site, progress, each) { waits.get(each) == 0 }
-      }
-    }
-
-    prove site.order[..at].has(id)
-      or every done in site.order[..at] { not site.stages[done].after.has(id) }
-    waits[id] = wait_in_turn(site, progress, waits, id)
-  }
-
-  waits
-}
-
-// Lengthens a stage's wait until the stages that come first would be finished.
-fn wait_in_turn(site: Site, progress: Progress, waits: [Int], id: Size) -> Int {
-  proved require id < site.stages.size and are_days_left(site, progress.days_left)
-  proved require are_within(site, waits, wait_limit(3 * max_stages))
-  claim never panics
-  claim result >= 0 and any start in waits { result <= start + days_in_calendar }
-  claim is_long_enough(site, progress, waits, id, result)
-  claim result == waits[id] or not is_long_enough(site, progress, waits, id, waits[id])
-
-  var wait = waits[id]
-  for first in site.stages[id].after {
-    left = progress.days_left[first]
-    if left > 0 { wait = max(wait, waits[first] + left) }
-  }
-
-  wait
-}
-
-fn days_to_raise(site: Site, bays: Towers, standing: Towers) -> Int {
-  proved require is_countable(site, bays)
-  claim never panics
-  claim 0 <= result <= wait_limit(0)
-
-  (bays.bay_count() - bays.shared_count(standing)).ceil_div(site.bays_per_day)
 }
 
 // Idle bays stay up if the wait is no longer than it takes to strike them and raise them again.
