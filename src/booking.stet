@@ -6,6 +6,7 @@ import ./booking/bounds {
   limit_to_raise,
 }
 import ./booking/forecast { are_opens_of, days_to_raise, forecast, is_forecast, wait_in_turn }
+import ./booking/queue { Queue, marks_places, union_within_stock }
 import ./crew
 import ./progress {
   is_ready, is_set, Progress, all_dates_have_come, are_days_left, are_still_needed, can_all_finish,
@@ -160,18 +161,7 @@ fn Planner.decide(self, site: Site, progress: Progress, standing: Towers) -> Dec
   var queue = Queue.new(site, progress)
   proof bounds.booked_bays_are_countable(site, progress, standing, queue.held)
   waiting = @in_order_of_start(site, progress, queue.has_place, wait_days)
-  for at, id in waiting {
-    invariant queue.is_sound(site, progress)
-      and is_countable(site, queue.held)
-      and are_within(site, wait_days, limit_in_queue(at))
-
-    // If the site is idle, the very first stage is due.
-    invariant if progress.is_idle(site) and queue.due == 0 and waiting.first() is some(next) {
-      at == 0 and queue.held.is_bare() and wait_days.get(next) == 0
-    }
-
-    queue.offer(site, progress, standing, edit wait_days, id)
-  }
+  queue.fill(site, progress, standing, edit wait_days, waiting)
 
   holds = holds_on_poles(site, progress, standing, wait_days)
   starts = allow_for_poles(site, progress, holds, wait_days, waiting, queue.has_place)
@@ -207,75 +197,6 @@ fn Planner.in_order_of_start(
   site.order.filter(id => not has_place[id]).sorted_by(id => (wait_days[id], -@chain[id], id))
 }
 
-// Stages queue in the order that they could start. If one is due, so are all those ahead of it.
-type Queue {
-  stages: List<Size> = [],
-  due: Size = 0,  // This many of them, from the first, are booked today.
-  held: Towers,   // These are their bays, with those of the booked stages.
-  // For each stage, this says whether it's finished, booked or in the queue.
-  has_place: List<Bool>,
-}
-
-fn Queue.new(site: Site, progress: Progress) -> Queue {
-  proved require can_all_finish(site, progress.days_left, progress.booked)
-  claim never panics
-  claim result.is_sound(site, progress) and result.stages.is_empty()
-  claim is_made_of(site, progress.booked, result.held)
-
-  var held = Towers.bare(site.front.width)
-  var has_place = progress.days_left.map(left => left == 0)
-  for at, id in progress.booked {
-    invariant held.heights.size == site.front.width and have_bays(site, progress.booked[..at], held)
-
-    held = held.union(site.stages[id].access.bays)
-    has_place[id] = true
-  }
-
-  Queue { held, has_place }
-}
-
-// Gives a stage a place, if those that come first have theirs and its bays fit the stock with them.
-fn Queue.offer(
-  edit self,
-  site: Site,
-  progress: Progress,
-  standing: Towers,
-  edit wait_days: List<Int>,
-  id: Size,
-) {
-  proved require @is_sound(site, progress) and id < site.stages.size and progress.days_left[id] > 0
-  proved require is_countable(site, @held)
-    and are_within(site, wait_days, limit_in_queue(max_stages))
-  claim never panics
-  claim @is_sound(site, progress) and @due >= old @due and is_countable(site, @held)
-  claim every limit: Int {
-    if are_within(site, old wait_days, limit) and limit >= limit_to_raise() {
-      are_within(site, wait_days, limit + days_in_calendar)
-    }
-  }
-
-  claim if (old @held).is_bare() and (old wait_days).get(id) == 0 and is_next(site, progress, id) {
-    @due > 0
-  }
-
-  stage = site.stages[id]
-  if not stage.after.all(first => @has_place[first]) { return }
-  together = @held.union(stage.access.bays)
-  proof scaffold.poles_go_with_bays(stage.access.bays)
-  proof scaffold.poles_go_with_bays(together)
-  if together.poles() > site.stock { return }
-  @held = together
-  @has_place[id] = true
-  @stages.push(id)
-
-  // The stages ahead of it may have been put back by the time that their own bays take.
-  wait_days[id] = wait_in_turn(site, progress, wait_days, id)
-  lead_time = days_to_raise(site, @held, standing)
-  if wait_days[id] > lead_time { return }
-  @due = @stages.size
-  if not standing.includes(stage.access.bays) { wait_days[id] = lead_time }
-}
-
 // Lengthens the waits of the stages that have no place in the queue. None can start until a booked
 // stage finishes, or before enough of them have finished for its bays to fit.
 fn allow_for_poles(
@@ -301,7 +222,7 @@ fn allow_for_poles(
 
     if has_place[id] { continue }
     bays = site.stages[id].access.bays
-    blocking = holds.partition_point(hold => fit_with(site, hold.bays, bays))
+    blocking = holds.partition_point(hold => union_within_stock(site, hold.bays, bays) is not none)
     for_poles = holds.get(blocking)?.days else next_finish
     starts[id] = max(for_poles, wait_in_turn(site, progress, starts, id))
   }
@@ -333,17 +254,6 @@ fn holds_on_poles(
   }
 
   holds
-}
-
-fn fit_with(site: Site, held: Towers, bays: Towers) -> Bool {
-  proved require held.heights.size == site.front.width and is_countable(site, held)
-  proved require fits(site, bays)
-  claim never panics
-
-  together = held.union(bays)
-  proof scaffold.poles_go_with_bays(bays)
-  proof scaffold.poles_go_with_bays(together)
-  together.poles() <= site.stock
 }
 
 fn bays_wanted_soon(site: Site, standing: Towers, starts: [Int], waiting: [Size]) -> Towers {

@@ -13,22 +13,6 @@ proof fn set_stages_can_go_ahead(site: Site, before: Progress, after: Progress, 
   claim after.can_go_on(site, standing)
 }
 
-// The whole queue could be booked, and so could just the part that's due.
-spec fn Queue.is_sound(self, site: Site, progress: Progress) -> Bool {
-  can_all_finish(site, progress.days_left, progress.booked + @stages)
-    and @due <= @stages.size
-    and can_all_finish(site, progress.days_left, progress.booked + @stages[..@due])
-    and @held.heights.size == site.front.width
-    and have_bays(site, progress.booked + @stages, @held)
-    and (@stages.is_empty() or poles_standing(@held) <= site.stock)
-    and marks_places(@has_place, progress.days_left, progress.booked + @stages)
-}
-
-spec fn marks_places(has_place: [Bool], days_left: [Size], placed: [Size]) -> Bool {
-  has_place.size == days_left.size
-    and every id, is_marked in has_place { is_marked == (days_left[id] == 0 or placed.has(id)) }
-}
-
 spec fn Hold.is_in_bounds(self, site: Site) -> Bool {
   @bays.heights.size == site.front.width
     and is_countable(site, @bays)
