@@ -1,29 +1,25 @@
-// Decides which stages get scaffolding next. The safety rules are proved whatever is booked, so the
-// claims here only say what keeps the works from getting stuck.
+// Decides which stages get scaffolding next, by the rules of thumb under "Booking" in NOTES.md. The
+// safety rules are proved whatever is booked, so the claims here and in booking/ only say what
+// keeps the works from getting stuck.
 import time { Date }
-import ./booking/bounds {
-  are_within, is_countable, is_made_of, limit_for_poles, limit_in_queue, limit_of_hold,
-  limit_to_raise,
-}
-import ./booking/forecast { are_opens_of, days_to_raise, forecast, is_forecast, wait_in_turn }
-import ./booking/queue { Queue, marks_places, union_within_stock }
+import ./booking/bounds { are_within }
+import ./booking/forecast { are_opens_of, forecast, is_forecast }
+import ./booking/head_start { gets_head_start }
+import ./booking/queue { Queue, marks_places }
+import ./booking/wanted_soon { bays_wanted_soon }
 import ./crew
 import ./progress {
-  is_ready, is_set, Progress, all_dates_have_come, are_days_left, are_still_needed, can_all_finish,
-  fit_together, fits, have_bays, is_next,
+  Progress, all_dates_have_come, are_still_needed, can_all_finish, fit_together, fits, have_bays,
+  is_ready, is_set,
 }
-import ./scaffold { Towers, poles_standing }
-import ./site { Site, days_in_calendar, max_stages }
-
-part proofs/booking
+import ./scaffold { Towers }
+import ./site { Site, days_in_calendar }
 
 pub type Planner {
   opens: List<Int>,  // For each stage, this counts the working days before its date.
   chain: List<Int>,  // For each stage, this is the longest run of work that begins with it.
 }
   claim every days in @chain { days >= 0 }
-
-data Decision { book: List<Size>, wanted_soon: Towers }
 
 pub spec fn Planner.is_for(self, site: Site) -> Bool {
   are_opens_of(site, @opens) and @chain.size == site.stages.size
@@ -96,7 +92,8 @@ pub fn Planner.book(
   }
 }
 
-// A stage that can run today on the bays that stand goes ahead, whoever is waiting for their poles.
+// Going ahead: a stage that can run today on the bays that stand is booked first, whoever is
+// waiting for their poles.
 fn Planner.book_ready_stages(
   self,
   site: Site,
@@ -138,6 +135,8 @@ fn Planner.most_work_first(self, ids: [Size]) -> List<Size> {
   ids.sorted_by(id => (-@chain[id], id))
 }
 
+data Decision { book: List<Size>, wanted_soon: Towers }
+
 // Picks the stages to book this morning, as late as the crew can still have them ready. Apart from
 // a head start, they fit the stock together with those that are booked already. None waits for an
 // unbooked one, so the works can't get stuck.
@@ -157,15 +156,19 @@ fn Planner.decide(self, site: Site, progress: Progress, standing: Towers) -> Dec
     not result.book.is_empty()
   }
 
+  // Taking turns: the stage that could start soonest is first in line for the poles.
   var wait_days = forecast(site, @opens, progress, standing)
   var queue = Queue.new(site, progress)
   proof bounds.booked_bays_are_countable(site, progress, standing, queue.held)
   waiting = @in_order_of_start(site, progress, queue.has_place, wait_days)
+
+  // Just in time: those that fit the stock get a place, but aren't due until they have to rise.
   queue.fill(site, progress, standing, edit wait_days, waiting)
 
-  holds = holds_on_poles(site, progress, standing, wait_days)
-  starts = allow_for_poles(site, progress, holds, wait_days, waiting, queue.has_place)
-  wanted_soon = bays_wanted_soon(site, standing, starts, waiting)
+  // Wanted soon: idle bays stay up for the stages that won't have long to wait.
+  wanted_soon = bays_wanted_soon(site, progress, standing, wait_days, waiting, queue.has_place)
+
+  // Head start: if none is due and the first in line doesn't fit, it may begin to rise anyway.
   if queue.due == 0 and waiting.first() is some(next) and not queue.has_place[next] {
     if gets_head_start(site, progress, standing, wait_days, waiting, next) {
       return Decision { book: [next], wanted_soon }
@@ -175,7 +178,8 @@ fn Planner.decide(self, site: Site, progress: Progress, standing: Towers) -> Dec
   Decision { book: queue.stages[..queue.due], wanted_soon }
 }
 
-// Lists the stages that have no place yet.
+// Lists the stages that have no place yet. `_progress` is only for the proof that the first of them
+// waits for none of the others.
 fn Planner.in_order_of_start(
   self,
   site: Site,
@@ -197,160 +201,14 @@ fn Planner.in_order_of_start(
   site.order.filter(id => not has_place[id]).sorted_by(id => (wait_days[id], -@chain[id], id))
 }
 
-// Lengthens the waits of the stages that have no place in the queue. None can start until a booked
-// stage finishes, or before enough of them have finished for its bays to fit.
-fn allow_for_poles(
-  site: Site,
-  progress: Progress,
-  holds: [Hold],
-  wait_days: [Int],
-  waiting: [Size],
-  has_place: [Bool],
-) -> List<Int> {
-  proved require every hold in holds { hold.is_in_bounds(site) }
-  proved require are_days_left(site, progress.days_left)
-  proved require are_within(site, wait_days, limit_in_queue(max_stages))
-  proved require has_place.size == site.stages.size and waiting.size <= site.stages.size
-  proved require every id in waiting { id < site.stages.size }
-  claim never panics
-  claim result.size == site.stages.size
-
-  next_finish = holds.last()?.days else 0
-  var starts = copy wait_days
-  for at, id in waiting {
-    invariant are_within(site, starts, limit_for_poles(at))
-
-    if has_place[id] { continue }
-    bays = site.stages[id].access.bays
-    blocking = holds.partition_point(hold => union_within_stock(site, hold.bays, bays) is not none)
-    for_poles = holds.get(blocking)?.days else next_finish
-    starts[id] = max(for_poles, wait_in_turn(site, progress, starts, id))
+// Stages that are set to run need no poles, and wait for no stage, so they can't get the works
+// stuck.
+proof fn set_stages_can_go_ahead(site: Site, before: Progress, after: Progress, standing: Towers) {
+  require before.can_go_on(site, standing), fits(site, standing)
+  require after.days_left == before.days_left, every id in before.booked { after.booked.has(id) }
+  require every id in after.booked {
+    before.booked.has(id) or (is_set(site, after, standing, id) and after.days_left[id] > 0)
   }
 
-  starts
-}
-
-// These bays are all booked for this many more working days.
-data Hold { bays: Towers, days: Int }
-
-// Begins with the booked stage that finishes last, and adds the bays of one more stage at each
-// step.
-fn holds_on_poles(
-  site: Site,
-  progress: Progress,
-  _standing: Towers,
-  wait_days: [Int],
-) -> List<Hold> {
-  proved require progress.can_go_on(site, _standing) and fits(site, _standing)
-  proved require are_within(site, wait_days, limit_in_queue(max_stages))
-  claim never panics
-  claim every hold in result { hold.is_in_bounds(site) }
-
-  var holds = List<Hold>(), bays = Towers.bare(site.front.width)
-  for id in progress.booked.sorted_by(id => -(wait_days[id] + progress.days_left[id])) {
-    bays = bays.union(site.stages[id].access.bays)
-    proof bounds.booked_bays_are_countable(site, progress, _standing, bays)
-    holds.push(Hold { bays, days: wait_days[id] + progress.days_left[id] })
-  }
-
-  holds
-}
-
-fn bays_wanted_soon(site: Site, standing: Towers, starts: [Int], waiting: [Size]) -> Towers {
-  proved require starts.size == site.stages.size and every id in waiting { id < site.stages.size }
-  claim never panics
-  claim if waiting.is_empty() { result.is_bare() }
-  claim is_made_of(site, waiting, result)
-
-  var wanted = Towers.bare(site.front.width)
-  for at, id in waiting {
-    invariant is_made_of(site, waiting, wanted) and (at > 0 or wanted.is_bare())
-
-    bays = site.stages[id].access.bays
-    if is_worth_keeping(site, bays, standing, starts[id]) { wanted = wanted.union(bays) }
-  }
-
-  wanted
-}
-
-// A stage that doesn't fit yet can begin to rise from the yard's poles as the booked stages finish.
-// They must all have their bays already, so that it can't hold poles that they're waiting for.
-fn gets_head_start(
-  site: Site,
-  progress: Progress,
-  standing: Towers,
-  wait_days: [Int],
-  waiting: [Size],
-  id: Size,
-) -> Bool {
-  proved require id < site.stages.size and can_all_finish(site, progress.days_left, progress.booked)
-  proved require every each in waiting { each < site.stages.size }
-  proved require are_within(site, wait_days, limit_in_queue(max_stages))
-  claim never panics
-
-  proof scaffold.poles_go_with_bays(site.stages[id].access.bays)
-  lead_time = days_to_raise(site, site.stages[id].access.bays, standing)
-  wait_days[id] <= lead_time
-    and progress.booked.all(other => standing.includes(site.stages[other].access.bays))
-    and are_bays_free_within(site, progress, wait_days, waiting, lead_time)
-}
-
-// Whether the booked stages end within `days`, and so do all that will carry on with their bays. A
-// stage can only count on bays that are held until the morning that it can run, as others may be
-// struck. `waiting` is in order of start.
-fn are_bays_free_within(
-  site: Site,
-  progress: Progress,
-  wait_days: [Int],
-  waiting: [Size],
-  days: Int,
-) -> Bool {
-  proved require can_all_finish(site, progress.days_left, progress.booked)
-  proved require every id in waiting { id < site.stages.size }
-  proved require are_within(site, wait_days, limit_in_queue(max_stages))
-  claim never panics
-
-  ends = List.filled_by(site.stages.size, id => wait_days[id] + progress.days_left[id])
-  if progress.booked.any(id => ends[id] > days) { return false }
-
-  var holders = copy progress.booked, has_to_wait = List.filled(site.stages.size, false)
-  for id in waiting {
-    invariant has_to_wait.size == site.stages.size
-      and every other in holders { other < site.stages.size }
-
-    stage = site.stages[id]
-    holders.retain(other => ends[other] >= wait_days[id])
-    if stage.after.any(first => has_to_wait[first])
-        or not are_held(site, stage.access.bays, holders) {
-      has_to_wait[id] = true
-      continue
-    }
-
-    if ends[id] > days { return false }
-    holders.push(id)
-  }
-
-  true
-}
-
-// Whether these stages have all of the bays between them.
-fn are_held(site: Site, bays: Towers, holders: [Size]) -> Bool {
-  proved require every id in holders { id < site.stages.size }
-  claim never panics
-
-  for column, height in bays.heights {
-    if not holders.any(id => site.stages[id].access.bays.height(column) >= height) { return false }
-  }
-
-  true
-}
-
-// Idle bays stay up if the wait is no longer than it takes to strike them and raise them again.
-fn is_worth_keeping(site: Site, bays: Towers, standing: Towers, wait: Int) -> Bool {
-  proved require fits(site, bays)
-  claim never panics
-
-  proof scaffold.poles_go_with_bays(bays)
-  days_to_strike = bays.shared_count(standing).ceil_div(site.bays_per_day)
-  wait <= days_to_strike + bays.bay_count().ceil_div(site.bays_per_day)
+  claim after.can_go_on(site, standing)
 }

@@ -3,13 +3,12 @@ import time { Date }
 import ./booking { Planner }
 import ./crew
 import ./progress {
-  Progress, all_dates_have_come, are_still_needed, can_all_finish, fit_together, fits, has_moved_on,
+  Progress, all_dates_have_come, are_still_needed, can_all_finish, fit_together, has_moved_on,
   have_bays, is_ready, is_set,
 }
 import ./promises
 import ./scaffold { Cell, Scaffold, Towers }
 import ./site { Site }
-import ./staging { Stage }
 
 part proofs/schedule
 
