@@ -278,3 +278,29 @@ test "a job on a door is done from beside it, and a sweep's stage may reach back
   swept = parse(site_file([shopfront], ["SD"], 7, more: more))
   expect swept.stages.map(stage => stage.access.bays.heights) == [[1, 0], [1, 0]]
 }
+
+// Each fault is mended in turn, until the site is accepted.
+test "of several faults, the one that NOTES.md puts first is refused" {
+  jobs = [
+    `"name": "a", "days": 1, "columns": [3, 5], "after": ["a"]`,
+    `"name": "b", "days": 1, "columns": [1, 2], "reach": 0`,
+    `"name": "c", "days": 2, "columns": [4, 5]`,
+    `"name": "d", "days": 1, "columns": [2, 3]`,
+  ]
+  more = keep_clear([9, 0]) + sweeps([`"jobs": ["d", "a", "z"]`])
+  var source = site_file(jobs, ["D####"], 7, more: more)
+  for (message, fault, mended) in [
+    ("keep_clear has column 9", "[9, 0]", "[1]"),
+    ("a sweep has 'z'", `, "z"`, ""),
+    ("'b' can't reach column 1", `"reach": 0`, `"reach": 1`),
+    ("'c' needs 12 poles", "[4, 5]", "[5, 5]"),
+    ("jobs wait in a circle", `"after": ["a"]`, `"after": []`),
+    ("'a' has 3 stages", "[3, 5]", "[3, 3]"),
+    ("'d' has 2 stages", "[2, 3]", "[2, 2]"),
+  ] {
+    expect refusal(source).starts_with(message)
+    source = source.replace(fault, mended)
+  }
+
+  expect refusal(source) == "accepted"
+}
