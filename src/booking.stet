@@ -7,13 +7,14 @@ import ./booking/forecast { are_opens_of, forecast, is_forecast }
 import ./booking/head_start { gets_head_start }
 import ./booking/queue { Queue, marks_places }
 import ./booking/wanted_soon { bays_wanted_soon }
+import ./counts { days_in_calendar }
 import ./crew
 import ./progress {
   Progress, all_dates_have_come, are_still_needed, can_all_finish, fit_together, fits, have_bays,
   is_ready, is_set,
 }
 import ./scaffold { Towers }
-import ./site { Site, days_in_calendar }
+import ./site { Site }
 
 pub type Planner {
   opens: List<Int>,  // For each stage, this counts the working days before its date.

@@ -1,7 +1,8 @@
 // How far the works have got, and what has to be true of that for them to go on.
 import time { Date }
+import ./counts { days_in_calendar }
 import ./scaffold { Towers, poles_standing }
-import ./site { Site, days_in_calendar }
+import ./site { Site }
 import ./staging { Stage }
 
 pub data Progress {

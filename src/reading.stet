@@ -10,7 +10,7 @@ pub spec fn Site.is_read_from(self, file: SiteFile) -> Bool {
     and @calendar.start == file.start
     and (every date: Date { @calendar.is_worked(date) == file.works_on(date) })
     and @jobs.size == file.jobs.size
-    and every id, job in @jobs { job.is_read_from(file.jobs[id], file) }
+    and every id, job in @jobs { file.jobs[id].is_read_as(job, file) }
 }
 
 // The doorways are just the columns in `keep_clear`, which are all on the front.
@@ -35,19 +35,19 @@ spec fn SiteFile.works_on(self, date: Date) -> Bool {
   @week.has(weekday_on(date.day_number())) and not @days_off.has(date)
 }
 
-spec fn Job.is_read_from(self, entry: JobEntry, file: SiteFile) -> Bool {
-  @name == entry.name
-    and @days == entry.days
-    and @not_before == (entry.not_before else file.start)
-    and @access.reach == entry.reach
-    and @access.pavement.width() == file.width()
-    and file.marks(@access.pavement)
-    and @paint == entry.paint
-    and @trim == entry.trim
-    and file.puts_in(entry.name, @sweep)
-    and (every cell: Cell { @access.sections.has(cell) == entry.covers(file.front, cell) })
-    and @after.size == entry.after.size
-    and every at, first in @after { file.jobs.get(first)?.name == entry.after[at] }
+spec fn JobEntry.is_read_as(self, job: Job, file: SiteFile) -> Bool {
+  job.name == @name
+    and job.days == @days
+    and job.not_before == (@not_before else file.start)
+    and job.access.reach == @reach
+    and job.access.pavement.width() == file.width()
+    and file.marks(job.access.pavement)
+    and job.paint == @paint
+    and job.trim == @trim
+    and file.puts_in(@name, job.sweep)
+    and (every cell: Cell { job.access.sections.has(cell) == @covers(file.front, cell) })
+    and job.after.size == @after.size
+    and every at, first in job.after { file.jobs.get(first)?.name == @after[at] }
 }
 
 // The job is named by the sweep at this position, if there is one, and by no other.
@@ -111,7 +111,7 @@ spec fn JobEntry.has(self, problem: Problem, file: SiteFile) -> Bool {
       and stock == file.poles
       and needed > stock
       and any job: Job {
-        job.is_read_from(self, file) and job.access.is_costliest(column - 1, needed)
+        @is_read_as(job, file) and job.access.is_costliest(column - 1, needed)
       }
     :too_few_days(name, stages, days) =>
       name == @name and file.sweeps_along(name) and days == @days and stages > days
@@ -125,7 +125,7 @@ spec fn JobEntry.has(self, problem: Problem, file: SiteFile) -> Bool {
 }
 
 proof fn SiteFile.lack_of_days_is_real(self, id: Size, job: Job, problem: Problem) {
-  require id < @jobs.size, job.is_read_from(@jobs[id], self), staging.lacks_days(job, problem)
+  require id < @jobs.size, @jobs[id].is_read_as(job, self), staging.lacks_days(job, problem)
   claim @has(problem)
 
   if job.sweep is some(at) { prove @sweeps[at].jobs.has(job.name) }
@@ -147,7 +147,7 @@ spec fn JobEntry.needs(self, poles: Int, file: SiteFile) -> Bool {
 }
 
 proof fn JobEntry.needs_its_bays(self, job: Job, file: SiteFile) {
-  require job.is_read_from(self, file)
+  require @is_read_as(job, file)
   claim @needs(poles_standing(job.access.bays), file)
   claim file.sweeps_along(@name) == (job.sweep is not none)
 

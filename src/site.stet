@@ -1,26 +1,21 @@
 // Reads and checks what the builder supplies.
 import colors { Color }
-import graph
 import json { Json }
 import time { Date }
-import ./access { Access, has_platform_for, reaches_all }
+import ./access { Access, has_platform_for }
 import ./calendar { Calendar, Week, weekday_on }
+import ./counts { Days, Positive }
+import ./dependency { dependency_order, is_dependency_order, max_stages }
 import ./front { Front, Kind }
+import ./job { Job, check_no_circle }
 import ./pavement { Pavement }
-import ./scaffold { Cell, Towers, poles_per_lone_bay, poles_standing }
+import ./problem { Problem }
+import ./scaffold { Cell, Towers, poles_standing }
 import ./staging { Stage }
 import ./sweep { End, Stretch, Sweep }
 
 part reading
 
-// Dates run from the year 0 to the year 9999, so no job can be longer than this.
-pub const days_in_calendar = 3_652_425
-
-// This is the most nodes that a graph can have.
-pub const max_stages = 1 << 30
-
-pub type Days = Int where 1 <= it <= days_in_calendar
-pub type Positive = Int where it >= 1
 type Name = Text where not it.is_blank(), "can't be blank"
 type Span = (Int, Int) where 1 <= it.0 <= it.1, "must be [first, last], counting from 1"
 type JobNames = List<Text> where it.size > 0, "must have a job"
@@ -55,17 +50,6 @@ data SweepEntry { jobs: JobNames, from: End = :left, width: Positive? }
 
 SiteFile is Json
 
-pub data Job {
-  name: Text,
-  days: Days,
-  access: Frozen<Access>,  // This is for the whole job at once.
-  after: List<Size>,       // These are the positions of the jobs that come first.
-  sweep: Size?,            // This is a position in the file's `sweeps`.
-  not_before: Date,
-  paint: Color?,
-  trim: Color?,
-}
-
 pub type Site {
   pub readonly name: Text,
   pub readonly calendar: Calendar,
@@ -90,55 +74,6 @@ pub type Site {
   claim every stage in @stages {
     every first in stage.after { first < @stages.size }
   }
-
-// Each is listed once, after those that come first. There's no such order if some wait in a circle.
-pub spec fn is_dependency_order(order: [Size], afters: [List<Size>]) -> Bool {
-  order.size == afters.size
-    and (every id, _ in afters { order.has(id) })
-    and every at, id in order {
-      id < afters.size and every first in afters[id] { order[..at].has(first) }
-    }
-}
-
-pub type Problem =
-  | doorway_outside_front(column: Int)
-  | no_jobs
-  | repeated_name(job: Text)
-  | unknown_job(job: Text, first: Text)
-  | outside_front(job: Text)
-  | no_sections(job: Text)
-  | out_of_reach(job: Text, column: Int)
-  | too_few_poles(job: Text, needed: Int, stock: Int)
-  | circular(jobs: List<Text>)
-  | unknown_in_sweep(job: Text)
-  | swept_twice(job: Text)
-  | costly_column(job: Text, column: Int, needed: Int, stock: Int)
-  | too_few_days(job: Text, stages: Int, days: Int)
-
-pub Problem is Shown {
-  fn text(self) -> Text {
-    match self {
-      :doorway_outside_front(column) => "keep_clear has column {column}, which is outside the front"
-      :no_jobs => "there are no jobs"
-      :repeated_name(job) => "two jobs are named '{job}'"
-      :unknown_job(job, first) => "'{job}' comes after '{first}', but there's no such job"
-      :outside_front(job) => "'{job}' goes past the edge of the front"
-      :no_sections(job) => "'{job}' has no wall sections to work on"
-      :out_of_reach(job, column) =>
-        "'{job}' can't reach column {column}: every column within its reach is in keep_clear"
-      :too_few_poles(job, needed, stock) =>
-        "'{job}' needs {needed} poles at once, but the stock is {stock}: split it, or add poles"
-      :circular(jobs) => "jobs wait in a circle: '{jobs.join("' after '")}' after '{jobs[0]}'"
-      :unknown_in_sweep(job) => "a sweep has '{job}', but there's no such job"
-      :swept_twice(job) => "'{job}' appears twice in the sweeps"
-      :costly_column(job, column, needed, stock) =>
-        "'{job}' needs {needed} poles for column {column}, but the stock is {stock}"
-      :too_few_days(job, stages, days) =>
-        "'{job}' has {stages} stages, but only {days.with_noun("day")}: "
-          + "give it at least {stages} days, or try another width for its sweep"
-    }
-  }
-}
 
 pub fn parse(source: [u8]) -> Site {
   claim if succeeds { result.is_read_from(json.decode_strict<SiteFile>(source)) }
@@ -167,7 +102,7 @@ fn Site.new(file: SiteFile) -> Site {
   var jobs = List<Job>()
   for at, entry in file.jobs {
     invariant jobs.size == at and every id, done in jobs {
-      done.is_read_from(file.jobs[id], file) and done.can_be_staged(street, file.poles)
+      file.jobs[id].is_read_as(done, file) and done.can_be_staged(street, file.poles)
     }
 
     job = entry.resolve(file, building, street, positions, swept.get(entry.name))
@@ -217,17 +152,6 @@ spec fn are_sweeps_in(swept: Map<Text, Size>, entries: [SweepEntry]) -> Bool {
   (every at, entry in entries {
     every name in entry.jobs { swept.get(name) == at }
   }) and every name, at in swept { at < entries.size and entries[at].jobs.has(name) }
-}
-
-// The job has something to work on, and fits the stock: at once, or in a sweep a column at a time.
-spec fn Job.can_be_staged(self, street: Pavement, stock: Size) -> Bool {
-  not @access.sections.is_empty()
-    and @access.pavement == street
-    and if @sweep is none {
-      poles_standing(@access.bays) <= stock
-    } else {
-      @access.fits_by_column(stock)
-    }
 }
 
 fn SiteFile.pavement(self, width: Size) -> Pavement {
@@ -311,37 +235,6 @@ fn SiteFile.cuts(self, jobs: [Job]) -> List<List<Stretch>> {
   cuts
 }
 
-fn Job.check_fits(self, stock: Size) {
-  claim succeeds == any towers: Towers {
-    reaches_all(towers, @access.sections, @access.reach)
-      and @access.pavement.allows(towers)
-      and poles_standing(towers) <= stock
-  }
-
-  needed = @access.bays.poles()
-  if needed > stock { fail Problem.too_few_poles(@name, needed, stock) }
-}
-
-// A column by itself takes one tower, so the costliest has the section that's first from the top
-// left.
-fn Job.check_columns_fit(self, stock: Size) {
-  claim succeeds == @access.fits_by_column(stock)
-  claim if fails Problem(problem) {
-    problem is :costly_column(name, column, needed, had)
-      and name == @name
-      and had == stock
-      and needed > stock
-      and @access.is_costliest(column - 1, needed)
-  }
-
-  top = @access.sections[0]
-  proof @access.top_left_is_costliest()
-  needed = poles_per_lone_bay * (top.level + 1)
-  if needed > stock {
-    fail Problem.costly_column(@name, top.column + 1, needed, stock)
-  }
-}
-
 fn JobEntry.resolve(
   self,
   file: SiteFile,
@@ -354,7 +247,7 @@ fn JobEntry.resolve(
   proved require file.puts_in(@name, in_sweep)
   proved require street.width() == building.width and file.marks(street)
   claim if fails Problem(problem) { @has(problem, file) }
-  claim if succeeds { result.is_read_from(self, file) }
+  claim if succeeds { @is_read_as(result, file) }
   claim if succeeds {
     not result.access.sections.is_empty() and result.access.pavement == street
   }
@@ -404,32 +297,4 @@ fn JobEntry.sections(self, building: Front, _drawing: [Text]) -> List<Cell> {
 
   if sections.is_empty() { fail Problem.no_sections(@name) }
   sections
-}
-
-fn check_no_circle(jobs: [Job]) {
-  claim if fails Problem(problem) { problem is :circular(_) }
-
-  _ = dependency_order(jobs.map(job => job.after)) catch cycle {
-    fail Problem.circular(cycle.nodes.map(at => jobs[at].name))
-  }
-}
-
-// For each job or stage, `afters` has the positions of those that come first.
-fn dependency_order(afters: [List<Size>]) -> List<Size> {
-  claim if succeeds {
-    is_dependency_order(result, afters) and afters.size <= max_stages
-  }
-
-  var edges = List<(Int, Int)>()
-  for id, firsts in afters {
-    invariant every done in 0..id {
-      every first in afters[done] { edges.has((done, first)) }
-    }
-
-    edges.append(firsts.map(first => (id, Int(first))))
-  }
-
-  // Unlike `Graph.of`, this is proved to keep every edge.
-  waits = graph.Graph.from_edges(afters.size, edges) else panic("stages and waits fit a graph")
-  waits.reverse_toposort().map(at => Size(at))
 }

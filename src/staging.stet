@@ -2,8 +2,10 @@
 import graph
 import time { Date }
 import ./access { Access }
+import ./counts { Days }
+import ./job { Job }
+import ./problem { Problem }
 import ./scaffold { poles_standing }
-import ./site { Days, Job, Problem }
 import ./sweep { Stretch }
 
 part splitting, proofs/staging

@@ -1,6 +1,6 @@
 // Cuts the front into the stretches that a sweep's jobs move along, and shares out their days.
 import ./access { Access }
-import ./site { Days, Positive }
+import ./counts { Days, Positive }
 
 part proofs/sweep
 

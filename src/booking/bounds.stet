@@ -1,8 +1,10 @@
 // Why no count overflows while stages are booked. These bounds are only for the proofs, and no site
 // is refused for them.
+import ../counts { days_in_calendar }
+import ../dependency { max_stages }
 import ../progress { Progress, fits }
 import ../scaffold { Towers }
-import ../site { Site, days_in_calendar, max_stages }
+import ../site { Site }
 
 // The booked bays take no more than the stock, apart from those of a head start, which may take it
 // again.

@@ -1,8 +1,10 @@
 // Estimates each stage's wait, which is the number of working days until it can run. The rest of
 // booking calls these `wait_days`.
+import ../counts { days_in_calendar }
+import ../dependency { max_stages }
 import ../progress { Progress, are_days_left, fits, is_next }
 import ../scaffold { Towers }
-import ../site { Site, days_in_calendar, max_stages }
+import ../site { Site }
 import ./bounds {
   are_within, is_countable, is_made_of, limit_for_poles, limit_in_forecast, limit_to_raise,
 }

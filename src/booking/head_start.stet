@@ -1,7 +1,8 @@
 // A stage that doesn't fit yet can begin to rise from the yard's poles as the booked stages finish.
+import ../dependency { max_stages }
 import ../progress { Progress, can_all_finish }
 import ../scaffold { Towers }
-import ../site { Site, max_stages }
+import ../site { Site }
 import ./bounds { are_within, limit_in_queue }
 import ./forecast { days_to_raise }
 

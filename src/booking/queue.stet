@@ -1,8 +1,10 @@
 // Stages queue for poles in the order that they could start. One is due when the crew needs all of
 // its wait to raise the bays, and then so are all those ahead of it.
+import ../counts { days_in_calendar }
+import ../dependency { max_stages }
 import ../progress { Progress, can_all_finish, fits, have_bays, is_next }
 import ../scaffold { Towers, poles_standing }
-import ../site { Site, days_in_calendar, max_stages }
+import ../site { Site }
 import ./bounds { are_within, is_countable, is_made_of, limit_in_queue, limit_to_raise }
 import ./forecast { days_to_raise, wait_in_turn }
 

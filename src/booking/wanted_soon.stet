@@ -1,7 +1,8 @@
 // Finds the idle bays that should stay up, as a stage that isn't booked will want them soon.
+import ../dependency { max_stages }
 import ../progress { Progress, are_days_left, fits }
 import ../scaffold { Towers }
-import ../site { Site, max_stages }
+import ../site { Site }
 import ./bounds {
   are_within, is_countable, is_made_of, limit_for_poles, limit_in_queue, limit_of_hold,
 }
