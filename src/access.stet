@@ -1,8 +1,8 @@
 // Derives the bays that a job needs from the wall sections that it works on.
+import ./front { Stretch }
 import ./layout
 import ./pavement { Pavement }
 import ./scaffold { Cell, Towers, poles_per_lone_bay, poles_standing }
-import ./sweep { Stretch }
 
 part proofs/access
 

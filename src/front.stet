@@ -14,6 +14,11 @@ const open_air: Char = '.'
 
 pub data Front { width: Size, height: Size, sections: Map<Cell, Kind> }
 
+// A run of columns, with both ends included.
+pub data Stretch { left: Int, right: Int }
+
+pub fn Stretch.has(self, column: Int) -> Bool { @left <= column <= @right }
+
 // Rows are numbered as they're written, from 1 at the top.
 pub type Problem = uneven_row(row: Int) | unknown_symbol(row: Int, symbol: Char)
 

@@ -12,7 +12,7 @@ import ./pavement { Pavement }
 import ./problem { Problem }
 import ./scaffold { Cell, Towers, poles_standing }
 import ./staging { Stage }
-import ./sweep { End, Stretch, Sweep }
+import ./sweep { End, Route }
 
 part reading
 
@@ -123,7 +123,8 @@ fn Site.new(file: SiteFile) -> Site {
     file.lack_of_days_is_real(id, job, problem)
   }
 
-  stages = staging.split(jobs, file.cuts(jobs))
+  routes = file.sweeps.map(entry => Route { from: entry.from, width: entry.width })
+  stages = staging.split(jobs, staging.cut_sweeps(jobs, routes, file.poles))
   job_stages = staging.by_job(stages, jobs.size)
   order = dependency_order(stages.map(stage => stage.after)) catch _ {
     panic("stages wait in a circle only if their jobs do")
@@ -198,41 +199,6 @@ fn SiteFile.swept_jobs(self, positions: Map<Text, Size>) -> Map<Text, Size> {
   }
 
   swept
-}
-
-// Lists the stretches of each sweep.
-fn SiteFile.cuts(self, jobs: [Job]) -> List<List<Stretch>> {
-  proved require every job in jobs {
-    if job.sweep is some(at) { at < @sweeps.size and job.access.fits_by_column(@poles) }
-  }
-
-  claim result.size == @sweeps.size and every stretches in result { staging.are_apart(stretches) }
-  claim every job in jobs {
-    if job.sweep is some(at) {
-      (every stretch in result[at] { job.access.fits(stretch, @poles) })
-        and every section in job.access.sections {
-          any stretch in result[at] { stretch.has(section.column) }
-        }
-    }
-  }
-
-  var cuts = List<List<Stretch>>()
-  for at, entry in @sweeps {
-    invariant cuts.size == at and every stretches in cuts { staging.are_apart(stretches) }
-    invariant every job in jobs {
-      if job.sweep is some(done) and done < at {
-        (every stretch in cuts[done] { job.access.fits(stretch, @poles) })
-          and every section in job.access.sections {
-            any stretch in cuts[done] { stretch.has(section.column) }
-          }
-      }
-    }
-
-    accesses = jobs.filter(job => job.sweep == at).map(job => job.access)
-    cuts.push(Sweep { jobs: accesses, from: entry.from, width: entry.width, stock: @poles }.cut())
-  }
-
-  cuts
 }
 
 fn JobEntry.resolve(

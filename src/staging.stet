@@ -3,10 +3,11 @@ import graph
 import time { Date }
 import ./access { Access }
 import ./counts { Days }
+import ./front { Stretch }
 import ./job { Job }
 import ./problem { Problem }
 import ./scaffold { poles_standing }
-import ./sweep { Stretch }
+import ./sweep { Route, Sweep }
 
 part splitting, proofs/staging
 
@@ -18,6 +19,41 @@ pub data Stage {
   access: Frozen<Access>,
   after: List<Size>,  // These are the positions of the stages that come first.
   not_before: Date,
+}
+
+// Gives the cut of each sweep, from the jobs that are in it.
+pub fn cut_sweeps(jobs: [Job], routes: [Route], stock: Size) -> List<List<Stretch>> {
+  proved require every job in jobs {
+    if job.sweep is some(at) { at < routes.size and job.access.fits_by_column(stock) }
+  }
+
+  claim result.size == routes.size and every stretches in result { are_apart(stretches) }
+  claim every job in jobs {
+    if job.sweep is some(at) {
+      (every stretch in result[at] { job.access.fits(stretch, stock) })
+        and every section in job.access.sections {
+          any stretch in result[at] { stretch.has(section.column) }
+        }
+    }
+  }
+
+  var cuts = List<List<Stretch>>()
+  for at, route in routes {
+    invariant cuts.size == at and every stretches in cuts { are_apart(stretches) }
+    invariant every job in jobs {
+      if job.sweep is some(done) and done < at {
+        (every stretch in cuts[done] { job.access.fits(stretch, stock) })
+          and every section in job.access.sections {
+            any stretch in cuts[done] { stretch.has(section.column) }
+          }
+      }
+    }
+
+    accesses = jobs.filter(job => job.sweep == at).map(job => job.access)
+    cuts.push(Sweep { jobs: accesses, from: route.from, width: route.width, stock }.cut())
+  }
+
+  cuts
 }
 
 // Lists each job's stages in its place, in working order. `cuts` has the stretches of each sweep.

@@ -1,15 +1,11 @@
 // Cuts the front into the stretches that a sweep's jobs move along, and shares out their days.
 import ./access { Access }
 import ./counts { Days, Positive }
+import ./front { Stretch }
 
 part proofs/sweep
 
 pub type End = left | right
-
-// A run of columns, with both ends included.
-pub data Stretch { left: Int, right: Int }
-
-pub fn Stretch.has(self, column: Int) -> Bool { @left <= column <= @right }
 
 // The `count` columns that begin at `start` and lead away from this end.
 fn End.stretch(self, start: Size, count: Size) -> Stretch {
@@ -18,6 +14,9 @@ fn End.stretch(self, start: Size, count: Size) -> Stretch {
     :right => Stretch { left: start - count + 1, right: start }
   }
 }
+
+// How a sweep moves along the front, as the builder gives it.
+pub data Route { from: End, width: Positive? }
 
 pub data Sweep { jobs: List<Frozen<Access>>, from: End, width: Positive?, stock: Size }
 
