@@ -1,161 +1,196 @@
-// What a site file means, in README.md's terms. `parse` is proved to read it this way.
-part of site
+// Reads a site file's entries, and refuses those that can't be done. The order of the checks
+// decides which refusal comes first, and NOTES.md promises much of that.
+import ./access { Access }
+import ./file_format { JobEntry, SiteFile, SweepEntry }
+import ./front { Front }
+import ./job { Job }
+import ./pavement { Pavement }
+import ./problem { Problem }
+import ./scaffold { Cell, poles_standing }
 
-pub spec fn Site.is_read_from(self, file: SiteFile) -> Bool {
-  @name == file.name
-    and @stock == file.poles
-    and @bays_per_day == file.bays_per_day
-    and @front.is_drawn_as(file.front)
-    and file.marks(@pavement)
-    and @calendar.start == file.start
-    and (every date: Date { @calendar.is_worked(date) == file.works_on(date) })
-    and @jobs.size == file.jobs.size
-    and every id, job in @jobs { file.jobs[id].is_read_as(job, file) }
-}
+pub fn read_pavement(file: SiteFile, width: Size) -> Pavement {
+  proved require width == file.width()
+  claim if succeeds { result.width() == width and file.marks(result) }
+  claim if fails Problem(problem) { file.has(problem) }
 
-// The doorways are just the columns in `keep_clear`, which are all on the front.
-spec fn SiteFile.marks(self, street: Pavement) -> Bool {
-  (every column in @keep_clear { 1 <= column <= street.width() })
-    and every column, is_doorway in street.is_doorway { is_doorway == @keep_clear.has(column + 1) }
-}
-
-// Whether a tower may stand in a column, which is counted from 1.
-spec fn SiteFile.has_room_at(self, column: Int) -> Bool {
-  1 <= column <= @width() and not @keep_clear.has(column)
-}
-
-spec fn SiteFile.width(self) -> Int { @front.first()?.char_count() else 0 }
-
-// No tower is in a doorway, or gets around one at the end of the front by standing past it.
-spec fn SiteFile.allows(self, towers: Towers) -> Bool {
-  every column, height in towers.heights { height == 0 or @has_room_at(min(column + 1, @width())) }
-}
-
-spec fn SiteFile.works_on(self, date: Date) -> Bool {
-  @week.has(weekday_on(date.day_number())) and not @days_off.has(date)
-}
-
-spec fn JobEntry.is_read_as(self, job: Job, file: SiteFile) -> Bool {
-  job.name == @name
-    and job.days == @days
-    and job.not_before == (@not_before else file.start)
-    and job.access.reach == @reach
-    and job.access.pavement.width() == file.width()
-    and file.marks(job.access.pavement)
-    and job.paint == @paint
-    and job.trim == @trim
-    and file.puts_in(@name, job.sweep)
-    and (every cell: Cell { job.access.sections.has(cell) == @covers(file.front, cell) })
-    and job.after.size == @after.size
-    and every at, first in job.after { file.jobs.get(first)?.name == @after[at] }
-}
-
-// The job is named by the sweep at this position, if there is one, and by no other.
-spec fn SiteFile.puts_in(self, name: Text, position: Size?) -> Bool {
-  (if position is some(at) { at < @sweeps.size })
-    and every at, entry in @sweeps { entry.jobs.has(name) == (position == at) }
-}
-
-spec fn SiteFile.sweeps_along(self, name: Text) -> Bool {
-  any entry in @sweeps { entry.jobs.has(name) }
-}
-
-// Whether the job works on a section that's drawn at `cell`.
-spec fn JobEntry.covers(self, drawing: [Text], cell: Cell) -> Bool {
-  is_within(@columns, cell.column + 1) and is_within(@floors, cell.level + 1) and any kind: Kind {
-    front.shows(drawing, cell, kind) and if @only is some(kinds) { kinds.has(kind) }
+  if file.keep_clear.first_where(column => column < 1 or column > width) is some(outside) {
+    fail Problem.doorway_outside_front(outside)
   }
+
+  Pavement.new(width, file.keep_clear.map(column => Size(column - 1)))
 }
 
-spec fn is_within(span: Span?, number: Int) -> Bool {
-  if span is some((first, last)) { first <= number <= last }
-}
-
-// Whether the file really has the problem that it's refused for.
-pub spec fn SiteFile.has(self, problem: Problem) -> Bool {
-  match problem {
-    :doorway_outside_front(column) => @keep_clear.has(column) and not 1 <= column <= @width()
-    :no_jobs => @jobs.is_empty()
-    :repeated_name(name) => @jobs.count(entry => entry.name == name) >= 2
-    // This is only tested, as `graph` claims nothing of a cycle that it finds.
-    :circular(_) => true
-    :unknown_in_sweep(name) => @sweeps_along(name) and every entry in @jobs { entry.name != name }
-    :swept_twice(name) => any at, entry in @sweeps {
-      any place, each in entry.jobs {
-        each == name
-          and (entry.jobs[..place].has(name)
-            or any earlier in @sweeps[..at] { earlier.jobs.has(name) })
-      }
+// Checks all the names first, and then each job in the file's order, ending with its poles.
+pub fn read_jobs(file: SiteFile, building: Front, pavement: Pavement) -> List<Job> {
+  proved require building.is_drawn_as(file.front)
+  proved require pavement.width() == building.width and file.marks(pavement)
+  claim if succeeds {
+    not result.is_empty() and result.size == file.jobs.size and every id, job in result {
+      file.jobs[id].is_read_as(job, file) and job.can_be_staged(pavement, file.poles)
     }
-    else => any entry in @jobs { entry.has(problem, self) }
   }
-}
 
-spec fn JobEntry.has(self, problem: Problem, file: SiteFile) -> Bool {
-  match problem {
-    :unknown_job(name, first) => name == @name
-      and @after.has(first)
-      and every other in file.jobs { other.name != first }
-    :outside_front(name) => name == @name and @goes_past(file.front)
-    :no_sections(name) => name == @name and every cell: Cell { not @covers(file.front, cell) }
-    :out_of_reach(name, column) => name == @name
-      and (any cell: Cell { cell.column + 1 == column and @covers(file.front, cell) })
-      and every place in column - @reach..column + @reach + 1 { not file.has_room_at(place) }
-    :too_few_poles(name, needed, stock) => name == @name
-      and not file.sweeps_along(name)
-      and stock == file.poles
-      and needed > stock
-      and @needs(needed, file)
-    :costly_column(name, column, needed, stock) => name == @name
-      and file.sweeps_along(name)
-      and stock == file.poles
-      and needed > stock
-      and any job: Job {
-        @is_read_as(job, file) and job.access.is_costliest(column - 1, needed)
-      }
-    :too_few_days(name, stages, days) =>
-      name == @name and file.sweeps_along(name) and days == @days and stages > days
-    :doorway_outside_front(_)
-      | :no_jobs
-      | :repeated_name(_)
-      | :circular(_)
-      | :unknown_in_sweep(_)
-      | :swept_twice(_) => false
-  }
-}
+  claim if fails Problem(problem) { file.has(problem) }
 
-proof fn SiteFile.lack_of_days_is_real(self, id: Size, job: Job, problem: Problem) {
-  require id < @jobs.size, @jobs[id].is_read_as(job, self), staging.lacks_days(job, problem)
-  claim @has(problem)
-
-  if job.sweep is some(at) { prove @sweeps[at].jobs.has(job.name) }
-}
-
-spec fn JobEntry.goes_past(self, drawing: [Text]) -> Bool {
-  (@columns is some((_, right)) and every row in drawing { right > row.char_count() })
-    or (@floors is some((_, top)) and top > drawing.size)
-}
-
-// Some scaffold reaches all the job's sections with this many poles, and none does with fewer.
-spec fn JobEntry.needs(self, poles: Int, file: SiteFile) -> Bool {
-  (any towers: Towers {
-    @is_reached_by(towers, file) and poles_standing(towers) == poles
-  })
-    and every towers: Towers {
-      if @is_reached_by(towers, file) { poles_standing(towers) >= poles }
+  if file.jobs.is_empty() { fail Problem.no_jobs }
+  positions = job_positions(file)
+  swept = swept_jobs(file, positions)
+  var jobs = List<Job>()
+  for at, entry in file.jobs {
+    invariant jobs.size == at and every id, done in jobs {
+      file.jobs[id].is_read_as(done, file) and done.can_be_staged(pavement, file.poles)
     }
-}
 
-proof fn JobEntry.needs_its_bays(self, job: Job, file: SiteFile) {
-  require @is_read_as(job, file)
-  claim @needs(poles_standing(job.access.bays), file)
-  claim file.sweeps_along(@name) == (job.sweep is not none)
+    job = read_job(entry, file, building, pavement, positions, swept.get(entry.name))
 
-  if job.sweep is some(at) { prove file.sweeps[at].jobs.has(@name) }
-}
-
-spec fn JobEntry.is_reached_by(self, towers: Towers, file: SiteFile) -> Bool {
-  file.allows(towers) and every cell: Cell {
-    if @covers(file.front, cell) { has_platform_for(towers, cell, @reach) }
+    // This ties a refusal for poles to the file's own sections and `keep_clear`.
+    proof needs_its_bays(entry, job, file)
+    if job.sweep is none { job.check_fits(file.poles) } else { job.check_columns_fit(file.poles) }
+    jobs.push(job)
   }
+
+  jobs
+}
+
+fn job_positions(file: SiteFile) -> Map<Text, Size> {
+  claim if succeeds { are_positions_of(result, file.jobs) }
+  claim if fails Problem(problem) { file.has(problem) }
+
+  var positions = Map<Text, Size>()
+  for at, entry in file.jobs {
+    invariant are_positions_of(positions, file.jobs[..at])
+
+    if positions.has(entry.name) { fail Problem.repeated_name(entry.name) }
+    positions[entry.name] = at
+  }
+
+  positions
+}
+
+// Gives the position of the sweep for each job that's in one.
+fn swept_jobs(file: SiteFile, positions: Map<Text, Size>) -> Map<Text, Size> {
+  proved require are_positions_of(positions, file.jobs)
+  claim if succeeds {
+    are_sweeps_in(result, file.sweeps) and every name, _ in result { positions.has(name) }
+  }
+
+  claim if fails Problem(problem) { file.has(problem) }
+
+  var swept = Map<Text, Size>()
+  for at, entry in file.sweeps {
+    for done, name in entry.jobs {
+      invariant (every each, _ in swept { positions.has(each) })
+        and (every each, found in swept {
+          if found == at {
+            entry.jobs[..done].has(each)
+          } else {
+            found < at and file.sweeps[found].jobs.has(each)
+          }
+        })
+        and (every each in entry.jobs[..done] { swept.get(each) == at })
+        and every earlier, other in file.sweeps[..at] {
+          every each in other.jobs { swept.get(each) == earlier }
+        }
+
+      if not positions.has(name) { fail Problem.unknown_in_sweep(name) }
+      if swept.has(name) { fail Problem.swept_twice(name) }
+      swept[name] = at
+    }
+  }
+
+  swept
+}
+
+fn read_job(
+  entry: JobEntry,
+  file: SiteFile,
+  building: Front,
+  pavement: Pavement,
+  positions: Map<Text, Size>,
+  in_sweep: Size?,
+) -> Job {
+  proved require building.is_drawn_as(file.front) and are_positions_of(positions, file.jobs)
+  proved require file.puts_in(entry.name, in_sweep)
+  proved require pavement.width() == building.width and file.marks(pavement)
+  claim if fails Problem(problem) { entry.has(problem, file) }
+  claim if succeeds { entry.is_read_as(result, file) }
+  claim if succeeds {
+    not result.access.sections.is_empty() and result.access.pavement == pavement
+  }
+
+  var after = List<Size>()
+  for first in entry.after {
+    after.push(positions.get(first) else fail Problem.unknown_job(entry.name, first))
+  }
+
+  sections = read_sections(entry, building, file.front)
+  stranded = sections.filter(section => not pavement.has_room_near(section.column, entry.reach))
+  if stranded.min_by(section => section.column) is some(leftmost) {
+    fail Problem.out_of_reach(entry.name, leftmost.column + 1)
+  }
+
+  Job {
+    name: entry.name,
+    days: entry.days,
+    access: Frozen.of(Access.new(pavement, sections, entry.reach)),
+    after,
+    sweep: in_sweep,
+    not_before: entry.not_before else file.start,
+    paint: entry.paint,
+    trim: entry.trim,
+  }
+}
+
+// `_drawing` is only for the claims, which are about the file.
+fn read_sections(entry: JobEntry, building: Front, _drawing: [Text]) -> List<Cell> {
+  proved require building.is_drawn_as(_drawing)
+  claim if succeeds {
+    every cell: Cell { result.has(cell) == entry.covers(_drawing, cell) }
+  }
+
+  claim if fails :no_sections(_) {
+    every cell: Cell { not entry.covers(_drawing, cell) }
+  }
+
+  (left, right) = if entry.columns is some((first, last)) {
+    (first, last)
+  } else {
+    (1, building.width)
+  }
+
+  (bottom, top) = if entry.floors is some((first, last)) {
+    (first, last)
+  } else {
+    (1, building.height)
+  }
+
+  if right > building.width or top > building.height { fail Problem.outside_front(entry.name) }
+
+  var sections = List<Cell>()
+  for cell, kind in building.sections {
+    is_inside = left <= cell.column + 1 <= right and bottom <= cell.level + 1 <= top
+    if is_inside and (entry.only?.has(kind) else true) { sections.push(cell) }
+  }
+
+  if sections.is_empty() { fail Problem.no_sections(entry.name) }
+  sections
+}
+
+spec fn are_positions_of(positions: Map<Text, Size>, entries: [JobEntry]) -> Bool {
+  (every entry in entries { positions.has(entry.name) })
+    and every name, id in positions { entries.get(id)?.name == name }
+}
+
+spec fn are_sweeps_in(swept: Map<Text, Size>, entries: [SweepEntry]) -> Bool {
+  (every at, entry in entries {
+    every name in entry.jobs { swept.get(name) == at }
+  }) and every name, at in swept { at < entries.size and entries[at].jobs.has(name) }
+}
+
+proof fn needs_its_bays(entry: JobEntry, job: Job, file: SiteFile) {
+  require entry.is_read_as(job, file)
+  claim entry.needs(poles_standing(job.access.bays), file)
+  claim file.sweeps_along(entry.name) == (job.sweep is not none)
+
+  if job.sweep is some(at) { prove file.sweeps[at].jobs.has(entry.name) }
 }

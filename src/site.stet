@@ -1,54 +1,17 @@
-// Reads and checks what the builder supplies.
-import colors { Color }
-import json { Json }
+// A site that has passed every check, with its jobs split into stages.
+import json
 import time { Date }
-import ./access { Access, has_platform_for }
-import ./calendar { Calendar, Week, weekday_on }
-import ./counts { Days, Positive }
+import ./calendar { Calendar }
+import ./counts { Positive }
 import ./dependency { dependency_order, is_dependency_order, max_stages }
-import ./front { Front, Kind }
+import ./file_format { SiteFile }
+import ./front { Front }
 import ./job { Job, check_no_circle }
 import ./pavement { Pavement }
 import ./problem { Problem }
-import ./scaffold { Cell, Towers, poles_standing }
+import ./reading
 import ./staging { Stage }
-import ./sweep { End, Route }
-
-part reading
-
-type Name = Text where not it.is_blank(), "can't be blank"
-type Span = (Int, Int) where 1 <= it.0 <= it.1, "must be [first, last], counting from 1"
-type JobNames = List<Text> where it.size > 0, "must have a job"
-
-data SiteFile {
-  name: Name,
-  start: Date,
-  week: Week = [:mon, :tue, :wed, :thu, :fri],
-  days_off: List<Date> = [],
-  poles: Size,
-  bays_per_day: Positive,
-  front: List<Text>,
-  keep_clear: List<Int> = [],
-  jobs: List<JobEntry>,
-  sweeps: List<SweepEntry> = [],
-}
-
-data JobEntry {
-  name: Name,
-  days: Days,
-  columns: Span?,
-  floors: Span?,
-  only: List<Kind>?,
-  reach: Size = 0,
-  after: List<Text> = [],
-  not_before: Date?,
-  paint: Color?,
-  trim: Color?,
-}
-
-data SweepEntry { jobs: JobNames, from: End = :left, width: Positive? }
-
-SiteFile is Json
+import ./sweep { Route }
 
 pub type Site {
   pub readonly name: Text,
@@ -75,6 +38,18 @@ pub type Site {
     every first in stage.after { first < @stages.size }
   }
 
+pub spec fn Site.is_read_from(self, file: SiteFile) -> Bool {
+  @name == file.name
+    and @stock == file.poles
+    and @bays_per_day == file.bays_per_day
+    and @front.is_drawn_as(file.front)
+    and file.marks(@pavement)
+    and @calendar.start == file.start
+    and (every date: Date { @calendar.is_worked(date) == file.works_on(date) })
+    and @jobs.size == file.jobs.size
+    and every id, job in @jobs { file.jobs[id].is_read_as(job, file) }
+}
+
 pub fn parse(source: [u8]) -> Site {
   claim if succeeds { result.is_read_from(json.decode_strict<SiteFile>(source)) }
   claim if fails Problem(problem) { json.decode_strict<SiteFile>(source).has(problem) }
@@ -82,45 +57,25 @@ pub fn parse(source: [u8]) -> Site {
   Site.new(json.decode_strict<SiteFile>(source))
 }
 
+// The order of these steps is promised, as it decides which of a file's faults is reported. See
+// "Which refusal comes first" in NOTES.md before you move one.
 fn Site.new(file: SiteFile) -> Site {
   claim if succeeds { result.is_read_from(file) }
   claim if fails Problem(problem) { file.has(problem) }
 
   building = front.parse(file.front)
-  street = file.pavement(building.width)
-  if file.jobs.is_empty() { fail Problem.no_jobs }
-
-  var positions = Map<Text, Size>()
-  for at, entry in file.jobs {
-    invariant are_positions_of(positions, file.jobs[..at])
-
-    if positions.has(entry.name) { fail Problem.repeated_name(entry.name) }
-    positions[entry.name] = at
-  }
-
-  swept = file.swept_jobs(positions)
-  var jobs = List<Job>()
-  for at, entry in file.jobs {
-    invariant jobs.size == at and every id, done in jobs {
-      file.jobs[id].is_read_as(done, file) and done.can_be_staged(street, file.poles)
-    }
-
-    job = entry.resolve(file, building, street, positions, swept.get(entry.name))
-
-    // This ties a refusal for poles to the file's own sections and `keep_clear`.
-    proof entry.needs_its_bays(job, file)
-    if job.sweep is none { job.check_fits(file.poles) } else { job.check_columns_fit(file.poles) }
-    jobs.push(job)
-  }
-
+  pavement = reading.read_pavement(file, building.width)
+  jobs = reading.read_jobs(file, building, pavement)
   check_no_circle(jobs)
+
+  // Splitting has the last refusal, which is for too few days.
   prove every id, job in jobs {
     every problem: Problem {
       if staging.lacks_days(job, problem) { file.has(problem) }
     }
   } by {
     // Taking one entry at a time keeps this proof quick.
-    file.lack_of_days_is_real(id, job, problem)
+    lack_of_days_is_real(file, id, job, problem)
   }
 
   routes = file.sweeps.map(entry => Route { from: entry.from, width: entry.width })
@@ -136,7 +91,7 @@ fn Site.new(file: SiteFile) -> Site {
     stock: file.poles,
     bays_per_day: file.bays_per_day,
     front: building,
-    pavement: street,
+    pavement,
     jobs,
     stages,
     job_stages,
@@ -144,123 +99,9 @@ fn Site.new(file: SiteFile) -> Site {
   }
 }
 
-spec fn are_positions_of(positions: Map<Text, Size>, entries: [JobEntry]) -> Bool {
-  (every entry in entries { positions.has(entry.name) })
-    and every name, id in positions { entries.get(id)?.name == name }
-}
+proof fn lack_of_days_is_real(file: SiteFile, id: Size, job: Job, problem: Problem) {
+  require id < file.jobs.size, file.jobs[id].is_read_as(job, file), staging.lacks_days(job, problem)
+  claim file.has(problem)
 
-spec fn are_sweeps_in(swept: Map<Text, Size>, entries: [SweepEntry]) -> Bool {
-  (every at, entry in entries {
-    every name in entry.jobs { swept.get(name) == at }
-  }) and every name, at in swept { at < entries.size and entries[at].jobs.has(name) }
-}
-
-fn SiteFile.pavement(self, width: Size) -> Pavement {
-  proved require width == @width()
-  claim if succeeds { result.width() == width and @marks(result) }
-  claim if fails Problem(problem) { @has(problem) }
-
-  if @keep_clear.first_where(column => column < 1 or column > width) is some(outside) {
-    fail Problem.doorway_outside_front(outside)
-  }
-
-  Pavement.new(width, @keep_clear.map(column => Size(column - 1)))
-}
-
-// Gives the position of the sweep for each job that's in one.
-fn SiteFile.swept_jobs(self, positions: Map<Text, Size>) -> Map<Text, Size> {
-  proved require are_positions_of(positions, @jobs)
-  claim if succeeds {
-    are_sweeps_in(result, @sweeps) and every name, _ in result { positions.has(name) }
-  }
-
-  claim if fails Problem(problem) { @has(problem) }
-
-  var swept = Map<Text, Size>()
-  for at, entry in @sweeps {
-    for done, name in entry.jobs {
-      invariant (every each, _ in swept { positions.has(each) })
-        and (every each, found in swept {
-          if found == at {
-            entry.jobs[..done].has(each)
-          } else {
-            found < at and @sweeps[found].jobs.has(each)
-          }
-        })
-        and (every each in entry.jobs[..done] { swept.get(each) == at })
-        and every earlier, other in @sweeps[..at] {
-          every each in other.jobs { swept.get(each) == earlier }
-        }
-
-      if not positions.has(name) { fail Problem.unknown_in_sweep(name) }
-      if swept.has(name) { fail Problem.swept_twice(name) }
-      swept[name] = at
-    }
-  }
-
-  swept
-}
-
-fn JobEntry.resolve(
-  self,
-  file: SiteFile,
-  building: Front,
-  street: Pavement,
-  positions: Map<Text, Size>,
-  in_sweep: Size?,
-) -> Job {
-  proved require building.is_drawn_as(file.front) and are_positions_of(positions, file.jobs)
-  proved require file.puts_in(@name, in_sweep)
-  proved require street.width() == building.width and file.marks(street)
-  claim if fails Problem(problem) { @has(problem, file) }
-  claim if succeeds { @is_read_as(result, file) }
-  claim if succeeds {
-    not result.access.sections.is_empty() and result.access.pavement == street
-  }
-
-  var after = List<Size>()
-  for first in @after {
-    after.push(positions.get(first) else fail Problem.unknown_job(@name, first))
-  }
-
-  sections = @sections(building, file.front)
-  stranded = sections.filter(section => not street.has_room_near(section.column, @reach))
-  if stranded.min_by(section => section.column) is some(leftmost) {
-    fail Problem.out_of_reach(@name, leftmost.column + 1)
-  }
-
-  Job {
-    name: @name,
-    days: @days,
-    access: Frozen.of(Access.new(street, sections, @reach)),
-    after,
-    sweep: in_sweep,
-    not_before: @not_before else file.start,
-    paint: @paint,
-    trim: @trim,
-  }
-}
-
-fn JobEntry.sections(self, building: Front, _drawing: [Text]) -> List<Cell> {
-  proved require building.is_drawn_as(_drawing)
-  claim if succeeds {
-    every cell: Cell { result.has(cell) == @covers(_drawing, cell) }
-  }
-
-  claim if fails :no_sections(_) {
-    every cell: Cell { not @covers(_drawing, cell) }
-  }
-
-  (left, right) = if @columns is some((first, last)) { (first, last) } else { (1, building.width) }
-  (bottom, top) = if @floors is some((first, last)) { (first, last) } else { (1, building.height) }
-  if right > building.width or top > building.height { fail Problem.outside_front(@name) }
-
-  var sections = List<Cell>()
-  for cell, kind in building.sections {
-    is_inside = left <= cell.column + 1 <= right and bottom <= cell.level + 1 <= top
-    if is_inside and (@only?.has(kind) else true) { sections.push(cell) }
-  }
-
-  if sections.is_empty() { fail Problem.no_sections(@name) }
-  sections
+  if job.sweep is some(at) { prove file.sweeps[at].jobs.has(job.name) }
 }
