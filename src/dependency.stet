@@ -29,6 +29,7 @@ pub fn dependency_order(afters: [List<Size>]) -> List<Size> {
   }
 
   // Unlike `Graph.of`, this is proved to keep every edge.
-  waits = graph.Graph.from_edges(afters.size, edges) else panic("stages and waits fit a graph")
-  waits.reverse_toposort().map(at => Size(at))
+  links =
+    graph.Graph.from_edges(afters.size, edges) else panic("stages and their links fit a graph")
+  links.reverse_toposort().map(at => Size(at))
 }

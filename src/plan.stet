@@ -39,7 +39,7 @@ pub fn Plan.new(take site: Site) -> Plan {
   claim if succeeds { identical(result.site, site) }
 
   days = schedule.make(site)
-  proof promises.waits_are_passed_on(site, days, days.size)
+  proof promises.order_is_passed_on(site, days, days.size)
   prove every at, day in days { promises.columns_are_ready(site, days[..at], day) } by {
     promises.order_keeps_columns(site, days[..at], day)
   }
@@ -105,8 +105,8 @@ pub fn Plan.job_period(self, job: Size) -> Period {
       }
     }
 
-    part = @stage_period(id)
-    whole = Period { first: min(whole.first, part.first), last: max(whole.last, part.last) }
+    own = @stage_period(id)
+    whole = Period { first: min(whole.first, own.first), last: max(whole.last, own.last) }
   }
 
   whole
@@ -181,7 +181,7 @@ pub fn Plan.periods(self, is_included: fn(Day) -> Bool) -> List<Period> {
 }
 
 // The first day that ends with the most bays standing.
-pub fn Plan.busiest_day(self) -> Size {
+pub fn Plan.largest_day(self) -> Size {
   claim result < @days.size and every at, day in @days {
     bays = day.evening.towers.heights.sum()
     most = @days[result].evening.towers.heights.sum()
@@ -191,11 +191,11 @@ pub fn Plan.busiest_day(self) -> Size {
   @days.find_min_by(day => -day.evening.towers.bay_count()) else panic("a schedule has days")
 }
 
-// The first day that ends with the most poles standing, if that's more than on the busiest day.
+// The first day that ends with the most poles standing, if that's more than on the largest day.
 // Bays that stand apart share no uprights, so fewer of them can take more poles.
 pub fn Plan.peak_of_poles(self) -> Size? {
-  spec on_busiest = poles_standing(@days[@busiest_day()].evening.towers)
-  claim (result is none) == every day in @days { poles_standing(day.evening.towers) <= on_busiest }
+  spec on_largest = poles_standing(@days[@largest_day()].evening.towers)
+  claim (result is none) == every day in @days { poles_standing(day.evening.towers) <= on_largest }
   claim if result is some(peak) {
     peak < @days.size and every at, day in @days {
       poles = poles_standing(day.evening.towers)
@@ -205,5 +205,5 @@ pub fn Plan.peak_of_poles(self) -> Size? {
   }
 
   peak = @days.find_min_by(day => day.evening.yard) else panic("a schedule has days")
-  if @days[peak].evening.yard < @days[@busiest_day()].evening.yard { peak } else { none }
+  if @days[peak].evening.yard < @days[@largest_day()].evening.yard { peak } else { none }
 }

@@ -43,7 +43,7 @@ pub spec fn columns_are_ready(site: Site, earlier: [Day], day: Day) -> Bool {
 }
 
 // A stage that's finished ran on an earlier day, so all that it had to wait for is finished too.
-pub proof fn waits_are_passed_on(site: Site, days: [Day], end: Int) {
+pub proof fn order_is_passed_on(site: Site, days: [Day], end: Int) {
   require are_kept(site, days), 0 <= end <= days.size
   claim every at, day in days[..end] { order_is_kept(site, days[..at], day) }
   claim every id, stage in site.stages {
@@ -55,7 +55,7 @@ pub proof fn waits_are_passed_on(site: Site, days: [Day], end: Int) {
   }
 
   if end > 0 {
-    waits_are_passed_on(site, days, end - 1)
+    order_is_passed_on(site, days, end - 1)
     prove stages_wait_their_turn(site, days[..end - 1], days[end - 1])
     prove order_is_kept(site, days[..end - 1], days[end - 1])
   }

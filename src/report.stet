@@ -9,12 +9,12 @@ import ./staging { Stage }
 
 pub fn notice(plan: Plan) -> Text {
   wrapped = plan.front_wrapped()
-  busiest = plan.days[plan.busiest_day()]
-  towers = busiest.evening.towers
+  largest = plan.days[plan.largest_day()]
+  towers = largest.evening.towers
   """
     {replace_control_chars(plan.site.name)}
     Scaffolding stands for {total_days(wrapped)}: {dates(plan, wrapped)}.
-    It's largest on {short_date(busiest.date)}, with {towers.bay_count().with_noun("bay")} and {towers.poles()} of the {plan.site.stock} poles.
+    It's largest on {short_date(largest.date)}, with {towers.bay_count().with_noun("bay")} and {towers.poles()} of the {plan.site.stock} poles.
     {peak_line(plan)}{doorway_line(plan.site)}
     {job_table(plan)}
     {column_table(plan)}

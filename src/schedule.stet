@@ -19,12 +19,13 @@ pub data Day {
   working: List<Size>,  // These are the positions of the stages that run all day.
 }
 
-// Bays are struck from the top down.
+// Lists the bays that came down, from the top and then from the left. That order is safe to follow,
+// but it isn't the one that the crew chose them in.
 pub fn Day.struck(self) -> List<Cell> {
   @morning.towers.bays_not_in(@evening.towers).sorted_by(bay => -bay.level)
 }
 
-// Bays are raised from the ground up.
+// Lists the bays that went up, from the ground and then from the left.
 pub fn Day.raised(self) -> List<Cell> {
   @evening.towers.bays_not_in(@morning.towers).sorted_by(bay => bay.level)
 }
@@ -144,6 +145,7 @@ spec fn has_last_work(site: Site, days: [Day], progress: Progress) -> Bool {
     and every column, date in progress.last_work { date == promises.last_work(site, days, column) }
 }
 
+// `_earlier` is only for the claims, as each promise is about a day and those before it.
 fn play_day(
   site: Site,
   planner: Planner,

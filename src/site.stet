@@ -27,7 +27,9 @@ pub type Site {
   pub readonly order: List<Size>,  // This lists each stage's position after those that come first.
 }
   claim staging.are_stages_of(@stages, @jobs)
-  claim every stage in @stages { staging.are_waits_of(stage.after, stage, @stages, @jobs) }
+  claim every stage in @stages {
+    staging.are_prerequisites_of(stage.after, stage, @stages, @jobs)
+  }
   claim @job_stages.size == @jobs.size and staging.are_by_job(@job_stages, @stages)
   claim 1 <= @stages.size <= max_stages
   claim every stage in @stages { stage.can_be_done(@front.width, @stock) }

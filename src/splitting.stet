@@ -78,7 +78,12 @@ pub spec fn has_to_wait(jobs: [Job], stage: Stage, first: Stage) -> Bool {
 }
 
 // These are all stages that this one has to wait for, and they have to wait for any others.
-pub spec fn are_waits_of(after: [Size], stage: Stage, stages: [Stage], jobs: [Job]) -> Bool {
+pub spec fn are_prerequisites_of(
+  after: [Size],
+  stage: Stage,
+  stages: [Stage],
+  jobs: [Job],
+) -> Bool {
   (every id in after { id < stages.size and has_to_wait(jobs, stage, stages[id]) })
     and every id, first in stages {
       if has_to_wait(jobs, stage, first) {

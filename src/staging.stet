@@ -1,4 +1,13 @@
 // Splits the builder's jobs into the stages that get scheduled.
+//
+// - A stretch is a run of columns. A sweep's jobs all move through the same stretches, in turn.
+// - A cut is the list of one sweep's stretches, in working order.
+// - A part is one job's sections in one stretch, with their bays. A job has no part in a stretch
+//   where it has no sections, and a job outside any sweep is a single part.
+// - A stage is a part with its share of the job's days, and its prerequisites, which are the stages
+//   that it waits for.
+//
+// README.md and NOTES.md say "stage" for a stretch as well.
 import graph
 import time { Date }
 import ./access { Access }
@@ -11,13 +20,16 @@ import ./sweep { Route, Sweep }
 
 part splitting, proofs/staging
 
-// A part of a job that needs all its bays at once, and runs without a break.
+// A stage needs all its bays at once, and runs without a break.
 pub data Stage {
   job: Size,
-  to_go: Size,  // Its sweep has this many more stretches. A job outside any sweep has none.
+  // Its sweep has this many more stretches. Counting backward puts the end of every sweep at 0,
+  // along with a job that's in none. So waiting for the whole of a job is just waiting until it has
+  // none to go, however long its sweep is.
+  to_go: Size,
   days: Days,
   access: Frozen<Access>,
-  after: List<Size>,  // These are the positions of the stages that come first.
+  after: List<Size>,  // These are the positions of its prerequisites.
   not_before: Date,
 }
 
@@ -61,7 +73,7 @@ pub fn split(jobs: [Job], cuts: [List<Stretch>]) -> List<Stage> {
   proved require are_cuts_for(cuts, jobs)
   claim if succeeds { are_stages_of(result, jobs) }
   claim if succeeds {
-    every stage in result { are_waits_of(stage.after, stage, result, jobs) }
+    every stage in result { are_prerequisites_of(stage.after, stage, result, jobs) }
   }
 
   claim if succeeds {
@@ -83,7 +95,7 @@ pub fn split(jobs: [Job], cuts: [List<Stretch>]) -> List<Stage> {
   proof are_all_split(stages, jobs, cuts)
   job_stages = by_job(stages, jobs.size)
   linked = List.filled_by(stages.size, id => {
-    Stage { ..stages[id], after: waits_of(jobs, stages, job_stages, stages[id]) }
+    Stage { ..stages[id], after: prerequisites_of(jobs, stages, job_stages, stages[id]) }
   })
 
   proof linking_changes_nothing_else(stages, linked, jobs)
@@ -131,23 +143,28 @@ fn parts_along(whole: Access, stretches: [Stretch]) -> List<Part> {
 
 // A stage waits for its job's stage before it, and for each job that comes first, directly or
 // through others.
-fn waits_of(jobs: [Job], stages: [Stage], job_stages: [List<Size>], stage: Stage) -> List<Size> {
+fn prerequisites_of(
+  jobs: [Job],
+  stages: [Stage],
+  job_stages: [List<Size>],
+  stage: Stage,
+) -> List<Size> {
   proved require are_stages_of(stages, jobs) and are_by_job(job_stages, stages)
   proved require job_stages.size == jobs.size and stages.has(stage) and are_linked(jobs)
-  claim are_waits_of(result, stage, stages, jobs)
+  claim are_prerequisites_of(result, stage, stages, jobs)
 
   firsts = search_firsts(jobs, stages, job_stages, stage)
-  var waits = firsts.filter_map(first => {
+  var prerequisites = firsts.filter_map(first => {
     last_up_to(stages, job_stages[first], may_have_to_go(jobs, first, stage))
   })
 
   if last_up_to(stages, job_stages[stage.job], stage.to_go + 1) is some(previous) {
-    waits.push(previous)
+    prerequisites.push(previous)
   }
 
   prove every first in firsts {
     if last_up_to(stages, job_stages[first], may_have_to_go(jobs, first, stage)) is some(last) {
-      waits.has(last)
+      prerequisites.has(last)
     }
   }
 
@@ -155,8 +172,8 @@ fn waits_of(jobs: [Job], stages: [Stage], job_stages: [List<Size>], stage: Stage
     limit_for(jobs, first, stage) == may_have_to_go(jobs, first, stage)
   }
 
-  proof search_finds_the_waits(waits, firsts, stage, stages, jobs)
-  waits
+  proof search_finds_the_prerequisites(prerequisites, firsts, stage, stages, jobs)
+  prerequisites
 }
 
 // Lists the jobs that come first. The search stops at a job that has to get just as far, since its

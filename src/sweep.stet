@@ -134,13 +134,14 @@ pub fn share_days(total: Days, sections: [Size]) -> List<Days> {
   for given in days.sum()..total {
     invariant days.size == sections.size and days.sum() == given
 
-    days[busiest(sections, days)] += 1
+    days[busiest_stage(sections, days)] += 1
   }
 
   days
 }
 
-fn busiest(sections: [Size], days: [Days]) -> Size {
+// Finds the first stage with the most sections per day.
+fn busiest_stage(sections: [Size], days: [Days]) -> Size {
   var most: Size = 0
   for at, count in sections {
     if count * days[most] > sections[most] * days[at] { most = at }

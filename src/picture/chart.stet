@@ -29,7 +29,7 @@ pub fn Chart.new(plan: Plan) -> Chart {
 
   Chart {
     height: bottom + 18,
-    backdrop: "<g fill='#ebe6d8'>{days_off}</g>{date_labels(plan)}{poles_standing(plan)}{jobs}",
+    backdrop: "<g fill='#ebe6d8'>{days_off}</g>{date_labels(plan)}{pole_graph(plan)}{jobs}",
     cursor,
   }
 }
@@ -59,8 +59,8 @@ fn date_labels(plan: Plan) -> Html {
   labels
 }
 
-// The dashed line is the whole stock.
-fn poles_standing(plan: Plan) -> Html {
+// Draws the poles that stand at the end of each day. The dashed line is the whole stock.
+fn pole_graph(plan: Plan) -> Html {
   base = poles_top + poles_height
   var outline = "M{left} {base}"
   for at, day in plan.days {

@@ -27,7 +27,7 @@ test "a job in stages keeps one row and one color, and its bar breaks where it p
 test "the chart and the rack show the poles at the end of each day" {
   // Two bays go up a day apart, and come down again. They take all 14 poles, and a day is 188 wide.
   plan = Plan.new(site.parse(site_file([`"name": "a", "days": 1`], ["#", "#"], 14, 1)))
-  expect poles_standing(plan).xml().contains("d='M230 88H230V64H418V40H794V64H982V88z'")
+  expect pole_graph(plan).xml().contains("d='M230 88H230V64H418V40H794V64H982V88z'")
   for day, in_yard in [7, 0, 0, 7, 14] {
     expect yard.draw(plan, day).xml().contains("y='590' width='{in_yard * 10}' height='10'")
   }

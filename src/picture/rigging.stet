@@ -48,7 +48,7 @@ fn draw_bay(bay: Cell) -> Html {
   drawn
 }
 
-// Puts someone at each end of the day's stretch of work.
+// Puts someone at the first and the last of the day's sections.
 fn draw_workers(plan: Plan, id: Size, day: Size) -> Html {
   stage = plan.site.stages[id]
   sections = plan.sections_worked(id, day)

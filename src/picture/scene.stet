@@ -45,7 +45,7 @@ pub fn Scene.new(plan: Plan) -> Scene {
     doorways: plan.site.pavement.doorways(),
     last_date: plan.days[day_count - 1].date,
     day_count,
-    poster: plan.busiest_day(),
+    poster: plan.largest_day(),
     sky: List.filled_by(day_count, day => layers.on_day(day, clouds(day))),
     plot: building.draw(plan) + rigging.draw(plan),
     foreground: List.filled_by(day_count, day => {

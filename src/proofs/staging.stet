@@ -1,4 +1,4 @@
-// Why the stages make up their jobs, and why their short lists of waits are enough.
+// Why the stages make up their jobs, and why their short lists of prerequisites are enough.
 part of staging
 
 // These are the whole's sections in each of the stretches before `end`, unless it has none there.
@@ -60,11 +60,11 @@ proof fn linking_changes_nothing_else(stages: [Stage], linked: [Stage], jobs: [J
   require are_stages_of(stages, jobs), linked.size == stages.size
   require every id, stage in linked {
     identical(stage, Stage { ..stages[id], after: stage.after })
-      and are_waits_of(stage.after, stages[id], stages, jobs)
+      and are_prerequisites_of(stage.after, stages[id], stages, jobs)
   }
 
   claim are_stages_of(linked, jobs)
-  claim every stage in linked { are_waits_of(stage.after, stage, linked, jobs) }
+  claim every stage in linked { are_prerequisites_of(stage.after, stage, linked, jobs) }
 }
 
 spec fn limit_for(jobs: [Job], first: Size, stage: Stage) -> Int {
@@ -88,11 +88,11 @@ spec fn is_search_for(firsts: [Size], stage: Stage, stages: [Stage], jobs: [Job]
     }
 }
 
-// Of the job's stages that leave at least `to_go`, the last is in `waits`.
-spec fn has_last(waits: [Size], stages: [Stage], job: Size, to_go: Int) -> Bool {
+// Of the job's stages that leave at least `to_go`, the last is in `prerequisites`.
+spec fn has_last(prerequisites: [Size], stages: [Stage], job: Size, to_go: Int) -> Bool {
   every id, other in stages {
     if other.job == job and other.to_go >= to_go {
-      any last in waits {
+      any last in prerequisites {
         last < stages.size
           and stages[last].job == job
           and (last == id or to_go <= stages[last].to_go < other.to_go)
@@ -101,21 +101,21 @@ spec fn has_last(waits: [Size], stages: [Stage], job: Size, to_go: Int) -> Bool 
   }
 }
 
-proof fn search_finds_the_waits(
-  waits: [Size],
+proof fn search_finds_the_prerequisites(
+  prerequisites: [Size],
   firsts: [Size],
   stage: Stage,
   stages: [Stage],
   jobs: [Job],
 ) {
   require is_search_for(firsts, stage, stages, jobs)
-  require every id in waits { id < stages.size and has_to_wait(jobs, stage, stages[id]) }
+  require every id in prerequisites { id < stages.size and has_to_wait(jobs, stage, stages[id]) }
   require every first in firsts {
-    has_last(waits, stages, first, limit_for(jobs, first, stage))
+    has_last(prerequisites, stages, first, limit_for(jobs, first, stage))
   }
 
-  require has_last(waits, stages, stage.job, stage.to_go + 1)
-  claim are_waits_of(waits, stage, stages, jobs)
+  require has_last(prerequisites, stages, stage.job, stage.to_go + 1)
+  claim are_prerequisites_of(prerequisites, stage, stages, jobs)
 
   prove every first in stages {
     every steps: Steps {
