@@ -1,7 +1,7 @@
 // These tests run the real main on a simulated machine.
 import file_details
 import server/scenarios { CommandResult, read_file, run_command, start_command }
-import ./helpers { site_file }
+import ./helpers { every_day, plan_of, site_file }
 
 const example: [u8] = embed "../examples/alder-street.json"
 const terrace: Str = embed "../examples/long-terrace.json"
@@ -46,9 +46,8 @@ test "a mistyped year is refused, and nothing is saved" with scenarios {
 }
 
 test "the longest works get their notice" {
-  week = `"week": ["mon", "tue", "wed", "thu", "fri", "sat", "sun"],`
-  source = site_file([`"name": "Carve", "days": 3648`], ["#"], 7, 1, week)
-  expect report.notice(Plan.new(site.parse(source))) == """
+  source = site_file([`"name": "Carve", "days": 3648`], ["#"], 7, 1, every_day)
+  expect report.notice(plan_of(source)) == """
     1 Test Lane
     Scaffolding stands for 3,650 days: Mon 1 Mar 2027 to Wed 25 Feb 2037.
     It's largest on Mon 1 Mar 2027, with 1 bay and 7 of the 7 poles.
@@ -199,7 +198,7 @@ test "a gable is painted from one tower, with the last of the poles" with scenar
 }
 
 test "the example keeps its plan" {
-  expect report.notice(Plan.new(site.parse(example))) == """
+  expect report.notice(plan_of(example)) == """
     14 Alder Street
     Scaffolding stands for 45 days: Mon 1 Mar 2027 to Wed 14 Apr 2027.
     It's largest on Mon 22 Mar 2027, with 34 bays and 184 of the 190 poles.
@@ -231,7 +230,7 @@ test "the example keeps its plan" {
 }
 
 test "the terrace is done nine columns at a time" {
-  expect report.notice(Plan.new(site.parse(terrace))) == """
+  expect report.notice(plan_of(terrace)) == """
     Long terrace
     Scaffolding stands for 81 days: Mon 1 Mar 2027 to Thu 20 May 2027.
     It's largest on Mon 8 Mar 2027, with 36 bays and 188 of the 190 poles.
@@ -295,7 +294,7 @@ test "a slow crew clears the terrace's first houses first" {
   source = terrace
     .replace(`"bays_per_day": 6`, `"bays_per_day": 3`)
     .replace(`"Paint"] }`, `"Paint"], "width": 4 }`)
-  expect report.notice(Plan.new(site.parse(source))) == """
+  expect report.notice(plan_of(source)) == """
     Long terrace
     Scaffolding stands for 88 days: Mon 1 Mar 2027 to Thu 27 May 2027.
     It's largest on Mon 22 Mar 2027, with 36 bays and 188 of the 190 poles.
@@ -360,7 +359,7 @@ test "the first house is finished before its poles go to the second" {
     `"name": "Paint 2", "days": 5, "columns": [4, 6], "floors": [1, 2], "after": ["Roof 2"]`,
   ]
   source = site_file(jobs, ["^^^^^^", "W#WW#W", "WDWWDW"], 51, 3)
-  expect report.notice(Plan.new(site.parse(source))) == """
+  expect report.notice(plan_of(source)) == """
     1 Test Lane
     Scaffolding stands for 33 days: Mon 1 Mar 2027 to Fri 2 Apr 2027.
     It's largest on Wed 3 Mar 2027, with 9 bays and 51 of the 51 poles.
@@ -387,7 +386,7 @@ test "damaged input is refused or planned, with no panic" (position: u16, new_by
   var input = if each(false, true) { copy terrace.bytes } else { copy example }
   index = Int(position) % input.size
   if new_byte is some(byte) { input[index] = byte } else { input.truncate(index) }
-  _ = Plan.new(site.parse(input)) catch _ { return }
+  _ = plan_of(input) catch _ { return }
 }
 
 test "a reader that goes away ends the tool with 141" with scenarios {

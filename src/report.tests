@@ -1,13 +1,13 @@
 import time { Date }
-import ./helpers { SampleSite, keep_clear, site_file, sweeps }
-import ./site
+import ./helpers { keep_clear, plan_of, site_file, sweeps }
+import ./samples { SampleSite }
 
 fn two_visits() -> Plan {
   jobs = [
     `"name": "Point", "days": 2, "columns": [1, 2]`,
     `"name": "Paint", "days": 1, "columns": [2, 2], "not_before": "2027-03-15"`,
   ]
-  Plan.new(site.parse(site_file(jobs, [".##", "###"], poles: 20)))
+  plan_of(site_file(jobs, [".##", "###"], poles: 20))
 }
 
 test "the notice counts weekends under poles, but not the gap between two visits" {
@@ -30,7 +30,7 @@ test "the notice counts weekends under poles, but not the gap between two visits
 
 test "a name can't send commands to the terminal" {
   source = site_file([`"name": "Test", "days": 1`]).replace("Test", `\u001b[2J`)
-  expect not notice(Plan.new(site.parse(source))).has(27)
+  expect not notice(plan_of(source)).has(27)
 }
 
 test "the diary lists each day's work, moves and poles" {
@@ -60,7 +60,7 @@ test "the diary lists each day's work, moves and poles" {
 test "the notice and the diary name each stage by its columns" {
   jobs = [`"name": "Paint", "days": 5`]
   swept = sweeps([`"jobs": ["Paint"]`])
-  works = Plan.new(site.parse(site_file(jobs, ["W#WW#W", "WDWWDW"], 34, 6, swept)))
+  works = plan_of(site_file(jobs, ["W#WW#W", "WDWWDW"], 34, 6, swept))
   expect "{notice(works)}\n{diary(works)}" == """
     1 Test Lane
     Scaffolding stands for 11 days: Mon 1 Mar 2027 to Thu 11 Mar 2027.
@@ -128,8 +128,7 @@ test "a stage is named by the job's own sections, in working order" {
     `"name": "Doors", "days": 2, "only": ["door"], "after": ["Wash"]`,
   ]
   swept = sweeps([`"jobs": ["Doors", "Wash"], "from": "right", "width": 4`])
-  works =
-    Plan.new(site.parse(site_file(jobs, ["###.......", "W#W..W#W#W", "WDW..WDW#W"], 45, 4, swept)))
+  works = plan_of(site_file(jobs, ["###.......", "W#W..W#W#W", "WDW..WDW#W"], 45, 4, swept))
   expect notice(works) == """
     1 Test Lane
     Scaffolding stands for 17 days: Mon 1 Mar 2027 to Wed 17 Mar 2027.
@@ -169,7 +168,7 @@ test "a job with one stage has one row, and the rest wait for the jobs that it f
     `"name": "Sign", "days": 1, "columns": [1, 2], "floors": [1, 1], "after": ["Windows"]`,
   ]
   swept = sweeps([`"jobs": ["Roof", "Shops", "Windows"], "width": 3`])
-  works = Plan.new(site.parse(site_file(jobs, ["^^^^^^", "W#WW#W", "SSDW#W"], 200, 12, swept)))
+  works = plan_of(site_file(jobs, ["^^^^^^", "W#WW#W", "SSDW#W"], 200, 12, swept))
   expect notice(works) == """
     1 Test Lane
     Scaffolding stands for 17 days: Tue 2 Mar 2027 to Thu 18 Mar 2027.
@@ -200,7 +199,7 @@ test "a job with one stage has one row, and the rest wait for the jobs that it f
 test "a sweep that fits the stock is one stage" {
   jobs = [`"name": "Render", "days": 3`, `"name": "Paint", "days": 1, "after": ["Render"]`]
   swept = sweeps([`"jobs": ["Render", "Paint"], "from": "right"`])
-  works = Plan.new(site.parse(site_file(jobs, ["W#WW#", "WDWWD"], 60, 6, swept)))
+  works = plan_of(site_file(jobs, ["W#WW#", "WDWWD"], 60, 6, swept))
   expect notice(works) == """
     1 Test Lane
     Scaffolding stands for 10 days: Mon 1 Mar 2027 to Wed 10 Mar 2027.
@@ -222,7 +221,7 @@ test "a sweep that fits the stock is one stage" {
 
 fn corner_shop(jobs: [Str], front: [Str], poles: Int, more: Str) -> Text {
   source = site_file(jobs, front, poles, 2, more).replace("1 Test Lane", "Corner shop")
-  notice(Plan.new(site.parse(source)))
+  notice(plan_of(source))
 }
 
 test "the notice names a doorway that's kept clear, and has no such line if there's none" {
@@ -339,7 +338,7 @@ test "the notice gives the most poles, if a day takes more than the largest" {
     `"name": "Wall", "days": 2, "floors": [1, 1], "not_before": "2027-04-01"`,
   ]
   front = ["C.......", "#.......", "#.......", "#.......", "#.......", "#.......", "########"]
-  works = Plan.new(site.parse(site_file(jobs, front, 60, 9)))
+  works = plan_of(site_file(jobs, front, 60, 9))
   expect notice(works) == """
     1 Test Lane
     Scaffolding stands for 10 days: Mon 1 Mar 2027 to Thu 4 Mar 2027, and Wed 31 Mar 2027 to Mon 5 Apr 2027.
@@ -370,7 +369,7 @@ test "the most poles are given for the first day that has them, and before the d
     `"name": "East", "days": 1, "columns": [4, 4], "only": ["chimney"], "not_before": "2027-03-17"`,
   ]
   front = ["C..C..", "#..#..", "#..#..", "#####D"]
-  works = Plan.new(site.parse(site_file(jobs, front, 30, 9, keep_clear([6]))))
+  works = plan_of(site_file(jobs, front, 30, 9, keep_clear([6])))
   expect notice(works) == """
     1 Test Lane
     Scaffolding stands for 9 days: Mon 1 Mar 2027 to Wed 3 Mar 2027, and Tue 9 Mar 2027 to Thu 11 Mar 2027, and Tue 16 Mar 2027 to Thu 18 Mar 2027.
@@ -398,7 +397,7 @@ test "a sweep from the right is cleared from the right, and takes the most poles
   jobs = [`"name": "Paint", "days": 4`]
   front = ["########", "########", "########"]
   swept = sweeps([`"jobs": ["Paint"], "from": "right", "width": 2`])
-  works = Plan.new(site.parse(site_file(jobs, front, 60, 2, swept)))
+  works = plan_of(site_file(jobs, front, 60, 2, swept))
   expect notice(works) == """
     1 Test Lane
     Scaffolding stands for 32 days: Mon 1 Mar 2027 to Thu 1 Apr 2027.

@@ -1,4 +1,5 @@
-import ./helpers { SampleSite, site_file }
+import ./helpers { every_day, site_file }
+import ./samples { SampleSite }
 import ./site as sites
 
 // Describes each day by the heights that stand in the evening, and the jobs that ran.
@@ -14,7 +15,6 @@ fn story(source: Str) -> Text {
 
 const left = `"name": "a", "days": 2, "columns": [1, 1]`
 const right = `"name": "b", "days": 1, "columns": [3, 3]`
-const every_day = `"week": ["mon", "tue", "wed", "thu", "fri", "sat", "sun"],`
 
 fn two_floors(jobs: [Str], poles: Int = 100, bays_per_day: Int = 2, more: Str = every_day) -> Text {
   story(site_file(jobs, ["###", "###"], poles, bays_per_day, more))

@@ -1,4 +1,5 @@
-import ./helpers { SampleSite, json_list, keep_clear, march, site_file, sweeps }
+import ./helpers { json_list, keep_clear, march, site_file, sweeps }
+import ./samples { SampleSite }
 
 fn bays_for(members: Str) -> List<Size> {
   parse(site_file([`"name": "a", "days": 1` + members])).jobs[0].access.bays.heights

@@ -1,4 +1,5 @@
-import ./helpers { SampleSite, SampleSweep, json_list, site_file, sweeps }
+import ./helpers { json_list, site_file, sweeps }
+import ./samples { SampleSite, SampleSweep }
 import ./schedule
 import ./site as sites { Site }
 

@@ -1,12 +1,12 @@
-import ../helpers { SampleSite, site_file, sweeps }
-import ../site
+import ../helpers { plan_of, site_file, sweeps }
+import ../samples { SampleSite }
 
 test "sections are repaired from the top down, and keep their paint through a later job" {
   jobs = [
     `"name": "wash", "days": 1, "after": ["paint"]`,
     `"name": "paint", "days": 2, "paint": "#112233"`,
   ]
-  drawn = draw(Plan.new(site.parse(site_file(jobs, ["W", "D"]))))
+  drawn = draw(plan_of(site_file(jobs, ["W", "D"])))
   for day, repaired in [0, 1, 2, 2, 2] {
     shown = drawn.filter(layer => layer.shown.has(day)).map(layer => layer.drawing.xml())
     expect shown.size == 2
@@ -22,7 +22,7 @@ test "the woodwork takes a job's trim, and keeps it through a later job" {
     `"name": "frames", "days": 1, "paint": "#112233", "trim": "#445566"`,
     `"name": "walls", "days": 1, "paint": "#778899", "after": ["frames"]`,
   ]
-  drawn = draw(Plan.new(site.parse(site_file(jobs, ["W"]))))
+  drawn = draw(plan_of(site_file(jobs, ["W"])))
   expect not layers.still(drawn, 0).xml().contains("#445566")
   for (day, paint) in [(1, "#112233"), (2, "#778899")] {
     frame = layers.still(drawn, day).xml()
@@ -33,7 +33,7 @@ test "the woodwork takes a job's trim, and keeps it through a later job" {
 test "repairs keep to the stage in hand, from its top left" {
   swept = sweeps([`"jobs": ["paint"], "from": "right", "width": 2`])
   source = site_file([`"name": "paint", "days": 3, "paint": "#112233"`], ["###"], more: swept)
-  drawn = draw(Plan.new(site.parse(source)))
+  drawn = draw(plan_of(source))
   for day, painted in [
     [false, false, false],
     [false, true, false],

@@ -1,5 +1,5 @@
-import ../helpers { SampleSite, site_file, sweeps }
-import ../site
+import ../helpers { plan_of, site_file, sweeps }
+import ../samples { SampleSite }
 
 test "each frame has just the bays that stand, and every worker is on one" (sample: SampleSite) {
   plan = Plan.new(sample.site())
@@ -36,7 +36,7 @@ test "each frame marks the day's moves, and dresses workers in their job's color
 
 test "workers keep to the stage in hand, and to their job's color" {
   swept = sweeps([`"jobs": ["a"], "from": "right", "width": 2`])
-  plan = Plan.new(site.parse(site_file([`"name": "a", "days": 2`], ["####"], more: swept)))
+  plan = plan_of(site_file([`"name": "a", "days": 2`], ["####"], more: swept))
   drawn = draw(plan)
   for (day, columns) in [(1, [2, 3]), (2, [0, 1])] {
     frame = layers.still(drawn, day).xml()

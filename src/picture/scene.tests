@@ -1,5 +1,5 @@
-import ../helpers { SampleSite, keep_clear, site_file }
-import ../site
+import ../helpers { keep_clear, plan_of, site_file }
+import ../samples { SampleSite }
 
 test "each frame gives its own date, and the date that the last pole comes down" (
   sample: SampleSite,
@@ -32,7 +32,7 @@ test "the road numbers the columns as the notice does" {
 
 fn shopfront(more: Str) -> Scene {
   source = site_file([`"name": "Paint", "days": 2, "reach": 1`], ["SDSS."], more: more)
-  Scene.new(Plan.new(site.parse(source)))
+  Scene.new(plan_of(source))
 }
 
 // Five columns of 102.4 are centered on the plot, and so begin at 254.
