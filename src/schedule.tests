@@ -306,16 +306,31 @@ test "the stages that run are just those whose date, turn and bays have come" (s
   }
 }
 
-test "each day's strikes are the first of the spare bays, in their order" (sample: SampleSite) {
-  site = sample.site()
+// A working day, with what a schedule doesn't keep: the stages that were booked overnight, and the
+// crew's orders.
+pub data Shift { day: Day, already_booked: List<Size>, orders: crew.Orders }
+
+// Plays a schedule's working days again, to see those.
+pub fn replay(site: Site, working_days: [Day]) -> List<Shift> {
   planner = Planner.new(site)
-  bare = Towers.bare(site.front.width)
-  var progress = Progress.new(site)
-  var scaffold = Scaffold.new(site.front.width, site.stock), ended = Map<Size, Date>()
-  for day in make(site).filter(each => sample.is_worked(each.date)) {
+  var progress = Progress.new(site), scaffold = Scaffold.new(site.front.width, site.stock)
+  var shifts = List<Shift>()
+  for day in working_days {
     var preview = copy progress
     orders = planner.book(site, day.date, edit preview, scaffold.towers)
+    shifts.push(Shift { day, already_booked: progress.booked, orders })
     expect work_day(site, planner, day.date, edit progress, edit scaffold) == day.working
+  }
+
+  shifts
+}
+
+test "each day's strikes are the first of the spare bays, in their order" (sample: SampleSite) {
+  site = sample.site()
+  bare = Towers.bare(site.front.width)
+  var ended = Map<Size, Date>()
+  for shift in replay(site, make(site).filter(each => sample.is_worked(each.date))) {
+    Shift { day, orders, .. } = shift
     for id in day.working {
       for bay in site.stages[id].access.bays.bays_not_in(bare) { ended[bay.column] = day.date }
     }
@@ -351,32 +366,29 @@ fn tower_site(jobs: TowerJobs, spare_poles: SparePoles, pace: Few) -> Site {
   sites.parse(site_file(entries.map(entry => entry[..]), front, 28 + spare_poles, pace))
 }
 
-// Whether jobs that are under way will keep this one from its poles for more than `wait` days.
+// Whether stages that are under way will keep this one from its poles for more than `wait` days.
 fn is_shut_out(site: Site, days_left: [Int], id: Size, wait: Int) -> Bool {
-  var together = site.jobs[id].access.bays
-  for other, job in site.jobs {
-    if wait < days_left[other] < job.days { together = together.union(job.access.bays) }
+  var together = site.stages[id].access.bays
+  for other, stage in site.stages {
+    if wait < days_left[other] < stage.days { together = together.union(stage.access.bays) }
   }
 
   together.poles() > site.stock
 }
 
-// Lists the jobs that were booked and still waiting when another went ahead on bays that had been
+// Lists the stages that were booked and still waiting when another went ahead on bays that had been
 // idle. They keep their own bays meanwhile, so that none is raised in vain.
-fn overtaken_jobs(site: Site) -> Set<Size> {
-  planner = Planner.new(site)
-  var progress = Progress.new(site)
-  var scaffold = Scaffold.new(site.front.width, site.stock), in_use = Towers.bare(site.front.width)
-  var overtaken = Set<Size>()
-  for day in make(site).filter(each => site.calendar.is_worked(each.date)) {
-    booked = progress.booked
-    working = work_day(site, planner, day.date, edit progress, edit scaffold)
-    if working.any(id => not booked.has(id) and not in_use.includes(site.jobs[id].access.bays)) {
+fn overtaken_stages(site: Site) -> Set<Size> {
+  var overtaken = Set<Size>(), in_use = Towers.bare(site.front.width)
+  for shift in replay(site, make(site).filter(each => site.calendar.is_worked(each.date))) {
+    booked = shift.already_booked
+    working = shift.day.working
+    if working.any(id => not booked.has(id) and not in_use.includes(site.stages[id].access.bays)) {
       overtaken.extend(booked.filter(id => not working.has(id)))
     }
 
     in_use = Towers.bare(site.front.width)
-    for id in working { in_use = in_use.union(site.jobs[id].access.bays) }
+    for id in working { in_use = in_use.union(site.stages[id].access.bays) }
   }
 
   overtaken
@@ -400,16 +412,16 @@ test "a crew with time to spare leaves no bay up for jobs that can't start for a
   pace: Few,
 ) {
   site = tower_site(jobs, spare_poles, pace)
-  overtaken = overtaken_jobs(site)
-  var days_left = site.jobs.map(job => Int(job.days))
+  overtaken = overtaken_stages(site)
+  var days_left = site.stages.map(stage => Int(stage.days))
   for day in make(site) {
     var wanted = Towers.bare(site.front.width)
-    for id, job in site.jobs {
-      down_and_up = 2 * job.access.bays.bay_count().ceil_div(pace)
-      unfinished = (job.after + [id]).filter(each => days_left[each] > 0)
+    for id, stage in site.stages {
+      down_and_up = 2 * stage.access.bays.bay_count().ceil_div(pace)
+      unfinished = (stage.after + [id]).filter(each => days_left[each] > 0)
       is_far_off = not overtaken.has(id)
         and unfinished.any(each => is_shut_out(site, days_left, each, down_and_up))
-      if days_left[id] > 0 and not is_far_off { wanted = wanted.union(job.access.bays) }
+      if days_left[id] > 0 and not is_far_off { wanted = wanted.union(stage.access.bays) }
     }
 
     if site.calendar.is_worked(day.date) and day.raised().size + day.struck().size < pace {
