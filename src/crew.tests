@@ -1,4 +1,8 @@
-import ./helpers { march }
+// The order in which bays are raised and struck, in one shift and then over whole schedules.
+import ./helpers { march, site_file }
+import ./samples { SampleSite }
+import ./schedule { replay }
+import ./stories { story, two_floors }
 
 // Returns what stands after one shift. Work ended in each column on the given day of March, or else
 // on the first.
@@ -58,4 +62,46 @@ test "the column whose work ended first is struck first, then the highest and th
 test "bays that are wanted soon give up their poles in that order too" {
   expect after_shift([2, 0, 1, 0, 0], [[0, 0, 0, 0, 1]], 9, 21, [2, 0, 1], [5, 1, 2])
     == [2, 0, 0, 0, 1]
+}
+
+test "the house that was finished first is cleared to the ground first" {
+  jobs = [
+    `"name": "a", "days": 2, "columns": [1, 2], "not_before": "2027-03-08"`,
+    `"name": "b", "days": 1, "columns": [3, 4], "not_before": "2027-03-08"`,
+  ]
+  expect story(site_file(jobs, ["W#W#", "D#D#"], 100, 2))
+    == "0000 1100 2200 2211 2222 2222 2222 2222ab 2211a 2200 1100 0000"
+}
+
+test "spare bays over today's work go after a finished column's" {
+  jobs = [`"name": "a", "days": 1`, `"name": "b", "days": 2, "only": ["shop"], "after": ["a"]`]
+  expect story(site_file(jobs, ["W#W", "SSD"], 54, 3)) == "111 222 222a 120b 110b 110 110 000"
+}
+
+test "a bay that's wanted soon goes last, though its column's work ended first" {
+  jobs = [
+    `"name": "a", "days": 3, "columns": [2, 3]`,
+    `"name": "b", "days": 1, "columns": [2, 2], "floors": [1, 1], "after": ["a"]`,
+    `"name": "c", "days": 1, "columns": [1, 1], "after": ["b"]`,
+    `"name": "d", "days": 1, "columns": [3, 3], "floors": [1, 1], "after": ["c"]`,
+  ]
+  expect two_floors(jobs, poles: 24, bays_per_day: 1, more: "")
+    == "010 011 021 022 022a 022 022 022a 022a 021b 121 111 111 111 211 201c 101d 001 000"
+}
+
+test "each day's strikes are the first of the spare bays, in their order" (sample: SampleSite) {
+  site = sample.site()
+  bare = Towers.bare(site.front.width)
+  var ended = Map<Size, Date>()
+  for shift in replay(site, schedule.make(site).filter(each => sample.is_worked(each.date))) {
+    schedule.Shift { day, orders, .. } = shift
+    for id in day.working {
+      for bay in site.stages[id].access.bays.bays_not_in(bare) { ended[bay.column] = day.date }
+    }
+
+    spare = day.morning.towers.bays_not_in(bare)
+      .filter(bay => not orders.booked.any(bays => bays.has(bay)))
+      .sorted_by(bay => (orders.wanted_soon.has(bay), ended[bay.column], -bay.level, bay.column))
+    expect Set.of(day.struck()) == Set.of(spare[..day.struck().size])
+  }
 }

@@ -351,36 +351,6 @@ test "a slow crew clears the terrace's first houses first" {
     """
 }
 
-test "the first house is finished before its poles go to the second" {
-  jobs = [
-    `"name": "Roof 1", "days": 3, "columns": [1, 3], "floors": [3, 3]`,
-    `"name": "Paint 1", "days": 5, "columns": [1, 3], "floors": [1, 2], "after": ["Roof 1"]`,
-    `"name": "Roof 2", "days": 3, "columns": [4, 6], "floors": [3, 3]`,
-    `"name": "Paint 2", "days": 5, "columns": [4, 6], "floors": [1, 2], "after": ["Roof 2"]`,
-  ]
-  source = site_file(jobs, ["^^^^^^", "W#WW#W", "WDWWDW"], 51, 3)
-  expect report.notice(plan_of(source)) == """
-    1 Test Lane
-    Scaffolding stands for 33 days: Mon 1 Mar 2027 to Fri 2 Apr 2027.
-    It's largest on Wed 3 Mar 2027, with 9 bays and 51 of the 51 poles.
-
-    Job        Work  When
-    Roof 1   3 days  Thu 4 Mar 2027 to Mon 8 Mar 2027
-    Paint 1  5 days  Tue 9 Mar 2027 to Mon 15 Mar 2027
-    Roof 2   3 days  Mon 22 Mar 2027 to Wed 24 Mar 2027
-    Paint 2  5 days  Thu 25 Mar 2027 to Wed 31 Mar 2027
-
-    Column  Wrapped  When
-         1  18 days  Mon 1 Mar 2027 to Thu 18 Mar 2027
-         2  18 days  Mon 1 Mar 2027 to Thu 18 Mar 2027
-         3  19 days  Mon 1 Mar 2027 to Fri 19 Mar 2027
-         4  23 days  Thu 11 Mar 2027 to Fri 2 Apr 2027
-         5  23 days  Thu 11 Mar 2027 to Fri 2 Apr 2027
-         6  23 days  Thu 11 Mar 2027 to Fri 2 Apr 2027
-
-    """
-}
-
 // Changes one byte of a valid input, or truncates the input there.
 test "damaged input is refused or planned, with no panic" (position: u16, new_byte: u8?) {
   var input = if each(false, true) { copy terrace.bytes } else { copy example }
