@@ -1,5 +1,6 @@
 // When stages run, how long the works may last, and what holds of any schedule.
-import ./helpers { every_day, site_file }
+import ./helpers { every_day, plan_of, site_file }
+import ./report
 import ./samples { SampleSite }
 import ./site as sites
 import ./stories { left, story, two_floors }
@@ -34,6 +35,22 @@ test "the last bay has to be down by the 3,650th day" {
   expect length_of([`"name": "a", "days": 3648`]) == "3650 days"
   expect length_of([`"name": "a", "days": 3649`]) == too_long
   expect length_of([`"name": "a", "days": 3652425`]) == too_long
+}
+
+test "the longest works get their notice" {
+  source = site_file([`"name": "Carve", "days": 3648`], ["#"], 7, 1, every_day)
+  expect report.notice(plan_of(source)) == """
+    1 Test Lane
+    Scaffolding stands for 3,650 days: Mon 1 Mar 2027 to Wed 25 Feb 2037.
+    It's largest on Mon 1 Mar 2027, with 1 bay and 7 of the 7 poles.
+
+    Job          Work  When
+    Carve  3,648 days  Tue 2 Mar 2027 to Tue 24 Feb 2037
+
+    Column     Wrapped  When
+         1  3,650 days  Mon 1 Mar 2027 to Wed 25 Feb 2037
+
+    """
 }
 
 test "days off and bare days count toward the limit" {
