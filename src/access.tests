@@ -1,3 +1,6 @@
+import ./helpers { site_file }
+import ./site as sites
+
 fn heights(
   width: Size,
   sections: [(Size, Size)],
@@ -59,6 +62,33 @@ test "work on a doorway is done from the nearest free column, the right one on a
   expect heights(5, [(2, 1)], 1 << 56, doorways: [2]) == [0, 0, 0, 2, 0]
   expect heights(5, [(2, 1)], 1, doorways: [2, 3]) == [0, 2, 0, 0, 0]
   expect heights(5, [(4, 1)], 3, doorways: [4]) == [0, 0, 0, 2, 0]
+}
+
+// The heights and the poles of a site's only job.
+fn only_layout(front: [Str], poles: Int, members: Str) -> (List<Size>, Int) {
+  site = sites.parse(site_file([`"name": "a", "days": 2, ` + members], front, poles))
+  bays = site.jobs[0].access.bays
+  (bays.heights, bays.poles())
+}
+
+test "a job's towers stand where they take the fewest poles" {
+  alder_street = [
+    ".C..........",
+    "^^^^^^......",
+    "WW#WWW....C.",
+    "WW#WWW^^^^^^",
+    "WW#WWWW#WW#W",
+    "SSDSSSW#DW#W",
+  ]
+  expect only_layout([".#.", "###", "###"], 100, `"reach": 1`) == ([0, 3, 0], 21)
+  expect only_layout(alder_street, 126, `"reach": 1`) == ([0, 6, 0, 0, 5, 0, 0, 3, 0, 0, 4, 0], 126)
+  expect only_layout(alder_street, 190, `"columns": [8, 12], "reach": 2`)
+    == ([0, 0, 0, 0, 0, 0, 0, 0, 0, 4, 0, 0], 28)
+}
+
+test "towers stand together to share uprights, and a tie goes to the right" {
+  expect only_layout(["W##W", "WD#W"], 24, `"reach": 1`) == ([0, 2, 2, 0], 24)
+  expect only_layout(["W#W#W#W", "W#WDW#W"], 100, `"reach": 1`) == ([0, 2, 0, 0, 2, 2, 0], 38)
 }
 
 // Lists the columns where NOTES.md lets a job's towers stand.

@@ -1,5 +1,6 @@
 // The order in which bays are raised and struck, in one shift and then over whole schedules.
-import ./helpers { march, site_file }
+import ./helpers { march, plan_of, site_file, sweeps }
+import ./report
 import ./samples { SampleSite }
 import ./schedule { replay }
 import ./stories { story, two_floors }
@@ -71,6 +72,37 @@ test "the house that was finished first is cleared to the ground first" {
   ]
   expect story(site_file(jobs, ["W#W#", "D#D#"], 100, 2))
     == "0000 1100 2200 2211 2222 2222 2222 2222ab 2211a 2200 1100 0000"
+}
+
+test "a sweep from the right is cleared from the right, and takes the most poles as it moves" {
+  jobs = [`"name": "Paint", "days": 4`]
+  front = ["########", "########", "########"]
+  swept = sweeps([`"jobs": ["Paint"], "from": "right", "width": 2`])
+  works = plan_of(site_file(jobs, front, 60, 2, swept))
+  expect report.notice(works) == """
+    1 Test Lane
+    Scaffolding stands for 32 days: Mon 1 Mar 2027 to Thu 1 Apr 2027.
+    It's largest on Fri 5 Mar 2027, with 10 bays and 56 of the 60 poles.
+    The most poles standing is 60, on Wed 10 Mar 2027.
+
+    Job                 Work  When
+    Paint             4 days  Thu 4 Mar 2027 to Fri 26 Mar 2027
+      columns 7 to 8   1 day  Thu 4 Mar 2027
+      columns 5 to 6   1 day  Wed 10 Mar 2027
+      columns 3 to 4   1 day  Thu 18 Mar 2027
+      columns 1 to 2   1 day  Fri 26 Mar 2027
+
+    Column  Wrapped  When
+         1  15 days  Thu 18 Mar 2027 to Thu 1 Apr 2027
+         2  14 days  Fri 19 Mar 2027 to Thu 1 Apr 2027
+         3  20 days  Wed 10 Mar 2027 to Mon 29 Mar 2027
+         4  19 days  Thu 11 Mar 2027 to Mon 29 Mar 2027
+         5  19 days  Thu 4 Mar 2027 to Mon 22 Mar 2027
+         6  20 days  Thu 4 Mar 2027 to Tue 23 Mar 2027
+         7  12 days  Mon 1 Mar 2027 to Fri 12 Mar 2027
+         8  15 days  Mon 1 Mar 2027 to Mon 15 Mar 2027
+
+    """
 }
 
 test "spare bays over today's work go after a finished column's" {

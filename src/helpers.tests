@@ -36,3 +36,9 @@ pub fn keep_clear(columns: [Int]) -> Text { "\"keep_clear\": {columns}," }
 pub const every_day = `"week": ["mon", "tue", "wed", "thu", "fri", "sat", "sun"],`
 
 pub fn plan_of(source: [u8]) -> Plan { Plan.new(site.parse(source)) }
+
+// Gives the reason that a site file is refused, or "accepted".
+pub fn refusal(source: Str) -> Text {
+  _ = site.parse(source) catch e { return "{e}" }
+  "accepted"
+}

@@ -159,179 +159,6 @@ test "a stage is named by the job's own sections, in working order" {
     """
 }
 
-test "a job with one stage has one row, and the rest wait for the jobs that it follows" {
-  jobs = [
-    `"name": "Survey", "days": 1, "columns": [6, 6], "floors": [1, 1], "not_before": "2027-03-03"`,
-    `"name": "Roof", "days": 8, "only": ["roof"], "after": ["Survey"]`,
-    `"name": "Shops", "days": 1, "only": ["shop"], "after": ["Roof"]`,
-    `"name": "Windows", "days": 2, "only": ["window"], "after": ["Shops"]`,
-    `"name": "Sign", "days": 1, "columns": [1, 2], "floors": [1, 1], "after": ["Windows"]`,
-  ]
-  swept = sweeps([`"jobs": ["Roof", "Shops", "Windows"], "width": 3`])
-  works = plan_of(site_file(jobs, ["^^^^^^", "W#WW#W", "SSDW#W"], 200, 12, swept))
-  expect notice(works) == """
-    1 Test Lane
-    Scaffolding stands for 17 days: Tue 2 Mar 2027 to Thu 18 Mar 2027.
-    It's largest on Tue 9 Mar 2027, with 18 bays and 96 of the 200 poles.
-
-    Job                 Work  When
-    Survey             1 day  Wed 3 Mar 2027
-    Roof              8 days  Thu 4 Mar 2027 to Mon 15 Mar 2027
-      columns 1 to 3  4 days  Thu 4 Mar 2027 to Tue 9 Mar 2027
-      columns 4 to 6  4 days  Wed 10 Mar 2027 to Mon 15 Mar 2027
-    Shops              1 day  Wed 10 Mar 2027
-    Windows           2 days  Thu 11 Mar 2027 to Tue 16 Mar 2027
-      columns 1 to 3   1 day  Thu 11 Mar 2027
-      columns 4 to 6   1 day  Tue 16 Mar 2027
-    Sign               1 day  Wed 17 Mar 2027
-
-    Column  Wrapped  When
-         1  13 days  Wed 3 Mar 2027 to Fri 12 Mar 2027, and Tue 16 Mar 2027 to Thu 18 Mar 2027
-         2  12 days  Wed 3 Mar 2027 to Thu 11 Mar 2027, and Tue 16 Mar 2027 to Thu 18 Mar 2027
-         3  10 days  Wed 3 Mar 2027 to Fri 12 Mar 2027
-         4   9 days  Tue 9 Mar 2027 to Wed 17 Mar 2027
-         5   8 days  Tue 9 Mar 2027 to Tue 16 Mar 2027
-         6  12 days  Tue 2 Mar 2027 to Thu 4 Mar 2027, and Tue 9 Mar 2027 to Wed 17 Mar 2027
-
-    """
-}
-
-test "a sweep that fits the stock is one stage" {
-  jobs = [`"name": "Render", "days": 3`, `"name": "Paint", "days": 1, "after": ["Render"]`]
-  swept = sweeps([`"jobs": ["Render", "Paint"], "from": "right"`])
-  works = plan_of(site_file(jobs, ["W#WW#", "WDWWD"], 60, 6, swept))
-  expect notice(works) == """
-    1 Test Lane
-    Scaffolding stands for 10 days: Mon 1 Mar 2027 to Wed 10 Mar 2027.
-    It's largest on Tue 2 Mar 2027, with 10 bays and 54 of the 60 poles.
-
-    Job       Work  When
-    Render  3 days  Wed 3 Mar 2027 to Fri 5 Mar 2027
-    Paint    1 day  Mon 8 Mar 2027
-
-    Column  Wrapped  When
-         1   9 days  Mon 1 Mar 2027 to Tue 9 Mar 2027
-         2  10 days  Mon 1 Mar 2027 to Wed 10 Mar 2027
-         3  10 days  Mon 1 Mar 2027 to Wed 10 Mar 2027
-         4  10 days  Mon 1 Mar 2027 to Wed 10 Mar 2027
-         5  10 days  Mon 1 Mar 2027 to Wed 10 Mar 2027
-
-    """
-}
-
-fn corner_shop(jobs: [Str], front: [Str], poles: Int, more: Str) -> Text {
-  source = site_file(jobs, front, poles, 2, more).replace("1 Test Lane", "Corner shop")
-  notice(plan_of(source))
-}
-
-test "the notice names a doorway that's kept clear, and has no such line if there's none" {
-  jobs = [`"name": "Paint", "days": 2, "reach": 1`]
-  expect corner_shop(jobs, ["SDS"], 14, keep_clear([2])) == """
-    Corner shop
-    Scaffolding stands for 4 days: Mon 1 Mar 2027 to Thu 4 Mar 2027.
-    It's largest on Mon 1 Mar 2027, with 2 bays and 14 of the 14 poles.
-    Kept clear at street level: column 2.
-
-    Job      Work  When
-    Paint  2 days  Tue 2 Mar 2027 to Wed 3 Mar 2027
-
-    Column  Wrapped  When
-         1   4 days  Mon 1 Mar 2027 to Thu 4 Mar 2027
-         2   0 days  never
-         3   4 days  Mon 1 Mar 2027 to Thu 4 Mar 2027
-
-    """
-  expect corner_shop(jobs, ["SDS"], 14, each("", keep_clear([]))) == """
-    Corner shop
-    Scaffolding stands for 4 days: Mon 1 Mar 2027 to Thu 4 Mar 2027.
-    It's largest on Mon 1 Mar 2027, with 1 bay and 7 of the 14 poles.
-
-    Job      Work  When
-    Paint  2 days  Tue 2 Mar 2027 to Wed 3 Mar 2027
-
-    Column  Wrapped  When
-         1   0 days  never
-         2   4 days  Mon 1 Mar 2027 to Thu 4 Mar 2027
-         3   0 days  never
-
-    """
-}
-
-test "the notice gives the doorways once each and in rising order, whatever is drawn there" {
-  jobs = [`"name": "Paint", "days": 3, "reach": 2, "columns": [1, 7]`]
-  expect corner_shop(jobs, ["SSDDSSS.#"], 30, keep_clear([8, 4, 3, 4])) == """
-    Corner shop
-    Scaffolding stands for 5 days: Mon 1 Mar 2027 to Fri 5 Mar 2027.
-    It's largest on Mon 1 Mar 2027, with 2 bays and 14 of the 30 poles.
-    Kept clear at street level: columns 3, 4, 8.
-
-    Job      Work  When
-    Paint  3 days  Tue 2 Mar 2027 to Thu 4 Mar 2027
-
-    Column  Wrapped  When
-         1   0 days  never
-         2   5 days  Mon 1 Mar 2027 to Fri 5 Mar 2027
-         3   0 days  never
-         4   0 days  never
-         5   0 days  never
-         6   0 days  never
-         7   5 days  Mon 1 Mar 2027 to Fri 5 Mar 2027
-         8   0 days  never
-         9   0 days  never
-
-    """
-}
-
-test "a doorway moves only the towers that would have stood in it" {
-  jobs = [
-    `"name": "Roof", "days": 2, "columns": [1, 2], "only": ["roof"]`,
-    `"name": "Shopfront", "days": 1, "columns": [3, 5], "floors": [1, 1], "reach": 1, "after": ["Roof"]`,
-  ]
-  expect corner_shop(jobs, ["^^^..", "W#W..", "SSSSD"], 45, keep_clear([4])) == """
-    Corner shop
-    Scaffolding stands for 12 days: Mon 1 Mar 2027 to Fri 12 Mar 2027.
-    It's largest on Fri 5 Mar 2027, with 7 bays and 41 of the 45 poles.
-    The most poles standing is 43, on Mon 8 Mar 2027.
-    Kept clear at street level: column 4.
-
-    Job          Work  When
-    Roof       2 days  Thu 4 Mar 2027 to Fri 5 Mar 2027
-    Shopfront   1 day  Tue 9 Mar 2027
-
-    Column  Wrapped  When
-         1  10 days  Mon 1 Mar 2027 to Wed 10 Mar 2027
-         2  11 days  Mon 1 Mar 2027 to Thu 11 Mar 2027
-         3   7 days  Fri 5 Mar 2027 to Thu 11 Mar 2027
-         4   0 days  never
-         5   5 days  Mon 8 Mar 2027 to Fri 12 Mar 2027
-
-    """
-}
-
-test "a sweep is cut by the poles that leave its doorways clear" {
-  jobs = [`"name": "Paint", "days": 3, "reach": 1`]
-  more = keep_clear([2]) + sweeps([`"jobs": ["Paint"]`])
-  expect corner_shop(jobs, ["SDSSS"], 7, more) == """
-    Corner shop
-    Scaffolding stands for 8 days: Mon 1 Mar 2027 to Mon 8 Mar 2027.
-    It's largest on Mon 1 Mar 2027, with 1 bay and 7 of the 7 poles.
-    Kept clear at street level: column 2.
-
-    Job                 Work  When
-    Paint             3 days  Tue 2 Mar 2027 to Fri 5 Mar 2027
-      columns 1 to 2   1 day  Tue 2 Mar 2027
-      columns 3 to 5  2 days  Thu 4 Mar 2027 to Fri 5 Mar 2027
-
-    Column  Wrapped  When
-         1   3 days  Mon 1 Mar 2027 to Wed 3 Mar 2027
-         2   0 days  never
-         3   0 days  never
-         4   6 days  Wed 3 Mar 2027 to Mon 8 Mar 2027
-         5   0 days  never
-
-    """
-}
-
 test "the notice gives the most poles, if a day takes more than the largest" {
   jobs = [
     `"name": "Stack", "days": 2, "only": ["chimney"]`,
@@ -389,37 +216,6 @@ test "the most poles are given for the first day that has them, and before the d
          4   6 days  Mon 1 Mar 2027 to Wed 3 Mar 2027, and Tue 16 Mar 2027 to Thu 18 Mar 2027
          5   3 days  Mon 1 Mar 2027 to Wed 3 Mar 2027
          6   0 days  never
-
-    """
-}
-
-test "a sweep from the right is cleared from the right, and takes the most poles as it moves" {
-  jobs = [`"name": "Paint", "days": 4`]
-  front = ["########", "########", "########"]
-  swept = sweeps([`"jobs": ["Paint"], "from": "right", "width": 2`])
-  works = plan_of(site_file(jobs, front, 60, 2, swept))
-  expect notice(works) == """
-    1 Test Lane
-    Scaffolding stands for 32 days: Mon 1 Mar 2027 to Thu 1 Apr 2027.
-    It's largest on Fri 5 Mar 2027, with 10 bays and 56 of the 60 poles.
-    The most poles standing is 60, on Wed 10 Mar 2027.
-
-    Job                 Work  When
-    Paint             4 days  Thu 4 Mar 2027 to Fri 26 Mar 2027
-      columns 7 to 8   1 day  Thu 4 Mar 2027
-      columns 5 to 6   1 day  Wed 10 Mar 2027
-      columns 3 to 4   1 day  Thu 18 Mar 2027
-      columns 1 to 2   1 day  Fri 26 Mar 2027
-
-    Column  Wrapped  When
-         1  15 days  Thu 18 Mar 2027 to Thu 1 Apr 2027
-         2  14 days  Fri 19 Mar 2027 to Thu 1 Apr 2027
-         3  20 days  Wed 10 Mar 2027 to Mon 29 Mar 2027
-         4  19 days  Thu 11 Mar 2027 to Mon 29 Mar 2027
-         5  19 days  Thu 4 Mar 2027 to Mon 22 Mar 2027
-         6  20 days  Thu 4 Mar 2027 to Tue 23 Mar 2027
-         7  12 days  Mon 1 Mar 2027 to Fri 12 Mar 2027
-         8  15 days  Mon 1 Mar 2027 to Mon 15 Mar 2027
 
     """
 }

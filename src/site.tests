@@ -1,13 +1,9 @@
-import ./helpers { json_list, keep_clear, march, site_file, sweeps }
+// How a site file is read, and what it's refused for. See also doorways.tests and staging.tests.
+import ./helpers { json_list, keep_clear, march, refusal, site_file, sweeps }
 import ./samples { SampleSite }
 
 fn bays_for(members: Str) -> List<Size> {
   parse(site_file([`"name": "a", "days": 1` + members])).jobs[0].access.bays.heights
-}
-
-fn refusal(source: Str) -> Text {
-  _ = parse(source) catch e { return "{e}" }
-  "accepted"
 }
 
 test "a job covers the whole front unless it's narrowed" {
@@ -110,33 +106,6 @@ test "a gable is refused only if there are too few poles for one tower under its
     == "'a' needs 21 poles at once, but the stock is 20: split it, or add poles"
 }
 
-// The heights and the poles of a site's only job.
-fn layout(front: [Str], poles: Int, members: Str) -> (List<Size>, Int) {
-  site = parse(site_file([`"name": "a", "days": 2, ` + members], front, poles))
-  bays = site.jobs[0].access.bays
-  (bays.heights, bays.poles())
-}
-
-test "a job's towers stand where they take the fewest poles" {
-  alder_street = [
-    ".C..........",
-    "^^^^^^......",
-    "WW#WWW....C.",
-    "WW#WWW^^^^^^",
-    "WW#WWWW#WW#W",
-    "SSDSSSW#DW#W",
-  ]
-  expect layout([".#.", "###", "###"], 100, `"reach": 1`) == ([0, 3, 0], 21)
-  expect layout(alder_street, 126, `"reach": 1`) == ([0, 6, 0, 0, 5, 0, 0, 3, 0, 0, 4, 0], 126)
-  expect layout(alder_street, 190, `"columns": [8, 12], "reach": 2`)
-    == ([0, 0, 0, 0, 0, 0, 0, 0, 0, 4, 0, 0], 28)
-}
-
-test "towers stand together to share uprights, and a tie goes to the right" {
-  expect layout(["W##W", "WD#W"], 24, `"reach": 1`) == ([0, 2, 2, 0], 24)
-  expect layout(["W#W#W#W", "W#WDW#W"], 100, `"reach": 1`) == ([0, 2, 0, 0, 2, 2, 0], 38)
-}
-
 test "a sweep is refused for its fields, and for a name that's unknown or appears twice" {
   jobs = [`"name": "a", "days": 9`, `"name": "b", "days": 9`]
   for (entry, message) in [
@@ -170,114 +139,6 @@ test "a job in a sweep is refused for poles only by its costliest column, the le
   expect refusal(site_file([point], stacks, 28, more: swept)) == "accepted"
   expect refusal(site_file([point, `"name": "a", "days": 1`], stacks, 28, more: swept))
     == "'a' needs 105 poles at once, but the stock is 28: split it, or add poles"
-}
-
-test "a job needs a day for each of its stages" {
-  cottages = ["W#WW#W", "WDWWDW"]
-  paint = `"name": "Paint", "days": 3`
-  swept = sweeps([`"jobs": ["Paint"]`])
-  expect refusal(site_file([paint], cottages, 24, more: swept)) == "accepted"
-  expect refusal(site_file([paint.replace("3", "2")], cottages, 24, more: swept))
-    == "'Paint' has 3 stages, but only 2 days: give it at least 3 days, or try another width for its sweep"
-  expect refusal(site_file([paint.replace("3", "1")], cottages, 24, more: swept))
-    == "'Paint' has 3 stages, but only 1 day: give it at least 3 days, or try another width for its sweep"
-}
-
-test "a job that more poles would cut in two is told what to change" {
-  jobs = [`"name": "Wall", "days": 8`, `"name": "Sign", "days": 1, "columns": [3, 4]`]
-  swept = sweeps([`"jobs": ["Wall", "Sign"]`])
-  expect refusal(site_file(jobs, ["########"], each(14, 22), more: swept)) == "accepted"
-  expect refusal(site_file(jobs, ["########"], 17, more: swept))
-    == "'Sign' has 2 stages, but only 1 day: give it at least 2 days, or try another width for its sweep"
-
-  narrower = sweeps([`"jobs": ["Wall", "Sign"], "width": 2`])
-  expect refusal(site_file(jobs, ["########"], 17, more: narrower)) == "accepted"
-}
-
-fn with_days(source: Str, job: Job, days: Int) -> Text {
-  entry = "\"name\": \"{job.name}\", \"days\": "
-  source.replace("{entry}{job.days},", "{entry}{days},")
-}
-
-test "any job that's refused for too few days is told the fewest that will do" (
-  sample: SampleSite,
-) {
-  site = sample.site()
-  for id, job in site.jobs {
-    if site.job_stages[id].size == 1 { continue }
-    source = sample.file(site.stock)
-    (_, some(advice)) = refusal(with_days(source, job, 1)).cut_text("give it at least ")
-      else panic("the refusal gives no days")
-    days = advice.cut(' ').0.to_int() else panic("that's no number")
-    expect refusal(with_days(source, job, days)) == "accepted"
-    expect refusal(with_days(source, job, days - 1)).ends_with(advice)
-  }
-}
-
-const shopfront = `"name": "Paint", "days": 2, "reach": 1`
-
-test "the poles that leave a doorway clear are the ones that have to fit the stock" {
-  site = parse(site_file([shopfront], ["SDS"], 14, more: keep_clear([2])))
-  expect site.stages[0].access.bays.heights == [1, 0, 1]
-  expect refusal(site_file([shopfront], ["SDS"], 13, more: keep_clear([2])))
-    == "'Paint' needs 14 poles at once, but the stock is 13: split it, or add poles"
-}
-
-test "keep_clear is refused unless it's a list of the front's columns" {
-  for (value, message) in [
-    ("[2, 4]", "keep_clear has column 4, which is outside the front"),
-    ("[0]", "keep_clear has column 0, which is outside the front"),
-    ("[3, -1, 9]", "keep_clear has column -1, which is outside the front"),
-    ("[3, 1, 3]", "accepted"),
-    ("[]", "accepted"),
-  ] {
-    expect refusal(site_file([shopfront], ["SDS"], more: "\"keep_clear\": {value},")) == message
-  }
-
-  for value in [
-    "2",
-    "null",
-    "\{}",
-    `"2"`,
-    `["2"]`,
-    "[1.5]",
-    "[true]",
-    "[null]",
-    "[[2]]",
-    "[1e30]",
-  ] {
-    expect refusal(site_file([shopfront], ["SDS"], more: "\"keep_clear\": {value},"))
-      .starts_with(`"keep_clear`)
-  }
-}
-
-test "a job is refused if no tower may stand within reach of a section, on any floor" {
-  front = ["^^^^^", "SDDDS"]
-  roof = `"name": "Roof", "days": 9, "only": ["roof"]`
-  message = "'Roof' can't reach column 3: every column within its reach is in keep_clear"
-  swept = each("", sweeps([`"jobs": ["Roof"], "from": "right"`]))
-  cases: List<(Int, List<Int>, Text)> = [
-    (0, [4, 3], message),
-    (1, [2, 3, 4], message),
-    (2, [2, 3, 4], "accepted"),
-    (2, [3, 4, 5], message.replace("3", "5")),
-    (1 << 56, [1, 2, 3, 4, 5], message.replace("3", "1")),
-  ]
-  for (reach, doorways, answer) in cases {
-    more = keep_clear(doorways) + swept
-    expect refusal(site_file([roof + ", \"reach\": {reach}"], front, more: more)) == answer
-  }
-
-  expect refusal(site_file([roof], front, poles: 1, more: keep_clear([3]) + swept)) == message
-}
-
-test "a job on a door is done from beside it, and a sweep's stage may reach back over one" {
-  door = parse(site_file([shopfront + `, "only": ["door"]`], ["SD."], 7, more: keep_clear([2])))
-  expect door.stages[0].access.bays.heights == [0, 0, 1]
-
-  more = keep_clear([2]) + sweeps([`"jobs": ["Paint"], "width": 1`])
-  swept = parse(site_file([shopfront], ["SD"], 7, more: more))
-  expect swept.stages.map(stage => stage.access.bays.heights) == [[1, 0], [1, 0]]
 }
 
 // Each fault is mended in turn, until the site is accepted.

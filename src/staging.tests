@@ -1,4 +1,6 @@
-import ./helpers { json_list, site_file, sweeps }
+// What a stage waits for, and the days that it needs. sweep.tests has where the front is cut.
+import ./helpers { json_list, plan_of, refusal, site_file, sweeps }
+import ./report
 import ./samples { SampleSite, SampleSweep }
 import ./schedule
 import ./site as sites { Site }
@@ -49,6 +51,108 @@ test "a job in another sweep, or in none, waits for the whole of every job that 
 test "a job outside a sweep that comes between two of its jobs keeps them wholly apart" {
   expect prerequisites([a, b + only_right, c], [`"jobs": ["a", "c"]`])
     == "a1 a2<a1 a3<a2 b3<a3 c1<b3 c2<b3<c1 c3<b3<c2"
+}
+
+test "a job with one stage has one row, and the rest wait for the jobs that it follows" {
+  jobs = [
+    `"name": "Survey", "days": 1, "columns": [6, 6], "floors": [1, 1], "not_before": "2027-03-03"`,
+    `"name": "Roof", "days": 8, "only": ["roof"], "after": ["Survey"]`,
+    `"name": "Shops", "days": 1, "only": ["shop"], "after": ["Roof"]`,
+    `"name": "Windows", "days": 2, "only": ["window"], "after": ["Shops"]`,
+    `"name": "Sign", "days": 1, "columns": [1, 2], "floors": [1, 1], "after": ["Windows"]`,
+  ]
+  swept = sweeps([`"jobs": ["Roof", "Shops", "Windows"], "width": 3`])
+  works = plan_of(site_file(jobs, ["^^^^^^", "W#WW#W", "SSDW#W"], 200, 12, swept))
+  expect report.notice(works) == """
+    1 Test Lane
+    Scaffolding stands for 17 days: Tue 2 Mar 2027 to Thu 18 Mar 2027.
+    It's largest on Tue 9 Mar 2027, with 18 bays and 96 of the 200 poles.
+
+    Job                 Work  When
+    Survey             1 day  Wed 3 Mar 2027
+    Roof              8 days  Thu 4 Mar 2027 to Mon 15 Mar 2027
+      columns 1 to 3  4 days  Thu 4 Mar 2027 to Tue 9 Mar 2027
+      columns 4 to 6  4 days  Wed 10 Mar 2027 to Mon 15 Mar 2027
+    Shops              1 day  Wed 10 Mar 2027
+    Windows           2 days  Thu 11 Mar 2027 to Tue 16 Mar 2027
+      columns 1 to 3   1 day  Thu 11 Mar 2027
+      columns 4 to 6   1 day  Tue 16 Mar 2027
+    Sign               1 day  Wed 17 Mar 2027
+
+    Column  Wrapped  When
+         1  13 days  Wed 3 Mar 2027 to Fri 12 Mar 2027, and Tue 16 Mar 2027 to Thu 18 Mar 2027
+         2  12 days  Wed 3 Mar 2027 to Thu 11 Mar 2027, and Tue 16 Mar 2027 to Thu 18 Mar 2027
+         3  10 days  Wed 3 Mar 2027 to Fri 12 Mar 2027
+         4   9 days  Tue 9 Mar 2027 to Wed 17 Mar 2027
+         5   8 days  Tue 9 Mar 2027 to Tue 16 Mar 2027
+         6  12 days  Tue 2 Mar 2027 to Thu 4 Mar 2027, and Tue 9 Mar 2027 to Wed 17 Mar 2027
+
+    """
+}
+
+test "a sweep that fits the stock is one stage" {
+  jobs = [`"name": "Render", "days": 3`, `"name": "Paint", "days": 1, "after": ["Render"]`]
+  swept = sweeps([`"jobs": ["Render", "Paint"], "from": "right"`])
+  works = plan_of(site_file(jobs, ["W#WW#", "WDWWD"], 60, 6, swept))
+  expect report.notice(works) == """
+    1 Test Lane
+    Scaffolding stands for 10 days: Mon 1 Mar 2027 to Wed 10 Mar 2027.
+    It's largest on Tue 2 Mar 2027, with 10 bays and 54 of the 60 poles.
+
+    Job       Work  When
+    Render  3 days  Wed 3 Mar 2027 to Fri 5 Mar 2027
+    Paint    1 day  Mon 8 Mar 2027
+
+    Column  Wrapped  When
+         1   9 days  Mon 1 Mar 2027 to Tue 9 Mar 2027
+         2  10 days  Mon 1 Mar 2027 to Wed 10 Mar 2027
+         3  10 days  Mon 1 Mar 2027 to Wed 10 Mar 2027
+         4  10 days  Mon 1 Mar 2027 to Wed 10 Mar 2027
+         5  10 days  Mon 1 Mar 2027 to Wed 10 Mar 2027
+
+    """
+}
+
+test "a job needs a day for each of its stages" {
+  cottages = ["W#WW#W", "WDWWDW"]
+  paint = `"name": "Paint", "days": 3`
+  swept = sweeps([`"jobs": ["Paint"]`])
+  expect refusal(site_file([paint], cottages, 24, more: swept)) == "accepted"
+  expect refusal(site_file([paint.replace("3", "2")], cottages, 24, more: swept))
+    == "'Paint' has 3 stages, but only 2 days: give it at least 3 days, or try another width for its sweep"
+  expect refusal(site_file([paint.replace("3", "1")], cottages, 24, more: swept))
+    == "'Paint' has 3 stages, but only 1 day: give it at least 3 days, or try another width for its sweep"
+}
+
+test "a job that more poles would cut in two is told what to change" {
+  jobs = [`"name": "Wall", "days": 8`, `"name": "Sign", "days": 1, "columns": [3, 4]`]
+  swept = sweeps([`"jobs": ["Wall", "Sign"]`])
+  expect refusal(site_file(jobs, ["########"], each(14, 22), more: swept)) == "accepted"
+  expect refusal(site_file(jobs, ["########"], 17, more: swept))
+    == "'Sign' has 2 stages, but only 1 day: give it at least 2 days, or try another width for its sweep"
+
+  narrower = sweeps([`"jobs": ["Wall", "Sign"], "width": 2`])
+  expect refusal(site_file(jobs, ["########"], 17, more: narrower)) == "accepted"
+}
+
+fn with_days(source: Str, job: Job, days: Int) -> Text {
+  entry = "\"name\": \"{job.name}\", \"days\": "
+  source.replace("{entry}{job.days},", "{entry}{days},")
+}
+
+test "any job that's refused for too few days is told the fewest that will do" (
+  sample: SampleSite,
+) {
+  site = sample.site()
+  for id, job in site.jobs {
+    if site.job_stages[id].size == 1 { continue }
+    source = sample.file(site.stock)
+    (_, some(advice)) = refusal(with_days(source, job, 1)).cut_text("give it at least ")
+      else panic("the refusal gives no days")
+    days = advice.cut(' ').0.to_int() else panic("that's no number")
+    expect refusal(with_days(source, job, days)) == "accepted"
+    expect refusal(with_days(source, job, days - 1)).ends_with(advice)
+  }
 }
 
 // A stage as README.md describes it, with the position of its stretch in its sweep.
