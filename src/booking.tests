@@ -56,6 +56,105 @@ test "a booked job keeps its bays while another goes ahead of it on idle ones" {
     == "001 002 102b 202c {"212ed ".repeat(10)}112 122 121a 021 020 010 000"
 }
 
+test "a job that's overtaken leaves its tower part-built until the others are done" {
+  jobs = [
+    `"name": "Wall", "days": 1, "columns": [2, 2]`,
+    `"name": "Strip", "days": 1, "columns": [3, 3]`,
+    `"name": "Step", "days": 1, "columns": [1, 1], "floors": [1, 1], "after": ["Strip"]`,
+    `"name": "Paint east", "days": 4, "columns": [3, 3], "after": ["Step"]`,
+    `"name": "Paint west", "days": 4, "columns": [1, 1]`,
+  ]
+  works = plan_of(site_file(jobs, ["W#W", "D#D"], 31, 1).replace("1 Test Lane", "Three houses"))
+  expect "{report.notice(works)}\n{report.diary(works)}" == """
+    Three houses
+    Scaffolding stands for 19 days: Mon 1 Mar 2027 to Fri 19 Mar 2027.
+    It's largest on Fri 5 Mar 2027, with 5 bays and 31 of the 31 poles.
+
+    Job           Work  When
+    Wall         1 day  Mon 15 Mar 2027
+    Strip        1 day  Wed 3 Mar 2027
+    Step         1 day  Thu 4 Mar 2027
+    Paint east  4 days  Fri 5 Mar 2027 to Wed 10 Mar 2027
+    Paint west  4 days  Fri 5 Mar 2027 to Wed 10 Mar 2027
+
+    Column  Wrapped  When
+         1  14 days  Wed 3 Mar 2027 to Tue 16 Mar 2027
+         2  15 days  Fri 5 Mar 2027 to Fri 19 Mar 2027
+         3  17 days  Mon 1 Mar 2027 to Wed 17 Mar 2027
+
+    Bays are given as column/floor.
+
+    Mon 1 Mar 2027
+      raise   3/1
+      poles   7 standing, 24 in the yard
+
+    Tue 2 Mar 2027
+      raise   3/2
+      poles   14 standing, 17 in the yard
+
+    Wed 3 Mar 2027
+      work    Strip
+      raise   1/1
+      poles   21 standing, 10 in the yard
+
+    Thu 4 Mar 2027
+      work    Step
+      raise   1/2
+      poles   28 standing, 3 in the yard
+
+    Fri 5 Mar 2027
+      work    Paint west
+      work    Paint east
+      raise   2/1
+      poles   31 standing, 0 in the yard
+
+    Mon 8 Mar 2027
+      work    Paint west
+      work    Paint east
+      poles   31 standing, 0 in the yard
+
+    Tue 9 Mar 2027
+      work    Paint west
+      work    Paint east
+      poles   31 standing, 0 in the yard
+
+    Wed 10 Mar 2027
+      work    Paint west
+      work    Paint east
+      poles   31 standing, 0 in the yard
+
+    Thu 11 Mar 2027
+      strike  1/2
+      poles   24 standing, 7 in the yard
+
+    Fri 12 Mar 2027
+      raise   2/2
+      poles   29 standing, 2 in the yard
+
+    Mon 15 Mar 2027
+      work    Wall
+      strike  3/2
+      poles   24 standing, 7 in the yard
+
+    Tue 16 Mar 2027
+      strike  1/1
+      poles   19 standing, 12 in the yard
+
+    Wed 17 Mar 2027
+      strike  3/1
+      poles   14 standing, 17 in the yard
+
+    Thu 18 Mar 2027
+      strike  2/2
+      poles   7 standing, 24 in the yard
+
+    Fri 19 Mar 2027
+      strike  2/1
+      poles   0 standing, 31 in the yard
+
+    """
+}
+
 test "jobs that follow each other share a scaffold" {
   expect two_floors([`"name": "c", "days": 1, "columns": [1, 1], "after": ["a"]`, left])
     == "200 200a 200a 200c 000"
@@ -127,6 +226,65 @@ test "a scaffold stands through a shutdown, unless its job's date leaves time to
     == "000 200 200 200 200 200a 200a 000"
   expect two_floors([left + `, "not_before": "2027-03-07"`], more: shutdown)
     == "000 000 000 000 000 200 200a 200a 000"
+}
+
+test "a scaffold that's due after Christmas rises on the last working day before it" {
+  jobs = [`"name": "Render", "days": 6, "not_before": "2028-01-03"`]
+  calendar = """
+    "week": ["mon", "tue", "wed", "thu", "fri", "sat"],
+    "days_off": ["2027-12-23", "2027-12-24", "2027-12-25", "2027-12-26", "2027-12-27",
+      "2027-12-28", "2027-12-29", "2027-12-30", "2027-12-31", "2028-01-01"],
+    """
+  source = site_file(jobs, ["W#W", "WDW"], 34, 6, calendar, "2027-12-20")
+  works = plan_of(source.replace("1 Test Lane", "Mill Cottage"))
+  expect "{report.notice(works)}\n{report.diary(works)}" == """
+    Mill Cottage
+    Scaffolding stands for 20 days: Wed 22 Dec 2027 to Mon 10 Jan 2028.
+    It's largest on Wed 22 Dec 2027, with 6 bays and 34 of the 34 poles.
+
+    Job       Work  When
+    Render  6 days  Mon 3 Jan 2028 to Sat 8 Jan 2028
+
+    Column  Wrapped  When
+         1  20 days  Wed 22 Dec 2027 to Mon 10 Jan 2028
+         2  20 days  Wed 22 Dec 2027 to Mon 10 Jan 2028
+         3  20 days  Wed 22 Dec 2027 to Mon 10 Jan 2028
+
+    Bays are given as column/floor.
+
+    Wed 22 Dec 2027
+      raise   1/1 2/1 3/1 1/2 2/2 3/2
+      poles   34 standing, 0 in the yard
+
+    Mon 3 Jan 2028
+      work    Render
+      poles   34 standing, 0 in the yard
+
+    Tue 4 Jan 2028
+      work    Render
+      poles   34 standing, 0 in the yard
+
+    Wed 5 Jan 2028
+      work    Render
+      poles   34 standing, 0 in the yard
+
+    Thu 6 Jan 2028
+      work    Render
+      poles   34 standing, 0 in the yard
+
+    Fri 7 Jan 2028
+      work    Render
+      poles   34 standing, 0 in the yard
+
+    Sat 8 Jan 2028
+      work    Render
+      poles   34 standing, 0 in the yard
+
+    Mon 10 Jan 2028
+      strike  1/2 2/2 3/2 1/1 2/1 3/1
+      poles   0 standing, 34 in the yard
+
+    """
 }
 
 test "two jobs with one date are both ready for it" {

@@ -48,6 +48,7 @@ test "a job is refused if no tower may stand within reach of a section, on any f
   cases: List<(Int, List<Int>, Text)> = [
     (0, [4, 3], message),
     (1, [2, 3, 4], message),
+    (1, [4, 2, 3], message),
     (2, [2, 3, 4], "accepted"),
     (2, [3, 4, 5], message.replace("3", "5")),
     (1 << 56, [1, 2, 3, 4, 5], message.replace("3", "1")),
@@ -179,6 +180,41 @@ test "a sweep is cut by the poles that leave its doorways clear" {
          3   0 days  never
          4   6 days  Wed 3 Mar 2027 to Mon 8 Mar 2027
          5   0 days  never
+
+    """
+}
+
+test "two sweeps pass a doorway from opposite ends, and then the door is done" {
+  jobs = [
+    `"name": "Roof", "days": 4, "only": ["roof"], "reach": 1`,
+    `"name": "Paint", "days": 5, "floors": [1, 2], "reach": 1, "after": ["Roof"]`,
+    `"name": "Door", "days": 1, "only": ["door"], "reach": 1, "after": ["Paint"]`,
+  ]
+  swept = sweeps([`"jobs": ["Roof"], "width": 3`, `"jobs": ["Paint"], "from": "right", "width": 2`])
+  source = site_file(jobs, ["^^^^^^", "W#WW#W", "SSDSSS"], 60, 4, keep_clear([3]) + swept)
+  expect report.notice(plan_of(source.replace("1 Test Lane", "Market Row"))) == """
+    Market Row
+    Scaffolding stands for 16 days: Mon 1 Mar 2027 to Tue 16 Mar 2027.
+    It's largest on Wed 3 Mar 2027, with 6 bays and 42 of the 60 poles.
+    Kept clear at street level: column 3.
+
+    Job                 Work  When
+    Roof              4 days  Tue 2 Mar 2027 to Fri 5 Mar 2027
+      columns 1 to 3  2 days  Tue 2 Mar 2027 to Wed 3 Mar 2027
+      columns 4 to 6  2 days  Thu 4 Mar 2027 to Fri 5 Mar 2027
+    Paint             5 days  Mon 8 Mar 2027 to Fri 12 Mar 2027
+      columns 5 to 6  2 days  Mon 8 Mar 2027 to Tue 9 Mar 2027
+      columns 3 to 4  2 days  Wed 10 Mar 2027 to Thu 11 Mar 2027
+      columns 1 to 2   1 day  Fri 12 Mar 2027
+    Door               1 day  Mon 15 Mar 2027
+
+    Column  Wrapped  When
+         1   0 days  never
+         2   9 days  Mon 1 Mar 2027 to Thu 4 Mar 2027, and Thu 11 Mar 2027 to Mon 15 Mar 2027
+         3   0 days  never
+         4   8 days  Tue 9 Mar 2027 to Tue 16 Mar 2027
+         5   6 days  Wed 3 Mar 2027 to Mon 8 Mar 2027
+         6   6 days  Fri 5 Mar 2027 to Wed 10 Mar 2027
 
     """
 }

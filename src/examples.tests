@@ -2,8 +2,25 @@
 import ./helpers { plan_of }
 import ./report
 
+pub const corner_shop: Str = embed "../examples/corner-shop.json"
 const alder_street: [u8] = embed "../examples/alder-street.json"
 pub const terrace: Str = embed "../examples/long-terrace.json"
+
+pub const corner_shop_notice = """
+  Corner shop
+  Scaffolding stands for 11 days: Mon 1 Mar 2027 to Thu 11 Mar 2027.
+  It's largest on Wed 3 Mar 2027, with 7 bays and 43 of the 45 poles.
+
+  Job        Work  When
+  Chimney  2 days  Tue 2 Mar 2027 to Wed 3 Mar 2027
+  Paint    3 days  Fri 5 Mar 2027 to Tue 9 Mar 2027
+
+  Column  Wrapped  When
+       1   8 days  Wed 3 Mar 2027 to Wed 10 Mar 2027
+       2  11 days  Mon 1 Mar 2027 to Thu 11 Mar 2027
+       3   9 days  Wed 3 Mar 2027 to Thu 11 Mar 2027
+
+  """
 
 test "the example keeps its plan" {
   expect report.notice(plan_of(alder_street)) == """

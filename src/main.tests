@@ -1,7 +1,7 @@
 // These tests run the real main on a simulated machine.
 import file_details
 import server/scenarios { CommandResult, read_file, run_command, start_command }
-import ./examples { terrace }
+import ./examples { corner_shop, corner_shop_notice, terrace }
 import ./helpers { site_file }
 
 fn with_tool(scene: fn()) {
@@ -12,6 +12,24 @@ fn with_tool(scene: fn()) {
 
 fn refusal(exit_code: u8, message: Str) -> CommandResult {
   CommandResult { exit_code, stderr: "scaffold: {message}\n" }
+}
+
+test "the corner shop gets its notice, film and stills, and later runs spoil nothing"
+    with scenarios {
+  scenarios.run(main, autostart: false, files: [("site.json", corner_shop)], () => {
+    expect run_command("site.json -o film.svg --stills days")
+      == CommandResult { exit_code: 0, stdout: corner_shop_notice }
+    expect read_file("film.svg")?.contains("<animate") == true
+    for day in 1..=12 {
+      expect (read_file("days/2027-03-{day.zero_pad(2)}.svg") is not none) == (day <= 11)
+    }
+
+    expect run_command("site.json --stills days") == refusal(2, "the folder for stills isn't empty")
+    expect read_file("time-lapse.svg") is none
+    expect run_command("site.json -o ./site.json")
+      == refusal(2, "the time-lapse would overwrite the site file")
+    expect read_file("site.json") == corner_shop
+  })
 }
 
 test "it prints the notice, or says what's wrong" with scenarios {

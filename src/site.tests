@@ -60,6 +60,16 @@ test "jobs that can't be done are refused by name" {
   expect refusal(site_file([a], front: [])) == "'a' has no wall sections to work on"
 }
 
+test "a circle of three jobs is refused with all their names" {
+  jobs = [
+    `"name": "Strip", "days": 1, "after": ["Paint"]`,
+    `"name": "Prime", "days": 1, "after": ["Strip"]`,
+    `"name": "Paint", "days": 1, "after": ["Prime"]`,
+  ]
+  expect refusal(site_file(jobs, ["W#W"]))
+    == "jobs wait in a circle: 'Strip' after 'Paint' after 'Prime' after 'Strip'"
+}
+
 type JobName = a | b | c | d | e
 
 // Each pair is a job, and one that comes first.
