@@ -1,40 +1,14 @@
 # Scaffold and building time-lapse
 
-Tells the neighbors how long a building will be wrapped in poles. From a drawing of the front and a
-list of jobs, it works out the scaffold bays, schedules a crew to raise and strike them from a
-limited stock of poles, and saves an animated SVG with a frame for each day.
+This program tells the neighbors how long a building will be wrapped in poles. The builder gives it a
+drawing of the front, a list of jobs and a stock of poles. It works out the scaffold that each job
+needs, and when a crew should raise and strike it. Then it prints a notice with the dates, and saves a
+time-lapse with a frame for each day.
 
-    stet build -o tmp/scaffold
-    tmp/scaffold examples/alder-street.json
+## A first site
 
-That saves time-lapse.svg, which plays in a browser, and prints a notice. It begins like this, and
-goes on with the dates for each job and each column of the front:
-
-    14 Alder Street
-    Scaffolding stands for 45 days: Mon 1 Mar 2027 to Wed 14 Apr 2027.
-    It's largest on Mon 22 Mar 2027, with 34 bays and 184 of the 190 poles.
-
-The largest day goes by bays. If another day ends with more poles standing, as a lone tower's can, the
-notice also gives the most poles, and the first day that ends with that many:
-
-    The most poles standing is 49, on Mon 1 Mar 2027.
-
-`-o` names the time-lapse, `--stills` also saves an SVG of each day in a new or empty folder, and
-`--diary` also prints what the crew raises and strikes each day:
-
-    tmp/scaffold examples/alder-street.json -o tmp/alder.svg --stills tmp/days --diary
-
-With `-o /dev/stdout`, the time-lapse can be piped or redirected, and the notice and diary then go to
-standard error.
-
-It exits with 1 if the site can't be planned, 2 for a wrong option or an unreadable file, and 3 if
-it can't write.
-
-The works may last 3,650 calendar days at most, counting `start` as the first. Longer ones are
-refused with 1, and nothing is saved. If a job's `not_before` is past that limit, the message names
-the first such job and its date.
-
-## The site file
+A corner shop needs its chimney mended, and then its two lower floors painted. This is its site file,
+examples/corner-shop.json:
 
 ```json
 {
@@ -49,6 +23,49 @@ the first such job and its date.
   ]
 }
 ```
+
+Each character of `front` is one section of the building, with the chimney at the top and the shop and
+its door at the bottom. The scaffold is made of bays, and each bay stands in front of one section.
+
+Build the program and run it, from the top of this project:
+
+    stet build -o tmp/scaffold
+    tmp/scaffold examples/corner-shop.json
+
+It prints this notice, whose columns are those of the drawing, counted from the left:
+
+```text
+Corner shop
+Scaffolding stands for 11 days: Mon 1 Mar 2027 to Thu 11 Mar 2027.
+It's largest on Wed 3 Mar 2027, with 7 bays and 43 of the 45 poles.
+
+Job        Work  When
+Chimney  2 days  Tue 2 Mar 2027 to Wed 3 Mar 2027
+Paint    3 days  Fri 5 Mar 2027 to Tue 9 Mar 2027
+
+Column  Wrapped  When
+     1   8 days  Wed 3 Mar 2027 to Wed 10 Mar 2027
+     2  11 days  Mon 1 Mar 2027 to Thu 11 Mar 2027
+     3   9 days  Wed 3 Mar 2027 to Thu 11 Mar 2027
+```
+
+It also saves time-lapse.svg, which plays in a browser. There are two larger sites to try in examples/.
+
+The largest day is the first that ends with the most bays. If another day ends with more poles
+standing, as a lone tower's can, the notice adds a line with the most poles and the first day that ends
+with that many.
+
+## Options
+
+`-o` names the time-lapse, `--stills` also saves an SVG of each day in a new or empty folder, and
+`--diary` also prints what the crew raises and strikes each day:
+
+    tmp/scaffold examples/corner-shop.json -o tmp/film.svg --stills tmp/days --diary
+
+With `-o /dev/stdout`, the time-lapse can be piped or redirected, and the notice and diary then go to
+standard error.
+
+## The site file
 
 | Field of the site | Meaning |
 |-|-|
@@ -69,28 +86,33 @@ the first such job and its date.
 | `after`, `not_before` | The names of the jobs that come first, and its earliest date |
 | `paint`, `trim` | CSS colors that it leaves on the walls or roof, and on the woodwork |
 
+The dates in the file are the earliest that are allowed, and the program chooses the actual ones.
+
 ## Keeping a doorway clear
 
-If a shop stays open, or a fire door has to open onto the street, list its column, from 1 at the left:
+If a shop stays open, or a fire door has to open onto the street, list its column, from 1 at the left.
+This keeps the corner shop's door clear:
 
-    "keep_clear": [3, 9]
+    "keep_clear": [3]
 
 No bay stands on the ground floor there on any day, whatever is drawn. The order doesn't matter, a
-repeat counts once, and a column outside the front is refused. The film hatches the pavement there in
-yellow, and the notice says:
-
-    Kept clear at street level: columns 3, 9.
-
-Each job, or each stage of a sweep, takes the bays with the fewest poles that leave those places
-clear, and that's the count that has to fit the stock. Painting `SDS` with a reach of 1 and column 2
-kept clear takes the bays at columns 1 and 3, and 14 poles in place of 7. If none of a job's own
-columns will do, as when it's only on the door, a tower stands beside them.
+repeat counts once, and a column outside the front is refused.
 
 A bay needs support, so none stands above a doorway or bridges it. Work in that column, on any floor,
 has to be reached from the side. A job whose `reach` is too short for that, as the default of 0 is, is
 refused:
 
-    'Roof' can't reach column 3: every column within its reach is in keep_clear
+    'Paint' can't reach column 3: every column within its reach is in keep_clear
+
+Give Paint a `"reach": 1`, and the site is planned. The film hatches the pavement at the door in yellow,
+and the notice says:
+
+    Kept clear at street level: column 3.
+
+Each job, or each stage of a sweep, takes the bays with the fewest poles that leave those places
+clear, and that's the count that has to fit the stock. Painting `SDS` with a reach of 1 and column 2
+kept clear takes the bays at columns 1 and 3, and 14 poles in place of 7. If none of a job's own
+columns will do, as when it's only on the door, a tower stands beside them.
 
 ## Moving along the front in stages
 
@@ -110,9 +132,9 @@ as it can while each job's sections there fit the stock. A job skips a stage whe
 of its stages gets one of its days, and the rest go one at a time to the stage with the most
 sections per day, or the earlier on a tie. So a job is refused if it has fewer days than stages, or
 if one column alone needs too many poles. The cut depends on the stock, so even adding poles can leave
-a job short of days. The refusal says what to change:
+a job short of days. The refusal says what to change, as here for the terrace with a `width` of 2:
 
-    'Sign' has 2 stages, but only 1 day: give it at least 2 days, or try another width for its sweep
+    'Paint' has 12 stages, but only 9 days: give it at least 12 days, or try another width for its sweep
 
 A job's stage waits for the job's date and its earlier stages. It also waits for every job that
 comes first, directly or through others: up to and including the same stage if that job is in the
@@ -140,6 +162,17 @@ one that's finished later. Work counts in the columns where its bays stand. Amon
 ended on the same day, the highest bay goes first, and then the leftmost. Bays that another job wants
 soon go after all the others, in the same order.
 
+## When a site is refused
+
+The program exits with 1 if the site can't be planned, and then it says why and saves nothing. It exits
+with 2 for a wrong option or an unreadable file, and with 3 if it can't write.
+
+A job that's too large for the stock is refused, with the fewest poles that would do. In a sweep, it's
+refused only for its costliest column, the leftmost on a tie.
+
+The works may last 3,650 calendar days at most, counting `start` as the first, and longer ones are
+refused. If a job's `not_before` is past that limit, the message names the first such job and its date.
+
 ## Limits of the plan
 
 - **A scaffold may stand through a shutdown.** Each job starts as early as it can, so its bays may rise
@@ -154,113 +187,50 @@ soon go after all the others, in the same order.
 
 ## What's proved
 
-Wherever scaffolds are compared below, only those that stand within the ends of the front and leave
-the doorways clear count. A job outside any sweep counts as one stage.
+The compiler proves these for every input, taking the claims of Stet's libraries as given. A job outside
+any sweep counts as one stage. Where scaffolds are compared, only those that stand within the ends of
+the front and leave the doorways clear count.
 
-**Reading a site file** (src/reading.stet and src/site.stet):
+- **The site is read as it's written.** Once its JSON is decoded, its sections, doorways, working days
+  and jobs are exactly those that the file gives. A site that's refused for an unknown or repeated name,
+  a doorway, or a job's sections or reach really has that fault.
+- **No stage's own bays take more poles than they have to.** A job is refused for poles only if no
+  scaffold within the stock could reach all its sections or, in a sweep, those of one column.
+- **Stages make up their job.** Each section is in exactly one, and their days add up to the job's. The
+  step that cuts a sweep makes the fewest stages that fit the `width` and the stock that it's given.
+- **Every schedule is safe.** No stage runs without a platform within reach of each of its sections, and
+  its bays stay up from its first day to its last. No bay stands without support, or in a doorway. Poles
+  standing plus poles in the yard equal the stock.
+- **Work keeps its order.** No stage runs before its job's date, or before all that it waits for is
+  finished. Once that's so and its bays stand in the morning, it runs on every working day until it has
+  had exactly its days.
+- **The crew keeps its hours.** It moves no more than `bays_per_day`, and nothing happens on a day that
+  isn't worked.
+- **Finished columns are cleared first.** A bay that no unfinished stage needs is never left standing on
+  a day when the crew strikes one from a column whose work ended later. Each day's strikes follow the
+  whole order above, given which bays have to stay and which are wanted soon.
+- **The works end,** with the last bay down, within 3,650 days. Scheduling never crashes or hangs, given
+  enough memory. A site is refused for its length only if the slowest way would reach that limit or the
+  end of the year 9999. That way waits for every job's date, and then does one stage at a time, with a
+  whole day to raise each bay and another to strike it.
+- **The days behind the notice are exact.** These are the days under poles for the front and each column,
+  the first and last days of each job and stage, the largest day and the day with the most poles.
+- **The time-lapse is saved only after the system has said that it isn't the site file.**
 
-- The front has exactly the sections that are drawn, and its doorways are exactly the columns in
-  `keep_clear`, which are all on the front.
-- A job covers exactly the sections that are drawn within its `columns` and `floors` and are of its
-  kinds. It has the days, reach, date, colors, earlier jobs and sweep that the file gives it.
-- A date is worked exactly if its weekday is in `week` and it isn't in `days_off`.
-- In a site that's accepted, every stage has sections and fits the stock, and no jobs wait in a
-  circle.
-- A job outside any sweep is refused for too few poles only if no scaffold within the stock could
-  reach all its sections at once, and the refusal has the fewest poles that would do.
-- A job in a sweep is refused for poles only if one column alone needs too many. The refusal has its
-  costliest column, the leftmost on a tie, and the fewest poles that would do there.
-- If a file is refused for one of these faults, it really has it: no jobs, a repeated or unknown name
-  in `jobs` or `sweeps`, a job past the edge, a job with no sections, a doorway outside the front, or
-  a section with no free column within reach.
+## What's only tested
 
-Decoding the JSON is only tested, along with its defaults and which character stands for which kind.
-It's also only tested that jobs refused for waiting in a circle really do, that the column named as
-out of reach is the leftmost, and that reading never crashes.
-
-**Stages** (src/sweep.stet and src/splitting.stet):
-
-- Each section of a job is in exactly one of its stages, and their days add up to the job's. They
-  have the job's reach and date.
-- A sweep's stages follow each other from its `from` end, keep within its `width` and fit the stock,
-  and it couldn't be cut into fewer that do. This is proved of the step that cuts the front. That
-  the step gets the file's `jobs`, `from`, `width` and `poles`, and that the plan uses its cut
-  unchanged, are only tested.
-
-The choice between cuts with equally few stages, how many days each stage gets, and when a job is
-refused for too few days are only tested. Tests also check, day by day, that stages are planned just
-as separate jobs would be.
-
-**A stage's bays,** taken by themselves (src/access.stet):
-
-- They reach all its sections and leave the doorways clear, and no scaffold could do that with fewer
-  poles.
-
-Which of two layouts with equally few poles it gets, and that its towers stay within its columns
-unless a doorway forces them out, are only tested.
-
-**Every schedule** (src/promises.stet and src/schedule.stet):
-
-- No stage runs without a platform within reach of each of its sections, at both ends of the day.
-- No bay stands without bays beneath it, down to the ground.
-- No bay stands in a doorway, or above one, at either end of any day.
-- Poles standing plus poles in the yard equal the stock.
-- A stage's platforms, and the bays under them, stay up from its first day to its last.
-- No stage runs before its job's date, or before all that it waits for, as described above, is
-  finished.
-- No job works on a section until every job that comes first, directly or through others, has
-  finished its work in that column.
-- A stage never sits out a working day when its date has come, all that it waits for is finished and
-  its bays all stand in the morning.
-- Once a stage has begun, it runs on every working day until it's done.
-- A bay that no unfinished stage needs is never left standing on a day when the crew strikes one from
-  a column whose work ended later. If work in both ended on the same day, it isn't passed over for a
-  lower bay, or for one as high that's further right.
-- The crew moves no more than `bays_per_day`, and nothing happens on a day that isn't worked.
-- Every stage, and so every job, gets exactly its days, and the schedule ends on the day that the
-  last bay comes down.
-- The works never stall. Once every job's date has come, they take no more working days than doing
-  the stages one at a time would, with a whole day to raise each bay and another to strike it.
-- No schedule is longer than 3,650 days.
-- Scheduling never crashes or hangs, given enough memory. Any site that's accepted gets a schedule,
-  unless doing its stages one at a time in that way would reach the 3,650th day or the end of the
-  year 9999. A refusal is for whichever of those comes first.
-- A refusal for length has the first job in the file whose date is past the 3,650th day, if there is
-  one, and that date.
-
-None of this proves that a schedule is short, or that a bay comes down soon after its last use.
-Schedules come from rules of thumb, which NOTES.md lists, and a finished column can stay wrapped while
-the crew is busy raising. Those rules are only tested, as is that no bay is raised in vain.
-
-Doing the stages one at a time is far slower than most schedules. For works that would pass the
-limit that way, it's only tested that they're accepted if their own schedule fits. The words of a
-refusal are only tested too.
-
-**A day's strikes** (src/crew.stet) are the first in the order under "When a column is cleared", given
-when each column's work ended, which bays have to stay and which are wanted soon. Which bays count as
-wanted soon is only tested.
-
-**The days behind the notice** (src/plan.stet):
-
-- The periods under poles, for the front and for each column, hold exactly the days on which a bay
-  stands there in the morning or the evening, and add up to that many days.
-- A job's period, and each of its stages', runs from its first day of work to its last.
-- The largest day is the first that ends with the most bays.
-- A day is given for the most poles exactly if some day ends with more standing than the largest does.
-  No day ends with more than that one, and no earlier day with as many.
-
-Putting those into words, and the line on doorways, are only tested, against a notice that's worked
-out another way.
-
-The diary and the pictures are only tested. The diary is replayed bay by bay, for support, poles,
-platforms, doorways, `bays_per_day` and working days, and each frame's sections, bays, workers and
-dates are compared with the site and its schedule. Those tests, and the notice's, draw sites of up to
-9 columns, 6 floors and 10 jobs, with doorways, up to two sweeps, any weekday for the start, any
-working week and days off. The hatching is tested on examples.
-
-**Saving** (src/main.stet): the time-lapse is saved only after the system has said that it isn't the
-site file. That's asked after any folder for stills is made. It's only tested that a still never
-replaces the time-lapse or the site file, that two runs can't mix their stills, and that the notice
-stays out of a printed film.
-
-The proofs take the claims of Stet's libraries as given, such as those on dates and graphs.
+- **Reading.** The tests cover decoding the JSON, its defaults and the drawing's characters, and that
+  reading never crashes. They also cover the wording and order of refusals, that a refusal for a circle
+  or for too few days is deserved, and that the column named as out of reach is the leftmost.
+- **Stages and bays.** They cover that the cut gets the file's sweeps and is used unchanged, the choice
+  among equally good cuts or layouts, that towers keep to their job's columns unless a doorway forces
+  them out, how days are shared, and that stages are planned as separate jobs would be.
+- **Scheduling.** They cover the rules of thumb under "Booking" in NOTES.md, including which bays are
+  wanted soon, that no bay is raised in vain, and that a site which is too long the slowest way is
+  accepted if its own schedule fits. Nothing proves that a schedule is short, or that a bay comes down
+  soon after its last use. A finished column can stay wrapped while the crew is busy raising.
+- **Words and pictures.** The notice is compared with one that's worked out another way, the diary is
+  replayed bay by bay, and each frame is compared with the schedule. Those tests draw sites of up to 9
+  columns, 6 floors and 10 jobs, with doorways, sweeps and days off. The hatching is tested on examples.
+- **Saving.** The tests cover that a still never replaces the time-lapse or the site file, that two runs
+  can't mix their stills, and that the notice stays out of a printed film.

@@ -22,7 +22,14 @@ pub const corner_shop_notice = """
 
   """
 
-test "the example keeps its plan" {
+const readme: Str = embed "../README.md"
+
+test "README.md shows the corner shop's whole file and notice" {
+  expect readme.contains("```json\n{corner_shop}```")
+  expect readme.contains("```text\n{corner_shop_notice}```")
+}
+
+test "Alder Street keeps its plan" {
   expect report.notice(plan_of(alder_street)) == """
     14 Alder Street
     Scaffolding stands for 45 days: Mon 1 Mar 2027 to Wed 14 Apr 2027.
