@@ -20,9 +20,9 @@ pub data Job {
 }
 
 // The job has something to work on, and fits the stock: at once, or in a sweep a column at a time.
-pub spec fn Job.can_be_staged(self, street: Pavement, stock: Size) -> Bool {
+pub spec fn Job.can_be_staged(self, pavement: Pavement, stock: Size) -> Bool {
   not @access.sections.is_empty()
-    and @access.pavement == street
+    and @access.pavement == pavement
     and if @sweep is none {
       poles_standing(@access.bays) <= stock
     } else {
